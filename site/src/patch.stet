@@ -13,7 +13,7 @@ pub type Dough = Int where 100_000_000_000 <= it <= 100_000_000_000_000
 
 // Strain is how much wider a patch is than it has relaxed to, in percent. The oiled counter holds
 // this much of it, and any more springs back.
-pub const holding_strain = 90
+pub const holding_strain = 75
 
 // The strain that tears dough. It is always more than the counter holds.
 pub type Limit = Int where holding_strain < it <= 1000
@@ -70,5 +70,5 @@ pub fn Patch.rest(edit self) {
 
   held_area = @relaxed_area * (100 + holding_strain) / 100
   if @area > held_area { @area -= (@area - held_area).ceil_div(6) }
-  @relaxed_area = min(@area, @relaxed_area + max(1, (@relaxed_area + 310) / 620))
+  @relaxed_area = min(@area, @relaxed_area + max(1, (@relaxed_area + 340) / 680))
 }

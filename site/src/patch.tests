@@ -20,15 +20,15 @@ test "a tense patch springs back to about what the counter holds" {
   var patch = fresh()
   patch.widen(5600, 200)
   for _ in 0..25 { patch.rest() }
-  expect 3800 <= patch.area <= 4000
+  expect 3500 <= patch.area <= 3700
 }
 
 test "a width that tears tense dough is safe after a rest" {
   var hurried = fresh()
-  hurried.widen(3800, 200)
+  hurried.widen(3500, 200)
   var rested = copy hurried
   for _ in 0..450 { rested.rest() }
-  expect rested.strain() == 0 and rested.area == 3800
+  expect rested.strain() == 0 and rested.area == 3500
 
   hurried.widen(7000, 200)
   rested.widen(7000, 200)

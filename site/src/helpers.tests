@@ -1,0 +1,35 @@
+// Ways of handling dough that the tests of several files share.
+import math { tau }
+import ./pull { pull, wedge_toward }
+import ./sheet { Sheet }
+import ./ticks
+import ./vector { Vector }
+
+// Holds a hand this far beyond the edge, for this many ticks.
+pub fn tug(edit sheet: Sheet, angle: F64, beyond: F64, duration: Int) {
+  radius = sheet.radius(wedge_toward(Vector.polar(angle, 1.0)))
+  for _ in 0..duration { pull(edit sheet, Vector.polar(angle, radius + beyond)) }
+}
+
+pub fn rest(edit sheet: Sheet, seconds: Int) {
+  for _ in 0..seconds * ticks.per_second { sheet.rest() }
+}
+
+// Five pulls round the edge.
+pub fn go_round(edit sheet: Sheet, start: F64 = 0.0) {
+  for side in 0..5 {
+    tug(edit sheet, start + F64(side) * tau / 5.0, 55.0, 17)
+    for _ in 0..15 { sheet.rest() }
+  }
+}
+
+// A sheet as a careful cook would make it, in three rounds with a rest after each.
+pub fn thin_sheet(seed: Int = 1) -> Sheet {
+  var sheet = Sheet(seed)
+  for round in 0..3 {
+    go_round(edit sheet, start: F64(round) * tau / 10.0)
+    rest(edit sheet, 9)
+  }
+
+  sheet
+}

@@ -1,0 +1,121 @@
+// A sheet is a disc of patches, cut like a dartboard into wedges and rings. A patch knows only its
+// area, and the outline follows from those, so the sheet can't look wider than its dough allows.
+import math { pi, tau }
+import random
+import ./patch { Area, Dough, Limit, Patch, holding_strain, largest_area, smallest_area }
+import ./ticks
+
+pub const wedges = 48
+pub const rings = 6
+pub const patch_count = wedges * rings
+
+pub type Wedge = Int where 0 <= it < wedges
+pub type Ring = Int where 0 <= it < rings
+
+// How many ticks it is since the dough was oiled. It gets no drier than this.
+pub const driest = 55 * ticks.per_second
+pub type Dryness = Int where 0 <= it <= driest
+
+// The patches of a wedge are next to each other in the list, from the middle out.
+pub fn index_of(wedge: Wedge, ring: Ring) -> Int { wedge * rings + ring }
+
+// A new round is 46 units in radius and 2.2 mm thick, and its rings are equally wide.
+fn first_area(index: Size) -> Area { 385 * (2 * (index % rings) + 1) }
+fn portion(index: Size) -> Dough { first_area(index) * 2_200_000_000 }
+
+pub type Sheet {
+  pub readonly patches: List<Patch>,
+  // No dough is kneaded quite evenly. This is how readily each patch gives, which is around 1.
+  pub readonly softness: List<F64>,
+  pub readonly dryness: Dryness = 0,
+}
+  claim @patches.size == patch_count
+  // Whatever is done to a sheet, each patch has just the dough that it began with.
+  claim every index, patch in @patches { patch.dough == portion(index) }
+
+pub fn Sheet.new(seed: Int) -> Sheet {
+  claim every patch in result.patches { not patch.is_torn }
+
+  patches = List.filled_by(patch_count, index => Patch(portion(index), first_area(index)))
+  Sheet { patches, softness: knead(seed) }
+}
+
+// A few slow waves round the sheet make its soft and firm parts. The rim is firmest, which is why
+// it stays thick.
+fn knead(seed: Int) -> List<F64> {
+  var rng = random.new(seed)
+  phases = [rng.float() * tau, rng.float() * tau, rng.float() * tau]
+  by_ring = [0.95, 1.0, 1.06, 1.1, 1.08, 0.84]
+  List.filled_by(patch_count, index => {
+    (angle, ring) = (F64(index / rings) * tau / F64(wedges), index % rings)
+    lumps = (3.0 * angle + phases[0] + F64(ring)).sin()
+      + (5.0 * angle + phases[1] - 1.7 * F64(ring)).sin()
+      + (9.0 * angle + phases[2] + 2.3 * F64(ring)).sin()
+    by_ring[ring] + 0.05 * lumps
+  })
+}
+
+// The strain that tears this sheet. It falls from 220% to 120% as the sheet dries.
+pub fn Sheet.limit(self) -> Limit { 220 - 100 * @dryness / driest }
+
+// Widens each patch to the area that is given for it. This is the only way that a sheet gets wider,
+// so the code that works out a pull can propose whatever it likes.
+pub fn Sheet.widen(edit self, areas: [Area]) {
+  require areas.size == patch_count
+  claim @dryness == old @dryness
+  claim every index, patch in @patches {
+    spec before = (old @patches)[index]
+    patch.area == max(areas[index], before.area)
+      and patch.relaxed_area == before.relaxed_area
+      and patch.is_torn
+        == (before.is_torn or (patch.area > before.area and patch.is_past(@limit())))
+  }
+
+  limit = @limit()
+  for index, edit patch in @patches { patch.widen(areas[index], limit) }
+}
+
+// One tick of springing back and relaxing.
+pub fn Sheet.rest(edit self) {
+  claim every index, patch in @patches {
+    patch.is_torn == (old @patches)[index].is_torn and patch.area <= (old @patches)[index].area
+  }
+
+  for edit patch in @patches { patch.rest() }
+}
+
+// One tick in the open air.
+pub fn Sheet.dry(edit self) {
+  claim @patches == old @patches
+
+  @dryness = min(@dryness + 1, driest)
+}
+
+pub fn Sheet.oil(edit self) {
+  claim @patches == old @patches and @dryness == 0
+
+  @dryness = 0
+}
+
+// How far out a ring of a wedge reaches, which is as far as the areas inside it need.
+pub fn Sheet.radius(self, wedge: Wedge, ring: Ring = rings - 1) -> F64 {
+  area = @patches[index_of(wedge, 0)..=index_of(wedge, ring)].sum(patch => patch.area)
+  (F64(area) / 100.0 * F64(wedges) / pi).sqrt()
+}
+
+// The greatest strain in any patch that is still whole.
+pub fn Sheet.tension(self) -> Int {
+  var greatest = 0
+  for patch in @patches {
+    if not patch.is_torn { greatest = max(greatest, patch.strain()) }
+  }
+
+  greatest
+}
+
+pub fn Sheet.torn_count(self) -> Int { @patches.count(patch => patch.is_torn) }
+
+// The sheet's average thickness.
+pub fn Sheet.microns(self) -> Int {
+  (@patches.sum(patch => patch.dough / 1_000_000)) / @patches.sum(patch => patch.area)
+}
