@@ -1,0 +1,85 @@
+import ./crease { Heading }
+import ./helpers { thin_sheet, tug }
+import ./sheet { Sheet }
+
+// A new round, which is 46 units in radius, with these folds.
+fn round_with(folds: [(Heading, Int)]) -> Parcel {
+  Parcel(Shape(Sheet(1)), folds.map(((heading, offset)) => Crease { heading, offset }))
+}
+
+fn count_at(parcel: Parcel, x: Int, y: Int) -> Int { parcel.layers_at(Point { x, y }).size }
+
+test "a flap doubles only what it covers" {
+  // The edge at -46 comes over a crease at -20, and lands at 6.
+  parcel = round_with([(:east, -20)])
+  expect [-30, -19, 5, 7, 45, 47].map(x => count_at(parcel, x, 0)) == [0, 2, 2, 1, 1, 0]
+}
+
+test "each fold in half doubles the layers" {
+  expect round_with([]).usual_layers() == 1
+  expect round_with([(:east, 0)]).usual_layers() == 2
+  expect round_with([(:east, 0), (:north, 0)]).usual_layers() == 4
+  expect round_with([(:east, 0), (:north, 0), (:south_east, 0)]).usual_layers() == 8
+}
+
+test "folding in thirds both ways makes nine layers in the middle" {
+  parcel = round_with([(:east, -15), (:west, -15), (:south, -15), (:north, -15)])
+  expect count_at(parcel, 0, 0) == 9
+
+  // A round has no corners. Its 6,650 square units cover the 900 of the parcel about seven times.
+  expect parcel.usual_layers() == 7
+  expect parcel.layer_microns() == 2200
+}
+
+test "the layers are listed from the bottom up, and a flap arrives upside down" {
+  parcel = round_with([(:east, 0), (:south, 0)])
+  expect parcel.layers_at(Point { x: 5, y: 9 }).map(point => (point.x, point.y))
+    == [(5, 9), (-5, 9), (-5, -9), (5, -9)]
+}
+
+test "a hole is a missing layer wherever it is folded to" {
+  var sheet = Sheet(1)
+  while sheet.torn_count() == 0 { tug(edit sheet, 0.0, 200.0, 1) }
+  shape = Shape(sheet)
+  hole = Point.nearest(shape.holes[0].center)
+  crease = Crease { heading: :west, offset: -(hole.x / 2) }
+  expect Parcel(shape, []).layers_at(hole) == []
+  expect Parcel(shape, [crease]).layers_at(crease.mirror(hole)) == [crease.mirror(hole)]
+}
+
+test "a fold that misses the dough, or takes all of it, is refused" {
+  parcel = round_with([])
+  allowed =
+    [-60, -45, -30, 30, 45].map(offset => parcel.can_fold(Crease { heading: :east, offset }))
+  expect allowed == [false, false, true, true, false]
+}
+
+test "a drag puts the crease halfway along it" {
+  expect Crease.between(Vector { x: -90.0, y: 5.0 }, Vector { x: 30.0, y: -8.0 })
+    == Crease { heading: :east, offset: -30 }
+  expect Crease.between(Vector { x: 60.0, y: 60.0 }, Vector { x: -20.0, y: -20.0 })
+    == Crease { heading: :north_west, offset: -40 }
+}
+
+type Offset = Int where -40 <= it <= 40
+
+test "the bounds leave out none of the dough" (
+  first: (Heading, Offset),
+  second: (Heading, Offset),
+) {
+  parcel = round_with([first, second])
+  for degrees in 0..360 by 5 {
+    var point = Point.nearest(Vector.polar(F64(degrees).to_radians(), 44.0))
+    for crease in parcel.creases { point = crease.carry(point) }
+    expect parcel.bounds.left <= point.x <= parcel.bounds.right
+    expect parcel.bounds.top <= point.y <= parcel.bounds.bottom
+  }
+}
+
+test "the bites of a folded sheet add up to the flat sheet" {
+  flat = Parcel(Shape(thin_sheet()), [])
+  folded = flat
+    .folded(Crease { heading: :east, offset: -30 })
+    .folded(Crease { heading: :north, offset: -11 })
+  expect (F64(folded.bites.sum(bite => bite.layers)) / F64(flat.bites.size)).is_near(1.0, 0.03)
+}
