@@ -81,3 +81,14 @@ pub fn origins(creases: [Crease], point: Point) -> List<Point> {
   // A flap is turned upside down as it comes over.
   under + origins(earlier, last.mirror(point)).reversed()
 }
+
+// Whether any of the layers over a point bends round a crease just there.
+pub fn is_on_a_crease(creases: [Crease], point: Point) -> Bool {
+  last = creases.last() else return false
+  if last.depth(point) < 0 {
+    earlier = creases[..creases.size - 1]
+    return is_on_a_crease(earlier, point) or is_on_a_crease(earlier, last.mirror(point))
+  }
+
+  last.depth(point) == 0
+}

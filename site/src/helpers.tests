@@ -1,6 +1,9 @@
 // Ways of handling dough that the tests of several files share.
 import math { tau }
+import ./crease { Crease }
+import ./parcel { Parcel }
 import ./pull { pull, wedge_toward }
+import ./shape { Shape }
 import ./sheet { Sheet }
 import ./ticks
 import ./vector { Vector }
@@ -32,4 +35,16 @@ pub fn thin_sheet(seed: Int = 1) -> Sheet {
   }
 
   sheet
+}
+
+// Folding in half this many times makes 2, 4, 8 and then nearly 16 layers.
+pub fn halved(sheet: Sheet, times: Int) -> Parcel {
+  creases: List<Crease> = [
+    Crease { heading: :east, offset: 0 },
+    Crease { heading: :south, offset: 0 },
+    Crease { heading: :south_west, offset: 0 },
+    Crease { heading: :north, offset: -64 },
+  ]
+
+  Parcel(Shape(sheet), creases[..times])
 }

@@ -1,6 +1,6 @@
 // A parcel is a sheet and the folds that have been made in it. The third rule of the stall is kept
 // here: the layers at a point are the thicknesses of sheet that have been folded over it.
-import ./crease { Crease, Point, landing, origins }
+import ./crease { Crease, Point, is_on_a_crease, landing, origins }
 import ./shape { Shape }
 import ./vector { Vector }
 
@@ -53,7 +53,9 @@ pub fn Parcel.new(take shape: Shape, take creases: List<Crease>) -> Parcel {
     for x in bounds.left..=bounds.right by bite_spacing {
       at = Point { x, y }
       layers = layers_at(shape, creases, at)
-      if layers.is_empty() { continue }
+
+      // A crease has no width, so it mustn't stand for a whole row of bites with half the layers.
+      if layers.is_empty() or is_on_a_crease(creases, at) { continue }
       microns = layers.sum(origin => microns_at(shape, origin))
       bites.push(Bite { at, layers: layers.size, microns })
     }

@@ -1,0 +1,44 @@
+import ./helpers { halved, thin_sheet }
+import ./sheet { Sheet }
+
+// Twelve seconds on each side is golden.
+fn golden(sheet: Sheet, folds: Int) -> Bread {
+  Bread { parcel: halved(sheet, folds), back: 600, face: 600 }
+}
+
+test "eight thin, golden layers are a perfect roti canai" {
+  verdict = judge(:canai, golden(thin_sheet(), 3))
+  expect verdict.right_share >= 85 and verdict.stars == 5 and verdict.pay == 200
+}
+
+test "the same bread disappoints someone who ordered other layers" {
+  verdict = judge(:berlapis, golden(thin_sheet(), 3))
+  expect verdict.right_share == 0 and verdict.stars == 1 and verdict.pay == 60
+}
+
+test "folding a round that was never stretched gets the layers, but they are doughy" {
+  verdict = judge(:canai, golden(Sheet(1), 3))
+  expect verdict.layer_stars == 5 and verdict.lost_to_thickness == 4 and verdict.stars == 1
+}
+
+test "the wrong shade on either side costs a star, and so does dry dough" {
+  good = golden(thin_sheet(), 3)
+  expect judge(:canai, Bread { ..good, face: 449 }).stars == 4
+  expect judge(:canai, Bread { ..good, back: 750 }).stars == 4
+  expect judge(:canai, Bread { ..good, back: 450, face: 749 }).stars == 5
+  expect judge(:canai, Bread { ..good, dryness: too_dry }).stars == 4
+  expect judge(:canai, Bread { ..good, dryness: too_dry, face: 449 }).pay == 120
+}
+
+test "only the side that is down browns" {
+  var bread = Bread { parcel: halved(Sheet(1), 0) }
+  for _ in 0..500 { bread.fry() }
+  expect (shade_of(bread.back), shade_of(bread.face)) == (:golden, :raw)
+  expect judge(:canai, bread).stars == 0
+  bread.is_flipped = true
+  for _ in 0..2000 { bread.fry() }
+  expect (shade_of(bread.top_side()), shade_of(bread.underside())) == (:golden, :burnt)
+}
+
+expect [450, 451, 700, 701, 1200, 1201].map(thickness_penalty) == [0, 1, 1, 2, 2, 4]
+expect ringgit(0) == "RM 0.00" and ringgit(1205) == "RM 12.05"
