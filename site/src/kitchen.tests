@@ -1,0 +1,87 @@
+import ./helpers { thin_sheet }
+
+const in_half = Crease { heading: :east, offset: 0 }
+
+fn with_dough() -> Kitchen {
+  var kitchen = Kitchen(1)
+  kitchen.add_dough(0)
+  kitchen
+}
+
+fn Kitchen.piece(self, place: Place) -> Piece { @places[place] else panic("the place is empty") }
+
+fn Kitchen.wait(edit self, ticks: Int, hold: Hold? = none) {
+  for _ in 0..ticks { @tick(hold) }
+}
+
+test "the boards fill up in order, and then there is no room" {
+  var kitchen = Kitchen(1)
+  for place in 0..4 {
+    expect kitchen.free_board() == place
+    kitchen.add_dough(place)
+  }
+
+  expect kitchen.free_board() fails Refusal.no_board
+  expect kitchen.add_dough(2) fails Refusal.taken
+  expect kitchen.move(0, 1) fails Refusal.taken
+}
+
+test "one sheet rests and dries while another is pulled" {
+  var kitchen = with_dough()
+  kitchen.add_dough(1)
+  kitchen.wait(20, hold: Hold { place: 0, pulling_to: Vector { x: 80.0 } })
+  expect kitchen.piece(0).unfried_sheet().tension() > 60
+  expect kitchen.piece(1).unfried_sheet().tension() == 0
+
+  kitchen.wait(450, hold: Hold { place: 1, pulling_to: Vector { x: 80.0 } })
+  expect kitchen.piece(0).unfried_sheet().tension() == 0
+  expect kitchen.piece(1).unfried_sheet().tension() > 60
+  expect kitchen.piece(0).unfried_sheet().dryness == 470
+  kitchen.oil(0)
+  expect [0, 1].map(place => kitchen.piece(place).unfried_sheet().dryness) == [0, 470]
+}
+
+test "unfolding undoes one fold at a time, back to a sheet that can be pulled" {
+  var kitchen = with_dough()
+  kitchen.fold(0, in_half)
+  kitchen.fold(0, Crease { heading: :south, offset: 0 })
+  kitchen.unfold(0)
+  expect kitchen.piece(0).parcel().creases == [in_half]
+  kitchen.unfold(0)
+  expect kitchen.piece(0).stage is :flat(_)
+  expect kitchen.unfold(0) fails Refusal.not_folded
+}
+
+test "a sheet takes five folds, and each has to catch some dough" {
+  var kitchen = with_dough()
+  expect kitchen.fold(0, Crease { heading: :east, offset: -50 }) fails Refusal.missed_fold
+  for offset in [-34, -24, -14, -4, 6] { kitchen.fold(0, Crease { heading: :east, offset }) }
+  expect kitchen.fold(0, Crease { heading: :south, offset: 0 }) fails Refusal.too_many_folds
+}
+
+test "a wide sheet has to be folded to fit the griddle" {
+  var kitchen = Kitchen(1)
+  kitchen.places[0] = Piece { id: 0, stage: :flat(thin_sheet()) }
+  expect kitchen.move(0, 4) fails Refusal.too_wide
+  kitchen.fold(0, in_half)
+  expect kitchen.move(0, 4) fails Refusal.too_wide
+  kitchen.fold(0, Crease { heading: :south, offset: 0 })
+  kitchen.wait(7)
+  kitchen.move(0, 4)
+  expect kitchen.places[0] is none and kitchen.bread_at(4).parcel.usual_layers() == 4
+  expect kitchen.bread_at(4).dryness == 7
+}
+
+test "a bread fries only while it lies on the griddle, and can't be worked again" {
+  var kitchen = with_dough()
+  kitchen.move(0, 4)
+  kitchen.wait(100)
+  kitchen.wait(50, hold: Hold { place: 4 })
+  kitchen.flip(4)
+  kitchen.wait(30)
+  kitchen.move(4, 2)
+  kitchen.wait(500)
+  expect (kitchen.bread_at(2).back, kitchen.bread_at(2).face) == (100, 30)
+  expect kitchen.fold(2, in_half) fails Refusal.already_fried
+  expect kitchen.oil(2) fails Refusal.already_fried
+}
