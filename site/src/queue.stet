@@ -1,0 +1,100 @@
+// The customers' side of the stall: who arrives when, and how long they will wait.
+import random
+import ./ticks
+import ./verdict { Dish }
+
+pub const seat_count = 4
+pub type Seat = Int where 0 <= it < seat_count
+
+// In practice, nobody is in a hurry, and there is always one more customer.
+pub type Mode = practice | rush
+
+pub type Regular = aminah | lim | kumar | siti | raju | mei | hafiz | devi | wong | zul
+
+pub table name_of(regular: Regular) -> Str {
+  :aminah => "Makcik Aminah"
+  :lim    => "Uncle Lim"
+  :kumar  => "Kumar"
+  :siti   => "Siti"
+  :raju   => "Uncle Raju"
+  :mei    => "Mei Ling"
+  :hafiz  => "Hafiz"
+  :devi   => "Aunty Devi"
+  :wong   => "Aunty Wong"
+  :zul    => "Pakcik Zul"
+}
+
+pub const patience = 120 * ticks.per_second
+pub data Customer { who: Regular, dish: Dish, patience_left: Int = patience }
+
+// The seconds before each customer of the rush. They come faster than one sheet at a time can feed.
+const gaps = [0, 12, 26, 26, 24, 22, 22, 20, 18, 16]
+pub const morning_size = 10
+
+// The orders begin with the easiest, and the rest are shuffled.
+const first_dishes: List<Dish> = [:lembut, :canai]
+
+const later_dishes: List<Dish> = [
+  :canai, :canai, :lembut, :garing, :garing, :berlapis, :berlapis, :canai,
+]
+
+pub type Queue {
+  pub readonly mode: Mode,
+  pub readonly seats: List<Customer?>,
+  pub readonly arrived: Int = 0,
+  pub readonly gave_up: Int = 0,
+  lineup: List<Customer>,
+  since_arrival: Int = 0,
+}
+  claim @seats.size == seat_count
+
+pub fn Queue.new(mode: Mode, seed: Int) -> Queue {
+  claim result.arrived == 0 and result.gave_up == 0 and result.waiting() == 0
+
+  var rng = random.new(seed)
+  var regulars = Regular.all.map(who => who)
+  var dishes = copy later_dishes
+  rng.shuffle(edit regulars)
+  rng.shuffle(edit dishes)
+  dishes = first_dishes + dishes
+  lineup = List.filled_by(morning_size, i => Customer { who: regulars[i], dish: dishes[i] })
+  Queue { mode, seats: List.filled(seat_count, none), lineup }
+}
+
+pub fn Queue.waiting(self) -> Int { @seats.count(seat => seat is not none) }
+
+pub fn Queue.is_over(self) -> Bool {
+  @mode == :rush and @arrived == morning_size and @waiting() == 0
+}
+
+pub fn Queue.send_off(edit self, seat: Seat) { @seats[seat] = none }
+
+pub fn Queue.tick(edit self) {
+  if @mode == :rush { @wear_patience() }
+  @since_arrival += 1
+  if not @is_someone_due() { return }
+  seat = @seats.find_where(customer => customer is none) else return
+  @seats[seat] = @lineup[@arrived % morning_size]
+  @arrived += 1
+  @since_arrival = 0
+}
+
+fn Queue.wear_patience(edit self) {
+  for seat in 0..seat_count {
+    edit customer = @seats[seat] else continue
+    customer.patience_left -= 1
+    if customer.patience_left <= 0 {
+      @seats[seat] = none
+      @gave_up += 1
+    }
+  }
+}
+
+// A cook who has served everyone isn't left idle.
+fn Queue.is_someone_due(self) -> Bool {
+  match @mode {
+    :practice => @waiting() < if @arrived == @waiting() { 1 } else { 3 }
+    :rush => @arrived < morning_size
+      and (@waiting() == 0 or @since_arrival >= gaps[@arrived] * ticks.per_second)
+  }
+}

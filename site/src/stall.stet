@@ -1,0 +1,45 @@
+// A morning at the stall, in which the kitchen feeds the queue.
+import ./bread { Bread }
+import ./kitchen { Hold, Kitchen, Place, Refusal }
+import ./queue { Customer, Mode, Queue, Seat }
+import ./verdict { Verdict, judge }
+
+pub data Serving { customer: Customer, bread: Bread, verdict: Verdict }
+
+pub type Stall {
+  pub kitchen: Kitchen,
+  pub readonly queue: Queue,
+  pub readonly servings: List<Serving> = [],
+}
+  // Everyone who has come is waiting, has been served once, or has given up.
+  claim @queue.arrived == @queue.waiting() + @servings.size + @queue.gave_up
+  // Each verdict is that of the bread that was served, against the order of whoever got it.
+  claim every serving in @servings {
+    serving.verdict == judge(serving.customer.dish, serving.bread)
+  }
+
+pub fn Stall.new(mode: Mode, seed: Int) -> Stall {
+  Stall { kitchen: Kitchen(seed), queue: Queue(mode, seed) }
+}
+
+pub fn Stall.tick(edit self, hold: Hold?) {
+  @kitchen.tick(hold)
+  @queue.tick()
+}
+
+pub fn Stall.serve(edit self, place: Place, seat: Seat) {
+  claim if fails { identical(self, old self) }
+
+  // A bread is sold only once.
+  claim if succeeds {
+    @kitchen.places[place] is none and @servings.size == old @servings.size + 1
+  }
+
+  bread = @kitchen.bread_at(place)
+  customer = copy @queue.seats[seat] else fail Refusal.no_customer
+  @servings.push(Serving { customer, bread, verdict: judge(customer.dish, bread) })
+  @kitchen.clear(place)
+  @queue.send_off(seat)
+}
+
+pub fn Stall.takings(self) -> Int { @servings.sum(serving => serving.verdict.pay) }

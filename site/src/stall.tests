@@ -1,0 +1,70 @@
+import ./crease { Crease }
+import ./queue { morning_size }
+import ./ticks
+
+fn Stall.wait(edit self, seconds: Int) {
+  for _ in 0..seconds * ticks.per_second { @tick(none) }
+}
+
+// Leaves a pale bread of four thick layers on the griddle, in place 4.
+fn Stall.cook(edit self) {
+  @kitchen.add_dough(0)
+  @kitchen.fold(0, Crease { heading: :east, offset: 0 })
+  @kitchen.fold(0, Crease { heading: :south, offset: 0 })
+  @kitchen.move(0, 4)
+  @wait(5)
+  @kitchen.flip(4)
+  @wait(5)
+}
+
+test "orders stack up, and a customer gives up after two minutes" {
+  var stall = Stall(:rush, 1)
+  stall.wait(1)
+  expect stall.queue.waiting() == 1
+  stall.wait(12)
+  expect stall.queue.waiting() == 2
+  stall.wait(107)
+  expect stall.queue.waiting() == 4 and stall.queue.gave_up == 0
+  stall.wait(1)
+  expect stall.queue.gave_up == 1 and stall.queue.arrived == 5
+}
+
+test "a morning in which nobody is served still ends" (seed: u8) {
+  var stall = Stall(:rush, seed)
+  stall.wait(300)
+  expect not stall.queue.is_over()
+  stall.wait(90)
+  expect stall.queue.is_over() and stall.queue.gave_up == morning_size and stall.takings() == 0
+}
+
+test "serving sells the bread to that customer, once" {
+  var stall = Stall(:rush, 1)
+  stall.cook()
+  expect stall.serve(4, 3) fails Refusal.no_customer
+  stall.serve(4, 0)
+
+  // The first order is a roti lembut at RM 1.50, and this doughy one gets one star in five.
+  expect stall.takings() == 30 and stall.queue.seats[0] is none
+  stall.wait(1)
+  expect stall.serve(4, 0) fails Refusal.empty
+}
+
+test "raw dough can't be served" {
+  var stall = Stall(:rush, 1)
+  stall.kitchen.add_dough(0)
+  stall.wait(1)
+  expect stall.serve(0, 0) fails Refusal.not_fried
+}
+
+test "practice begins with one customer who never leaves, and never runs out of them" {
+  var stall = Stall(:practice, 1)
+  stall.wait(200)
+  expect stall.queue.waiting() == 1 and stall.queue.gave_up == 0
+  for _ in 0..morning_size + 2 {
+    stall.cook()
+    stall.serve(4, 0)
+  }
+
+  stall.wait(1)
+  expect stall.queue.waiting() == 3 and not stall.queue.is_over()
+}
