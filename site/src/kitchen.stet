@@ -70,7 +70,7 @@ pub fn Kitchen.add_dough(edit self, place: Place) {
   require place < board_count
 
   if @places[place] is not none { fail Refusal.taken }
-  @places[place] = Piece { id: @next_id, stage: :flat(Sheet(@next_id)) }
+  @places[place] = Piece { id: @next_id, stage: :flat(Sheet(@next_id, wobble: 0.05)) }
   @next_id += 1
 }
 

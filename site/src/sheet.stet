@@ -33,11 +33,23 @@ pub type Sheet {
   // Whatever is done to a sheet, each patch has just the dough that it began with.
   claim every index, patch in @patches { patch.dough == portion(index) }
 
-pub fn Sheet.new(seed: Int) -> Sheet {
+// With no wobble the round is a true circle. With some, it looks patted out by hand.
+pub fn Sheet.new(seed: Int, wobble: F64 = 0.0) -> Sheet {
   claim every patch in result.patches { not patch.is_torn }
 
-  patches = List.filled_by(patch_count, index => Patch(portion(index), first_area(index)))
+  patches = List.filled_by(patch_count, index => {
+    area = F64(first_area(index)) * (1.0 + wobble * waviness(index / rings, seed))
+    Patch(portion(index), area.to_int_clamped(smallest_area, largest_area))
+  })
+
   Sheet { patches, softness: knead(seed) }
+}
+
+fn waviness(wedge: Int, seed: Int) -> F64 {
+  (angle, phase) = (F64(wedge) * tau / F64(wedges), F64(seed))
+  (2.0 * angle + phase).sin()
+    + 0.8 * (3.0 * angle + 2.3 * phase).sin()
+    + 0.6 * (5.0 * angle + 4.1 * phase).sin()
 }
 
 // A few slow waves round the sheet make its soft and firm parts. The rim is firmest, which is why
