@@ -24,7 +24,7 @@ pub fn Bounds.center(self) -> Vector {
 
 // The layers over a point from the bottom up, each as the point of the flat sheet that it came
 // from.
-pub fn layers_at(shape: Shape, creases: [Crease], point: Point) -> List<Point> {
+pub fn layers_over(shape: Shape, creases: [Crease], point: Point) -> List<Point> {
   // There is one layer for each bit of dough that the folds bring here, and there are no others.
   claim every origin: Point {
     spec lands_here = landing(creases, (origin.x, origin.y)) == (point.x, point.y)
@@ -42,7 +42,7 @@ pub type Parcel {
   pub readonly bites: List<Bite>,
 }
   // What a customer bites is what was folded.
-  claim every bite in @bites { bite.layers == layers_at(@shape, @creases, bite.at).size }
+  claim every bite in @bites { bite.layers == layers_over(@shape, @creases, bite.at).size }
 
 pub fn Parcel.new(take shape: Shape, take creases: List<Crease>) -> Parcel {
   claim result.creases == creases
@@ -52,7 +52,7 @@ pub fn Parcel.new(take shape: Shape, take creases: List<Crease>) -> Parcel {
   for y in bounds.top..=bounds.bottom by bite_spacing {
     for x in bounds.left..=bounds.right by bite_spacing {
       at = Point { x, y }
-      layers = layers_at(shape, creases, at)
+      layers = layers_over(shape, creases, at)
 
       // A crease has no width, so it mustn't stand for a whole row of bites with half the layers.
       if layers.is_empty() or is_on_a_crease(creases, at) { continue }
@@ -91,7 +91,7 @@ fn bounds_of(shape: Shape, creases: [Crease]) -> Bounds {
   }
 }
 
-pub fn Parcel.layers_at(self, point: Point) -> List<Point> { layers_at(@shape, @creases, point) }
+pub fn Parcel.layers_at(self, point: Point) -> List<Point> { layers_over(@shape, @creases, point) }
 
 // A fold needs more than a sliver of dough on each side of its crease.
 pub fn Parcel.can_fold(self, crease: Crease) -> Bool {

@@ -1,0 +1,119 @@
+// Works out what a press, a drag and a release on the stage mean.
+import ./crease { Crease, Point }
+import ./kitchen { Hold, Kitchen, Piece, Place, is_on_griddle }
+import ./layout { Layout, Target, board_radius }
+import ./moves { Move }
+import ./parcel { Parcel }
+import ./pull { wedge_toward }
+import ./sheet { Sheet }
+import ./vector { Vector }
+
+// A press that moves less than this is a tap.
+const tap_distance = 9.0
+
+// Dough slips from the fingers once a pull has torn this many patches.
+const slipping_tears = 4
+
+pub type Gesture =
+  | pressing(Target)
+  | pulling(Place, torn_before: Int)
+  | folding(Place)
+  | carrying(Place)
+  | bringing_dough
+  | bringing_oil
+  | idle
+
+// Both positions are on the stage.
+pub data Hand { gesture: Gesture, start: Vector, position: Vector }
+
+pub fn Hand.press(layout: Layout, position: Vector) -> Hand? {
+  Hand { gesture: :pressing(try layout.target_at(position)), start: position, position }
+}
+
+pub fn Hand.move(edit self, layout: Layout, kitchen: Kitchen, position: Vector) {
+  @position = position
+  if @gesture is :pressing(target) and (position - @start).length() >= tap_distance {
+    @gesture = match target {
+      :place(place) => @drag_of_piece(layout, kitchen, place)
+      :dough_tub => :bringing_dough
+      :oil_bowl => :bringing_oil
+      :bin | :seat(_) => :idle
+    }
+  }
+
+  // A fold that leaves its board was the start of a carry all along.
+  if @gesture is :folding(place)
+      and (position - layout.places[place]).length() > board_radius + 12.0 {
+    @gesture = :carrying(place)
+  }
+}
+
+// An edge is stretched by dragging it outward, and folded by dragging it inward. Any other drag
+// picks the piece up.
+fn Hand.drag_of_piece(self, layout: Layout, kitchen: Kitchen, place: Place) -> Gesture {
+  piece = kitchen.places[place] else return :idle
+  grip = @start - layout.places[place]
+  step = @position - @start
+  match piece.stage {
+    :flat(sheet) => {
+      if grip.length() < 0.5 * sheet.radius(wedge_toward(grip)) { return :carrying(place) }
+      is_inward = step.along(grip) < -0.5 * step.length() * grip.length()
+      if is_inward { :folding(place) } else { :pulling(place, torn_before: sheet.torn_count()) }
+    }
+    :folded(_, parcel) => {
+      // An edge has bare board just behind it.
+      is_edge = parcel.layers_at(Point.nearest(grip - step * (26.0 / step.length()))).is_empty()
+      is_inward = step.along(parcel.bounds.center() - grip) > 0.0
+      if is_edge and is_inward { :folding(place) } else { :carrying(place) }
+    }
+    :fried(_) => :carrying(place)
+  }
+}
+
+// Call this after each tick, so that one slip of the hand makes a hole and not a ruin.
+pub fn Hand.feel(edit self, kitchen: Kitchen) {
+  :pulling(place, torn_before) = @gesture else return
+  if kitchen.places[place]?.stage is some(:flat(sheet))
+      and sheet.torn_count() >= torn_before + slipping_tears {
+    @gesture = :idle
+  }
+}
+
+pub fn Hand.hold(self, layout: Layout) -> Hold? {
+  match @gesture {
+    :pulling(place, _) => Hold { place, pulling_to: @position - layout.places[place] }
+    :carrying(place) => Hold { place }
+    else => none
+  }
+}
+
+// The fold that letting go now would make.
+pub fn Hand.crease(self, layout: Layout) -> (Place, Crease)? {
+  :folding(place) = @gesture else return none
+  if (@position - @start).length() < 2.0 * tap_distance { return none }
+  center = layout.places[place]
+  (place, Crease.between(@start - center, @position - center))
+}
+
+// What letting go now would do.
+pub fn Hand.release(self, layout: Layout, kitchen: Kitchen) -> Move? {
+  if @crease(layout) is some((place, crease)) { return :fold(place, crease) }
+  match (@gesture, try layout.target_at(@position)) {
+    (:pressing(:dough_tub), _) => :take_dough
+    (:pressing(:place(place)), _) => tap(kitchen, place)
+    (:bringing_dough, :place(place)) if not is_on_griddle(place) => :put_dough(place)
+    (:bringing_oil, :place(place)) => :oil(place)
+    (:carrying(from), :place(to)) => :carry(from, to)
+    (:carrying(place), :seat(seat)) => :serve(place, seat)
+    (:carrying(place), :bin) => :discard(place)
+    else => none
+  }
+}
+
+fn tap(kitchen: Kitchen, place: Place) -> Move? {
+  match kitchen.places[place]?.stage {
+    none if not is_on_griddle(place) => :put_dough(place)
+    some(:fried(_)) => :flip(place)
+    else => none
+  }
+}

@@ -1,0 +1,81 @@
+import ./layout { tall, wide }
+
+// There is a new round on the first board, and a bread in the first place on the griddle.
+fn busy_kitchen() -> Kitchen {
+  var kitchen = Kitchen(1)
+  kitchen.add_dough(0)
+  kitchen.move(0, 4)
+  kitchen.add_dough(0)
+  kitchen
+}
+
+fn drag(kitchen: Kitchen, from: Vector, to: Vector, layout: Layout = wide) -> Hand {
+  var hand = Hand.press(layout, from) else panic("there is nothing there to press")
+  for step in 1..=40 {
+    hand.move(layout, kitchen, from + (to - from) * (F64(step) / 40.0))
+  }
+
+  hand
+}
+
+fn outcome(from: Vector, to: Vector, layout: Layout = wide) -> Move? {
+  drag(busy_kitchen(), from, to, layout: layout).release(layout, busy_kitchen())
+}
+
+fn on_board(x: F64, y: F64) -> Vector { wide.places[0] + Vector { x, y } }
+
+test "an edge that is dragged outward is pulled, even beyond its board" {
+  hand = drag(busy_kitchen(), on_board(40, 0), on_board(300, 0))
+  expect hand.hold(wide) == Hold { place: 0, pulling_to: Vector { x: 300.0 } }
+  expect hand.release(wide, busy_kitchen()) is none
+}
+
+test "an edge that is dragged inward is folded, unless it is brought back" {
+  expect outcome(on_board(0, -46), on_board(3, 26))
+    == :fold(0, Crease { heading: :south, offset: -10 })
+  var hand = drag(busy_kitchen(), on_board(0, -46), on_board(3, 26))
+  hand.move(wide, busy_kitchen(), on_board(2, -44))
+  expect hand.release(wide, busy_kitchen()) is none
+}
+
+test "a folded piece folds by its edge, and is carried by its middle or off its board" {
+  var kitchen = busy_kitchen()
+  kitchen.fold(0, Crease { heading: :east, offset: 0 })
+  expect drag(kitchen, on_board(10, 40), on_board(10, -40)).gesture == :folding(0)
+  expect drag(kitchen, on_board(20, 5), on_board(20, -40)).gesture == :carrying(0)
+  expect drag(kitchen, on_board(2, 0), wide.places[5]).release(wide, kitchen) == :carry(0, 5)
+}
+
+test "each tap and carry means the same in both layouts" {
+  for layout in [wide, tall] {
+    places = layout.places
+    last_seat = Vector { x: layout.width - 20.0, y: 100.0 }
+    expect outcome(places[1], places[1], layout: layout) == :put_dough(1)
+    expect outcome(places[4], places[4], layout: layout) == :flip(4)
+    expect outcome(layout.dough_tub, layout.dough_tub, layout: layout) == :take_dough
+    expect outcome(layout.dough_tub, places[3], layout: layout) == :put_dough(3)
+    expect outcome(layout.oil_bowl, places[0], layout: layout) == :oil(0)
+    expect outcome(places[0], places[5], layout: layout) == :carry(0, 5)
+    expect outcome(places[0], layout.bin, layout: layout) == :discard(0)
+    expect outcome(places[4], last_seat, layout: layout) == :serve(4, 3)
+  }
+}
+
+test "a drop in a senseless place does nothing" {
+  expect outcome(wide.places[5], wide.places[5]) is none
+  expect outcome(wide.dough_tub, wide.places[5]) is none
+  expect outcome(wide.places[4], Vector { x: 600.0, y: -30.0 }) is none
+  expect outcome(wide.places[1], wide.bin) is none
+}
+
+test "dough slips from the hand soon after it tears" {
+  var kitchen = busy_kitchen()
+  var hand = drag(kitchen, on_board(40, 0), on_board(300, 0))
+  for _ in 0..200 {
+    kitchen.tick(hand.hold(wide))
+    hand.feel(kitchen)
+  }
+
+  expect hand.gesture == :idle
+  expect kitchen.places[0]?.stage is some(:flat(sheet)) and 4 <= sheet.torn_count() <= 12
+}
