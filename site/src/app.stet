@@ -1,33 +1,14 @@
-import browser
-import ./layout
-import ./paint { pen_of }
-import ./scene { draw_scene }
-import ./scenery { draw_scenery }
-import ./showpiece
-import ./sprites { Sprites }
-
-var stall = showpiece.stall()
-
-fn paint(canvas: HTMLCanvasElement) {
-  var sprites = Sprites()
-  draw_scene(pen_of(canvas), edit sprites, layout.wide, @stall)
-}
+// Let the Dough Rest: a game about running a roti canai stall.
+import ./game
+import ./stage { Stage }
 
 view Page() {
-  <main>
-    <div class="stage">
-      <canvas
-        width="1920"
-        height="1215"
-        on.mount={draw_scenery(pen_of(element), layout.wide)}
-      ></canvas>
-      <canvas
-        width="1920"
-        height="1215"
-        role="img"
-        aria-label="The stall"
-        on.mount={paint(element)}
-      ></canvas>
-    </div>
+  <main class="dark">
+    <header>
+      <h1>"Let the Dough Rest"</h1>
+      <button on.click={game.open_stall(:practice)}>"Practice"</button>
+    </header>
+    <div class="room"><Stage/></div>
+    <footer><p role="status">{game.notice else ""}</p></footer>
   </main>
 }

@@ -1,6 +1,51 @@
-import test_tabs { open_tab, role }
+import test_tabs { TestColor, css, open_tab, role, wait }
+import ./cook { Cook, stage, start }
 
-test "the stall is drawn" with test_tabs {
-  tab = open_tab("/")
-  expect tab.is_visible(role(:img, "The stall"))
+with test_tabs
+
+// How opaque the moving picture is at a point, from 0 to 255. The scenery is on another canvas.
+fn Cook.opacity(self, place: Int, x: F64, y: F64) -> Int {
+  at = @on_screen(@on(place, x: x, y: y))
+  @tab.color_at(stage(), at.x, at.y).a
+}
+
+test "a pulled side gets wider and clearer, and the sheet is tense until it has rested" {
+  cook = start("Practice")
+  expect cook.label(0) == "Tap for dough"
+  cook.tap(cook.on(0))
+  wait(200ms)
+  expect cook.label(0) == "Ready to pull · 2.20 mm"
+  expect cook.opacity(0, 55, 0) == 0 and cook.opacity(0, 25, 0) > 245
+
+  cook.drag(cook.on(0, x: 44), cook.on(0, x: 80), hold: 500ms)
+  wait(1s)
+  expect cook.label(0).starts_with("Tense · 1.")
+  expect cook.opacity(0, 55, 0) > 200 and cook.opacity(0, -55, 0) == 0
+  expect cook.opacity(0, 25, 0) < cook.opacity(0, -25, 0) - 8
+  wait(7s)
+  expect cook.label(0).starts_with("Ready to pull · 1.")
+}
+
+test "three rounds with rests make a sheet that can be seen through" {
+  cook = start("Practice")
+  cook.tap(cook.layout.dough_tub)
+  for round in 0..3 {
+    cook.go_round(0, round)
+    wait(7s)
+  }
+
+  // Each round widens the sheet by about 75%, and 2.2 mm divided three times by 1.75 is 0.41 mm.
+  expect cook.label(0).starts_with("Thin enough · 0.4")
+  expect 90 < cook.opacity(0, -60, 60) < 170
+}
+
+test "a sheet that is left out dries, and oil revives it" {
+  cook = start("Practice")
+  cook.tap(cook.on(2))
+  wait(30s)
+  expect cook.label(2) == "Ready to pull · 2.20 mm"
+  wait(1s)
+  expect cook.label(2) == "Needs oil · 2.20 mm"
+  cook.drag(cook.layout.oil_bowl, cook.on(2))
+  expect cook.label(2) == "Ready to pull · 2.20 mm"
 }

@@ -16,7 +16,7 @@ pub fn Dish.accepts(self, layers: Int) -> Bool { @fewest <= layers <= @most }
 pub fn ringgit(sen: Int) -> Text { "RM {sen / 100}.{(sen % 100).zero_pad(2)}" }
 
 // A layer is thin enough at this many microns, and doughy above it.
-pub const thin_enough = 450
+pub const thin_enough = 500
 
 // Dough is leathery if it is this dry when it is fried.
 pub const too_dry = driest * 7 / 10
@@ -86,7 +86,7 @@ pub fn share_accepted(dish: Dish, bites: [Bite]) -> Int {
 fn thickness_penalty(microns: Int) -> Stars {
   if microns <= thin_enough {
     0
-  } else if microns <= 700 {
+  } else if microns <= 750 {
     1
   } else if microns <= 1200 {
     2

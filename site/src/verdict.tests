@@ -40,5 +40,5 @@ test "only the side that is down browns" {
   expect (shade_of(bread.top_side()), shade_of(bread.underside())) == (:golden, :burnt)
 }
 
-expect [450, 451, 700, 701, 1200, 1201].map(thickness_penalty) == [0, 1, 1, 2, 2, 4]
+expect [500, 501, 750, 751, 1200, 1201].map(thickness_penalty) == [0, 1, 1, 2, 2, 4]
 expect ringgit(0) == "RM 0.00" and ringgit(1205) == "RM 12.05"

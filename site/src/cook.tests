@@ -1,0 +1,62 @@
+// A cook for the page tests, who works in the stage's own units.
+import math { tau }
+import test_tabs { BrowserTab, css, open_blank_tab, role, wait }
+import ./layout { Layout, wide }
+import ./vector { Vector }
+
+pub data Cook { tab: BrowserTab, layout: Layout }
+
+pub fn stage() -> Text { role(:img, "The stall") }
+
+pub fn start(mode: Str) -> Cook {
+  tab = open_blank_tab()
+  tab.resize(1280, 800)
+  tab.set_frame_rate(5)
+  tab.visit("/")
+  tab.click(mode)
+  wait(300ms)
+  Cook { tab, layout: wide }
+}
+
+pub fn Cook.on(self, place: Int, x: F64 = 0.0, y: F64 = 0.0) -> Vector {
+  @layout.places[place] + Vector { x, y }
+}
+
+pub fn Cook.on_screen(self, position: Vector) -> Vector {
+  position * (@tab.bounding_box(stage()).width / @layout.width)
+}
+
+pub fn Cook.point(self, position: Vector) {
+  at = @on_screen(position)
+  @tab.point_at(stage(), at.x, at.y)
+}
+
+pub fn Cook.tap(self, position: Vector) {
+  @point(position)
+  @tab.pointer_down()
+  @tab.pointer_up()
+}
+
+// Presses and drags, but doesn't let go.
+pub fn Cook.grab(self, from: Vector, to: Vector) {
+  @point(from)
+  @tab.pointer_down()
+  @point(to)
+}
+
+pub fn Cook.drag(self, from: Vector, to: Vector, hold: Duration = 0s) {
+  @grab(from, to)
+  wait(hold)
+  @tab.pointer_up()
+}
+
+// Pulls five sides of a sheet whose radius is about this, after 0, 1 or 2 earlier rounds.
+pub fn Cook.go_round(self, place: Int, round: Int) {
+  radius = [46.0, 62.0, 84.0][round]
+  for side in 0..5 {
+    toward = Vector.polar((F64(side) + F64(round) / 2.0) * tau / 5.0, 1.0)
+    @drag(@on(place) + toward * radius, @on(place) + toward * (radius * 1.45 + 22.0), hold: 400ms)
+  }
+}
+
+pub fn Cook.label(self, place: Int) -> Text { @tab.texts(css("#place-{place}")).join("") }

@@ -1,0 +1,105 @@
+// The page's state, and the clock that drives it.
+import ./hand { Hand }
+import ./kitchen { Place }
+import ./layout { tall, wide }
+import ./moves { Move }
+import ./queue { Mode }
+import ./showpiece
+import ./stall { Stall }
+import ./ticks
+import ./vector { Vector }
+
+pub type Phase = welcome | cooking
+
+pub var phase = Phase.welcome
+pub var stall = showpiece.stall()
+pub var hand: Hand? = none
+
+// Why the last move was refused. It shows for a few seconds.
+pub var notice: Text? = none
+
+pub var window_size = Window.size()
+pub live layout = if @window_size.0 < @window_size.1 * 4 / 5 { tall } else { wide }
+
+// The cook has one hand, so other fingers are ignored while this one is down.
+var pointer_id = 0
+
+task follow_window {
+  loop {
+    await Window.wait_for(["resize"])
+    @window_size = Window.size()
+    let_go()
+  }
+}
+
+task keep_time {
+  run while @phase == :cooking
+
+  var last_frame = await Window.next_frame(), owed = 0.0
+  loop {
+    now = await Window.next_frame()
+
+    // A hidden tab gets no frames, so a long gap counts as a short one.
+    owed += min(now - last_frame, 250.0)
+    last_frame = now
+    while owed >= F64(ticks.milliseconds) {
+      owed -= F64(ticks.milliseconds)
+      tick()
+    }
+  }
+}
+
+fn tick() {
+  @stall.tick(@hand?.hold(@layout))
+  if edit @hand is some(hand) { hand.feel(@stall.kitchen) }
+}
+
+pub fn open_stall(mode: Mode) {
+  @stall = Stall(mode, Random.below(1_000_000))
+  @phase = :cooking
+}
+
+pub fn play(move: Move) {
+  _ = moves.play(edit @stall, move) catch refusal {
+    show_notice(refusal.message)
+    return
+  }
+
+  @notice = none
+}
+
+action show_notice(message: Text) {
+  restart if running
+
+  @notice = message
+  await sleep(4s)
+  @notice = none
+}
+
+fn position_of(event: PointerEvent) -> Vector {
+  Vector { x: event.x, y: event.y } * (@layout.width / event.width)
+}
+
+pub fn press(event: PointerEvent) {
+  if @phase != :cooking or event.button != 0 { return }
+  if @hand is not none and event.id != @pointer_id { return }
+  @pointer_id = event.id
+  @hand = Hand.press(@layout, position_of(event))
+}
+
+pub fn drag(event: PointerEvent) {
+  if event.id != @pointer_id { return }
+  position = position_of(event)
+  if edit @hand is some(hand) { hand.move(@layout, @stall.kitchen, position) }
+}
+
+pub fn release(event: PointerEvent) {
+  if event.id != @pointer_id { return }
+  drag(event)
+  move = @hand?.release(@layout, @stall.kitchen)
+  let_go()
+  if move is some(made) { play(made) }
+}
+
+// Whatever was held goes back to where it was, and no move is made.
+pub fn let_go() { @hand = none }

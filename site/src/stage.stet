@@ -1,0 +1,79 @@
+// The stall itself: two canvases, and the labels that stand on them.
+import browser
+import ./game
+import ./kitchen { Place, place_count }
+import ./paint { pen_of }
+import ./scene { draw_scene }
+import ./scenery { draw_scenery }
+import ./sprites { Sprites }
+import ./status { status_of }
+import ./vector { Vector }
+
+// The canvases have about one pixel for each of the screen's.
+fn sharpness(window_size: (Int, Int), pixel_ratio: F64) -> F64 {
+  fit = min(F64(window_size.0) / game.layout.width, F64(window_size.1) / game.layout.height)
+  (fit * pixel_ratio).clamp(0.5, 2.0)
+}
+
+fn fit_to_screen(canvas: HTMLCanvasElement) {
+  scale = sharpness(game.window_size, window.device_pixel_ratio)
+  canvas.width = (game.layout.width * scale).round()
+  canvas.height = (game.layout.height * scale).round()
+}
+
+fn paint_scenery(canvas: HTMLCanvasElement) {
+  fit_to_screen(canvas)
+  draw_scenery(pen_of(canvas), game.layout)
+}
+
+fn animate(canvas: HTMLCanvasElement) {
+  fit_to_screen(canvas)
+  pen = pen_of(canvas)
+  var sprites = Sprites()
+  loop {
+    draw_scene(pen, edit sprites, game.layout, game.stall)
+    _ = await Window.next_frame()
+  }
+}
+
+pub view Stage() {
+  <div
+    class="stage"
+    class.tall={game.layout.is_tall}
+    style.--aspect={game.layout.width / game.layout.height}
+  >
+    <canvas key={game.window_size} aria-hidden="true" on.mount={paint_scenery(element)}></canvas>
+    <canvas
+      key={game.window_size}
+      role="img"
+      aria-label="The stall"
+      on.mount={await animate(element)}
+      on.pointerdown={game.press(event)}
+      on.pointermove={game.drag(event)}
+      on.pointerup={game.release(event)}
+      on.pointercancel={game.let_go()}
+    ></canvas>
+    for place in 0..place_count { <StatusLabel place={place}/> }
+  </div>
+}
+
+view StatusLabel(place: Place) {
+  live status = status_of(game.stall.kitchen.places[place], place)
+
+  if @status is some(status) {
+    drop = if kitchen.is_on_griddle(place) { 112.0 } else { 134.0 }
+    <Pinned at={game.layout.places[place] + Vector { y: drop }}>
+      <p class="label tone-{status.tone.name}" id="place-{place}">{status.text}</p>
+    </Pinned>
+  }
+}
+
+view Pinned(at: Vector, children: view()) {
+  <div
+    class="pinned"
+    style.left="{at.x / game.layout.width * 100.0}%"
+    style.top="{at.y / game.layout.height * 100.0}%"
+  >
+    children()
+  </div>
+}

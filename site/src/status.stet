@@ -1,0 +1,63 @@
+// The few words that say how each piece is doing.
+import ./bread { Bread, shade_of }
+import ./kitchen { Piece, Place, is_on_griddle }
+import ./parcel { Parcel }
+import ./patch { holding_strain }
+import ./sheet { Sheet }
+import ./verdict { thin_enough, too_dry }
+
+pub type Tone = quiet | waiting | ready | urgent
+pub data Status { text: Text, tone: Tone }
+
+// A sheet with no more strain than this is as good as rested.
+pub const rested_strain = 10
+
+// The cook is warned eight seconds before dough is too dry.
+pub const needs_oil = too_dry - 400
+
+pub fn millimeters(microns: Int) -> Text { "{(F64(microns) / 1000.0).to_fixed(2)} mm" }
+
+pub fn status_of(piece: Piece?, place: Place) -> Status? {
+  match piece?.stage {
+    none => if is_on_griddle(place) { none } else { Status { text: "Tap for dough", tone: :quiet } }
+    some(:flat(sheet)) => sheet_status(sheet)
+    some(:folded(sheet, parcel)) => parcel_status(parcel, sheet.dryness)
+    some(:fried(bread)) => bread_status(bread)
+  }
+}
+
+fn sheet_status(sheet: Sheet) -> Status {
+  (word, tone) = if sheet.tension() * 4 > sheet.limit() * 3 {
+    ("Let go!", Tone.urgent)
+  } else if sheet.dryness >= needs_oil {
+    ("Needs oil", :urgent)
+  } else if sheet.microns() <= thin_enough {
+    ("Thin enough", :ready)
+  } else if sheet.tension() > rested_strain {
+    ("Tense", :waiting)
+  } else {
+    ("Ready to pull", :ready)
+  }
+
+  Status { text: "{word} · {millimeters(sheet.microns())}", tone }
+}
+
+fn parcel_status(parcel: Parcel, dryness: Int) -> Status {
+  layers = parcel.usual_layers().with_noun("layer", "layers")
+  if dryness >= needs_oil {
+    return Status { text: "Needs oil · {layers}", tone: :urgent }
+  }
+
+  Status { text: "Folded · {layers}", tone: :ready }
+}
+
+fn bread_status(bread: Bread) -> Status {
+  (top, under) = (shade_of(bread.top_side()), shade_of(bread.underside()))
+  tone: Tone = match under {
+    :raw => :waiting
+    :pale | :golden => :ready
+    :crisp | :burnt => :urgent
+  }
+
+  Status { text: "Top {top.label} · under {under.label}", tone }
+}
