@@ -29,10 +29,7 @@ test "a pulled side gets wider and clearer, and the sheet is tense until it has 
 test "three rounds with rests make a sheet that can be seen through" {
   cook = start("Practice")
   cook.tap(cook.layout.dough_tub)
-  for round in 0..3 {
-    cook.go_round(0, round)
-    wait(7s)
-  }
+  cook.stretch(0)
 
   // Each round widens the sheet by about 75%, and 2.2 mm divided three times by 1.75 is 0.41 mm.
   expect cook.label(0).starts_with("Thin enough · 0.4")
@@ -48,4 +45,32 @@ test "a sheet that is left out dries, and oil revives it" {
   expect cook.label(2) == "Needs oil · 2.20 mm"
   cook.drag(cook.layout.oil_bowl, cook.on(2))
   expect cook.label(2) == "Ready to pull · 2.20 mm"
+}
+
+test "a fold shows what it would make, and moves the dough to the other side" {
+  cook = start("Practice")
+  cook.tap(cook.on(1))
+  cook.grab(cook.on(1, x: -40), cook.on(1, x: 40))
+  wait(200ms)
+  expect cook.label(1) == "Makes 2 layers"
+  cook.tab.pointer_up()
+  cook.drag(cook.on(1, x: 12, y: -40), cook.on(1, x: 12, y: 40))
+  wait(200ms)
+  expect cook.label(1) == "Folded · 4 layers"
+  expect [(15, 15), (-15, 15), (15, -15)].map(((x, y)) => cook.opacity(1, F64(x), F64(y)))
+    == [255, 0, 0]
+}
+
+test "a bread browns on the side that is down, and a tap flips it" {
+  cook = start("Practice")
+  cook.tap(cook.on(0))
+  cook.drag(cook.on(0), cook.on(5))
+  expect cook.label(0) == "Tap for dough" and cook.label(5) == "Top raw · under raw"
+  wait(10s)
+  expect cook.label(5) == "Top raw · under golden"
+  cook.tap(cook.on(5))
+  wait(5s)
+  expect cook.label(5) == "Top golden · under pale"
+  cook.drag(cook.on(5), cook.layout.bin)
+  expect cook.label(5) == ""
 }

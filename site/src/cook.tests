@@ -60,3 +60,16 @@ pub fn Cook.go_round(self, place: Int, round: Int) {
 }
 
 pub fn Cook.label(self, place: Int) -> Text { @tab.texts(css("#place-{place}")).join("") }
+
+pub fn Cook.stretch(self, place: Int) {
+  for round in 0..3 {
+    @go_round(place, round)
+    wait(7s)
+  }
+}
+
+// Two folds in half, which make four layers of a sheet of this radius.
+pub fn Cook.fold_in_quarters(self, place: Int, radius: F64) {
+  @drag(@on(place, x: -radius), @on(place, x: radius))
+  @drag(@on(place, x: 12, y: -radius), @on(place, x: 12, y: radius))
+}

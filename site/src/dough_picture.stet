@@ -5,8 +5,9 @@ import math { tau }
 import ./paint {
   Color, Pen, fill_glow, fill_oval, rgb, scatter, stroke_arc, stroke_path, trace_path,
 }
+import ./pull { effort_of }
 import ./shape { Shape }
-import ./sheet { Sheet, driest, wedges }
+import ./sheet { Sheet, driest, patch_count, wedges }
 import ./vector { Vector }
 
 // The shading is worked out on a small square of pixels, which the canvas smooths as it enlarges
@@ -15,18 +16,20 @@ pub const shading_pixels = 56
 
 const fresh_color = rgb(252, 238, 202)
 const dry_color = rgb(214, 206, 192)
-const tense_color = rgb(250, 186, 110)
+const tense_color = rgb(255, 176, 72)
 const tearing_color = rgb(232, 58, 44)
 
 pub fn draw_sheet(pen: Pen, shading: Pen, sheet: Sheet, seed: Int) {
-  shape = Shape(sheet)
-  dryness = F64(sheet.dryness) / F64(driest)
-  efforts = sheet.patches.map(patch => if patch.is_torn {
-    0.0
-  } else {
-    F64(patch.strain()) / F64(sheet.limit())
-  })
+  efforts = sheet.patches.map(patch => effort_of(patch, sheet))
+  draw_flat(pen, shading, Shape(sheet), efforts, F64(sheet.dryness) / F64(driest), seed)
+}
 
+// The sheet of a parcel, whose strain no longer matters.
+pub fn draw_slack(pen: Pen, shading: Pen, shape: Shape, dryness: Int, seed: Int) {
+  draw_flat(pen, shading, shape, List.filled(patch_count, 0.0), F64(dryness) / F64(driest), seed)
+}
+
+fn draw_flat(pen: Pen, shading: Pen, shape: Shape, efforts: [F64], dryness: F64, seed: Int) {
   draw_dough(pen, shading, shape, efforts, fresh_color.toward(dry_color, dryness))
   pen.save()
   pen.global_composite_operation = :source_atop
@@ -66,7 +69,7 @@ fn shade(shading: Pen, shape: Shape, efforts: [F64], color: Color, reach: F64) {
       }
 
       effort = shape.sample(efforts, position)
-      tint = color.toward(tense_color, effort * 1.7).toward(tearing_color, effort * 2.2 - 1.1)
+      tint = color.toward(tense_color, effort * 2.4).toward(tearing_color, effort * 2.2 - 1.1)
       clearness = (-shape.sample(shape.microns, position) / 560.0).exp() * min(1.0, 1.6 - effort)
       for level in [tint.red, tint.green, tint.blue, 255.0 * (1.0 - clearness)] {
         bytes.push(u8(level.to_int_clamped(0, 255)))

@@ -68,7 +68,7 @@ test "a wide sheet has to be folded to fit the griddle" {
   kitchen.fold(0, Crease { heading: :south, offset: 0 })
   kitchen.wait(7)
   kitchen.move(0, 4)
-  expect kitchen.places[0] is none and kitchen.bread_at(4).parcel.usual_layers() == 4
+  expect kitchen.places[0] is none and kitchen.bread_at(4).parcel.usual_layers() == (4, 4)
   expect kitchen.bread_at(4).dryness == 7
 }
 

@@ -101,11 +101,11 @@ pub fn Parcel.can_fold(self, crease: Crease) -> Bool {
 
 pub fn Parcel.folded(self, crease: Crease) -> Parcel { Parcel(@shape, @creases + [crease]) }
 
-// The most common count of layers.
-pub fn Parcel.usual_layers(self) -> Int {
-  var counts = Map<Int, Int>()
-  for bite in @bites { counts.get_or_insert(bite.layers, 0) += 1 }
-  counts.keys().max_by(layers => counts.get(layers) else 0) else 0
+// The fewest and the most layers, leaving out a seventh of the bites at each extreme.
+pub fn Parcel.usual_layers(self) -> (Int, Int) {
+  counts = @bites.map(bite => bite.layers).sorted()
+  if counts.is_empty() { return (0, 0) }
+  (counts[counts.size / 7], counts[counts.size - 1 - counts.size / 7])
 }
 
 // The thickness of an average layer.

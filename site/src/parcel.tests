@@ -16,18 +16,18 @@ test "a flap doubles only what it covers" {
 }
 
 test "each fold in half doubles the layers" {
-  expect round_with([]).usual_layers() == 1
-  expect round_with([(:east, 0)]).usual_layers() == 2
-  expect round_with([(:east, 0), (:north, 0)]).usual_layers() == 4
-  expect round_with([(:east, 0), (:north, 0), (:south_east, 0)]).usual_layers() == 8
+  expect round_with([]).usual_layers() == (1, 1)
+  expect round_with([(:east, 0)]).usual_layers() == (2, 2)
+  expect round_with([(:east, 0), (:north, 0)]).usual_layers() == (4, 4)
+  expect round_with([(:east, 0), (:north, 0), (:south_east, 0)]).usual_layers() == (8, 8)
 }
 
 test "folding in thirds both ways makes nine layers in the middle" {
   parcel = round_with([(:east, -15), (:west, -15), (:south, -15), (:north, -15)])
   expect count_at(parcel, 0, 0) == 9
 
-  // A round has no corners. Its 6,650 square units cover the 900 of the parcel about seven times.
-  expect parcel.usual_layers() == 7
+  // A round has no corners, so only a twentieth of the parcel gets all nine.
+  expect parcel.usual_layers() == (7, 8)
   expect parcel.layer_microns() == 2200
 }
 

@@ -76,7 +76,7 @@ fn felt_at(wedge: Wedge, hand: Vector) -> F64 {
 }
 
 // How near a patch is to tearing, from 0 to 1. A hole doesn't resist at all.
-fn effort_of(patch: Patch, sheet: Sheet) -> F64 {
+pub fn effort_of(patch: Patch, sheet: Sheet) -> F64 {
   if patch.is_torn { 0.0 } else { min(1.0, F64(patch.strain()) / F64(sheet.limit())) }
 }
 

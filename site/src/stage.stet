@@ -3,10 +3,10 @@ import browser
 import ./game
 import ./kitchen { Place, place_count }
 import ./paint { pen_of }
-import ./scene { draw_scene }
+import ./scene { Scene }
 import ./scenery { draw_scenery }
 import ./sprites { Sprites }
-import ./status { status_of }
+import ./status { fold_status, status_of }
 import ./vector { Vector }
 
 // The canvases have about one pixel for each of the screen's.
@@ -29,10 +29,13 @@ fn paint_scenery(canvas: HTMLCanvasElement) {
 fn animate(canvas: HTMLCanvasElement) {
   fit_to_screen(canvas)
   pen = pen_of(canvas)
-  var sprites = Sprites()
+  var sprites = Sprites(), seconds = 0.0
   loop {
-    draw_scene(pen, edit sprites, game.layout, game.stall)
-    _ = await Window.next_frame()
+    Scene { layout: game.layout, stall: game.stall, hand: game.hand, seconds }.draw(
+      pen,
+      edit sprites,
+    )
+    seconds = (await Window.next_frame()) / 1000.0
   }
 }
 
@@ -58,7 +61,11 @@ pub view Stage() {
 }
 
 view StatusLabel(place: Place) {
-  live status = status_of(game.stall.kitchen.places[place], place)
+  live fold = game.hand?.crease(game.layout)
+  live status = match (game.stall.kitchen.places[place], @fold) {
+    (some(piece), some((folding, crease))) if folding == place => some(fold_status(piece, crease))
+    (piece, _) => status_of(piece, place)
+  }
 
   if @status is some(status) {
     drop = if kitchen.is_on_griddle(place) { 112.0 } else { 134.0 }

@@ -1,5 +1,6 @@
 // The few words that say how each piece is doing.
 import ./bread { Bread, shade_of }
+import ./crease { Crease }
 import ./kitchen { Piece, Place, is_on_griddle }
 import ./parcel { Parcel }
 import ./patch { holding_strain }
@@ -15,7 +16,10 @@ pub const rested_strain = 10
 // The cook is warned eight seconds before dough is too dry.
 pub const needs_oil = too_dry - 400
 
-pub fn millimeters(microns: Int) -> Text { "{(F64(microns) / 1000.0).to_fixed(2)} mm" }
+// This rounds up, so that dough never reads as thin enough before it is.
+pub fn millimeters(microns: Int) -> Text { "{(F64(microns.ceil_div(10)) / 100.0).to_fixed(2)} mm" }
+
+expect [500, 501, 2200].map(millimeters) == ["0.50 mm", "0.51 mm", "2.20 mm"]
 
 pub fn status_of(piece: Piece?, place: Place) -> Status? {
   match piece?.stage {
@@ -24,6 +28,18 @@ pub fn status_of(piece: Piece?, place: Place) -> Status? {
     some(:folded(sheet, parcel)) => parcel_status(parcel, sheet.dryness)
     some(:fried(bread)) => bread_status(bread)
   }
+}
+
+// What letting go of a fold would make.
+pub fn fold_status(piece: Piece, crease: Crease) -> Status {
+  parcel = piece.parcel()
+  if not parcel.can_fold(crease) { return Status { text: "No fold", tone: :quiet } }
+  Status { text: "Makes {layers_in(parcel.folded(crease))}", tone: :waiting }
+}
+
+pub fn layers_in(parcel: Parcel) -> Text {
+  (fewest, most) = parcel.usual_layers()
+  if fewest == most { most.with_noun("layer", "layers") } else { "{fewest}–{most} layers" }
 }
 
 fn sheet_status(sheet: Sheet) -> Status {
@@ -43,7 +59,7 @@ fn sheet_status(sheet: Sheet) -> Status {
 }
 
 fn parcel_status(parcel: Parcel, dryness: Int) -> Status {
-  layers = parcel.usual_layers().with_noun("layer", "layers")
+  layers = layers_in(parcel)
   if dryness >= needs_oil {
     return Status { text: "Needs oil · {layers}", tone: :urgent }
   }
