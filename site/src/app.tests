@@ -74,3 +74,22 @@ test "a bread browns on the side that is down, and a tap flips it" {
   cook.drag(cook.on(5), cook.layout.bin)
   expect cook.label(5) == ""
 }
+
+test "orders stack up, and each customer's patience runs down" {
+  cook = start("Open the stall")
+  wait(13s)
+  expect cook.tab.texts(css(".tickets strong")) == ["Roti lembut", "Roti canai"]
+  expect cook.tab.texts(css(".tickets span")) == ["3–5 layers", "pale", "6–9 layers", "golden"]
+  expect cook.tab.attribute(css(".tickets li:first-child progress"), "value") == "107"
+}
+
+test "raw dough and an empty seat are refused with a reason, and nothing is lost" {
+  cook = start("Practice")
+  cook.tap(cook.on(0))
+  cook.drag(cook.on(0), cook.seat(0))
+  expect cook.tab.texts(role(:status)) == ["Nobody wants raw dough. Fry it first."]
+  cook.drag(cook.on(0), cook.on(4))
+  cook.drag(cook.on(4), cook.seat(2))
+  expect cook.tab.texts(role(:status)) == ["Nobody is waiting there."]
+  expect cook.label(4) == "Top raw · under raw" and cook.tab.texts(css("#takings")) == ["RM 0.00"]
+}

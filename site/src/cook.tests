@@ -73,3 +73,15 @@ pub fn Cook.fold_in_quarters(self, place: Int, radius: F64) {
   @drag(@on(place, x: -radius), @on(place, x: radius))
   @drag(@on(place, x: 12, y: -radius), @on(place, x: 12, y: radius))
 }
+
+pub fn Cook.seat(self, seat: Int) -> Vector {
+  Vector { x: (F64(seat) + 0.5) * @layout.seat_width(), y: 110.0 }
+}
+
+// Carries the piece on a board to the griddle, and fries each side for this long.
+pub fn Cook.fry(self, from: Vector, each_side: Duration) {
+  @drag(from, @on(4))
+  wait(each_side)
+  @tap(@on(4))
+  wait(each_side)
+}

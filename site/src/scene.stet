@@ -4,13 +4,15 @@ import math { tau }
 import ./bread { Bread, shade_of }
 import ./hand { Hand }
 import ./kitchen { Kitchen, Piece, Place, is_on_griddle }
-import ./layout { Layout, board_radius, bowl_radius }
+import ./layout { Layout, board_radius, bowl_radius, street_height }
 import ./paint {
   Pen, begin_picture, fill_box, fill_circle, fill_glow, fill_oval, scatter, stroke_arc,
 }
 import ./parcel_picture { crust_color, draw_gauge, stamp, stamp_folded }
 import ./patch { holding_strain }
+import ./people { draw_person }
 import ./pull { wedge_toward }
+import ./queue { patience }
 import ./scenery { draw_ball }
 import ./sheet { Sheet }
 import ./sprites { Sprites }
@@ -22,6 +24,7 @@ pub data Scene { layout: read Layout, stall: read Stall, hand: Hand?, seconds: F
 
 pub fn Scene.draw(self, pen: Pen, edit sprites: Sprites) {
   begin_picture(pen, @layout.width)
+  @draw_customers(pen)
   for place, held in @stall.kitchen.places {
     piece = held else continue
     if @hand?.gesture == :carrying(place) { continue }
@@ -29,6 +32,23 @@ pub fn Scene.draw(self, pen: Pen, edit sprites: Sprites) {
   }
 
   if @hand is some(hand) { @draw_hand(pen, edit sprites, hand) }
+}
+
+fn Scene.draw_customers(self, pen: Pen) {
+  for seat, seated in @stall.queue.seats {
+    customer = seated else continue
+    pen.save()
+    pen.begin_path()
+    pen.rect(0, 0, @layout.width, street_height - 8.0)
+    pen.clip()
+    sway = (@seconds * 1.3 + F64(seat) * 2.0).sin()
+    (across, size) = if @layout.is_tall { (0.5, 0.68) } else { (0.2, 1.08) }
+    pen.translate((F64(seat) + across) * @layout.seat_width(), street_height - 6.0 + sway * 1.5)
+    pen.scale(size, size)
+    mood = min(1.0, 3.0 * F64(customer.patience_left) / F64(patience) - 1.0)
+    draw_person(pen, customer.who, mood, (@seconds + F64(seat) * 1.3).floor_mod(4.0) < 0.12)
+    pen.restore()
+  }
 }
 
 fn Scene.draw_piece(self, pen: Pen, sprite: Pen, place: Place, piece: Piece) {

@@ -3,11 +3,15 @@ import browser
 import ./game
 import ./kitchen { Place, place_count }
 import ./paint { pen_of }
+import ./queue { Seat, name_of, patience, seat_count }
 import ./scene { Scene }
 import ./scenery { draw_scenery }
 import ./sprites { Sprites }
 import ./status { fold_status, status_of }
+import ./ticks
 import ./vector { Vector }
+
+const below_bowl = Vector { y: 68.0 }
 
 // The canvases have about one pixel for each of the screen's.
 fn sharpness(window_size: (Int, Int), pixel_ratio: F64) -> F64 {
@@ -56,8 +60,38 @@ pub view Stage() {
       on.pointerup={game.release(event)}
       on.pointercancel={game.let_go()}
     ></canvas>
+    <ul class="tickets" aria-label="Orders">
+      for seat in 0..seat_count { <Ticket seat={seat}/> }
+    </ul>
+    <Pinned at={game.layout.dough_tub + below_bowl}><p class="label">"Dough"</p></Pinned>
+    <Pinned at={game.layout.oil_bowl + below_bowl}><p class="label">"Oil"</p></Pinned>
+    <Pinned at={game.layout.bin + below_bowl}><p class="label">"Scraps"</p></Pinned>
     for place in 0..place_count { <StatusLabel place={place}/> }
   </div>
+}
+
+view Ticket(seat: Seat) {
+  live is_offered = game.hand?.gesture is some(:carrying(_))
+    and game.hand?.release(game.layout, game.stall.kitchen) is some(:serve(_, to))
+    and to == seat
+
+  if game.stall.queue.seats[seat] is some(customer) {
+    <li class.offered={@is_offered} style.grid-column={seat + 1}>
+      <small>{name_of(customer.who)}</small>
+      <strong>{customer.dish.title}</strong>
+      <span>"{customer.dish.fewest}–{customer.dish.most} layers"</span>
+      <span class="shade-{customer.dish.shade.name}">{customer.dish.shade.label}</span>
+      if game.stall.queue.mode == :rush {
+        seconds = customer.patience_left.ceil_div(ticks.per_second)
+        <progress
+          aria-label="Patience"
+          class.low={seconds <= 30}
+          max={patience / ticks.per_second}
+          value={seconds}
+        ></progress>
+      }
+    </li>
+  }
 }
 
 view StatusLabel(place: Place) {
