@@ -21,6 +21,7 @@ main {
 }
 
 main > header, main > footer { display: flex; align-items: center; gap: 0.5rem 1.25rem; padding: 0.4rem 1rem }
+main > header > *, main > footer > * { margin: 0 }
 main > header h1 { margin-inline-end: auto; font-size: 1.25rem; color: var(--gold); white-space: nowrap }
 main > footer { min-height: 3.25rem }
 
@@ -54,6 +55,7 @@ main > footer { min-height: 3.25rem }
   font-size: 0.92em;
   font-weight: 600;
   font-variant-numeric: tabular-nums;
+  white-space: nowrap;
 }
 
 .tone-waiting { background: var(--gold); color: var(--ink) }
@@ -100,8 +102,11 @@ main > footer { min-height: 3.25rem }
 .tickets li.offered { outline: 0.25em solid var(--leaf) }
 .tickets small { font-size: 0.85em; color: #7a6250 }
 .tickets strong { font: bold 1.12em var(--font-heading) }
-.tickets progress { width: 100%; height: 0.45em; margin-top: 0.15em; --primary: var(--leaf); accent-color: var(--leaf) }
-.tickets progress.low { --primary: var(--chili); accent-color: var(--chili) }
+.tickets progress { --bar: var(--leaf); appearance: none; width: 100%; height: 0.45em; margin-top: 0.15em; border: 0; background: #eadcc0 }
+.tickets progress.low { --bar: var(--chili) }
+.tickets progress::-webkit-progress-bar { background: #eadcc0 }
+.tickets progress::-webkit-progress-value { background: var(--bar) }
+.tickets progress::-moz-progress-bar { background: var(--bar) }
 
 [class^="shade-"]::before {
   content: "";
@@ -125,3 +130,40 @@ main > footer { min-height: 3.25rem }
 .tall .tickets strong { font-size: 1em }
 
 @keyframes arrive { from { opacity: 0; translate: 0 0.8em } }
+
+dialog { background: #fffaee; color: var(--ink) }
+dialog h2 { font: bold 1.7rem / 1.2 var(--font-heading) }
+
+dialog.tasting {
+  display: grid;
+  grid-template-columns: minmax(0, 1.9fr) minmax(19rem, 1fr);
+  gap: 1.25rem;
+  width: min(68rem, 96vw);
+  max-width: none;
+  padding: 1.1rem;
+}
+
+.tasting > *, .bill > *, .bill p, .bill h2 { margin: 0 }
+.tasting figure canvas { display: block; width: 100%; border-radius: 0.6rem }
+.tasting figcaption { margin-top: 0.6rem; font-size: 0.85rem; line-height: 1.7 }
+.key { margin-inline-end: 0.3rem; padding: 0.1rem 0.45rem; border-radius: 0.3rem; color: var(--night); white-space: nowrap }
+.key.few { background: #f7b39b }
+.key.right { background: #a9e08a }
+.key.many { background: #c3aef0 }
+
+.bill { display: flex; flex-direction: column; gap: 0.8rem }
+.bill header { display: flex; justify-content: space-between; gap: 0.5rem }
+.bill header canvas { width: 6rem; height: 6rem; border-radius: 0.6rem; background: var(--night) }
+.stars { color: #c47f00; font-size: 1.7rem; line-height: 1.25 }
+.bill blockquote { padding: 0; border: 0; color: inherit; font: italic 1.2rem / 1.35 var(--font-heading) }
+.bill dl { display: block }
+.bill dl div { display: grid; grid-template-columns: 4.6rem 1fr auto; gap: 0.5rem; padding: 0.45rem 0; border-top: 1px solid #eadcc0 }
+.bill dt { color: inherit; font-size: inherit; font-weight: 600 }
+.bill dd { margin: 0 }
+.effect { color: var(--chili); font-weight: 700 }
+.effect.good { color: var(--leaf) }
+.bill button { margin-top: auto }
+
+@media (max-width: 46rem) {
+  dialog.tasting { grid-template-columns: minmax(0, 1fr); gap: 0.7rem; padding: 0.8rem }
+}

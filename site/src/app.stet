@@ -1,6 +1,7 @@
 // Let the Dough Rest: a game about running a roti canai stall.
 import ./game
 import ./stage { Stage }
+import ./tasting { Tasting }
 import ./verdict { ringgit }
 
 view Page() {
@@ -13,5 +14,8 @@ view Page() {
     </header>
     <div class="room"><Stage/></div>
     <footer><p role="status">{game.notice else ""}</p></footer>
+    if game.phase == :tasting and game.stall.servings.last() is some(serving) {
+      <Tasting serving={serving} way_back="Back to the stall" on.close={game.resume()}/>
+    }
   </main>
 }

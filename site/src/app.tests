@@ -93,3 +93,54 @@ test "raw dough and an empty seat are refused with a reason, and nothing is lost
   expect cook.tab.texts(role(:status)) == ["Nobody is waiting there."]
   expect cook.label(4) == "Top raw · under raw" and cook.tab.texts(css("#takings")) == ["RM 0.00"]
 }
+
+// How many pale bands a line down the middle of the torn face crosses.
+fn Cook.inner_layers_shown(self) -> Int {
+  picture = css(".tasting figure canvas")
+  scale = @tab.bounding_box(picture).width / 720.0
+  var bands = 0, was_pale = false
+  for y in 250..362 {
+    is_pale = @tab.color_at(picture, 330.0 * scale, F64(y) * scale).b > 195
+    if is_pale and not was_pale { bands += 1 }
+    was_pale = is_pale
+  }
+
+  bands
+}
+
+test "a well made bread is torn open to show its four layers, and is paid for in full" {
+  set_time_limit(3m)
+  cook = start("Practice")
+  cook.tap(cook.on(0))
+  cook.stretch(0)
+  cook.drag(cook.layout.oil_bowl, cook.on(0))
+  cook.fold_in_quarters(0, 100)
+  cook.fry(cook.on(0, x: 45, y: 45), 6s)
+  cook.drag(cook.on(4), cook.seat(0))
+  wait(1s)
+  expect cook.tab.is_visible(role(:img, "5 of 5 stars"))
+    and cook.tab.has_text(css("#pay"), "pays RM 1.50")
+  expect cook.tab.texts(css(".effect")) == ["5 ★", "✓", "✓", "✓"]
+
+  // The other two layers are the crusts.
+  expect cook.inner_layers_shown() == 2
+  cook.tab.click("Back to the stall")
+  expect cook.tab.texts(css("#takings")) == ["RM 1.50"] and cook.label(4) == ""
+}
+
+test "a poor bread is told what was wrong with it, and the stall waits meanwhile" {
+  cook = start("Open the stall")
+  cook.tap(cook.on(0))
+  cook.fry(cook.on(0), 10s)
+  cook.tap(cook.on(0))
+  cook.drag(cook.on(0), cook.on(5))
+  cook.drag(cook.on(4), cook.seat(0))
+  expect cook.tab.texts(css(".bill dd:not(.effect)"))
+    == ["0% of bites had 3–5", "2.20 mm a layer", "golden on both sides", "supple"]
+  expect cook.tab.texts(css(".effect")) == ["1 ★", "−4 ★", "−1 ★", "✓"]
+  expect cook.tab.has_text(css("#pay"), "pays RM 0.30")
+  wait(6s)
+  cook.tab.press("escape")
+  expect cook.label(5) == "Top raw · under raw"
+    and cook.tab.texts(css(".tickets strong")) == ["Roti canai"]
+}

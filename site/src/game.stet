@@ -9,7 +9,7 @@ import ./stall { Stall }
 import ./ticks
 import ./vector { Vector }
 
-pub type Phase = welcome | cooking
+pub type Phase = welcome | cooking | tasting
 
 pub var phase = Phase.welcome
 pub var stall = showpiece.stall()
@@ -66,7 +66,10 @@ pub fn play(move: Move) {
   }
 
   @notice = none
+  if move is :serve(_, _) { @phase = :tasting }
 }
+
+pub fn resume() { @phase = :cooking }
 
 action show_notice(message: Text) {
   restart if running

@@ -3,7 +3,7 @@
 import browser
 import ./bread { Bread, Browning, Shade }
 import ./crease { Crease }
-import ./paint { Color, Pen, fill_box, fill_glow, rgb, scatter }
+import ./paint { Color, Pen, fill_box, fill_glow, fill_oval, rgb, scatter, stroke_arc }
 import ./parcel { Parcel }
 import ./ticks
 import ./vector { Vector }
@@ -49,8 +49,7 @@ pub fn crust_color(browning: Browning) -> Color {
     .toward(rgb(40, 28, 22), (seconds - 19.0) / 5.0)
 }
 
-// Colors the dough that is already on the pen's canvas. The blisters that touch the iron are always
-// some seconds ahead of the rest.
+// Colors the dough that is already on the pen's canvas.
 pub fn draw_crust(pen: Pen, parcel: Parcel, browning: Browning, opacity: F64) {
   pen.save()
   pen.global_composite_operation = :source_atop
@@ -64,21 +63,46 @@ pub fn draw_crust(pen: Pen, parcel: Parcel, browning: Browning, opacity: F64) {
     crust_color(browning * 5 / 6).css(opacity: opacity),
   )
   for i, bite in parcel.bites {
-    if scatter(i, 1) > 0.13 { continue }
-    lead = (F64(browning) * (1.1 + 0.75 * scatter(i, 2))).to_int_clamped(0, bread.blackest)
-    color = crust_color(min(lead, browning + 400))
     center = bite.at.position() + Vector { x: scatter(i, 3), y: scatter(i, 4) } * 4.0
-    fill_glow(
-      pen,
-      center,
-      3.0 + 10.0 * scatter(i, 5).powi(2),
-      color.css(opacity: 0.9),
-      color.css(opacity: 0.0),
-      from: 0.35,
-    )
+    if scatter(i, 1) < 0.16 { draw_blister(pen, center, browning, i) }
+  }
+
+  for i, bite in parcel.bites {
+    if scatter(i, 6) < 0.3 { draw_crinkle(pen, bite.at.position(), browning, i) }
   }
 
   pen.restore()
+}
+
+// The blisters touch the iron, so they are some seconds ahead of the rest.
+fn draw_blister(pen: Pen, center: Vector, browning: Browning, seed: Int) {
+  lead = min(400, (F64(browning) * (0.1 + 0.7 * scatter(seed, 2))).to_int_clamped())
+  color = crust_color(min(browning + lead, bread.blackest))
+  size = 2.0 + 6.0 * scatter(seed, 5).powi(2)
+  fill_glow(pen, center, size * 2.0, color.css(opacity: 0.5), color.css(opacity: 0.0))
+  for fleck in 0..4 {
+    offset = Vector.polar(F64(seed + fleck * 2), size * 0.6 * scatter(seed, fleck + 7))
+    fill_oval(
+      pen,
+      center + offset,
+      size * 0.6,
+      size * 0.35,
+      color.css(opacity: 0.45),
+      angle: F64(seed * fleck),
+    )
+  }
+}
+
+// A small ridge, with the light on one side and its shadow on the other.
+fn draw_crinkle(pen: Pen, center: Vector, browning: Browning, seed: Int) {
+  strength = min(1.0, F64(browning) / 300.0)
+  (from, radius) = (3.6 + scatter(seed, 7) * 1.4, 3.0 + 8.0 * scatter(seed, 8))
+  for (drop, color) in [
+    (0.6, "rgb(110 56 10 / {0.22 * strength})"),
+    (0.0, "rgb(255 246 214 / {0.4 * strength})"),
+  ] {
+    stroke_arc(pen, center + Vector { y: drop }, radius, 0.6, color, from: from, to: from + 0.9)
+  }
 }
 
 // A bar of the five shades, with a needle for the side that is down.

@@ -90,7 +90,8 @@ pub fn Section.runs(self) -> List<Run> {
     if runs.last()?.layers == column.plies.size {
       runs[runs.size - 1].to = column.along
     } else {
-      runs.push(Run { from: column.along, to: column.along, layers: column.plies.size })
+      from = runs.last().map(run => run.to + 1) else column.along
+      runs.push(Run { from, to: column.along, layers: column.plies.size })
     }
   }
 

@@ -11,6 +11,9 @@ import ./vector { Vector }
 
 const pixels = 680
 
+// How far a bread spreads beyond its dough as it fries.
+pub const swelling = 3.5
+
 data Sprite { pen: Pen, look: List<Int> = [] }
 
 pub type Sprites { sprites: List<Sprite>, shading: Pen, scratch: Pen }
@@ -72,7 +75,7 @@ fn Sprites.draw_bread(self, pen: Pen, bread: Bread) {
   // Heat turns dough opaque and rounds its corners. The flaps still show on the face, but the back
   // is one smooth sheet.
   for side in 0..9 {
-    shift = Vector.polar(F64(side) * tau / 8.0, if side < 8 { 3.5 } else { 0.0 })
+    shift = Vector.polar(F64(side) * tau / 8.0, if side < 8 { swelling } else { 0.0 })
     pen.translate(shift.x, shift.y)
     stamp(pen, @scratch)
     pen.translate(-shift.x, -shift.y)
@@ -80,6 +83,20 @@ fn Sprites.draw_bread(self, pen: Pen, bread: Bread) {
 
   opacity = if bread.is_flipped { 1.0 } else { min(0.85, 0.3 + F64(bread.face) / 400.0) }
   draw_crust(pen, bread.parcel, bread.top_side(), opacity)
+}
+
+// A larger picture of a bread, with its face up.
+pub fn portrait_of(bread: Bread) -> Pen {
+  sprites = Sprites {
+    sprites: [],
+    shading: spare_pen(shading_pixels),
+    scratch: spare_pen(2 * pixels),
+  }
+
+  pen = spare_pen(2 * pixels)
+  clear(pen)
+  sprites.draw_bread(pen, Bread { ..bread, is_flipped: false })
+  pen
 }
 
 fn Sprites.move_to_scratch(self, pen: Pen) {

@@ -1,0 +1,83 @@
+// The moment after a bread is served, when it is torn open and judged. The stall waits meanwhile.
+import browser
+import widgets/dialog
+import ./paint { pen_of }
+import ./queue { name_of }
+import ./review { findings, remark, stars_text }
+import ./stall { Serving }
+import ./status { layers_in }
+import ./torn_picture { TornBread }
+import ./verdict { ringgit }
+
+fn tear(canvas: HTMLCanvasElement, serving: Serving) {
+  pen = pen_of(canvas)
+  torn = TornBread(serving.bread)
+  if not Window.matches_media("(prefers-reduced-motion: reduce)") {
+    torn.draw(pen, 0.0)
+    start = await Window.next_frame()
+    loop {
+      progress = ((await Window.next_frame()) - start) / 700.0
+      if progress >= 1.0 { break }
+      torn.draw(pen, 1.0 - (1.0 - progress).powi(3))
+    }
+  }
+
+  torn.draw(pen, 1.0)
+  torn.draw_counts(pen, serving.customer.dish)
+}
+
+pub view Tasting(serving: Serving, way_back: Str, on.close) {
+  (dish, verdict) = (serving.customer.dish, serving.verdict)
+
+  <dialog.AlertDialog
+    class="tasting light"
+    aria-label="{dish.title}, torn open"
+    on.close={on.close()}
+  >
+    <figure>
+      <canvas
+        width="1080"
+        height="660"
+        role="img"
+        aria-label="The torn face, with {layers_in(serving.bread.parcel)}"
+        on.mount={await tear(element, serving)}
+      ></canvas>
+      <figcaption>
+        "The numbers count the layers along the tear: "
+        <span class="key few">"too few"</span>
+        <span class="key right">"as ordered"</span>
+        <span class="key many">"too many"</span>
+      </figcaption>
+    </figure>
+    <div class="bill">
+      <header>
+        <div>
+          <h2>{dish.title}</h2>
+          <p>"Ordered {dish.shade.label}, with {dish.fewest}–{dish.most} layers"</p>
+          <p class="stars" role="img" aria-label="{verdict.stars} of 5 stars">
+            {stars_text(verdict.stars)}
+          </p>
+          <p id="pay">"{name_of(serving.customer.who)} pays {ringgit(verdict.pay)}"</p>
+        </div>
+        <canvas
+          width="200"
+          height="200"
+          role="img"
+          aria-label="The layers, seen from above"
+          on.mount={TornBread(serving.bread).draw_map(pen_of(element), serving.customer.dish)}
+        ></canvas>
+      </header>
+      <blockquote>"“{remark(serving)}”"</blockquote>
+      <dl>
+        for finding in findings(serving) key finding.topic {
+          <div>
+            <dt>{finding.topic}</dt>
+            <dd>{finding.detail}</dd>
+            <dd class="effect" class.good={finding.is_good}>{finding.effect}</dd>
+          </div>
+        }
+      </dl>
+      <button class="primary" autofocus on.click={on.close()}>{way_back}</button>
+    </div>
+  </dialog.AlertDialog>
+}
