@@ -23,6 +23,7 @@ main {
 main > header, main > footer { display: flex; align-items: center; gap: 0.5rem 1.25rem; padding: 0.4rem 1rem }
 main > header > *, main > footer > * { margin: 0 }
 main > header h1 { margin-inline-end: auto; font-size: 1.25rem; color: var(--gold); white-space: nowrap }
+main > header { min-height: 2.75rem }
 main > footer { min-height: 3.25rem }
 
 /* The stage is as large as fits. What stands on it is sized in ems, which follow its width. */
@@ -167,3 +168,41 @@ dialog.tasting {
 @media (max-width: 46rem) {
   dialog.tasting { grid-template-columns: minmax(0, 1fr); gap: 0.7rem; padding: 0.8rem }
 }
+
+#takings { color: var(--gold); font-size: 1.15rem; font-weight: 700; font-variant-numeric: tabular-nums; white-space: nowrap }
+.lost { color: #ff9d8a }
+
+dialog.menu { width: min(30rem, 94vw); max-width: none; padding: 1.6rem; font-size: 1rem }
+.menu > * { margin: 0 0 0.9rem }
+.menu .lead { font-size: 1.08rem; line-height: 1.4 }
+.menu footer { display: flex; flex-wrap: wrap; gap: 0.6rem; margin: 1.2rem 0 0 }
+.menu footer button { flex: 1 1 auto; min-height: 2.75rem; font-size: 1rem }
+
+.recipe { display: grid; gap: 0.65rem; padding: 0; list-style: none; counter-reset: step }
+.recipe li { position: relative; margin: 0; padding-inline-start: 2.3rem; line-height: 1.35; counter-increment: step }
+
+.recipe li::before {
+  content: counter(step);
+  position: absolute;
+  inset-inline-start: 0;
+  width: 1.65rem;
+  border-radius: 50%;
+  background: var(--chili);
+  color: white;
+  font-weight: 700;
+  line-height: 1.65rem;
+  text-align: center;
+}
+
+/* The first card stands aside, so that the stall shows. */
+dialog.welcome { width: min(24rem, 94vw); box-shadow: 0 1rem 3rem rgb(0 0 0 / 0.6) }
+dialog.welcome::backdrop { background: rgb(36 22 15 / 0.1); backdrop-filter: none }
+.welcome h2 { color: var(--chili); font-size: 2.2rem }
+@media (min-width: 60rem) { dialog.welcome { margin-inline: auto max(2rem, 50vw - 78vh) } }
+
+dialog.closing:has(.gallery li) { width: min(62rem, 94vw) }
+.gallery { display: grid; grid-template-columns: repeat(auto-fill, minmax(min(10.5rem, 40%), 1fr)); gap: 0.75rem; padding: 0; list-style: none }
+.gallery li { margin: 0 }
+.gallery button { display: grid; gap: 0.1rem; width: 100%; padding: 0; text-align: center }
+.gallery canvas { width: 100%; border-radius: 0.5rem }
+.gallery .stars { font-size: 1.05rem }

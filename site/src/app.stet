@@ -1,21 +1,45 @@
 // Let the Dough Rest: a game about running a roti canai stall.
+import icons { Icon }
 import ./game
+import ./menus { Closing, Paused, Welcome }
+import ./queue { morning_size }
 import ./stage { Stage }
 import ./tasting { Tasting }
 import ./verdict { ringgit }
 
 view Page() {
   <main class="dark">
-    <header>
-      <h1>"Let the Dough Rest"</h1>
-      <p class="figure">"Takings " <strong id="takings">{ringgit(game.stall.takings())}</strong></p>
-      <button on.click={game.open_stall(:practice)}>"Practice"</button>
-      <button on.click={game.open_stall(:rush)}>"Open the stall"</button>
-    </header>
+    <Header/>
     <div class="room"><Stage/></div>
     <footer><p role="status">{game.notice else ""}</p></footer>
-    if game.phase == :tasting and game.stall.servings.last() is some(serving) {
-      <Tasting serving={serving} way_back="Back to the stall" on.close={game.resume()}/>
+    match game.phase {
+      :welcome => <Welcome/>
+      :cooking => {}
+      :paused => <Paused/>
+      :tasting => if game.stall.servings.last() is some(serving) {
+        <Tasting serving={serving} way_back="Back to the stall" on.close={game.resume()}/>
+      }
+      :closed => <Closing/>
     }
   </main>
+}
+
+view Header() {
+  live served = game.stall.servings.size
+  live gave_up = game.stall.queue.gave_up
+
+  <header>
+    <h1>"Let the Dough Rest"</h1>
+    if game.phase != :welcome {
+      <p id="progress">
+        match game.stall.queue.mode {
+          :practice => "Practice"
+          :rush => "Served {@served} of {morning_size}"
+        }
+        if @gave_up > 0 { <span class="lost">" · {@gave_up} gave up"</span> }
+      </p>
+      <p id="takings">{ringgit(game.stall.takings())}</p>
+      <button class="small" on.click={game.pause()}><Icon name={icons.pause}/>"Menu"</button>
+    }
+  </header>
 }

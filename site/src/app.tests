@@ -76,7 +76,7 @@ test "a bread browns on the side that is down, and a tap flips it" {
 }
 
 test "orders stack up, and each customer's patience runs down" {
-  cook = start("Open the stall")
+  cook = start("Morning rush")
   wait(13s)
   expect cook.tab.texts(css(".tickets strong")) == ["Roti lembut", "Roti canai"]
   expect cook.tab.texts(css(".tickets span")) == ["3–5 layers", "pale", "6–9 layers", "golden"]
@@ -129,7 +129,7 @@ test "a well made bread is torn open to show its four layers, and is paid for in
 }
 
 test "a poor bread is told what was wrong with it, and the stall waits meanwhile" {
-  cook = start("Open the stall")
+  cook = start("Morning rush")
   cook.tap(cook.on(0))
   cook.fry(cook.on(0), 10s)
   cook.tap(cook.on(0))
@@ -143,4 +143,43 @@ test "a poor bread is told what was wrong with it, and the stall waits meanwhile
   cook.tab.press("escape")
   expect cook.label(5) == "Top raw · under raw"
     and cook.tab.texts(css(".tickets strong")) == ["Roti canai"]
+}
+
+test "the menu stops the clock, and a new morning starts afresh" {
+  cook = start("Morning rush")
+  cook.tap(cook.on(0))
+  cook.drag(cook.on(0), cook.on(4))
+  cook.tab.click("Menu")
+  wait(6s)
+  cook.tab.click("Carry on")
+  wait(1s)
+  expect cook.label(4) == "Top raw · under raw"
+  wait(4s)
+  expect cook.label(4) == "Top raw · under pale"
+  cook.tab.click("Menu")
+  cook.tab.click("New practice")
+  expect cook.label(4) == "" and cook.tab.texts(css("#progress")) == ["Practice"]
+}
+
+test "a morning ends with its breads and its takings, and the best is remembered" {
+  set_time_limit(5m)
+  cook = start("Morning rush")
+  cook.tap(cook.on(0))
+  cook.fry(cook.on(0), 5s)
+  cook.drag(cook.on(4), cook.seat(0))
+  cook.tab.click("Back to the stall")
+  expect cook.tab.texts(css("#progress")) == ["Served 1 of 10"]
+  cook.tab.resize(500, 400)
+  cook.tab.set_frame_rate(4)
+  wait(7m)
+  expect cook.tab.texts(css("#summary")) == ["You served 1 of 10 customers, and took RM 0.30."]
+  expect cook.tab.texts(css("#progress")) == ["Served 1 of 10 · 9 gave up"]
+  expect cook.tab.texts(css("#best")) == ["That is your best morning yet."]
+  cook.tab.click(css(".gallery button"))
+  expect cook.tab.has_text(css("#pay"), "pays RM 0.30")
+  cook.tab.click("Back")
+  cook.tab.click("Another morning")
+  expect cook.tab.texts(css("#takings")) == ["RM 0.00"]
+  cook.tab.reload()
+  expect cook.tab.texts(css("#best")) == ["Your best morning took RM 0.30."]
 }

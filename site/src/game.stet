@@ -1,4 +1,5 @@
 // The page's state, and the clock that drives it.
+import storage
 import ./hand { Hand }
 import ./kitchen { Place }
 import ./layout { tall, wide }
@@ -9,7 +10,7 @@ import ./stall { Stall }
 import ./ticks
 import ./vector { Vector }
 
-pub type Phase = welcome | cooking | tasting
+pub type Phase = welcome | cooking | paused | tasting | closed
 
 pub var phase = Phase.welcome
 pub var stall = showpiece.stall()
@@ -17,6 +18,10 @@ pub var hand: Hand? = none
 
 // Why the last move was refused. It shows for a few seconds.
 pub var notice: Text? = none
+
+live best = storage.slot("best-takings", 0)
+pub live best_takings = @best.value
+pub var is_new_best = false
 
 pub var window_size = Window.size()
 pub live layout = if @window_size.0 < @window_size.1 * 4 / 5 { tall } else { wide }
@@ -42,7 +47,7 @@ task keep_time {
     // A hidden tab gets no frames, so a long gap counts as a short one.
     owed += min(now - last_frame, 250.0)
     last_frame = now
-    while owed >= F64(ticks.milliseconds) {
+    while owed >= F64(ticks.milliseconds) and @phase == :cooking {
       owed -= F64(ticks.milliseconds)
       tick()
     }
@@ -52,12 +57,30 @@ task keep_time {
 fn tick() {
   @stall.tick(@hand?.hold(@layout))
   if edit @hand is some(hand) { hand.feel(@stall.kitchen) }
+  if @stall.queue.is_over() { close_stall() }
+}
+
+fn enter(next: Phase) {
+  let_go()
+  @notice = none
+  @phase = next
+}
+
+fn close_stall() {
+  takings = @stall.takings()
+  @is_new_best = takings > @best_takings
+  if @is_new_best { @best.change(it => it = max(it, takings)) }
+  enter(:closed)
 }
 
 pub fn open_stall(mode: Mode) {
   @stall = Stall(mode, Random.below(1_000_000))
-  @phase = :cooking
+  enter(:cooking)
 }
+
+pub fn show_welcome() { enter(:welcome) }
+pub fn pause() { enter(:paused) }
+pub fn resume() { enter(:cooking) }
 
 pub fn play(move: Move) {
   _ = moves.play(edit @stall, move) catch refusal {
@@ -66,10 +89,8 @@ pub fn play(move: Move) {
   }
 
   @notice = none
-  if move is :serve(_, _) { @phase = :tasting }
+  if move is :serve(_, _) { enter(:tasting) }
 }
-
-pub fn resume() { @phase = :cooking }
 
 action show_notice(message: Text) {
   restart if running

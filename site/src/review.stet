@@ -6,6 +6,15 @@ import ./verdict { Stars }
 
 pub fn stars_text(stars: Stars) -> Text { "★".repeat(stars) + "☆".repeat(5 - stars) }
 
+// A perfect morning takes RM 22.00.
+pub table title_for(takings: Int) -> Str {
+  0           => "A quiet morning"
+  1..=799     => "Still learning the dough"
+  800..=1499  => "A decent breakfast"
+  1500..=1999 => "The regulars will be back"
+  else        => "Raja roti!"
+}
+
 // A customer mentions the worst thing about the bread.
 pub fn remark(serving: Serving) -> Text {
   (verdict, dish, bread) = (serving.verdict, serving.customer.dish, serving.bread)

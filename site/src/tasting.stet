@@ -26,6 +26,15 @@ fn tear(canvas: HTMLCanvasElement, serving: Serving) {
   torn.draw_counts(pen, serving.customer.dish)
 }
 
+pub view Thumbnail(serving: Serving) {
+  <canvas
+    width="360"
+    height="220"
+    aria-hidden="true"
+    on.mount={TornBread(serving.bread).draw(pen_of(element), 1.0)}
+  ></canvas>
+}
+
 pub view Tasting(serving: Serving, way_back: Str, on.close) {
   (dish, verdict) = (serving.customer.dish, serving.verdict)
 

@@ -1,0 +1,96 @@
+// The cards that come before, during and after a morning.
+import widgets/dialog
+import ./game
+import ./queue { morning_size, name_of }
+import ./review { stars_text, title_for }
+import ./tasting { Tasting, Thumbnail }
+import ./verdict { ringgit }
+
+pub view Welcome() {
+  <dialog.AlertDialog
+    class="menu welcome light"
+    aria-label="Welcome"
+    on.close={game.open_stall(:practice)}
+  >
+    <h2>"Let the Dough Rest"</h2>
+    <p class="lead">
+      "Roti canai is stretched until you can see through it. But it won't be hurried, so keep several on the go."
+    </p>
+    <Recipe/>
+    if game.best_takings > 0 {
+      <p id="best">"Your best morning took {ringgit(game.best_takings)}."</p>
+    }
+    <footer>
+      <button class="primary" autofocus on.click={game.open_stall(:practice)}>"Practice"</button>
+      <button on.click={game.open_stall(:rush)}>"Morning rush"</button>
+    </footer>
+  </dialog.AlertDialog>
+}
+
+view Recipe() {
+  <ol class="recipe">
+    <li><b>"Pull "</b>"each edge outward. Let go before it turns red, or it tears."</li>
+    <li><b>"Rest "</b>"it while you pull another. Oil keeps it from drying."</li>
+    <li><b>"Fold "</b>"by dragging an edge inward. Customers count the layers."</li>
+    <li><b>"Fry "</b>"it on the griddle, tap to flip, and drag it to a customer."</li>
+  </ol>
+}
+
+pub view Paused() {
+  <dialog.Dialog class="menu light" aria-label="Paused" on.close={game.resume()}>
+    <h2>"Teh tarik break"</h2>
+    <Recipe/>
+    <footer>
+      <button class="primary" autofocus on.click={game.resume()}>"Carry on"</button>
+      <button on.click={game.open_stall(:rush)}>"New morning rush"</button>
+      <button on.click={game.open_stall(:practice)}>"New practice"</button>
+    </footer>
+  </dialog.Dialog>
+}
+
+// Every bread of the morning, each of which can be looked at again.
+pub view Closing() {
+  var chosen: Int? = none
+  live servings = game.stall.servings
+
+  <dialog.AlertDialog
+    class="menu closing light"
+    aria-label="Closing time"
+    on.close={game.show_welcome()}
+  >
+    <h2>{title_for(game.stall.takings())}</h2>
+    <p class="lead" id="summary">
+      "You served {@servings.size} of {morning_size} customers, and took {ringgit(game.stall.takings())}."
+    </p>
+    if game.is_new_best {
+      <p id="best">"That is your best morning yet."</p>
+    } else if game.best_takings > 0 {
+      <p id="best">"Your best morning took {ringgit(game.best_takings)}."</p>
+    }
+    if @servings.is_empty() {
+      <p>
+        "Everyone went next door for nasi lemak. Practice has no clock, if you'd like to try that."
+      </p>
+    }
+    <ul class="gallery">
+      for i, serving in @servings key i {
+        <li>
+          <button class="plain" on.click={@chosen = i}>
+            <Thumbnail serving={serving}/>
+            <span>{name_of(serving.customer.who)}</span>
+            <span class="stars" role="img" aria-label="{serving.verdict.stars} of 5 stars">
+              {stars_text(serving.verdict.stars)}
+            </span>
+          </button>
+        </li>
+      }
+    </ul>
+    <footer>
+      <button class="primary" autofocus on.click={game.open_stall(:rush)}>"Another morning"</button>
+      <button on.click={game.open_stall(:practice)}>"Practice"</button>
+    </footer>
+  </dialog.AlertDialog>
+  if @chosen is some(i) and @servings.get(i) is some(serving) {
+    <Tasting serving={serving} way_back="Back" on.close={@chosen = none}/>
+  }
+}
