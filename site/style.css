@@ -24,7 +24,9 @@ main > header, main > footer { display: flex; align-items: center; gap: 0.5rem 1
 main > header > *, main > footer > * { margin: 0 }
 main > header h1 { margin-inline-end: auto; font-size: 1.25rem; color: var(--gold); white-space: nowrap }
 main > header { min-height: 2.75rem }
-main > footer { min-height: 3.25rem }
+main > footer { justify-content: center; height: 3.25rem; padding-block: 0; font-size: 1.05rem; line-height: 1.25; text-align: center }
+main > footer button { flex: none }
+.refused { color: #ff9d8a; font-weight: 600 }
 
 /* The stage is as large as fits. What stands on it is sized in ems, which follow its width. */
 .room { container-type: size; display: grid; place-items: center }

@@ -1,5 +1,6 @@
 // Let the Dough Rest: a game about running a roti canai stall.
 import icons { Icon }
+import ./coach { advice }
 import ./game
 import ./menus { Closing, Paused, Welcome }
 import ./queue { morning_size }
@@ -11,7 +12,7 @@ view Page() {
   <main class="dark">
     <Header/>
     <div class="room"><Stage/></div>
-    <footer><p role="status">{game.notice else ""}</p></footer>
+    <Footer/>
     match game.phase {
       :welcome => <Welcome/>
       :cooking => {}
@@ -42,4 +43,20 @@ view Header() {
       <button class="small" on.click={game.pause()}><Icon name={icons.pause}/>"Menu"</button>
     }
   </header>
+}
+
+view Footer() {
+  live is_folded = game.stall.kitchen.places[game.selected]?.stage is some(:folded(_, _))
+  live words = game.notice else advice(game.stall.kitchen, game.selected)
+
+  <footer>
+    if game.phase != :welcome {
+      <p role="status" class.refused={game.notice is not none}>{@words}</p>
+      if @is_folded {
+        <button class="small" on.click={game.play(:unfold(game.selected))}>
+          <Icon name={icons.undo_2}/>"Unfold"
+        </button>
+      }
+    }
+  </footer>
 }

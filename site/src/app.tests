@@ -183,3 +183,18 @@ test "a morning ends with its breads and its takings, and the best is remembered
   cook.tab.reload()
   expect cook.tab.texts(css("#best")) == ["Your best morning took RM 0.30."]
 }
+
+test "Unfold takes back the last fold of the piece that was last touched" {
+  cook = start("Practice")
+  cook.tap(cook.on(0))
+  expect not cook.tab.is_visible("Unfold")
+  cook.fold_in_quarters(0, 40)
+  cook.tap(cook.on(1))
+  cook.fold_in_quarters(1, 40)
+  cook.tap(cook.on(0))
+  cook.tab.click("Unfold")
+  expect [cook.label(0), cook.label(1)] == ["Folded · 2 layers", "Folded · 4 layers"]
+  cook.tab.click("Unfold")
+  expect cook.label(0).starts_with("Ready to pull") and not cook.tab.is_visible("Unfold")
+  expect cook.tab.has_text(role(:status), "Drag an edge outward")
+}

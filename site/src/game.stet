@@ -16,6 +16,9 @@ pub var phase = Phase.welcome
 pub var stall = showpiece.stall()
 pub var hand: Hand? = none
 
+// The place that the cook last touched, which the advice is about.
+pub var selected: Place = 0
+
 // Why the last move was refused. It shows for a few seconds.
 pub var notice: Text? = none
 
@@ -75,6 +78,7 @@ fn close_stall() {
 
 pub fn open_stall(mode: Mode) {
   @stall = Stall(mode, Random.below(1_000_000))
+  @selected = 0
   enter(:cooking)
 }
 
@@ -83,7 +87,7 @@ pub fn pause() { enter(:paused) }
 pub fn resume() { enter(:cooking) }
 
 pub fn play(move: Move) {
-  _ = moves.play(edit @stall, move) catch refusal {
+  @selected = moves.play(edit @stall, move) catch refusal {
     show_notice(refusal.message)
     return
   }
@@ -109,6 +113,7 @@ pub fn press(event: PointerEvent) {
   if @hand is not none and event.id != @pointer_id { return }
   @pointer_id = event.id
   @hand = Hand.press(@layout, position_of(event))
+  if @hand?.gesture is some(:pressing(:place(place))) { @selected = place }
 }
 
 pub fn drag(event: PointerEvent) {
