@@ -61,6 +61,9 @@ main > footer button { flex: none }
   white-space: nowrap;
 }
 
+.place-number { width: 1.8em; border-radius: 0.4em; background: var(--night); color: var(--cream); font-weight: 700; line-height: 1.8; text-align: center }
+.place-number[aria-current="true"] { background: var(--gold); color: var(--ink); outline: 0.2em solid white }
+
 .tone-waiting { background: var(--gold); color: var(--ink) }
 .tone-ready { background: var(--leaf) }
 .tone-urgent { background: var(--chili) }

@@ -2,6 +2,7 @@
 import icons { Icon }
 import ./coach { advice }
 import ./game
+import ./keys
 import ./menus { Closing, Paused, Welcome }
 import ./queue { morning_size }
 import ./stage { Stage }
@@ -9,7 +10,7 @@ import ./tasting { Tasting }
 import ./verdict { ringgit }
 
 view Page() {
-  <main class="dark">
+  <main class="dark" on.keydown={keys.press(event)} on.keyup={keys.release(event)}>
     <Header/>
     <div class="room"><Stage/></div>
     <Footer/>
@@ -47,7 +48,11 @@ view Header() {
 
 view Footer() {
   live is_folded = game.stall.kitchen.places[game.selected]?.stage is some(:folded(_, _))
-  live words = game.notice else advice(game.stall.kitchen, game.selected)
+  live words = match game.notice {
+    some(notice) => notice
+    none if game.aim is not none => "← → turn the crease, ↑ ↓ slide it, and F makes the fold."
+    none => advice(game.stall.kitchen, game.selected)
+  }
 
   <footer>
     if game.phase != :welcome {

@@ -1,7 +1,9 @@
 // The page's state, and the clock that drives it.
 import storage
+import ./aim { first_crease, slid, turned }
+import ./crease { Crease }
 import ./hand { Hand }
-import ./kitchen { Place }
+import ./kitchen { Place, Refusal }
 import ./layout { tall, wide }
 import ./moves { Move }
 import ./queue { Mode }
@@ -19,6 +21,15 @@ pub var hand: Hand? = none
 // The place that the cook last touched, which the advice is about.
 pub var selected: Place = 0
 
+// The fold that the keys are lining up in the selected place.
+pub var aim: Crease? = none
+
+// The fold that shows before it is made, whether by the keys or the pointer.
+pub live coming_fold: (Place, Crease)? = match @aim {
+  some(crease) => (@selected, crease)
+  none => @hand?.crease(@layout)
+}
+
 // Why the last move was refused. It shows for a few seconds.
 pub var notice: Text? = none
 
@@ -30,7 +41,7 @@ pub var window_size = Window.size()
 pub live layout = if @window_size.0 < @window_size.1 * 4 / 5 { tall } else { wide }
 
 // The cook has one hand, so other fingers are ignored while this one is down.
-var pointer_id = 0
+var pointer_id: Int? = none
 
 task follow_window {
   loop {
@@ -86,14 +97,16 @@ pub fn show_welcome() { enter(:welcome) }
 pub fn pause() { enter(:paused) }
 pub fn resume() { enter(:cooking) }
 
+// A move ends any gesture, since that may have been about a piece that has now changed.
 pub fn play(move: Move) {
+  let_go()
   @selected = moves.play(edit @stall, move) catch refusal {
     show_notice(refusal.message)
     return
   }
 
   @notice = none
-  if move is :serve(_, _) { enter(:tasting) }
+  if move is :serve(_, _) | :offer(_) { enter(:tasting) }
 }
 
 action show_notice(message: Text) {
@@ -111,6 +124,7 @@ fn position_of(event: PointerEvent) -> Vector {
 pub fn press(event: PointerEvent) {
   if @phase != :cooking or event.button != 0 { return }
   if @hand is not none and event.id != @pointer_id { return }
+  let_go()
   @pointer_id = event.id
   @hand = Hand.press(@layout, position_of(event))
   if @hand?.gesture is some(:pressing(:place(place))) { @selected = place }
@@ -131,4 +145,33 @@ pub fn release(event: PointerEvent) {
 }
 
 // Whatever was held goes back to where it was, and no move is made.
-pub fn let_go() { @hand = none }
+pub fn let_go() {
+  @hand = none
+  @pointer_id = none
+  @aim = none
+}
+
+pub fn select(place: Place) {
+  let_go()
+  @selected = place
+}
+
+pub fn pull_toward(angle: F64) {
+  let_go()
+  @hand = Hand.pull(@layout, @stall.kitchen, @selected, angle)
+}
+
+pub fn begin_aim() {
+  let_go()
+  match @stall.kitchen.places[@selected] {
+    none => show_notice(Refusal.empty.message)
+    some(piece) if piece.stage is :fried(_) => show_notice(Refusal.already_fried.message)
+    some(piece) => @aim = first_crease(piece.parcel())
+  }
+}
+
+pub fn adjust_aim(eighths: Int, steps: Int) {
+  crease = @aim else return
+  parcel = @stall.kitchen.places[@selected]?.parcel() else return
+  @aim = if eighths != 0 { turned(parcel, crease, eighths) } else { slid(parcel, crease, steps) }
+}

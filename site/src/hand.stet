@@ -30,6 +30,14 @@ pub fn Hand.press(layout: Layout, position: Vector) -> Hand? {
   Hand { gesture: :pressing(try layout.target_at(position)), start: position, position }
 }
 
+// A firm pull from the keyboard, which rested dough can bear and tense dough can't.
+pub fn Hand.pull(layout: Layout, kitchen: Kitchen, place: Place, angle: F64) -> Hand? {
+  some(:flat(sheet)) = kitchen.places[place]?.stage else return none
+  radius = sheet.radius(wedge_toward(Vector.polar(angle, 1.0)))
+  position = layout.places[place] + Vector.polar(angle, 1.42 * radius + 18.0)
+  Hand { gesture: :pulling(place, torn_before: sheet.torn_count()), start: position, position }
+}
+
 pub fn Hand.move(edit self, layout: Layout, kitchen: Kitchen, position: Vector) {
   @position = position
   if @gesture is :pressing(target) and (position - @start).length() >= tap_distance {

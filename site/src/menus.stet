@@ -1,6 +1,8 @@
 // The cards that come before, during and after a morning.
 import widgets/dialog
+import widgets/shortcuts
 import ./game
+import ./keys
 import ./queue { morning_size, name_of }
 import ./review { stars_text, title_for }
 import ./tasting { Tasting, Thumbnail }
@@ -40,6 +42,11 @@ pub view Paused() {
   <dialog.Dialog class="menu light" aria-label="Paused" on.close={game.resume()}>
     <h2>"Teh tarik break"</h2>
     <Recipe/>
+    <details class="wide-only">
+      <summary>"Play from the keyboard"</summary>
+      <p>"Choose a place with 1 to 6, and hold the arrows to pull."</p>
+      <shortcuts.Sheet commands={keys.commands}/>
+    </details>
     <footer>
       <button class="primary" autofocus on.click={game.resume()}>"Carry on"</button>
       <button on.click={game.open_stall(:rush)}>"New morning rush"</button>

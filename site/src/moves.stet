@@ -14,6 +14,7 @@ pub type Move =
   | fry(Place)
   | flip(Place)
   | serve(Place, Seat)
+  | offer(Place)
   | discard(Place)
 
 // Returns the place where the move ended. It fails with a Refusal if the move can't be made.
@@ -21,6 +22,7 @@ pub fn play(edit stall: Stall, move: Move) -> Place {
   match move {
     :take_dough => return play(edit stall, :put_dough(stall.kitchen.free_board()))
     :fry(place) => return play(edit stall, :carry(from: place, to: stall.kitchen.free_griddle()))
+    :offer(place) => return play(edit stall, :serve(place, stall.best_seat_for(place)))
     :put_dough(place) => {
       stall.kitchen.add_dough(place)
       place

@@ -2,6 +2,7 @@
 import browser
 import math { tau }
 import ./bread { Bread, shade_of }
+import ./crease { Crease }
 import ./hand { Hand }
 import ./kitchen { Kitchen, Piece, Place, is_on_griddle }
 import ./layout { Layout, board_radius, bowl_radius, street_height }
@@ -20,7 +21,13 @@ import ./stall { Stall }
 import ./status { rested_strain }
 import ./vector { Vector }
 
-pub data Scene { layout: read Layout, stall: read Stall, hand: Hand?, seconds: F64 }
+pub data Scene {
+  layout: read Layout,
+  stall: read Stall,
+  hand: Hand?,
+  coming_fold: (Place, Crease)?,
+  seconds: F64,
+}
 
 pub fn Scene.draw(self, pen: Pen, edit sprites: Sprites) {
   begin_picture(pen, @layout.width)
@@ -57,7 +64,7 @@ fn Scene.draw_piece(self, pen: Pen, sprite: Pen, place: Place, piece: Piece) {
   pen.translate(center.x, center.y)
   match piece.stage {
     :fried(bread) => draw_bread(pen, sprite, bread, is_on_griddle(place), @seconds)
-    else => match @hand?.crease(@layout) {
+    else => match @coming_fold {
       some((folding, crease)) if folding == place => stamp_folded(pen, sprite, crease)
       else => stamp(pen, sprite)
     }

@@ -1,6 +1,7 @@
 // The stall itself: two canvases, and the labels that stand on them.
 import browser
 import ./game
+import ./keys
 import ./kitchen { Place, place_count }
 import ./paint { pen_of }
 import ./queue { Seat, name_of, patience, seat_count }
@@ -35,10 +36,14 @@ fn animate(canvas: HTMLCanvasElement) {
   pen = pen_of(canvas)
   var sprites = Sprites(), seconds = 0.0
   loop {
-    Scene { layout: game.layout, stall: game.stall, hand: game.hand, seconds }.draw(
-      pen,
-      edit sprites,
-    )
+    Scene {
+      layout: game.layout,
+      stall: game.stall,
+      hand: game.hand,
+      coming_fold: game.coming_fold,
+      seconds,
+    }.draw(pen, edit sprites)
+
     seconds = (await Window.next_frame()) / 1000.0
   }
 }
@@ -66,7 +71,14 @@ pub view Stage() {
     <Pinned at={game.layout.dough_tub + below_bowl}><p class="label">"Dough"</p></Pinned>
     <Pinned at={game.layout.oil_bowl + below_bowl}><p class="label">"Oil"</p></Pinned>
     <Pinned at={game.layout.bin + below_bowl}><p class="label">"Scraps"</p></Pinned>
-    for place in 0..place_count { <StatusLabel place={place}/> }
+    for place in 0..place_count {
+      <StatusLabel place={place}/>
+      if keys.are_in_use {
+        <Pinned at={game.layout.places[place] + Vector { x: -112.0, y: -92.0 }}>
+          <p class="place-number" aria-current={place == game.selected}>"{place + 1}"</p>
+        </Pinned>
+      }
+    }
   </div>
 }
 
@@ -95,8 +107,7 @@ view Ticket(seat: Seat) {
 }
 
 view StatusLabel(place: Place) {
-  live fold = game.hand?.crease(game.layout)
-  live status = match (game.stall.kitchen.places[place], @fold) {
+  live status = match (game.stall.kitchen.places[place], game.coming_fold) {
     (some(piece), some((folding, crease))) if folding == place => some(fold_status(piece, crease))
     (piece, _) => status_of(piece, place)
   }

@@ -42,4 +42,15 @@ pub fn Stall.serve(edit self, place: Place, seat: Seat) {
   @queue.send_off(seat)
 }
 
+// The customer who would like this bread best. Of two who would like it equally, it is the one who
+// has waited longer.
+pub fn Stall.best_seat_for(self, place: Place) -> Seat {
+  bread = @kitchen.bread_at(place)
+  best = @queue.seats
+      .filter_map(seated => seated)
+      .max_by(customer => (judge(customer.dish, bread).stars, -customer.patience_left))
+    else fail Refusal.no_customer
+  @queue.seats.find(best) else panic("the best customer has a seat")
+}
+
 pub fn Stall.takings(self) -> Int { @servings.sum(serving => serving.verdict.pay) }

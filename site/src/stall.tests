@@ -68,3 +68,13 @@ test "practice begins with one customer who never leaves, and never runs out of 
   stall.wait(1)
   expect stall.queue.waiting() == 3 and not stall.queue.is_over()
 }
+
+test "a bread that suits two customers equally is offered to the one who has waited longer" {
+  var stall = Stall(:rush, 1)
+  stall.wait(13)
+  stall.cook()
+  stall.serve(4, 0)
+  stall.wait(30)
+  stall.cook()
+  expect stall.queue.seats[0] is not none and stall.best_seat_for(4) == 1
+}

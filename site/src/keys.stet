@@ -1,0 +1,120 @@
+// The whole game can be played from the keyboard, on whichever place is selected.
+import widgets/shortcuts { Command }
+import ./game
+import ./kitchen { Place, is_on_griddle, place_count }
+import ./vector { Vector }
+
+pub type Order =
+  | select(Place)
+  | dough
+  | oil
+  | fold
+  | cancel
+  | unfold
+  | fry
+  | flip
+  | serve
+  | scrap
+  | menu
+
+pub const commands: List<Command<Order>> = [
+  Command { id: :dough, label: "New dough", keys: "d" },
+  Command { id: :oil, label: "Oil", keys: "o" },
+  Command { id: :fold, label: "Aim a fold, and make it", keys: "f" },
+  Command { id: :cancel, label: "Stop aiming", keys: "escape" },
+  Command { id: :unfold, label: "Unfold", keys: "u" },
+  Command { id: :fry, label: "To the griddle", keys: "g" },
+  Command { id: :flip, label: "Turn over", keys: "t" },
+  Command { id: :serve, label: "Serve whoever it suits", keys: "s" },
+  Command { id: :scrap, label: "Scrap", keys: "x" },
+  Command { id: :menu, label: "Menu", keys: "m" },
+]
+
+const selections = List.filled_by(place_count, place => {
+  Command<Order> { id: :select(place), label: "Place {place + 1}", keys: "{place + 1}" }
+})
+
+table Arrow | key: Str     | x: Int | y: Int {
+  left      | "ArrowLeft"  | -1     | 0
+  right     | "ArrowRight" | 1      | 0
+  up        | "ArrowUp"    | 0      | -1
+  down      | "ArrowDown"  | 0      | 1
+}
+
+// The places show their numbers once a key has been used.
+pub var are_in_use = false
+
+var listener = shortcuts.Listener()
+var held = Set<Arrow>()
+
+// A key or a button that is let go in another window is never reported.
+task let_go_on_leaving {
+  loop {
+    await Window.wait_for(["blur"])
+    @held = Set<Arrow>()
+    game.let_go()
+  }
+}
+
+// A dialog keeps key events to itself, so an arrow that was down as it opened is forgotten too.
+task forget_arrows {
+  restart on game.phase
+
+  @held = Set<Arrow>()
+}
+
+pub fn press(event: KeyEvent) {
+  if game.phase != :cooking { return }
+  if arrow_of(event) is some(arrow) and not (event.alt or event.ctrl or event.meta) {
+    event.prevent_default()
+    @are_in_use = true
+    press_arrow(arrow, event.repeat)
+  } else if @listener.press(event, commands + selections) is some(order) and not event.repeat {
+    @are_in_use = true
+    run(order)
+  }
+}
+
+pub fn release(event: KeyEvent) {
+  arrow = arrow_of(event) else return
+  if not @held.has(arrow) { return }
+  @held.swap_remove(arrow)
+  if @held.is_empty() { game.let_go() }
+}
+
+fn arrow_of(event: KeyEvent) -> Arrow? { Arrow.all.first_where(arrow => arrow.key == event.key) }
+
+fn press_arrow(arrow: Arrow, is_repeat: Bool) {
+  if game.aim is not none {
+    game.adjust_aim(arrow.x, -arrow.y)
+  } else if not is_repeat {
+    @held.add(arrow)
+    var toward = Vector {}
+    for each in @held { toward += Vector { x: F64(each.x), y: F64(each.y) } }
+    game.pull_toward(toward.angle())
+  }
+}
+
+fn run(order: Order) {
+  place = game.selected
+  match order {
+    :select(other) => game.select(other)
+    :dough => {
+      is_free = not is_on_griddle(place) and game.stall.kitchen.places[place] is none
+      game.play(if is_free { :put_dough(place) } else { :take_dough })
+    }
+    :oil => game.play(:oil(place))
+    :fold => if game.aim is some(crease) {
+      game.play(:fold(place, crease))
+    } else {
+      game.begin_aim()
+    }
+    :cancel => game.let_go()
+    :unfold => game.play(:unfold(place))
+    :fry => if not is_on_griddle(place) { game.play(:fry(place)) }
+    :flip => game.play(:flip(place))
+    :serve => game.play(:offer(place))
+    :scrap => game.play(:discard(place))
+    :menu => game.pause()
+  }
+}

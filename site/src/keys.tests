@@ -1,0 +1,73 @@
+import test_tabs { css, role, wait }
+import ./cook { Cook, start }
+
+with test_tabs
+
+fn Cook.press_all(self, keys: [Str]) {
+  for key in keys { @tab.press(key) }
+}
+
+fn Cook.pull_by_keys(self) {
+  for arrow in ["left", "up", "right", "down"] {
+    @tab.key_down(arrow)
+    wait(600ms)
+    @tab.key_up(arrow)
+  }
+}
+
+test "a five-star bread can be made from the keyboard alone" {
+  set_time_limit(3m)
+  cook = start("Practice")
+  cook.press_all(["2", "d"])
+  for _ in 0..3 {
+    cook.pull_by_keys()
+    wait(8s)
+  }
+
+  expect cook.label(1).starts_with("Needs oil")
+  cook.press_all(["o", "f"])
+  expect cook.label(1) == "Makes 2 layers"
+  cook.press_all(["f", "f", "f", "g"])
+  wait(6s)
+  cook.tab.press("t")
+  wait(6s)
+  cook.tab.press("s")
+  expect cook.tab.is_visible(role(:img, "5 of 5 stars"))
+}
+
+test "an aimed fold can be slid and turned, and is dropped by Escape or another choice" {
+  cook = start("Practice")
+  cook.press_all(["d", "f", "down", "down", "down", "down"])
+  expect cook.label(0) == "Makes 1–2 layers"
+  cook.tab.press("right")
+  expect cook.label(0) == "Makes 2 layers"
+  cook.tab.press("escape")
+  expect cook.label(0) == "Ready to pull · 2.20 mm"
+  cook.press_all(["f", "2", "f"])
+  expect cook.tab.texts(role(:status)) == ["There is no dough there."]
+  expect cook.label(0) == "Ready to pull · 2.20 mm"
+}
+
+test "a key that scraps the piece in the hand ends the drag" {
+  cook = start("Practice")
+  cook.tap(cook.on(0))
+  cook.grab(cook.on(0), cook.on(4))
+  cook.press_all(["x", "d"])
+  cook.tab.pointer_up()
+  expect cook.label(0).starts_with("Ready to pull") and cook.label(4) == ""
+}
+
+test "an arrow that is let go behind the menu doesn't go on pulling" {
+  cook = start("Practice")
+  cook.tab.press("d")
+  cook.tab.key_down("left")
+  wait(400ms)
+  cook.tab.press("m")
+  cook.tab.key_up("left")
+  cook.tab.click("Carry on")
+  cook.tab.key_down("right")
+  wait(400ms)
+  cook.tab.key_up("right")
+  wait(9s)
+  expect cook.label(0).starts_with("Ready to pull · 1.")
+}
