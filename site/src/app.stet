@@ -5,6 +5,7 @@ import ./game
 import ./keys
 import ./menus { Closing, Paused, Welcome }
 import ./queue { morning_size }
+import ./sounds
 import ./stage { Stage }
 import ./tasting { Tasting }
 import ./verdict { ringgit }
@@ -41,6 +42,14 @@ view Header() {
         if @gave_up > 0 { <span class="lost">" · {@gave_up} gave up"</span> }
       </p>
       <p id="takings">{ringgit(game.stall.takings())}</p>
+      <button
+        class="small icon"
+        aria-label="Sound"
+        aria-pressed={not sounds.is_muted}
+        on.click={sounds.toggle()}
+      >
+        <Icon name={if sounds.is_muted { icons.volume_x } else { icons.volume_2 }}/>
+      </button>
       <button class="small" on.click={game.pause()}><Icon name={icons.pause}/>"Menu"</button>
     }
   </header>

@@ -198,3 +198,26 @@ test "Unfold takes back the last fold of the piece that was last touched" {
   expect cook.label(0).starts_with("Ready to pull") and not cook.tab.is_visible("Unfold")
   expect cook.tab.has_text(role(:status), "Drag an edge outward")
 }
+
+test "a yank tears a hole, says so, and slips from the hand" {
+  cook = start("Practice")
+  cook.tap(cook.on(0))
+  cook.grab(cook.on(0, x: 44), cook.on(0, x: 260))
+  wait(400ms)
+  expect not cook.tab.has_text(role(:status), "It tore!")
+  wait(1s)
+  expect cook.tab.has_text(role(:status), "It tore!")
+
+  // The pointer is still down, but the sheet is resting.
+  wait(9s)
+  expect cook.label(0).starts_with("Ready to pull")
+}
+
+test "the sound can be turned off, and stays off" {
+  cook = start("Practice")
+  expect cook.tab.attribute("Sound", "aria-pressed") == "true"
+  cook.tab.click("Sound")
+  cook.tab.reload()
+  cook.tab.click("Practice")
+  expect cook.tab.attribute("Sound", "aria-pressed") == "false"
+}

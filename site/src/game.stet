@@ -3,11 +3,12 @@ import storage
 import ./aim { first_crease, slid, turned }
 import ./crease { Crease }
 import ./hand { Hand }
-import ./kitchen { Place, Refusal }
+import ./kitchen { Place, Refusal, is_on_griddle }
 import ./layout { tall, wide }
 import ./moves { Move }
 import ./queue { Mode }
 import ./showpiece
+import ./sounds { Cue }
 import ./stall { Stall }
 import ./ticks
 import ./vector { Vector }
@@ -30,7 +31,7 @@ pub live coming_fold: (Place, Crease)? = match @aim {
   none => @hand?.crease(@layout)
 }
 
-// Why the last move was refused. It shows for a few seconds.
+// What has just gone wrong. It shows for a few seconds.
 pub var notice: Text? = none
 
 live best = storage.slot("best-takings", 0)
@@ -69,9 +70,26 @@ task keep_time {
 }
 
 fn tick() {
+  (arrived, gave_up, torn) = (@stall.queue.arrived, @stall.queue.gave_up, torn_count())
   @stall.tick(@hand?.hold(@layout))
+  if @stall.queue.arrived > arrived { sounds.play(:arrival) }
+  if @stall.queue.gave_up > gave_up {
+    sounds.play(:walkout)
+    show_notice("A customer got tired of waiting, and left.")
+  }
+
+  if torn_count() > torn {
+    sounds.play(:rip)
+    show_notice("It tore! A hole is a missing layer. Pull less far, and let tense dough rest.")
+  }
+
   if edit @hand is some(hand) { hand.feel(@stall.kitchen) }
   if @stall.queue.is_over() { close_stall() }
+}
+
+// Only the sheet in the hand can tear.
+fn torn_count() -> Int {
+  if @stall.kitchen.places[@selected]?.stage is some(:flat(sheet)) { sheet.torn_count() } else { 0 }
 }
 
 fn enter(next: Phase) {
@@ -106,7 +124,22 @@ pub fn play(move: Move) {
   }
 
   @notice = none
+  sounds.play(cue_for(move))
   if move is :serve(_, _) | :offer(_) { enter(:tasting) }
+}
+
+// This is asked once the move has been made.
+fn cue_for(move: Move) -> Cue {
+  match move {
+    :serve(_, _) | :offer(_) => if @stall.servings.last()?.verdict.pay == 0 {
+      :walkout
+    } else {
+      :coins
+    }
+    :oil(_) => :pour
+    :carry(_, _) | :fry(_) | :flip(_) if is_on_griddle(@selected) => :sizzle
+    else => :pat
+  }
 }
 
 action show_notice(message: Text) {
