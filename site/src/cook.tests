@@ -78,7 +78,7 @@ pub fn Cook.seat(self, seat: Int) -> Vector {
   Vector { x: (F64(seat) + 0.5) * @layout.seat_width(), y: 110.0 }
 }
 
-// Carries the piece on a board to the griddle, and fries each side for this long.
+// Carries the piece on a tray to the griddle, and fries each side for this long.
 pub fn Cook.fry(self, from: Vector, each_side: Duration) {
   @drag(from, @on(4))
   wait(each_side)

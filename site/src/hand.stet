@@ -1,7 +1,7 @@
 // Works out what a press, a drag and a release on the stage mean.
 import ./crease { Crease, Point }
 import ./kitchen { Hold, Kitchen, Piece, Place, is_on_griddle }
-import ./layout { Layout, Target, board_radius }
+import ./layout { Layout, Target, tray_radius }
 import ./moves { Move }
 import ./parcel { Parcel }
 import ./pull { wedge_toward }
@@ -49,9 +49,9 @@ pub fn Hand.move(edit self, layout: Layout, kitchen: Kitchen, position: Vector) 
     }
   }
 
-  // A fold that leaves its board was the start of a carry all along.
+  // A fold that leaves its tray was the start of a carry all along.
   if @gesture is :folding(place)
-      and (position - layout.places[place]).length() > board_radius + 12.0 {
+      and (position - layout.places[place]).length() > tray_radius + 12.0 {
     @gesture = :carrying(place)
   }
 }
@@ -69,7 +69,7 @@ fn Hand.drag_of_piece(self, layout: Layout, kitchen: Kitchen, place: Place) -> G
       if is_inward { :folding(place) } else { :pulling(place, torn_before: sheet.torn_count()) }
     }
     :folded(_, parcel) => {
-      // An edge has bare board just behind it.
+      // An edge has bare tray just behind it.
       is_edge = parcel.layers_at(Point.nearest(grip - step * (26.0 / step.length()))).is_empty()
       is_inward = step.along(parcel.bounds.center() - grip) > 0.0
       if is_edge and is_inward { :folding(place) } else { :carrying(place) }

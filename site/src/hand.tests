@@ -1,6 +1,6 @@
 import ./layout { tall, wide }
 
-// There is a new round on the first board, and a bread in the first place on the griddle.
+// There is a new round on the first tray, and a bread in the first place on the griddle.
 fn busy_kitchen() -> Kitchen {
   var kitchen = Kitchen(1)
   kitchen.add_dough(0)
@@ -22,28 +22,28 @@ fn outcome(from: Vector, to: Vector, layout: Layout = wide) -> Move? {
   drag(busy_kitchen(), from, to, layout: layout).release(layout, busy_kitchen())
 }
 
-fn on_board(x: F64, y: F64) -> Vector { wide.places[0] + Vector { x, y } }
+fn on_tray(x: F64, y: F64) -> Vector { wide.places[0] + Vector { x, y } }
 
-test "an edge that is dragged outward is pulled, even beyond its board" {
-  hand = drag(busy_kitchen(), on_board(40, 0), on_board(300, 0))
+test "an edge that is dragged outward is pulled, even beyond its tray" {
+  hand = drag(busy_kitchen(), on_tray(40, 0), on_tray(300, 0))
   expect hand.hold(wide) == Hold { place: 0, pulling_to: Vector { x: 300.0 } }
   expect hand.release(wide, busy_kitchen()) is none
 }
 
 test "an edge that is dragged inward is folded, unless it is brought back" {
-  expect outcome(on_board(0, -46), on_board(3, 26))
+  expect outcome(on_tray(0, -46), on_tray(3, 26))
     == :fold(0, Crease { heading: :south, offset: -10 })
-  var hand = drag(busy_kitchen(), on_board(0, -46), on_board(3, 26))
-  hand.move(wide, busy_kitchen(), on_board(2, -44))
+  var hand = drag(busy_kitchen(), on_tray(0, -46), on_tray(3, 26))
+  hand.move(wide, busy_kitchen(), on_tray(2, -44))
   expect hand.release(wide, busy_kitchen()) is none
 }
 
-test "a folded piece folds by its edge, and is carried by its middle or off its board" {
+test "a folded piece folds by its edge, and is carried by its middle or off its tray" {
   var kitchen = busy_kitchen()
   kitchen.fold(0, Crease { heading: :east, offset: 0 })
-  expect drag(kitchen, on_board(10, 40), on_board(10, -40)).gesture == :folding(0)
-  expect drag(kitchen, on_board(20, 5), on_board(20, -40)).gesture == :carrying(0)
-  expect drag(kitchen, on_board(2, 0), wide.places[5]).release(wide, kitchen) == :carry(0, 5)
+  expect drag(kitchen, on_tray(10, 40), on_tray(10, -40)).gesture == :folding(0)
+  expect drag(kitchen, on_tray(20, 5), on_tray(20, -40)).gesture == :carrying(0)
+  expect drag(kitchen, on_tray(2, 0), wide.places[5]).release(wide, kitchen) == :carry(0, 5)
 }
 
 test "each tap and carry means the same in both layouts" {
@@ -70,7 +70,7 @@ test "a drop in a senseless place does nothing" {
 
 test "dough slips from the hand soon after it tears" {
   var kitchen = busy_kitchen()
-  var hand = drag(kitchen, on_board(40, 0), on_board(300, 0))
+  var hand = drag(kitchen, on_tray(40, 0), on_tray(300, 0))
   for _ in 0..200 {
     kitchen.tick(hand.hold(wide))
     hand.feel(kitchen)

@@ -1,4 +1,4 @@
-// The cook's side of the stall: four boards and two places on the griddle, and what may be done
+// The cook's side of the stall: four trays and two places on the griddle, and what may be done
 // with the dough in each.
 import ./bread { Bread }
 import ./crease { Crease }
@@ -8,13 +8,13 @@ import ./shape { Shape }
 import ./sheet { Sheet }
 import ./vector { Vector }
 
-pub const board_count = 4
+pub const tray_count = 4
 pub const place_count = 6
 
-// The boards come first, and then the griddle.
+// The trays come first, and then the griddle.
 pub type Place = Int where 0 <= it < place_count
 
-pub fn is_on_griddle(place: Place) -> Bool { place >= board_count }
+pub fn is_on_griddle(place: Place) -> Bool { place >= tray_count }
 
 // A parcel that is wider than this would hang over its neighbor on the griddle.
 pub const widest_to_fry = 200
@@ -35,7 +35,7 @@ pub fn Piece.parcel(self) -> Parcel {
 pub table Refusal | message: Str {
   empty           | "There is no dough there."
   taken           | "There is something there already."
-  no_board        | "Every board is taken."
+  no_tray         | "Every tray is taken."
   no_griddle      | "The griddle is full."
   already_fried   | "That has been on the griddle, so its layers are set."
   not_fried       | "Nobody wants raw dough. Fry it first."
@@ -57,17 +57,17 @@ pub fn Kitchen.new(seed: Int) -> Kitchen {
   Kitchen { places: List.filled(place_count, none), next_id: seed }
 }
 
-pub fn Kitchen.free_board(self) -> Place {
-  @places[..board_count].find_where(piece => piece is none) else fail Refusal.no_board
+pub fn Kitchen.free_tray(self) -> Place {
+  @places[..tray_count].find_where(piece => piece is none) else fail Refusal.no_tray
 }
 
 pub fn Kitchen.free_griddle(self) -> Place {
-  found = @places[board_count..].find_where(piece => piece is none) else fail Refusal.no_griddle
-  board_count + found
+  found = @places[tray_count..].find_where(piece => piece is none) else fail Refusal.no_griddle
+  tray_count + found
 }
 
 pub fn Kitchen.add_dough(edit self, place: Place) {
-  require place < board_count
+  require place < tray_count
 
   if @places[place] is not none { fail Refusal.taken }
   @places[place] = Piece { id: @next_id, stage: :flat(Sheet(@next_id, wobble: 0.05)) }
@@ -111,7 +111,7 @@ fn Piece.unfried_sheet(self) -> Sheet {
   }
 }
 
-// Dough becomes a bread as it lands on the griddle. A bread may wait on a board.
+// Dough becomes a bread as it lands on the griddle. A bread may wait on a tray.
 pub fn Kitchen.move(edit self, from: Place, to: Place) {
   claim if fails { identical(self, old self) }
 

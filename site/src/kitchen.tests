@@ -14,14 +14,14 @@ fn Kitchen.wait(edit self, ticks: Int, hold: Hold? = none) {
   for _ in 0..ticks { @tick(hold) }
 }
 
-test "the boards fill up in order, and then there is no room" {
+test "the trays fill up in order, and then there is no room" {
   var kitchen = Kitchen(1)
   for place in 0..4 {
-    expect kitchen.free_board() == place
+    expect kitchen.free_tray() == place
     kitchen.add_dough(place)
   }
 
-  expect kitchen.free_board() fails Refusal.no_board
+  expect kitchen.free_tray() fails Refusal.no_tray
   expect kitchen.add_dough(2) fails Refusal.taken
   expect kitchen.move(0, 1) fails Refusal.taken
 }

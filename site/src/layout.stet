@@ -4,7 +4,7 @@ import ./queue { Seat, seat_count }
 import ./vector { Vector }
 
 pub const street_height = 200.0
-pub const board_radius = 138.0
+pub const tray_radius = 138.0
 pub const bowl_radius = 66.0
 
 pub data Rectangle { x: F64, y: F64, width: F64, height: F64 }
@@ -58,6 +58,6 @@ pub fn Layout.target_at(self, position: Vector) -> Target? {
   if (position - @oil_bowl).length() < bowl_radius + 10.0 { return :oil_bowl }
   if (position - @bin).length() < bowl_radius + 10.0 { return :bin }
   nearest = try @places.min_by(center => (position - center).length())
-  if (position - nearest).length() > board_radius + 25.0 { return none }
+  if (position - nearest).length() > tray_radius + 25.0 { return none }
   :place(try @places.find(nearest))
 }

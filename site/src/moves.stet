@@ -20,7 +20,7 @@ pub type Move =
 // Returns the place where the move ended. It fails with a Refusal if the move can't be made.
 pub fn play(edit stall: Stall, move: Move) -> Place {
   match move {
-    :take_dough => return play(edit stall, :put_dough(stall.kitchen.free_board()))
+    :take_dough => return play(edit stall, :put_dough(stall.kitchen.free_tray()))
     :fry(place) => return play(edit stall, :carry(from: place, to: stall.kitchen.free_griddle()))
     :offer(place) => return play(edit stall, :serve(place, stall.best_seat_for(place)))
     :put_dough(place) => {

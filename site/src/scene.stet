@@ -5,7 +5,7 @@ import ./bread { Bread, shade_of }
 import ./crease { Crease }
 import ./hand { Hand }
 import ./kitchen { Kitchen, Piece, Place, is_on_griddle }
-import ./layout { Layout, board_radius, bowl_radius, street_height }
+import ./layout { Layout, tray_radius, bowl_radius, street_height }
 import ./paint {
   Pen, begin_picture, fill_box, fill_circle, fill_glow, fill_oval, scatter, stroke_arc,
 }
@@ -74,7 +74,7 @@ fn Scene.draw_piece(self, pen: Pen, sprite: Pen, place: Place, piece: Piece) {
   pen.restore()
 }
 
-// A ring round the board runs down as the sheet relaxes.
+// A ring round the tray runs down as the sheet relaxes.
 fn draw_rest_left(pen: Pen, sheet: Sheet) {
   share = F64(sheet.tension() - rested_strain) / F64(holding_strain - rested_strain)
   if share <= 0.0 { return }
@@ -82,7 +82,7 @@ fn draw_rest_left(pen: Pen, sheet: Sheet) {
   stroke_arc(
     pen,
     Vector {},
-    board_radius - 1.0,
+    tray_radius - 1.0,
     5,
     "#f5b942",
     from: start,
@@ -140,7 +140,7 @@ fn Scene.draw_hand(self, pen: Pen, edit sprites: Sprites, hand: Hand) {
 fn Scene.mark_destination(self, pen: Pen, hand: Hand) {
   (center, radius) = match hand.release(@layout, @stall.kitchen) {
     some(:put_dough(place) | :oil(place) | :carry(_, place)) => {
-      (@layout.places[place], if is_on_griddle(place) { 105.0 } else { board_radius })
+      (@layout.places[place], if is_on_griddle(place) { 105.0 } else { tray_radius })
     }
     some(:discard(_)) => (@layout.bin, bowl_radius)
     else => return

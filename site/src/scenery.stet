@@ -1,8 +1,8 @@
 // The parts of the stall that never move. They have a canvas of their own, which is painted once.
 import browser
 import math { pi, tau }
-import ./kitchen { board_count }
-import ./layout { Layout, Rectangle, board_radius, bowl_radius, street_height }
+import ./kitchen { tray_count }
+import ./layout { Layout, Rectangle, tray_radius, bowl_radius, street_height }
 import ./paint {
   Pen, begin_picture, fill_box, fill_circle, fill_glow, fill_oval, scatter, stroke_arc, stroke_path,
 }
@@ -12,7 +12,7 @@ pub fn draw_scenery(pen: Pen, layout: Layout) {
   begin_picture(pen, layout.width)
   draw_street(pen, layout.width)
   draw_counter(pen, layout)
-  for board in 0..board_count { draw_tray(pen, layout.places[board], board) }
+  for tray in 0..tray_count { draw_tray(pen, layout.places[tray], tray) }
   draw_griddle(pen, layout.griddle)
   draw_dough_tub(pen, layout.dough_tub)
   draw_oil_bowl(pen, layout.oil_bowl)
@@ -65,12 +65,12 @@ fn draw_shadow(pen: Pen, center: Vector, radius: F64) {
   fill_glow(pen, below, radius + 10.0, "rgb(10 20 25 / 0.45)", "rgb(10 20 25 / 0)", from: 0.84)
 }
 
-// Each board is an enamel tray with a flower on it, which shows through as the dough gets thin.
-fn draw_tray(pen: Pen, center: Vector, board: Int) {
-  (light, dark) = [("#1b6a6a", "#0f484d"), ("#27558c", "#173760")][[0, 1, 1, 0][board]]
-  draw_shadow(pen, center, board_radius)
-  fill_glow(pen, center, board_radius, light, dark)
-  stroke_arc(pen, center, board_radius - 1.0, 4, "#0b2630")
+// Each tray is an enamel tray with a flower on it, which shows through as the dough gets thin.
+fn draw_tray(pen: Pen, center: Vector, tray: Int) {
+  (light, dark) = [("#1b6a6a", "#0f484d"), ("#27558c", "#173760")][[0, 1, 1, 0][tray]]
+  draw_shadow(pen, center, tray_radius)
+  fill_glow(pen, center, tray_radius, light, dark)
+  stroke_arc(pen, center, tray_radius - 1.0, 4, "#0b2630")
   stroke_arc(pen, center, 122, 1, "rgb(255 230 160 / 0.35)")
   for leaf in 0..10 {
     angle = F64(leaf) * tau / 10.0
@@ -86,7 +86,7 @@ fn draw_tray(pen: Pen, center: Vector, board: Int) {
   }
 
   for petal in 0..5 {
-    angle = F64(petal) * tau / 5.0 + F64(board)
+    angle = F64(petal) * tau / 5.0 + F64(tray)
     fill_oval(pen, center + Vector.polar(angle, 33), 31, 23, "rgb(110 190 215 / 0.6)", angle: angle)
     stroke_path(pen, [center, center + Vector.polar(angle, 44)], 2, "rgb(8 36 60 / 0.6)")
   }

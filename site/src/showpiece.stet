@@ -9,7 +9,7 @@ pub fn stall() -> Stall {
   shown
 }
 
-// Each board has had one more round of pulls than the one before it.
+// Each tray has had one more round of pulls than the one before it.
 fn stretch_sheets(edit shown: Stall) {
   for place in 0..4 { shown.kitchen.add_dough(place) }
   for round in 0..3 {
