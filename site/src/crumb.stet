@@ -14,10 +14,9 @@ pub data Crumb { flakes: List<List<Knot>>, crest: List<F64> }
 
 const tallest = 118.0
 
-// `xs` has the place of each column. As `opening` goes from 0 to 1, the steam lifts the layers
-// apart.
-pub fn lay_out(section: Section, bread: Bread, xs: [F64], opening: F64) -> Crumb {
-  puff = puff_of(bread) * opening
+// `xs` has the place of each column.
+pub fn lay_out(section: Section, bread: Bread, xs: [F64]) -> Crumb {
+  puff = puff_of(bread)
   var crumb = Crumb { flakes: [], crest: List.filled(xs.size, 0.0) }
   for leaf in 0..1 << most_folds { crumb.add_leaf(section, xs, leaf, puff) }
   crumb.round_off(xs)

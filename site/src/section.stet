@@ -18,6 +18,10 @@ pub fn Tear.point(self, along: Int) -> Point {
 
 pub data Section { tear: Tear, columns: List<Column> }
 
+pub fn Section.middle(self) -> F64 {
+  F64((@columns.first()?.along else 0) + (@columns.last()?.along else 0)) / 2.0
+}
+
 pub fn tear_open(parcel: Parcel) -> Section {
   // The torn face has just the layers that were folded there.
   claim every column in result.columns {

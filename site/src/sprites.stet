@@ -85,15 +85,11 @@ fn Sprites.draw_bread(self, pen: Pen, bread: Bread) {
   draw_crust(pen, bread.parcel, bread.top_side(), opacity)
 }
 
-// A larger picture of a bread, with its face up.
-pub fn portrait_of(bread: Bread) -> Pen {
-  sprites = Sprites {
-    sprites: [],
-    shading: spare_pen(shading_pixels),
-    scratch: spare_pen(2 * pixels),
-  }
+// A picture of a bread with its face up, which is this many pixels square.
+pub fn portrait_of(bread: Bread, size: Int) -> Pen {
+  sprites = Sprites { sprites: [], shading: spare_pen(shading_pixels), scratch: spare_pen(size) }
 
-  pen = spare_pen(2 * pixels)
+  pen = spare_pen(size)
   clear(pen)
   sprites.draw_bread(pen, Bread { ..bread, is_flipped: false })
   pen

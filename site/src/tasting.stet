@@ -1,29 +1,30 @@
 // The moment after a bread is served, when it is torn open and judged. The stall waits meanwhile.
 import browser
 import widgets/dialog
+import ./layer_map { draw_map }
 import ./paint { pen_of }
+import ./plate { Plate }
 import ./queue { name_of }
 import ./review { findings, remark, stars_text }
 import ./stall { Serving }
 import ./status { layers_in }
-import ./torn_picture { TornBread }
 import ./verdict { ringgit }
 
 fn tear(canvas: HTMLCanvasElement, serving: Serving) {
   pen = pen_of(canvas)
-  torn = TornBread(serving.bread)
+  served = Plate(serving.bread, canvas.width)
   if not Window.matches_media("(prefers-reduced-motion: reduce)") {
-    torn.draw(pen, 0.0)
+    served.draw(pen, 0.0)
     start = await Window.next_frame()
     loop {
       progress = ((await Window.next_frame()) - start) / 700.0
       if progress >= 1.0 { break }
-      torn.draw(pen, 1.0 - (1.0 - progress).powi(3))
+      served.draw(pen, 1.0 - (1.0 - progress).powi(3))
     }
   }
 
-  torn.draw(pen, 1.0)
-  torn.draw_counts(pen, serving.customer.dish)
+  served.draw(pen, 1.0)
+  served.draw_counts(pen, serving.customer.dish)
 }
 
 pub view Thumbnail(serving: Serving) {
@@ -31,7 +32,7 @@ pub view Thumbnail(serving: Serving) {
     width="360"
     height="220"
     aria-hidden="true"
-    on.mount={TornBread(serving.bread).draw(pen_of(element), 1.0)}
+    on.mount={Plate(serving.bread, element.width).draw(pen_of(element), 1.0)}
   ></canvas>
 }
 
@@ -73,7 +74,7 @@ pub view Tasting(serving: Serving, way_back: Str, on.close) {
           height="200"
           role="img"
           aria-label="The layers, seen from above"
-          on.mount={TornBread(serving.bread).draw_map(pen_of(element), serving.customer.dish)}
+          on.mount={draw_map(pen_of(element), serving.bread.parcel, serving.customer.dish)}
         ></canvas>
       </header>
       <blockquote>"“{remark(serving)}”"</blockquote>
