@@ -179,12 +179,12 @@ dialog.tasting {
 
 dialog.menu { width: min(30rem, 94vw); max-width: none; padding: 1.6rem; font-size: 1rem }
 .menu > * { margin: 0 0 0.9rem }
-.menu .lead { font-size: 1.08rem; line-height: 1.4 }
+.menu .lead { color: inherit; font-size: 1.08rem; line-height: 1.4 }
 .menu footer { display: flex; flex-wrap: wrap; gap: 0.6rem; margin: 1.2rem 0 0 }
 .menu footer button { flex: 1 1 auto; min-height: 2.75rem; font-size: 1rem }
 
 .recipe { display: grid; gap: 0.65rem; padding: 0; list-style: none; counter-reset: step }
-.recipe li { position: relative; margin: 0; padding-inline-start: 2.3rem; line-height: 1.35; counter-increment: step }
+.recipe li { position: relative; min-height: 1.65rem; margin: 0; padding-inline-start: 2.3rem; line-height: 1.35; counter-increment: step }
 
 .recipe li::before {
   content: counter(step);
@@ -203,7 +203,7 @@ dialog.menu { width: min(30rem, 94vw); max-width: none; padding: 1.6rem; font-si
 dialog.welcome { width: min(24rem, 94vw); box-shadow: 0 1rem 3rem rgb(0 0 0 / 0.6) }
 dialog.welcome::backdrop { background: rgb(36 22 15 / 0.1); backdrop-filter: none }
 .welcome h2 { color: var(--chili); font-size: 2.2rem }
-@media (min-width: 60rem) { dialog.welcome { margin-inline: auto max(2rem, 50vw - 78vh) } }
+@media (min-width: 60rem) { dialog.welcome { margin-inline: auto max(1rem, 50vw - 88vh) } }
 
 dialog.closing:has(.gallery li) { width: min(62rem, 94vw) }
 .gallery { display: grid; grid-template-columns: repeat(auto-fill, minmax(min(10.5rem, 40%), 1fr)); gap: 0.75rem; padding: 0; list-style: none }
@@ -211,3 +211,13 @@ dialog.closing:has(.gallery li) { width: min(62rem, 94vw) }
 .gallery button { display: grid; gap: 0.1rem; width: 100%; padding: 0; text-align: center }
 .gallery canvas { width: 100%; border-radius: 0.5rem }
 .gallery .stars { font-size: 1.05rem }
+
+.menu dl.shortcuts { display: block; columns: 2; column-gap: 1.5rem; font-size: 0.9rem }
+.menu dl.shortcuts > * { break-inside: avoid }
+
+@media (max-width: 40rem) {
+  main > header, main > footer { gap: 0.6rem; padding-inline: 0.6rem }
+  main > header:has(#progress) h1 { display: none }
+  main > footer { font-size: 0.9rem }
+  #progress { margin-inline-end: auto }
+}

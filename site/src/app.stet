@@ -64,7 +64,7 @@ view Footer() {
   }
 
   <footer>
-    if game.phase != :welcome {
+    if game.phase == :cooking {
       <p role="status" class.refused={game.notice is not none}>{@words}</p>
       if @is_folded {
         <button class="small" on.click={game.play(:unfold(game.selected))}>

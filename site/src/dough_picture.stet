@@ -16,7 +16,7 @@ pub const shading_pixels = 56
 
 const fresh_color = rgb(252, 238, 202)
 const dry_color = rgb(214, 206, 192)
-const tense_color = rgb(255, 176, 72)
+const tense_color = rgb(255, 192, 104)
 const tearing_color = rgb(232, 58, 44)
 
 pub fn draw_sheet(pen: Pen, shading: Pen, sheet: Sheet, seed: Int) {
@@ -70,7 +70,10 @@ fn shade(shading: Pen, shape: Shape, efforts: [F64], color: Color, reach: F64) {
 
       effort = shape.sample(efforts, position)
       tint = color.toward(tense_color, effort * 2.4).toward(tearing_color, effort * 2.2 - 1.1)
-      clearness = (-shape.sample(shape.microns, position) / 560.0).exp() * min(1.0, 1.6 - effort)
+
+      // Strain clouds dough a little, which keeps the warning plain on a sheet that is nearly
+      // clear.
+      clearness = (-shape.sample(shape.microns, position) / 560.0).exp() * (1.0 - 0.7 * effort)
       for level in [tint.red, tint.green, tint.blue, 255.0 * (1.0 - clearness)] {
         bytes.push(u8(level.to_int_clamped(0, 255)))
       }
