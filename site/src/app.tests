@@ -221,3 +221,17 @@ test "the sound can be turned off, and stays off" {
   cook.tab.click("Practice")
   expect cook.tab.attribute("Sound", "aria-pressed") == "false"
 }
+
+test "a tap on the oil bowl oils the driest piece" {
+  cook = start("Practice")
+  cook.tap(cook.layout.oil_bowl)
+  expect cook.tab.texts(role(:status)) == ["There is no dough out to oil."]
+  for place in [2, 0] {
+    cook.tap(cook.on(place))
+    wait(1s)
+  }
+
+  wait(31s)
+  cook.tap(cook.layout.oil_bowl)
+  expect [cook.label(0), cook.label(2)] == ["Needs oil · 2.20 mm", "Ready to pull · 2.20 mm"]
+}

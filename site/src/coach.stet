@@ -6,7 +6,7 @@ import ./sheet { Sheet, rings, wedges }
 import ./status { needs_oil, rested_strain }
 import ./verdict { thin_enough }
 
-const oil_advice = "It is drying out. Drag oil from the bowl onto it."
+const oil_advice = "It is drying out. Tap the oil bowl, or drag oil onto it."
 
 pub fn advice(kitchen: Kitchen, place: Place) -> Str {
   match kitchen.places[place]?.stage {

@@ -136,7 +136,7 @@ fn cue_for(move: Move) -> Cue {
     } else {
       :coins
     }
-    :oil(_) => :pour
+    :oil(_) | :oil_driest => :pour
     :carry(_, _) | :fry(_) | :flip(_) if is_on_griddle(@selected) => :sizzle
     else => :pat
   }

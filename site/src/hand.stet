@@ -108,6 +108,7 @@ pub fn Hand.release(self, layout: Layout, kitchen: Kitchen) -> Move? {
   if @crease(layout) is some((place, crease)) { return :fold(place, crease) }
   match (@gesture, try layout.target_at(@position)) {
     (:pressing(:dough_tub), _) => :take_dough
+    (:pressing(:oil_bowl), _) => :oil_driest
     (:pressing(:place(place)), _) => tap(kitchen, place)
     (:bringing_dough, :place(place)) if not is_on_griddle(place) => :put_dough(place)
     (:bringing_oil, :place(place)) => :oil(place)

@@ -43,6 +43,7 @@ pub table Refusal | message: Str {
   too_many_folds  | "Five folds is all that a sheet will take."
   missed_fold     | "A fold needs dough on both sides of its crease."
   not_folded      | "That has no folds to undo."
+  nothing_to_oil  | "There is no dough out to oil."
   no_customer     | "Nobody is waiting there."
 }
 
@@ -64,6 +65,20 @@ pub fn Kitchen.free_tray(self) -> Place {
 pub fn Kitchen.free_griddle(self) -> Place {
   found = @places[tray_count..].find_where(piece => piece is none) else fail Refusal.no_griddle
   tray_count + found
+}
+
+// The dough that most needs oil.
+pub fn Kitchen.driest(self) -> Place {
+  var found: Place? = none, worst = -1
+  for place, piece in @places {
+    some(:flat(sheet) | :folded(sheet, _)) = piece?.stage else continue
+    if sheet.dryness > worst {
+      found = place
+      worst = sheet.dryness
+    }
+  }
+
+  found else fail Refusal.nothing_to_oil
 }
 
 pub fn Kitchen.add_dough(edit self, place: Place) {

@@ -7,6 +7,7 @@ import ./stall { Stall }
 pub type Move =
   | take_dough
   | put_dough(Place)
+  | oil_driest
   | oil(Place)
   | fold(Place, Crease)
   | unfold(Place)
@@ -22,6 +23,7 @@ pub fn play(edit stall: Stall, move: Move) -> Place {
   match move {
     :take_dough => return play(edit stall, :put_dough(stall.kitchen.free_tray()))
     :fry(place) => return play(edit stall, :carry(from: place, to: stall.kitchen.free_griddle()))
+    :oil_driest => return play(edit stall, :oil(stall.kitchen.driest()))
     :offer(place) => return play(edit stall, :serve(place, stall.best_seat_for(place)))
     :put_dough(place) => {
       stall.kitchen.add_dough(place)

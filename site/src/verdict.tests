@@ -1,4 +1,7 @@
+import ./crease { Crease }
 import ./helpers { halved, thin_sheet }
+import ./parcel { Parcel }
+import ./shape { Shape }
 import ./sheet { Sheet }
 
 // Twelve seconds on each side is golden.
@@ -42,3 +45,20 @@ test "only the side that is down browns" {
 
 expect [500, 501, 750, 751, 1200, 1201].map(thickness_penalty) == [0, 1, 1, 2, 2, 4]
 expect ringgit(0) == "RM 0.00" and ringgit(1205) == "RM 12.05"
+
+test "every dish on the menu can earn five stars" {
+  // The sheet is about 120 units in radius.
+  thirds = [Crease { heading: :east, offset: -41 }, Crease { heading: :west, offset: -41 }]
+  more_thirds = [Crease { heading: :south, offset: -41 }, Crease { heading: :north, offset: -41 }]
+  square = Parcel(Shape(thin_sheet()), thirds[..] + more_thirds)
+  recipes = [
+    (Dish.lembut, halved(thin_sheet(), 2), 300),
+    (Dish.canai, square, 600),
+    (Dish.garing, halved(thin_sheet(), 2), 900),
+    (Dish.berlapis, square.folded(Crease { heading: :east, offset: 0 }), 600),
+  ]
+
+  for (dish, parcel, browning) in recipes {
+    expect judge(dish, Bread { parcel, back: browning, face: browning }).stars == 5
+  }
+}
