@@ -108,6 +108,16 @@ fn Cook.inner_layers_shown(self) -> Int {
   bands
 }
 
+const as_ordered = TestColor { r: 169, g: 224, b: 138, a: 255 }
+const too_few = TestColor { r: 247, g: 179, b: 155, a: 255 }
+
+// The color of the ruler under the torn face, and that of the map of layers, near their middles.
+fn Cook.count_colors(self) -> List<TestColor> {
+  (picture, map) = (css(".tasting figure canvas"), css(".bill canvas"))
+  scale = @tab.bounding_box(picture).width / 720.0
+  [@tab.color_at(picture, 290.0 * scale, 408.0 * scale), @tab.color_at(map, 30, 26)]
+}
+
 test "a well made bread is torn open to show its four layers, and is paid for in full" {
   set_time_limit(3m)
   cook = start("Practice")
@@ -124,6 +134,7 @@ test "a well made bread is torn open to show its four layers, and is paid for in
 
   // The other two layers are the crusts.
   expect cook.inner_layers_shown() == 2
+  expect cook.count_colors() == [as_ordered, as_ordered]
   cook.tab.click("Back to the stall")
   expect cook.tab.texts(css("#takings")) == ["RM 1.50"] and cook.label(4) == ""
 }
@@ -140,6 +151,7 @@ test "a poor bread is told what was wrong with it, and the stall waits meanwhile
   expect cook.tab.texts(css(".effect")) == ["1 ★", "−4 ★", "−1 ★", "✓"]
   expect cook.tab.has_text(css("#pay"), "pays RM 0.30")
   wait(6s)
+  expect cook.inner_layers_shown() == 0 and cook.count_colors() == [too_few, too_few]
   cook.tab.press("escape")
   expect cook.label(5) == "Top raw · under raw"
     and cook.tab.texts(css(".tickets strong")) == ["Roti canai"]

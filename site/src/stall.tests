@@ -1,6 +1,7 @@
-import ./crease { Crease }
+import ./crease { Crease, Heading }
 import ./queue { morning_size }
 import ./ticks
+import ./vector { Vector }
 
 fn Stall.wait(edit self, seconds: Int) {
   for _ in 0..seconds * ticks.per_second { @tick(none) }
@@ -77,4 +78,30 @@ test "a bread that suits two customers equally is offered to the one who has wai
   stall.wait(30)
   stall.cook()
   expect stall.queue.seats[0] is not none and stall.best_seat_for(4) == 1
+}
+
+test "a bread is offered to the customer who would like it best" {
+  var stall = Stall(:rush, 1)
+  stall.wait(13)
+  stall.kitchen.add_dough(0)
+  for round in 0..3 {
+    for side in 0..5 {
+      hand = Vector.polar(F64(side) * 1.257, [90.0, 112.0, 144.0][round])
+      for _ in 0..20 { stall.tick(Hold { place: 0, pulling_to: hand }) }
+    }
+
+    stall.wait(8)
+  }
+
+  for heading in [Heading.east, :south, :south_west] {
+    stall.kitchen.fold(0, Crease { heading, offset: 0 })
+  }
+
+  stall.kitchen.move(0, 4)
+  stall.wait(10)
+  stall.kitchen.flip(4)
+  stall.wait(10)
+
+  // Eight golden layers are a roti canai, which the second customer ordered.
+  expect stall.best_seat_for(4) == 1
 }

@@ -79,7 +79,7 @@ fn TornBread.draw_crust(self, pen: Pen, crust: Pen, side: F64, level: F64) {
 
   // Frying swells the crust's picture a little, which would make it overhang the torn face.
   length = F64(@xs.size)
-  snugness = (length + 1.0) / (length + 2.0 * swelling)
+  snugness = length / (length + 2.0 * swelling + 2.0)
   for i in -30..30 {
     x = F64(i) * strip
     (left, right) = (@height_at(x) * level, @height_at(x + strip) * level)
