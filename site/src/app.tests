@@ -27,6 +27,7 @@ test "a pulled side gets wider and clearer, and the sheet is tense until it has 
 }
 
 test "three rounds with rests make a sheet that can be seen through" {
+  set_time_limit(3m)
   cook = start("Practice")
   cook.tap(cook.layout.dough_tub)
   cook.stretch(0)

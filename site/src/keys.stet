@@ -23,7 +23,7 @@ pub const commands: List<Command<Order>> = [
   Command { id: :fold, label: "Aim a fold, and make it", keys: "f" },
   Command { id: :cancel, label: "Stop aiming", keys: "escape" },
   Command { id: :unfold, label: "Unfold", keys: "u" },
-  Command { id: :fry, label: "To the griddle", keys: "g" },
+  Command { id: :fry, label: "Griddle, on or off", keys: "g" },
   Command { id: :flip, label: "Turn over", keys: "t" },
   Command { id: :serve, label: "Serve whoever it suits", keys: "s" },
   Command { id: :scrap, label: "Scrap", keys: "x" },
@@ -111,7 +111,7 @@ fn run(order: Order) {
     }
     :cancel => game.let_go()
     :unfold => game.play(:unfold(place))
-    :fry => if not is_on_griddle(place) { game.play(:fry(place)) }
+    :fry => game.play(if is_on_griddle(place) { :set_aside(place) } else { :fry(place) })
     :flip => game.play(:flip(place))
     :serve => game.play(:offer(place))
     :scrap => game.play(:discard(place))

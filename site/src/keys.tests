@@ -71,3 +71,12 @@ test "an arrow that is let go behind the menu doesn't go on pulling" {
   wait(9s)
   expect cook.label(0).starts_with("Ready to pull · 1.")
 }
+
+test "G puts a piece on the griddle, and takes it off again to wait" {
+  cook = start("Practice")
+  cook.press_all(["d", "g"])
+  wait(5s)
+  cook.tab.press("g")
+  wait(6s)
+  expect [cook.label(0), cook.label(4)] == ["Top raw · under pale", ""]
+}

@@ -13,6 +13,7 @@ pub type Move =
   | unfold(Place)
   | carry(from: Place, to: Place)
   | fry(Place)
+  | set_aside(Place)
   | flip(Place)
   | serve(Place, Seat)
   | offer(Place)
@@ -23,6 +24,7 @@ pub fn play(edit stall: Stall, move: Move) -> Place {
   match move {
     :take_dough => return play(edit stall, :put_dough(stall.kitchen.free_tray()))
     :fry(place) => return play(edit stall, :carry(from: place, to: stall.kitchen.free_griddle()))
+    :set_aside(place) => return play(edit stall, :carry(from: place, to: stall.kitchen.free_tray()))
     :oil_driest => return play(edit stall, :oil(stall.kitchen.driest()))
     :offer(place) => return play(edit stall, :serve(place, stall.best_seat_for(place)))
     :put_dough(place) => {
