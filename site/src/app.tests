@@ -1,4 +1,4 @@
-import test_tabs { TestColor, css, open_tab, role, wait }
+import test_tabs { TestColor, css, role, wait }
 import ./cook { Cook, stage, start }
 
 with test_tabs

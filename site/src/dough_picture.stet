@@ -2,9 +2,7 @@
 // and its blush from its strain there.
 import browser
 import math { tau }
-import ./paint {
-  Color, Pen, fill_glow, fill_oval, rgb, scatter, stroke_arc, stroke_path, trace_path,
-}
+import ./paint { Color, Pen, fill_glow, fill_oval, rgb, scatter, stroke_path, trace_path }
 import ./pull { effort_of }
 import ./shape { Shape }
 import ./sheet { Sheet, driest, patch_count, wedges }

@@ -1,11 +1,9 @@
 // Works out what a press, a drag and a release on the stage mean.
 import ./crease { Crease, Point }
-import ./kitchen { Hold, Kitchen, Piece, Place, is_on_griddle }
+import ./kitchen { Hold, Kitchen, Place, is_on_griddle }
 import ./layout { Layout, Target, tray_radius }
 import ./moves { Move }
-import ./parcel { Parcel }
 import ./pull { wedge_toward }
-import ./sheet { Sheet }
 import ./vector { Vector }
 
 // A press that moves less than this is a tap.

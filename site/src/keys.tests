@@ -1,4 +1,4 @@
-import test_tabs { css, role, wait }
+import test_tabs { role, wait }
 import ./cook { Cook, start }
 
 with test_tabs

@@ -1,7 +1,7 @@
 // Draws folds and frying. A fold is drawn as it is made: by cutting the picture along the crease,
 // and laying one part over the other, so the dough looks whiter just where it has more layers.
 import browser
-import ./bread { Bread, Browning, Shade }
+import ./bread { Browning, Shade }
 import ./crease { Crease }
 import ./paint { Color, Pen, fill_box, fill_glow, fill_oval, rgb, scatter, stroke_arc }
 import ./parcel { Parcel }

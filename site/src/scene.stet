@@ -4,12 +4,12 @@ import math { tau }
 import ./bread { Bread, shade_of }
 import ./crease { Crease }
 import ./hand { Hand }
-import ./kitchen { Kitchen, Piece, Place, is_on_griddle }
+import ./kitchen { Piece, Place, is_on_griddle }
 import ./layout { Layout, tray_radius, bowl_radius, street_height }
 import ./paint {
   Pen, begin_picture, fill_box, fill_circle, fill_glow, fill_oval, scatter, stroke_arc,
 }
-import ./parcel_picture { crust_color, draw_gauge, stamp, stamp_folded }
+import ./parcel_picture { draw_gauge, stamp, stamp_folded }
 import ./patch { holding_strain }
 import ./people { draw_person }
 import ./pull { wedge_toward }

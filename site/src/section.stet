@@ -1,5 +1,5 @@
 // What shows where a bread is torn open: the layers over each point of a line through its middle.
-import ./crease { Crease, Point, is_on_a_crease }
+import ./crease { Point, is_on_a_crease }
 import ./parcel { Parcel, layers_over, microns_at }
 
 // Each fold splits the sheet's leaves in two. They are numbered from the bottom of the pile up, so

@@ -1,4 +1,4 @@
-import ./crease { Heading }
+import ./crease { Crease, Heading }
 import ./shape { Shape }
 import ./sheet { Sheet }
 

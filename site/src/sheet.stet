@@ -2,7 +2,7 @@
 // area, and the outline follows from those, so the sheet can't look wider than its dough allows.
 import math { pi, tau }
 import random
-import ./patch { Area, Dough, Limit, Patch, holding_strain, largest_area, smallest_area }
+import ./patch { Area, Dough, Limit, Patch, largest_area, smallest_area }
 import ./ticks
 
 pub const wedges = 48

@@ -3,7 +3,6 @@ import ./bread { Bread, shade_of }
 import ./crease { Crease }
 import ./kitchen { Piece, Place, is_on_griddle }
 import ./parcel { Parcel }
-import ./patch { holding_strain }
 import ./sheet { Sheet }
 import ./verdict { thin_enough, too_dry }
 
