@@ -1,13 +1,7 @@
 import test_tabs { TestColor, css, role, wait }
-import ./cook { Cook, stage, start }
+import ./cook { Cook, start }
 
 with test_tabs
-
-// How opaque the moving picture is at a point, from 0 to 255. The scenery is on another canvas.
-fn Cook.opacity(self, place: Int, x: F64, y: F64) -> Int {
-  at = @on_screen(@on(place, x: x, y: y))
-  @tab.color_at(stage(), at.x, at.y).a
-}
 
 test "a pulled side gets wider and clearer, and the sheet is tense until it has rested" {
   cook = start("Practice")

@@ -1,6 +1,6 @@
 // A cook for the page tests, who works in the stage's own units.
 import math { tau }
-import test_tabs { BrowserTab, css, open_blank_tab, role, wait }
+import test_tabs { BrowserTab, TestColor, css, open_blank_tab, role, wait }
 import ./layout { Layout, wide }
 import ./vector { Vector }
 
@@ -85,3 +85,11 @@ pub fn Cook.fry(self, from: Vector, each_side: Duration) {
   @tap(@on(4))
   wait(each_side)
 }
+
+// The color of the moving picture at a point of a place. The scenery is on another canvas.
+pub fn Cook.color(self, place: Int, x: F64, y: F64) -> TestColor {
+  at = @on_screen(@on(place, x: x, y: y))
+  @tab.color_at(stage(), at.x, at.y)
+}
+
+pub fn Cook.opacity(self, place: Int, x: F64, y: F64) -> Int { @color(place, x, y).a }

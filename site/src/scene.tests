@@ -1,0 +1,48 @@
+import test_tabs { wait }
+import ./cook { Cook, start }
+
+with test_tabs
+
+// Whether the tray shows anywhere through the right side of a round.
+fn Cook.shows_hole(self) -> Bool {
+  for x in 8..=40 by 4 {
+    for y in -16..=16 by 4 {
+      if @opacity(0, F64(x), F64(y)) == 0 { return true }
+    }
+  }
+
+  false
+}
+
+test "dough turns red where it is about to tear, and then has a hole there" {
+  cook = start("Practice")
+  cook.tap(cook.on(0))
+  cook.grab(cook.on(0, x: 44), cook.on(0, x: 260))
+  wait(600ms)
+  expect cook.label(0).starts_with("Let go!") and not cook.shows_hole()
+  expect cook.color(0, 40, 0).g < 150 and cook.color(0, -30, 0).g > 220
+  wait(2s)
+  expect cook.shows_hole()
+}
+
+test "a flap is drawn where it lands" {
+  cook = start("Practice")
+  cook.tap(cook.on(0))
+
+  // The crease is at 25, so the edge that was at about -46 lands at about 96.
+  cook.drag(cook.on(0, x: -40), cook.on(0, x: 90))
+  wait(200ms)
+  expect [15.0, 30.0, 85.0, 108.0].map(x => cook.opacity(0, x, 0) > 240)
+    == [false, true, true, false]
+}
+
+test "a bread shows the side that is up" {
+  cook = start("Practice")
+  cook.tap(cook.on(0))
+  cook.drag(cook.on(0), cook.on(4))
+  wait(12s)
+  expect cook.color(4, 0, 10).b > 180
+  cook.tap(cook.on(4))
+  wait(200ms)
+  expect cook.color(4, 0, 10).b < 140
+}
