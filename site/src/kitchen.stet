@@ -23,8 +23,42 @@ pub const widest_to_fry = 200
 pub type Stage = flat(Sheet) | folded(Sheet, Parcel) | fried(Bread)
 pub data Piece { id: Int, stage: Stage }
 
+// What a piece is made of, for the claims. A bread has only the shape that its sheet had.
+pub spec fn Piece.sheet(self) -> Sheet? {
+  match @stage {
+    :flat(sheet) | :folded(sheet, _) => sheet
+    :fried(_) => none
+  }
+}
+
+pub spec fn Piece.creases(self) -> [Crease] {
+  match @stage {
+    :flat(_) => []
+    :folded(_, parcel) => parcel.creases
+    :fried(bread) => bread.parcel.creases
+  }
+}
+
+// A piece may be folded, unfolded, oiled, put on the griddle or flipped, and still be the same
+// dough.
+pub spec fn Piece.is_same_dough(self, before: Piece) -> Bool {
+  @id == before.id and match (before.stage, @stage) {
+    (:fried(was), :fried(bread)) => identical(bread, Bread { ..was, is_flipped: bread.is_flipped })
+    (:fried(_), _) => false
+    (:flat(was), :fried(bread)) => identical(bread.parcel.shape, Shape(was))
+      and bread.parcel.creases.is_empty()
+      and bread.dryness == was.dryness
+    (:folded(was, parcel), :fried(bread)) =>
+      identical(bread.parcel, parcel) and bread.dryness == was.dryness
+    else => @sheet()?.patches == before.sheet()?.patches
+  }
+}
+
 // A flat sheet counts as a parcel with no folds.
 pub fn Piece.parcel(self) -> Parcel {
+  claim result.creases == @creases()
+  claim if @stage is :flat(sheet) { identical(result.shape, Shape(sheet)) }
+
   match @stage {
     :flat(sheet) => Parcel(Shape(sheet), [])
     :folded(_, parcel) => parcel
@@ -52,6 +86,39 @@ pub data Hold { place: Place, pulling_to: Vector? = none }
 
 pub type Kitchen { pub readonly places: List<Piece?>, next_id: Int }
   claim @places.size == place_count
+  // A parcel has the outline, the thickness and the holes of the sheet that it was folded from.
+  claim every piece in @places {
+    if piece?.stage is some(:folded(sheet, parcel)) {
+      identical(parcel.shape, Shape(sheet)) and not parcel.creases.is_empty()
+    }
+  }
+  claim every held in @places {
+    if held is some(piece) { piece.creases().size <= most_folds and piece.id < @next_id }
+  }
+  // No piece is in two places.
+  claim every place in 0..place_count {
+    every other in 0..place {
+      @places[place] is none or @places[place]?.id != @places[other]?.id
+    }
+  }
+  // Only time and the hand change the dough itself. This covers any method that is added later.
+  claim every method except [tick] { @has_dough_of(old self) }
+
+// Whether each piece is the same dough as one that was there before, or is new to an empty place.
+pub spec fn Kitchen.has_dough_of(self, before: Kitchen) -> Bool {
+  every place in 0..place_count {
+    if @places[place] is some(piece) {
+      (before.places[place] is none and piece.id >= before.next_id)
+        or any earlier in before.places { earlier is some(was) and piece.is_same_dough(was) }
+    }
+  }
+}
+
+pub spec fn Kitchen.differs_only_at(self, before: Kitchen, changed: [Place]) -> Bool {
+  every place in 0..place_count {
+    changed.has(place) or identical(@places[place], before.places[place])
+  }
+}
 
 // The seed decides how evenly each round is kneaded.
 pub fn Kitchen.new(seed: Int) -> Kitchen {
@@ -83,6 +150,13 @@ pub fn Kitchen.driest(self) -> Place {
 
 pub fn Kitchen.add_dough(edit self, place: Place) {
   require place < tray_count
+  claim succeeds == ((old @places)[place] is none)
+  claim if fails { identical(self, old self) } else { @differs_only_at(old self, [place]) }
+  claim if succeeds {
+    @places[place]?.stage is some(:flat(sheet))
+      and sheet.dryness == 0
+      and every patch in sheet.patches { not patch.is_torn and patch.relaxed_area == patch.area }
+  }
 
   if @places[place] is not none { fail Refusal.taken }
   @places[place] = Piece { id: @next_id, stage: :flat(Sheet(@next_id, wobble: 0.05)) }
@@ -90,6 +164,16 @@ pub fn Kitchen.add_dough(edit self, place: Place) {
 }
 
 pub fn Kitchen.oil(edit self, place: Place) {
+  claim succeeds == ((old @places)[place]?.sheet() is not none)
+  claim if fails { identical(self, old self) } else { @differs_only_at(old self, [place]) }
+  claim if succeeds and (old @places)[place] is some(before) {
+    @places[place] is some(after)
+      and after.creases() == before.creases()
+      and after.sheet() is some(sheet)
+      and sheet.dryness == 0
+      and sheet.patches == before.sheet()?.patches
+  }
+
   edit piece = @places[place] else fail Refusal.empty
   match edit piece.stage {
     :flat(sheet) | :folded(sheet, _) => sheet.oil()
@@ -98,6 +182,19 @@ pub fn Kitchen.oil(edit self, place: Place) {
 }
 
 pub fn Kitchen.fold(edit self, place: Place, crease: Crease) {
+  claim succeeds
+    == ((old @places)[place] is some(before)
+      and before.sheet() is not none
+      and before.parcel().can_fold(crease))
+  claim if fails { identical(self, old self) } else { @differs_only_at(old self, [place]) }
+
+  // What is folded is the sheet that lay there, on top of the folds that it had.
+  claim if succeeds and (old @places)[place] is some(before) {
+    @places[place] is some(after)
+      and identical(after.sheet(), before.sheet())
+      and after.creases() == before.creases() + [crease]
+  }
+
   edit piece = @places[place] else fail Refusal.empty
   sheet = piece.unfried_sheet()
   parcel = piece.parcel()
@@ -108,6 +205,16 @@ pub fn Kitchen.fold(edit self, place: Place, crease: Crease) {
 
 // Undoes the last fold.
 pub fn Kitchen.unfold(edit self, place: Place) {
+  claim succeeds == ((old @places)[place]?.stage is some(:folded(_, _)))
+  claim if fails { identical(self, old self) } else { @differs_only_at(old self, [place]) }
+
+  // The same sheet comes back, with its holes, its strain and its dryness.
+  claim if succeeds and (old @places)[place] is some(before) {
+    @places[place] is some(after)
+      and identical(after.sheet(), before.sheet())
+      and after.creases() == before.creases()[..before.creases().size - 1]
+  }
+
   edit piece = @places[place] else fail Refusal.empty
   sheet = piece.unfried_sheet()
   :folded(_, parcel) = piece.stage else fail Refusal.not_folded
@@ -128,10 +235,29 @@ fn Piece.unfried_sheet(self) -> Sheet {
 
 // Dough becomes a bread as it lands on the griddle. A bread may wait on a tray.
 pub fn Kitchen.move(edit self, from: Place, to: Place) {
-  claim if fails { identical(self, old self) }
+  // A free place takes any piece, unless that is dough that is too wide for the griddle.
+  claim if (old @places)[from] is some(before) and (old @places)[to] is none {
+    spec bounds = before.parcel().bounds
+    spec fits = bounds.width() <= widest_to_fry and bounds.height() <= widest_to_fry
+    succeeds == (fits or not is_on_griddle(to) or before.stage is :fried(_))
+  }
+
+  claim if fails or from == to { identical(self, old self) }
+  claim @differs_only_at(old self, [from, to])
 
   // Nothing is ever put down on top of something else.
   claim if succeeds and from != to { (old @places)[to] is none and @places[to] is not none }
+
+  // What arrives is what was picked up. The griddle gets the parcel that was folded, and as dry.
+  claim if succeeds and from != to and (old @places)[from] is some(before) {
+    @places[from] is none
+      and if is_on_griddle(to) and before.sheet() is some(sheet) {
+        spec bread = Bread { parcel: before.parcel(), dryness: sheet.dryness }
+        identical(@places[to]?.stage, some(:fried(bread)))
+      } else {
+        identical(@places[to], some(before))
+      }
+  }
 
   var piece = copy @places[from] else fail Refusal.empty
   if from == to { return }
@@ -147,6 +273,13 @@ pub fn Kitchen.move(edit self, from: Place, to: Place) {
 }
 
 pub fn Kitchen.flip(edit self, place: Place) {
+  claim succeeds == ((old @places)[place]?.stage is some(:fried(_)))
+  claim if fails { identical(self, old self) } else { @differs_only_at(old self, [place]) }
+  claim if (old @places)[place]?.stage is some(:fried(bread)) {
+    spec flipped = Bread { ..bread, is_flipped: not bread.is_flipped }
+    identical(@places[place]?.stage, some(:fried(flipped)))
+  }
+
   edit piece = @places[place] else fail Refusal.empty
   if edit piece.stage is :fried(bread) {
     bread.is_flipped = not bread.is_flipped
@@ -161,7 +294,11 @@ pub fn Kitchen.bread_at(self, place: Place) -> Bread {
   bread
 }
 
-pub fn Kitchen.clear(edit self, place: Place) { @places[place] = none }
+pub fn Kitchen.clear(edit self, place: Place) {
+  claim @places[place] is none and @differs_only_at(old self, [place])
+
+  @places[place] = none
+}
 
 pub fn Kitchen.tick(edit self, hold: Hold?) {
   for place in 0..place_count {

@@ -52,6 +52,25 @@ test "unfolding undoes one fold at a time, back to a sheet that can be pulled" {
   expect kitchen.unfold(0) fails Refusal.not_folded
 }
 
+test "a torn, tense and dry sheet is the same after folding and unfolding, and fries with its holes" {
+  var kitchen = with_dough()
+  kitchen.wait(100)
+  kitchen.wait(45, hold: Hold { place: 0, pulling_to: Vector { x: 260.0 } })
+  torn = kitchen.piece(0).unfried_sheet()
+  expect torn.torn_count() > 0 and torn.tension() > 100 and torn.dryness == 145
+
+  kitchen.fold(0, in_half)
+  kitchen.fold(0, Crease { heading: :south, offset: 0 })
+  kitchen.move(0, 2)
+  kitchen.unfold(2)
+  kitchen.unfold(2)
+  expect kitchen.piece(2).stage == :flat(torn)
+
+  kitchen.fold(2, in_half)
+  kitchen.move(2, 5)
+  expect kitchen.bread_at(5) == Bread { parcel: Parcel(Shape(torn), [in_half]), dryness: 145 }
+}
+
 test "a sheet takes five folds, and each has to catch some dough" {
   var kitchen = with_dough()
   expect kitchen.fold(0, Crease { heading: :east, offset: -50 }) fails Refusal.missed_fold

@@ -45,7 +45,7 @@ pub type Parcel {
   claim every bite in @bites { bite.layers == layers_over(@shape, @creases, bite.at).size }
 
 pub fn Parcel.new(take shape: Shape, take creases: List<Crease>) -> Parcel {
-  claim result.creases == creases
+  claim identical(result.shape, shape) and result.creases == creases
 
   bounds = bounds_of(shape, creases)
   var bites = List<Bite>()
