@@ -31,6 +31,21 @@ test "three rounds with rests make a sheet that can be seen through" {
   expect 90 < cook.opacity(0, -60, 60) < 170
 }
 
+test "a sheet rests while the hand pulls another, and a bread in the hand doesn't fry" {
+  cook = start("Practice")
+  for place in [1, 3] { cook.tap(cook.on(place)) }
+  cook.drag(cook.on(3, x: 44), cook.on(3, x: 80), hold: 500ms)
+  cook.grab(cook.on(1, x: 44), cook.on(1, x: 75))
+  expect cook.label(3).starts_with("Tense")
+  wait(8s)
+  expect cook.label(3).starts_with("Ready to pull") and cook.label(1).starts_with("Tense")
+  cook.tab.pointer_up()
+
+  cook.drag(cook.on(3), cook.on(4))
+  cook.drag(cook.on(4), cook.on(5), hold: 5s)
+  expect cook.label(5) == "Top raw · under raw"
+}
+
 test "a sheet that is left out dries, and oil revives it" {
   cook = start("Practice")
   cook.tap(cook.on(2))

@@ -37,9 +37,15 @@ pub fn Bread.top_side(self) -> Browning {
   if @is_flipped { @back } else { @face }
 }
 
-// One tick on the griddle.
+// What one tick on the griddle does. It browns the side that is down, and changes nothing else.
+pub spec fn Bread.has_fried_from(self, before: Bread) -> Bool {
+  identical(self, Bread { ..before, back: @back, face: @face })
+    and @top_side() == before.top_side()
+    and @underside() == min(before.underside() + 1, blackest)
+}
+
 pub fn Bread.fry(edit self) {
-  claim @top_side() == old @top_side()
+  claim @has_fried_from(old self)
 
   if @is_flipped { @face = min(@face + 1, blackest) } else { @back = min(@back + 1, blackest) }
 }

@@ -86,6 +86,13 @@ pub fn Hand.feel(edit self, kitchen: Kitchen) {
 }
 
 pub fn Hand.hold(self, layout: Layout) -> Hold? {
+  // A piece is held only by a pull or a carry that is on it, and only a pull can stretch it.
+  claim match @gesture {
+    :pulling(place, _) => result?.place == place and result?.pulling_to is not none
+    :carrying(place) => result?.place == place and result?.pulling_to is none
+    else => result is none
+  }
+
   match @gesture {
     :pulling(place, _) => Hold { place, pulling_to: @position - layout.places[place] }
     :carrying(place) => Hold { place }

@@ -5,7 +5,7 @@ import ./crease { Crease }
 import ./parcel { Parcel, most_folds }
 import ./pull { pull }
 import ./shape { Shape }
-import ./sheet { Sheet }
+import ./sheet { Sheet, driest }
 import ./vector { Vector }
 
 pub const tray_count = 4
@@ -300,8 +300,55 @@ pub fn Kitchen.clear(edit self, place: Place) {
   @places[place] = none
 }
 
+// What one tick does to the piece in a place. All dough dries. A flat sheet rests unless it is
+// held, and gets wider or tears only if it is pulled. A bread fries only while it lies on the
+// griddle.
+pub spec fn Piece.has_ticked_from(self, before: Piece, place: Place, hold: Hold?) -> Bool {
+  is_held = hold?.place == place
+  @id == before.id and match (before.stage, @stage) {
+    (:flat(was), :flat(sheet)) => sheet.dryness == min(was.dryness + 1, driest)
+      and every index, patch in sheet.patches {
+        if not is_held {
+          patch.has_rested_from(was.patches[index])
+        } else if hold?.pulling_to is none {
+          patch == was.patches[index]
+        } else {
+          patch.is_stretched_from(was.patches[index], sheet.limit())
+        }
+      }
+    (:folded(was, was_parcel), :folded(sheet, parcel)) => sheet.dryness
+        == min(was.dryness + 1, driest)
+      and sheet.patches == was.patches
+      and identical(parcel, was_parcel)
+    (:fried(was), :fried(bread)) => if is_on_griddle(place) and not is_held {
+      bread.has_fried_from(was)
+    } else {
+      identical(bread, was)
+    }
+    else => false
+  }
+}
+
+pub spec fn has_ticked(before: Piece?, after: Piece?, place: Place, hold: Hold?) -> Bool {
+  was = before else return after is none
+  after is some(piece) and piece.has_ticked_from(was, place, hold)
+}
+
+pub spec fn Kitchen.has_ticked_from(self, before: Kitchen, hold: Hold?) -> Bool {
+  every place in 0..place_count {
+    has_ticked(before.places[place], @places[place], place, hold)
+  }
+}
+
 pub fn Kitchen.tick(edit self, hold: Hold?) {
+  claim @has_ticked_from(old self, hold)
+
   for place in 0..place_count {
+    // The places so far have had their tick, and the rest are untouched.
+    invariant @places.size == place_count
+      and (every done in 0..place { has_ticked((old @places)[done], @places[done], done, hold) })
+      and (every later in place..place_count { identical(@places[later], (old @places)[later]) })
+
     edit piece = @places[place] else continue
     is_held = hold?.place == place
     match edit piece.stage {

@@ -41,6 +41,25 @@ test "one sheet rests and dries while another is pulled" {
   expect [0, 1].map(place => kitchen.piece(place).unfried_sheet().dryness) == [0, 470]
 }
 
+test "a sheet on any tray springs back while another is held, and a carried one doesn't" {
+  for (tense, other) in [(0, 3), (1, 0), (2, 1), (3, 2)] {
+    var kitchen = Kitchen(1)
+    kitchen.add_dough(tense)
+    kitchen.add_dough(other)
+    slack = kitchen.piece(other).unfried_sheet().patches
+    kitchen.wait(22, hold: Hold { place: tense, pulling_to: Vector { x: 200.0 } })
+    pulled = kitchen.piece(tense).unfried_sheet()
+    expect pulled.tension() > 120 and kitchen.piece(other).unfried_sheet().patches == slack
+
+    kitchen.wait(25, hold: Hold { place: tense })
+    expect kitchen.piece(tense).unfried_sheet().patches == pulled.patches
+
+    kitchen.wait(25, hold: Hold { place: other })
+    rested = kitchen.piece(tense).unfried_sheet()
+    expect 60 < rested.tension() <= 77 and rested.radius(0) < pulled.radius(0) - 3.0
+  }
+}
+
 test "unfolding undoes one fold at a time, back to a sheet that can be pulled" {
   var kitchen = with_dough()
   kitchen.fold(0, in_half)

@@ -49,24 +49,40 @@ pub spec fn Patch.is_past(self, limit: Int) -> Bool {
   (@area - @relaxed_area) * 100 > @relaxed_area * limit
 }
 
+// What any stretching does. The patch keeps its dough, and tears just when it is widened to a
+// strain that is past the limit.
+pub spec fn Patch.is_stretched_from(self, before: Patch, limit: Int) -> Bool {
+  @dough == before.dough
+    and @relaxed_area == before.relaxed_area
+    and @area >= before.area
+    and @is_torn == (before.is_torn or (@area > before.area and @is_past(limit)))
+}
+
 // Spreads the same dough over a larger area. An area that isn't larger changes nothing.
 pub fn Patch.widen(edit self, area: Area, limit: Limit) {
-  claim @dough == old @dough and @relaxed_area == old @relaxed_area
-  claim @area == max(area, old @area)
-  claim @is_torn == (old @is_torn or (@area > old @area and @is_past(limit)))
+  claim @area == max(area, old @area) and @is_stretched_from(old self, limit)
 
   if area <= @area { return }
   @area = area
   if area * 100 > @relaxed_area * (100 + limit) { @is_torn = true }
 }
 
+// What one tick of being left alone does. The patch springs back just when it has more strain than
+// the counter holds, and no further than that. If it has any strain, some of that eases.
+pub spec fn Patch.has_rested_from(self, before: Patch) -> Bool {
+  @dough == before.dough
+    and @is_torn == before.is_torn
+    and @area <= before.area
+    and @relaxed_area >= before.relaxed_area
+    and (@area < before.area) == before.is_past(holding_strain)
+    and @area >= min(before.area, before.relaxed_area * (100 + holding_strain) / 100)
+    and (@area == @relaxed_area or @relaxed_area > before.relaxed_area)
+}
+
 // One tick of being left alone. Strain that the counter can't hold springs back within half a
 // second, and the rest eases away in about eight seconds.
 pub fn Patch.rest(edit self) {
-  claim @dough == old @dough and @is_torn == old @is_torn
-  claim @area <= old @area and @relaxed_area >= old @relaxed_area
-  claim (@area < old @area) == (old self).is_past(holding_strain)
-  claim @area == @relaxed_area or @relaxed_area > old @relaxed_area
+  claim @has_rested_from(old self)
 
   held_area = @relaxed_area * (100 + holding_strain) / 100
   if @area > held_area { @area -= (@area - held_area).ceil_div(6) }

@@ -68,7 +68,18 @@ fn knead(seed: Int) -> List<F64> {
 }
 
 // The strain that tears this sheet. It falls from 220% to 120% as the sheet dries.
-pub fn Sheet.limit(self) -> Limit { 220 - 100 * @dryness / driest }
+pub fn Sheet.limit(self) -> Limit {
+  claim 120 <= result <= 220
+  claim if @dryness == 0 { result == 220 }
+  claim if @dryness == driest { result == 120 }
+
+  220 - 100 * @dryness / driest
+}
+
+pub proof fn drier_is_no_stronger(fresh: Sheet, dry: Sheet) {
+  require fresh.dryness <= dry.dryness
+  claim dry.limit() <= fresh.limit()
+}
 
 // Widens each patch to the area that is given for it. This is the only way that a sheet gets wider,
 // so the code that works out a pull can propose whatever it likes.
@@ -77,10 +88,7 @@ pub fn Sheet.widen(edit self, areas: [Area]) {
   claim @dryness == old @dryness
   claim every index, patch in @patches {
     spec before = (old @patches)[index]
-    patch.area == max(areas[index], before.area)
-      and patch.relaxed_area == before.relaxed_area
-      and patch.is_torn
-        == (before.is_torn or (patch.area > before.area and patch.is_past(@limit())))
+    patch.area == max(areas[index], before.area) and patch.is_stretched_from(before, @limit())
   }
 
   limit = @limit()
@@ -89,16 +97,15 @@ pub fn Sheet.widen(edit self, areas: [Area]) {
 
 // One tick of springing back and relaxing.
 pub fn Sheet.rest(edit self) {
-  claim every index, patch in @patches {
-    patch.is_torn == (old @patches)[index].is_torn and patch.area <= (old @patches)[index].area
-  }
+  claim @dryness == old @dryness
+  claim every index, patch in @patches { patch.has_rested_from((old @patches)[index]) }
 
   for edit patch in @patches { patch.rest() }
 }
 
 // One tick in the open air.
 pub fn Sheet.dry(edit self) {
-  claim @patches == old @patches
+  claim @patches == old @patches and @dryness == min(old @dryness + 1, driest)
 
   @dryness = min(@dryness + 1, driest)
 }

@@ -23,6 +23,23 @@ pub fn Stall.new(mode: Mode, seed: Int) -> Stall {
 }
 
 pub fn Stall.tick(edit self, hold: Hold?) {
+  claim @kitchen.has_ticked_from(old @kitchen, hold) and identical(@servings, old @servings)
+
+  // No dough gets wider, tears or mends by itself, and the hand can't mend it either.
+  claim every place, piece in @kitchen.places {
+    if piece?.sheet() is some(sheet) and (old @kitchen).places[place]?.sheet() is some(was) {
+      spec is_pulled = hold?.place == place and hold?.pulling_to is not none
+      every index, patch in sheet.patches {
+        spec before = was.patches[index]
+        if is_pulled {
+          patch.is_torn or not before.is_torn
+        } else {
+          patch.area <= before.area and patch.is_torn == before.is_torn
+        }
+      }
+    }
+  }
+
   @kitchen.tick(hold)
   @queue.tick()
 }
