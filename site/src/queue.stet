@@ -70,6 +70,13 @@ pub fn Queue.is_over(self) -> Bool {
 pub fn Queue.send_off(edit self, seat: Seat) { @seats[seat] = none }
 
 pub fn Queue.tick(edit self) {
+  // Nobody changes seat or order, or leaves while they still have patience.
+  claim every seat, seated in old @seats {
+    if seated is some(was) and (@mode == :practice or was.patience_left > 1) {
+      @seats[seat]?.who == was.who and @seats[seat]?.dish == was.dish
+    }
+  }
+
   if @mode == :rush { @wear_patience() }
   @since_arrival += 1
   if not @is_someone_due() { return }

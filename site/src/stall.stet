@@ -44,13 +44,27 @@ pub fn Stall.tick(edit self, hold: Hold?) {
   @queue.tick()
 }
 
-pub fn Stall.serve(edit self, place: Place, seat: Seat) {
-  claim if fails { identical(self, old self) }
+// What a sale does. The bread that lay in this place goes, just as it was, to whoever sat in this
+// seat. Both then leave, so a bread is sold only once, and no other piece or customer is touched.
+pub spec fn Stall.has_sold(self, before: Stall, place: Place, seat: Seat) -> Bool {
+  some(:fried(bread)) = before.kitchen.places[place]?.stage else return false
+  customer = before.queue.seats[seat] else return false
+  serving = @servings.last() else return false
+  identical(serving.bread, bread)
+    and serving.customer == customer
+    and identical(@servings, before.servings + [serving])
+    and @kitchen.places[place] is none
+    and @kitchen.differs_only_at(before.kitchen, [place])
+    and every other, seated in @queue.seats {
+      seated == if other == seat { none } else { before.queue.seats[other] }
+    }
+}
 
-  // A bread is sold only once.
-  claim if succeeds {
-    @kitchen.places[place] is none and @servings.size == old @servings.size + 1
-  }
+pub fn Stall.serve(edit self, place: Place, seat: Seat) {
+  claim succeeds
+    == ((old @kitchen).places[place]?.stage is some(:fried(_))
+      and (old @queue).seats[seat] is not none)
+  claim if fails { identical(self, old self) } else { @has_sold(old self, place, seat) }
 
   bread = @kitchen.bread_at(place)
   customer = copy @queue.seats[seat] else fail Refusal.no_customer
@@ -62,6 +76,16 @@ pub fn Stall.serve(edit self, place: Place, seat: Seat) {
 // The customer who would like this bread best. Of two who would like it equally, it is the one who
 // has waited longer.
 pub fn Stall.best_seat_for(self, place: Place) -> Seat {
+  claim if succeeds {
+    @kitchen.places[place]?.stage is some(:fried(bread))
+      and @queue.seats[result] is some(chosen)
+      and every seated in @queue.seats {
+        if seated is some(other) {
+          judge(other.dish, bread).stars <= judge(chosen.dish, bread).stars
+        }
+      }
+  }
+
   bread = @kitchen.bread_at(place)
   best = @queue.seats
       .filter_map(seated => seated)

@@ -50,6 +50,22 @@ test "serving sells the bread to that customer, once" {
   expect stall.serve(4, 0) fails Refusal.empty
 }
 
+test "the chosen bread goes to the chosen customer, as dry as it was fried" {
+  var stall = Stall(:rush, 1)
+  stall.cook()
+  stall.kitchen.move(4, 1)
+  stall.kitchen.add_dough(0)
+  stall.wait(40)
+  stall.kitchen.move(0, 5)
+  (bread, customer) = (stall.kitchen.bread_at(5), copy stall.queue.seats[1])
+  stall.serve(5, 1)
+  served = stall.servings[0]
+  expect served.bread == bread and served.customer == customer
+  expect served.bread.dryness == 2000 and served.verdict.lost_to_drying == 1
+  expect stall.queue.seats.map(seated => seated is none) == [false, true, false, true]
+  expect stall.kitchen.bread_at(1).parcel.usual_layers() == (4, 4)
+}
+
 test "raw dough can't be served" {
   var stall = Stall(:rush, 1)
   stall.kitchen.add_dough(0)
