@@ -82,13 +82,27 @@ pub fn origins(creases: [Crease], point: Point) -> List<Point> {
   under + origins(earlier, last.mirror(point)).reversed()
 }
 
+// Whether one of these folds is made right through a point of the flat sheet.
+pub spec fn is_bent(creases: [Crease], origin: (Int, Int)) -> Bool {
+  last = creases.last() else return false
+  earlier = creases[..creases.size - 1]
+  (x, y) = landing(earlier, origin)
+  last.heading.dx * x + last.heading.dy * y == last.offset or is_bent(earlier, origin)
+}
+
 // Whether any of the layers over a point bends round a crease just there.
 pub fn is_on_a_crease(creases: [Crease], point: Point) -> Bool {
+  claim result == any origin: Point {
+    landing(creases, (origin.x, origin.y)) == (point.x, point.y)
+      and is_bent(creases, (origin.x, origin.y))
+  }
+
   last = creases.last() else return false
+  earlier = creases[..creases.size - 1]
   if last.depth(point) < 0 {
-    earlier = creases[..creases.size - 1]
     return is_on_a_crease(earlier, point) or is_on_a_crease(earlier, last.mirror(point))
   }
 
-  last.depth(point) == 0
+  // A crease ends where the earlier folds have left nothing to bend.
+  last.depth(point) == 0 and not origins(earlier, point).is_empty()
 }

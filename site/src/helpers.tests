@@ -1,6 +1,7 @@
 // Ways of handling dough that the tests of several files share.
 import math { tau }
-import ./crease { Crease }
+import random
+import ./crease { Crease, Heading }
 import ./parcel { Parcel }
 import ./pull { pull, wedge_toward }
 import ./shape { Shape }
@@ -47,4 +48,34 @@ pub fn halved(sheet: Sheet, times: Int) -> Parcel {
   ]
 
   Parcel(Shape(sheet), creases[..times])
+}
+
+// A sheet that has been yanked on one side, again and again, so that it is full of holes there.
+pub fn ragged_sheet() -> Sheet {
+  var sheet = Sheet(3, wobble: 0.05)
+  for _ in 0..4 {
+    tug(edit sheet, 2.0, 500.0, 40)
+    rest(edit sheet, 9)
+  }
+
+  sheet
+}
+
+pub fn folded_by(sheet: Sheet, folds: [(Heading, Int)]) -> Parcel {
+  Parcel(Shape(sheet), folds.map(((heading, offset)) => Crease { heading, offset }))
+}
+
+// Makes up to five folds that the kitchen would allow. For every other seed they are all parallel,
+// which makes narrow strips that are easy to miss.
+pub fn folded_at_random(sheet: Sheet, seed: Int) -> Parcel {
+  var rng = random.new(seed), parcel = Parcel(Shape(sheet), [])
+  (axis, tries) = (rng.below(4), 2 + rng.below(6))
+  for _ in 0..tries {
+    heading = Heading.all[if seed % 2 == 0 { axis + 4 * rng.below(2) } else { rng.below(8) }]
+    through = parcel.bites[rng.below(parcel.bites.size)].at
+    crease = Crease { heading, offset: heading.measure(through) + rng.below(3) }
+    if parcel.can_fold(crease) { parcel = parcel.folded(crease) }
+  }
+
+  parcel
 }

@@ -16,8 +16,8 @@ pub type Place = Int where 0 <= it < place_count
 
 pub fn is_on_griddle(place: Place) -> Bool { place >= tray_count }
 
-// A parcel that is wider than this would hang over its neighbor on the griddle.
-pub const widest_to_fry = 200
+// A parcel whose bounds are wider than this would hang over its neighbor on the griddle.
+pub const widest_to_fry = 202
 
 // A folded piece keeps its sheet, which goes on drying and can be unfolded.
 pub type Stage = flat(Sheet) | folded(Sheet, Parcel) | fried(Bread)

@@ -1,14 +1,24 @@
 // A parcel is a sheet and the folds that have been made in it. The third rule of the stall is kept
 // here: the layers at a point are the thicknesses of sheet that have been folded over it.
-import ./crease { Crease, Point, is_on_a_crease, landing, origins }
+import ./crease { Crease, Heading, Point, is_on_a_crease, landing, origins }
 import ./shape { Shape }
 import ./vector { Vector }
 
 // Five folds in half make 32 layers, which is more than anyone orders.
 pub const most_folds = 5
 
-// A parcel is judged at points that are this far apart.
-pub const bite_spacing = 4
+// A parcel is judged at one point in this many. They make a tilted grid, about four units apart.
+// An upright one would line up with the creases, and could miss a whole strip between two of them.
+pub const points_per_bite = 17
+
+pub spec fn is_bitten(x: Int, y: Int) -> Bool { (x + 4 * y).floor_mod(points_per_bite) == 0 }
+
+// Any line that a crease could take has just its share of those points.
+pub proof fn bites_are_even(x: Int, y: Int, heading: Heading) {
+  claim range_list(0, points_per_bite)
+      .count(step => is_bitten(x + step * heading.dx, y + step * heading.dy))
+    == 1
+}
 
 // The layers at one point of a parcel, and how thick they are together.
 pub data Bite { at: Point, layers: Int, microns: Int }
@@ -17,6 +27,10 @@ pub data Bounds { left: Int, top: Int, right: Int, bottom: Int }
 
 pub fn Bounds.width(self) -> Int { @right - @left }
 pub fn Bounds.height(self) -> Int { @bottom - @top }
+
+pub spec fn Bounds.has(self, point: Point) -> Bool {
+  @left <= point.x <= @right and @top <= point.y <= @bottom
+}
 
 pub fn Bounds.center(self) -> Vector {
   Vector { x: F64(@left + @right), y: F64(@top + @bottom) } / 2.0
@@ -43,25 +57,93 @@ pub type Parcel {
 }
   // What a customer bites is what was folded.
   claim every bite in @bites { bite.layers == layers_over(@shape, @creases, bite.at).size }
+  // No bite is picked or left out for its layers. There is one at each point of the grid with
+  // dough.
+  claim every bite in @bites { @bounds.has(bite.at) }
+  claim every at: Point {
+    if @bounds.has(at) {
+      spec is_bite = is_bitten(at.x, at.y) and is_countable(@shape, @creases, at)
+      @bites.count(bite => bite.at == at) == if is_bite { 1 } else { 0 }
+    }
+  }
+
+// A crease has no width, so it mustn't stand for a row of bites with half the layers.
+pub spec fn is_countable(shape: Shape, creases: [Crease], at: Point) -> Bool {
+  not layers_over(shape, creases, at).is_empty() and not is_on_a_crease(creases, at)
+}
 
 pub fn Parcel.new(take shape: Shape, take creases: List<Crease>) -> Parcel {
   claim identical(result.shape, shape) and result.creases == creases
 
   bounds = bounds_of(shape, creases)
-  var bites = List<Bite>()
-  for y in bounds.top..=bounds.bottom by bite_spacing {
-    for x in bounds.left..=bounds.right by bite_spacing {
-      at = Point { x, y }
-      layers = layers_over(shape, creases, at)
+  bites = bites_at(shape, creases, bitten_points(bounds))
+  Parcel { shape, creases, bounds, bites }
+}
 
-      // A crease has no width, so it mustn't stand for a whole row of bites with half the layers.
-      if layers.is_empty() or is_on_a_crease(creases, at) { continue }
-      microns = layers.sum(origin => microns_at(shape, origin))
-      bites.push(Bite { at, layers: layers.size, microns })
+fn bites_at(shape: Shape, creases: [Crease], points: [Point]) -> List<Bite> {
+  claim every bite in result {
+    points.has(bite.at) and bite.layers == layers_over(shape, creases, bite.at).size
+  }
+
+  claim every point in points {
+    result.count(bite => bite.at == point)
+      == if is_countable(shape, creases, point) { points.count(it => it == point) } else { 0 }
+  }
+
+  var bites = List<Bite>()
+  for i, at in points {
+    invariant every bite in bites {
+      points[..i].has(bite.at) and is_countable(shape, creases, bite.at)
+    }
+
+    invariant every point in points {
+      if is_countable(shape, creases, point) {
+        bites.count(bite => bite.at == point) == points[..i].count(it => it == point)
+      }
+    }
+
+    layers = layers_over(shape, creases, at)
+    if layers.is_empty() or is_on_a_crease(creases, at) { continue }
+    microns = layers.sum(origin => microns_at(shape, origin))
+    bites.push(Bite { at, layers: layers.size, microns })
+  }
+
+  bites
+}
+
+fn bitten_points(bounds: Bounds) -> List<Point> {
+  claim every point: Point {
+    result.count(it => it == point)
+      == if bounds.has(point) and is_bitten(point.x, point.y) { 1 } else { 0 }
+  }
+
+  var points = List<Point>()
+  for y in bounds.top..bounds.bottom + 1 {
+    invariant every point: Point {
+      points.count(it => it == point)
+        == if bounds.has(point) and is_bitten(point.x, point.y) and point.y < y { 1 } else { 0 }
+    }
+
+    var x = bounds.left + (-4 * y - bounds.left).floor_mod(points_per_bite)
+    while x <= bounds.right {
+      invariant x >= bounds.left and is_bitten(x, y)
+      invariant every point: Point {
+        points.count(it => it == point)
+          == if bounds.has(point)
+              and is_bitten(point.x, point.y)
+              and (point.y < y or (point.y == y and point.x < x)) {
+                1
+              } else {
+                0
+              }
+      }
+
+      points.push(Point { x, y })
+      x += points_per_bite
     }
   }
 
-  Parcel { shape, creases, bounds, bites }
+  points
 }
 
 pub fn microns_at(shape: Shape, origin: Point) -> Int {
@@ -71,9 +153,10 @@ pub fn microns_at(shape: Shape, origin: Point) -> Int {
 // This follows a grid of the sheet's points through the folds. It then leaves a margin for the
 // dough between those points.
 fn bounds_of(shape: Shape, creases: [Crease]) -> Bounds {
+  spacing = 4
   var xs = List<Int>(), ys = List<Int>()
-  for y in -132..=132 by bite_spacing {
-    for x in -132..=132 by bite_spacing {
+  for y in -132..=132 by spacing {
+    for x in -132..=132 by spacing {
       var point = Point { x, y }
       if point.position().length() > shape.edge(point.position().angle()) { continue }
       for crease in creases { point = crease.carry(point) }
@@ -82,7 +165,7 @@ fn bounds_of(shape: Shape, creases: [Crease]) -> Bounds {
     }
   }
 
-  margin = bite_spacing - 1
+  margin = spacing
   Bounds {
     left: (xs.min() else 0) - margin,
     top: (ys.min() else 0) - margin,
@@ -93,19 +176,24 @@ fn bounds_of(shape: Shape, creases: [Crease]) -> Bounds {
 
 pub fn Parcel.layers_at(self, point: Point) -> List<Point> { layers_over(@shape, @creases, point) }
 
-// A fold needs more than a sliver of dough on each side of its crease.
+// A fold needs more than a sliver of dough on each side of its crease. It also has to leave a bite,
+// which it might not in a rope of dough that is all creases.
 pub fn Parcel.can_fold(self, crease: Crease) -> Bool {
   lifted = @bites.count(bite => crease.depth(bite.at) > 0)
-  @creases.size < most_folds and min(lifted, @bites.size - lifted) * 25 > @bites.size
+  creases = @creases + [crease]
+  @creases.size < most_folds
+    and min(lifted, @bites.size - lifted) * 25 > @bites.size
+    and @bites.any(bite => crease.depth(bite.at) < 0 and not is_on_a_crease(creases, bite.at))
 }
 
 pub fn Parcel.folded(self, crease: Crease) -> Parcel { Parcel(@shape, @creases + [crease]) }
 
-// The fewest and the most layers, leaving out a seventh of the bites at each extreme.
+// The fewest and the most layers, leaving out a fifth of the bites at each extreme. Up to a sixth
+// of them can be on the ragged rim of a round that was folded perfectly.
 pub fn Parcel.usual_layers(self) -> (Int, Int) {
   counts = @bites.map(bite => bite.layers).sorted()
   if counts.is_empty() { return (0, 0) }
-  (counts[counts.size / 7], counts[counts.size - 1 - counts.size / 7])
+  (counts[counts.size / 5], counts[counts.size - 1 - counts.size / 5])
 }
 
 // The thickness of an average layer.

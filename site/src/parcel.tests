@@ -1,11 +1,10 @@
 import ./crease { Heading }
-import ./helpers { thin_sheet, tug }
+import ./helpers { folded_at_random, folded_by, ragged_sheet, thin_sheet, tug }
+import ./piles { piles_of }
 import ./sheet { Sheet }
 
 // A new round, which is 46 units in radius, with these folds.
-fn round_with(folds: [(Heading, Int)]) -> Parcel {
-  Parcel(Shape(Sheet(1)), folds.map(((heading, offset)) => Crease { heading, offset }))
-}
+fn round_with(folds: [(Heading, Int)]) -> Parcel { folded_by(Sheet(1), folds) }
 
 fn count_at(parcel: Parcel, x: Int, y: Int) -> Int { parcel.layers_at(Point { x, y }).size }
 
@@ -20,6 +19,12 @@ test "each fold in half doubles the layers" {
   expect round_with([(:east, 0)]).usual_layers() == (2, 2)
   expect round_with([(:east, 0), (:north, 0)]).usual_layers() == (4, 4)
   expect round_with([(:east, 0), (:north, 0), (:south_east, 0)]).usual_layers() == (8, 8)
+}
+
+test "two folds in half are called four layers, however the round was patted out" (seed: u16) {
+  for round in [888_722, Int(seed)] {
+    expect folded_by(Sheet(round, wobble: 0.05), [(:east, 0), (:south, 0)]).usual_layers() == (4, 4)
+  }
 }
 
 test "folding in thirds both ways makes nine layers in the middle" {
@@ -82,4 +87,53 @@ test "the bites of a folded sheet add up to the flat sheet" {
     .folded(Crease { heading: :east, offset: -30 })
     .folded(Crease { heading: :north, offset: -11 })
   expect (F64(folded.bites.sum(bite => bite.layers)) / F64(flat.bites.size)).is_near(1.0, 0.03)
+}
+
+fn expect_plain_layers(parcel: Parcel) {
+  (piles, bounds) = (piles_of(parcel), parcel.bounds)
+  for point, pile in piles {
+    expect bounds.left <= point.x <= bounds.right and bounds.top <= point.y <= bounds.bottom
+    expect parcel.layers_at(point) == pile.layers
+  }
+
+  for bite in parcel.bites {
+    pile = piles.get(bite.at) else panic("a bite has dough")
+    expect not pile.is_bent and bite.layers == pile.layers.size
+    expect bite.microns == pile.layers.sum(origin => microns_at(parcel.shape, origin))
+  }
+}
+
+test "every point has the layers of a plain model, in the same order, and is within the bounds" {
+  set_time_limit(2m)
+  for sheet in [Sheet(2, wobble: 0.05), ragged_sheet(), thin_sheet()] {
+    for seed in 0..6 { expect_plain_layers(folded_at_random(sheet, seed)) }
+  }
+}
+
+test "the bounds take in an edge that pokes out between the points that they are found from" {
+  set_time_limit(2m)
+  for seed in 0..60 {
+    var sheet = Sheet(seed, wobble: 0.05)
+    tug(edit sheet, F64(seed), 60.0, 30)
+    parcel = folded_by(sheet, [])
+    Bounds { left, top, right, bottom } = parcel.bounds
+    for along in -132..=132 {
+      for (x, y) in [(left - 1, along), (right + 1, along), (along, top - 1), (along, bottom + 1)] {
+        expect count_at(parcel, x, y) == 0
+      }
+    }
+  }
+}
+
+test "a crease ends where the earlier folds have left no dough" {
+  // The second crease runs on to (-9, 9), where there is no dough for the third to bring to (9, 9).
+  parcel = round_with([(:east, 0), (:south_east, 0), (:east, 0)])
+  expect is_on_a_crease(parcel.creases, Point { x: 9, y: -9 })
+  expect not is_on_a_crease(parcel.creases, Point { x: 9, y: 9 })
+}
+
+test "a fold that would leave nothing but creases is refused" {
+  rope = folded_by(Sheet(1, wobble: 0.05), [(:south, 2), (:south, 24), (:north, -37), (:south, 31)])
+  expect not rope.can_fold(Crease { heading: :south, offset: 35 })
+  expect rope.can_fold(Crease { heading: :east, offset: 0 })
 }

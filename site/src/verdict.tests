@@ -1,6 +1,7 @@
 import ./crease { Crease }
-import ./helpers { halved, thin_sheet }
+import ./helpers { folded_at_random, folded_by, halved, ragged_sheet, thin_sheet }
 import ./parcel { Parcel }
+import ./piles { piles_of }
 import ./shape { Shape }
 import ./sheet { Sheet }
 
@@ -61,4 +62,34 @@ test "every dish on the menu can earn five stars" {
   for (dish, parcel, browning) in recipes {
     expect judge(dish, Bread { parcel, back: browning, face: browning }).stars == 5
   }
+}
+
+// The most that any customer's share of right bites is off from the share over the whole bread.
+fn share_error(parcel: Parcel) -> Int {
+  counts = piles_of(parcel).values().filter(pile => not pile.is_bent).map(pile => pile.layers.size)
+  var worst = 0
+  for dish in Dish.all {
+    whole = counts.count(layers => dish.fewest <= layers <= dish.most) * 100 / counts.size
+    worst = max(worst, (judge(dish, Bread { parcel }).right_share - whole).abs())
+  }
+
+  worst
+}
+
+test "the share that a customer reports is close to the share over the whole bread" {
+  set_time_limit(2m)
+
+  // A small bread has fewer bites, so its share is rougher.
+  for (sheet, allowed) in [(thin_sheet(), 2), (ragged_sheet(), 4), (Sheet(2, wobble: 0.05), 8)] {
+    for seed in 0..12 { expect share_error(folded_at_random(sheet, seed)) <= allowed }
+  }
+}
+
+// With bites on an upright grid, these were off by 22 and 28 points, which is more than a star.
+test "a bread that is folded into narrow strips is judged on all of them" {
+  thin = folded_by(thin_sheet(), [(:east, 9), (:west, -37), (:east, -9), (:west, -11), (:west, 0)])
+  thick = folded_by(Sheet(1, wobble: 0.05), [
+    (:west, -7), (:west, -4), (:west, 10), (:east, -13), (:east, 1),
+  ])
+  expect share_error(thin) <= 2 and share_error(thick) <= 8
 }
