@@ -90,19 +90,28 @@ pub spec fn is_bent(creases: [Crease], origin: (Int, Int)) -> Bool {
   last.heading.dx * x + last.heading.dy * y == last.offset or is_bent(earlier, origin)
 }
 
-// Whether any of the layers over a point bends round a crease just there.
-pub fn is_on_a_crease(creases: [Crease], point: Point) -> Bool {
-  claim result == any origin: Point {
-    landing(creases, (origin.x, origin.y)) == (point.x, point.y)
-      and is_bent(creases, (origin.x, origin.y))
+// Whether any of these layers, each given as its point of the flat sheet, bends round a crease.
+pub fn any_bends(creases: [Crease], layers: [Point]) -> Bool {
+  claim result == layers.any(origin => is_bent(creases, (origin.x, origin.y)))
+
+  for origin in layers {
+    if bends(creases, origin) { return true }
   }
 
-  last = creases.last() else return false
-  earlier = creases[..creases.size - 1]
-  if last.depth(point) < 0 {
-    return is_on_a_crease(earlier, point) or is_on_a_crease(earlier, last.mirror(point))
+  false
+}
+
+fn bends(creases: [Crease], origin: Point) -> Bool {
+  claim result == is_bent(creases, (origin.x, origin.y))
+
+  var point = origin
+  for i, crease in creases {
+    invariant (point.x, point.y) == landing(creases[..i], (origin.x, origin.y))
+    invariant not is_bent(creases[..i], (origin.x, origin.y))
+
+    if crease.depth(point) == 0 { return true }
+    point = crease.carry(point)
   }
 
-  // A crease ends where the earlier folds have left nothing to bend.
-  last.depth(point) == 0 and not origins(earlier, point).is_empty()
+  false
 }

@@ -1,6 +1,6 @@
 // Shows where a bread had the layers that were ordered, and where it didn't.
 import browser
-import ./crease { Point, is_on_a_crease }
+import ./crease { Point, any_bends }
 import ./paint { Pen, begin_picture, stroke_path }
 import ./parcel { Parcel }
 import ./section { tear_open }
@@ -35,6 +35,7 @@ pub fn draw_map(pen: Pen, parcel: Parcel, dish: Dish) {
 
 // A crease has no width, so it takes the color of what is beside it.
 fn layers_near(parcel: Parcel, point: Point) -> Int {
-  beside = Point { x: point.x + 1, y: point.y + 2 }
-  parcel.layers_at(if is_on_a_crease(parcel.creases, point) { beside } else { point }).size
+  layers = parcel.layers_at(point)
+  if not any_bends(parcel.creases, layers) { return layers.size }
+  parcel.layers_at(Point { x: point.x + 1, y: point.y + 2 }).size
 }

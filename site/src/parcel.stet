@@ -1,6 +1,6 @@
 // A parcel is a sheet and the folds that have been made in it. The third rule of the stall is kept
 // here: the layers at a point are the thicknesses of sheet that have been folded over it.
-import ./crease { Crease, Heading, Point, is_on_a_crease, landing, origins }
+import ./crease { Crease, Heading, Point, any_bends, is_bent, landing, origins }
 import ./shape { Shape }
 import ./vector { Vector }
 
@@ -49,6 +49,10 @@ pub fn layers_over(shape: Shape, creases: [Crease], point: Point) -> List<Point>
   origins(creases, point).filter(origin => shape.has_dough(origin.position()))
 }
 
+pub fn is_on_a_crease(shape: Shape, creases: [Crease], point: Point) -> Bool {
+  any_bends(creases, layers_over(shape, creases, point))
+}
+
 pub type Parcel {
   pub readonly shape: Shape,
   pub readonly creases: List<Crease>,
@@ -69,7 +73,8 @@ pub type Parcel {
 
 // A crease has no width, so it mustn't stand for a row of bites with half the layers.
 pub spec fn is_countable(shape: Shape, creases: [Crease], at: Point) -> Bool {
-  not layers_over(shape, creases, at).is_empty() and not is_on_a_crease(creases, at)
+  layers = layers_over(shape, creases, at)
+  not layers.is_empty() and not layers.any(origin => is_bent(creases, (origin.x, origin.y)))
 }
 
 pub fn Parcel.new(take shape: Shape, take creases: List<Crease>) -> Parcel {
@@ -103,7 +108,7 @@ fn bites_at(shape: Shape, creases: [Crease], points: [Point]) -> List<Bite> {
     }
 
     layers = layers_over(shape, creases, at)
-    if layers.is_empty() or is_on_a_crease(creases, at) { continue }
+    if layers.is_empty() or any_bends(creases, layers) { continue }
     microns = layers.sum(origin => microns_at(shape, origin))
     bites.push(Bite { at, layers: layers.size, microns })
   }
@@ -183,7 +188,9 @@ pub fn Parcel.can_fold(self, crease: Crease) -> Bool {
   creases = @creases + [crease]
   @creases.size < most_folds
     and min(lifted, @bites.size - lifted) * 25 > @bites.size
-    and @bites.any(bite => crease.depth(bite.at) < 0 and not is_on_a_crease(creases, bite.at))
+    and @bites.any(
+      bite => crease.depth(bite.at) < 0 and not is_on_a_crease(@shape, creases, bite.at)
+    )
 }
 
 pub fn Parcel.folded(self, crease: Crease) -> Parcel { Parcel(@shape, @creases + [crease]) }

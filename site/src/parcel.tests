@@ -125,11 +125,16 @@ test "the bounds take in an edge that pokes out between the points that they are
   }
 }
 
-test "a crease ends where the earlier folds have left no dough" {
+test "a crease ends where there is no dough to bend" {
   // The second crease runs on to (-9, 9), where there is no dough for the third to bring to (9, 9).
   parcel = round_with([(:east, 0), (:south_east, 0), (:east, 0)])
-  expect is_on_a_crease(parcel.creases, Point { x: 9, y: -9 })
-  expect not is_on_a_crease(parcel.creases, Point { x: 9, y: 9 })
+  expect is_on_a_crease(parcel.shape, parcel.creases, Point { x: 9, y: -9 })
+  expect not is_on_a_crease(parcel.shape, parcel.creases, Point { x: 9, y: 9 })
+
+  // The first crease is only 44 units long, and the second fold lays it on the line x = 0.
+  tucked = round_with([(:east, -40), (:east, -20)])
+  expect [10, 40].map(y => is_on_a_crease(tucked.shape, tucked.creases, Point { x: 0, y }))
+    == [true, false]
 }
 
 test "a fold that would leave nothing but creases is refused" {

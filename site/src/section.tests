@@ -1,4 +1,6 @@
 import ./crease { Crease, Heading }
+import ./helpers { folded_at_random, folded_by, ragged_sheet, thin_sheet }
+import ./piles { piles_of }
 import ./shape { Shape }
 import ./sheet { Sheet }
 
@@ -27,5 +29,53 @@ test "every parcel has a face to show, with its leaves in order from the bottom 
   expect not columns.is_empty()
   for column in columns {
     for i in 1..column.plies.size { expect column.plies[i - 1].leaf < column.plies[i].leaf }
+  }
+}
+
+fn expect_plain_face(parcel: Parcel) {
+  Section { tear, columns } = tear_open(parcel)
+  piles = piles_of(parcel)
+  var expected = List<(Int, List<Int>)>()
+  for along in -400..=400 {
+    pile = piles.get(tear.point(along)) else continue
+    if not pile.is_bent {
+      expected.push((along, pile.layers.map(origin => microns_at(parcel.shape, origin))))
+    }
+  }
+
+  shown = columns.filter(column => not column.plies.is_empty())
+  expect not shown.is_empty()
+  expect shown.map(column => (column.along, column.plies.map(ply => ply.microns))) == expected
+
+  // The tear goes through the middle of the dough, and not along some edge of it.
+  lines = piles.keys().map(point => if tear.is_upright { point.x } else { point.y })
+  expect (tear.across - lines.sum() / lines.size).abs() <= 5
+}
+
+test "the face has every layer of a plain model along its line, each as thick and in its place" {
+  set_time_limit(2m)
+  for sheet in [Sheet(2, wobble: 0.05), ragged_sheet(), thin_sheet()] {
+    for seed in 0..8 { expect_plain_face(folded_at_random(sheet, seed)) }
+  }
+}
+
+test "a rope of dough has a face, though the lines near its middle are all creases" {
+  folds = [(Heading.west, -2), (:west, 21), (:west, 33), (:east, -35), (:west, 32)]
+  expect_plain_face(folded_by(Sheet(1, wobble: 0.05), folds))
+}
+
+test "the ruler's runs cover the face from end to end, each with the layers of its columns" (
+  seed: u8,
+) {
+  section = tear_open(folded_at_random(Sheet(seed, wobble: 0.05), seed))
+  runs = section.runs()
+  expect runs.first()?.from == section.columns.first()?.along
+  expect runs.last()?.to == section.columns.last()?.along
+  for i in 1..runs.size {
+    expect runs[i].from == runs[i - 1].to + 1 and runs[i].layers != runs[i - 1].layers
+  }
+
+  for column in section.columns {
+    expect runs.first_where(run => run.from <= column.along <= run.to)?.layers == column.plies.size
   }
 }
