@@ -1,5 +1,5 @@
 import test_tabs { TestColor, css, role, wait }
-import ./cook { Cook, start }
+import ./cook { Cook, as_ordered, start, too_few }
 
 with test_tabs
 
@@ -104,28 +104,9 @@ test "raw dough and an empty seat are refused with a reason, and nothing is lost
   expect cook.label(4) == "Top raw · under raw" and cook.tab.texts(css("#takings")) == ["RM 0.00"]
 }
 
-// How many pale bands a line down the middle of the torn face crosses.
-fn Cook.inner_layers_shown(self) -> Int {
-  picture = css(".tasting figure canvas")
-  scale = @tab.bounding_box(picture).width / 720.0
-  var bands = 0, was_pale = false
-  for y in 250..362 {
-    is_pale = @tab.color_at(picture, 330.0 * scale, F64(y) * scale).b > 195
-    if is_pale and not was_pale { bands += 1 }
-    was_pale = is_pale
-  }
-
-  bands
-}
-
-const as_ordered = TestColor { r: 169, g: 224, b: 138, a: 255 }
-const too_few = TestColor { r: 247, g: 179, b: 155, a: 255 }
-
 // The color of the ruler under the torn face, and that of the map of layers, near their middles.
 fn Cook.count_colors(self) -> List<TestColor> {
-  (picture, map) = (css(".tasting figure canvas"), css(".bill canvas"))
-  scale = @tab.bounding_box(picture).width / 720.0
-  [@tab.color_at(picture, 290.0 * scale, 408.0 * scale), @tab.color_at(map, 30, 26)]
+  [@plate_color(290.0, 408.0), @tab.color_at(css(".bill canvas"), 30, 26)]
 }
 
 test "a well made bread is torn open to show its four layers, and is paid for in full" {
@@ -143,7 +124,7 @@ test "a well made bread is torn open to show its four layers, and is paid for in
   expect cook.tab.texts(css(".effect")) == ["5 ★", "✓", "✓", "✓"]
 
   // The other two layers are the crusts.
-  expect cook.inner_layers_shown() == 2
+  expect cook.inner_layers_shown(330.0) == 2
   expect cook.count_colors() == [as_ordered, as_ordered]
   cook.tab.click("Back to the stall")
   expect cook.tab.texts(css("#takings")) == ["RM 1.50"] and cook.label(4) == ""
@@ -161,7 +142,7 @@ test "a poor bread is told what was wrong with it, and the stall waits meanwhile
   expect cook.tab.texts(css(".effect")) == ["1 ★", "−4 ★", "−1 ★", "✓"]
   expect cook.tab.has_text(css("#pay"), "pays RM 0.30")
   wait(6s)
-  expect cook.inner_layers_shown() == 0 and cook.count_colors() == [too_few, too_few]
+  expect cook.inner_layers_shown(330.0) == 0 and cook.count_colors() == [too_few, too_few]
   cook.tab.press("escape")
   expect cook.label(5) == "Top raw · under raw"
     and cook.tab.texts(css(".tickets strong")) == ["Roti canai"]

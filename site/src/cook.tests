@@ -93,3 +93,30 @@ pub fn Cook.color(self, place: Int, x: F64, y: F64) -> TestColor {
 }
 
 pub fn Cook.opacity(self, place: Int, x: F64, y: F64) -> Int { @color(place, x, y).a }
+
+pub const too_few = TestColor { r: 247, g: 179, b: 155, a: 255 }
+pub const as_ordered = TestColor { r: 169, g: 224, b: 138, a: 255 }
+pub const too_many = TestColor { r: 195, g: 174, b: 240, a: 255 }
+
+// The picture of a served bread is 720 units wide.
+fn plate() -> Text { css(".tasting figure canvas") }
+
+pub fn Cook.plate_color(self, x: F64, y: F64) -> TestColor {
+  scale = @tab.bounding_box(plate()).width / 720.0
+  @tab.color_at(plate(), x * scale, y * scale)
+}
+
+// How many pale bands a line down the torn face crosses. The two crusts aren't pale.
+pub fn Cook.inner_layers_shown(self, x: F64) -> Int {
+  scale = @tab.bounding_box(plate()).width / 720.0
+  var bands = 0, was_pale = false
+
+  // There are three pixels to two units.
+  for row in 366..543 {
+    is_pale = @tab.color_at(plate(), x * scale, (F64(row) + 0.5) / 1.5 * scale).b > 195
+    if is_pale and not was_pale { bands += 1 }
+    was_pale = is_pale
+  }
+
+  bands
+}

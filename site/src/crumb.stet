@@ -17,8 +17,12 @@ const tallest = 118.0
 // `xs` has the place of each column.
 pub fn lay_out(section: Section, bread: Bread, xs: [F64]) -> Crumb {
   puff = puff_of(bread)
+
+  // The layers of a tall pile lie flatter, or they would hide each other where they pinch.
+  most_layers = section.columns.map(column => column.plies.size).max() else 0
+  sway = puff * 8.0 / F64(max(8, most_layers))
   var crumb = Crumb { flakes: [], crest: List.filled(xs.size, 0.0) }
-  for leaf in 0..1 << most_folds { crumb.add_leaf(section, xs, leaf, puff) }
+  for leaf in 0..1 << most_folds { crumb.add_leaf(section, xs, leaf, puff, sway) }
   crumb.round_off(xs)
   crumb
 }
@@ -30,7 +34,7 @@ fn puff_of(bread: Bread) -> F64 {
   1.0 + 11.5 * heat * oil * min(1.0, 700.0 / F64(max(1, bread.parcel.layer_microns())))
 }
 
-fn Crumb.add_leaf(edit self, section: Section, xs: [F64], leaf: Int, puff: F64) {
+fn Crumb.add_leaf(edit self, section: Section, xs: [F64], leaf: Int, puff: F64, sway: F64) {
   plies = section.columns.map(column => column.plies.first_where(ply => ply.leaf == leaf))
   thicknesses = plies.map(ply => F64(ply?.microns else 0) / 85.0)
 
@@ -46,7 +50,7 @@ fn Crumb.add_leaf(edit self, section: Section, xs: [F64], leaf: Int, puff: F64) 
     @crest[i] += rooms[i]
     if plies[i] is not none {
       (is_top, is_bottom) = (column.plies.last()?.leaf == leaf, column.plies.first()?.leaf == leaf)
-      ripple = puff * waviness(leaf, xs[i]) * if is_top or is_bottom { 0.25 } else { 0.62 }
+      ripple = sway * waviness(leaf, xs[i]) * if is_top or is_bottom { 0.25 } else { 0.62 }
       y = @crest[i] - min(thicknesses[i], rooms[i]) / 2.0 + ripple
       flake.push(Knot { x: xs[i], y, thickness: thicknesses[i], is_top, is_bottom })
     }
