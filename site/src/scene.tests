@@ -46,3 +46,20 @@ test "a bread shows the side that is up" {
   wait(200ms)
   expect cook.color(4, 0, 10).b < 140
 }
+
+test "a parcel that comes back to its tray is drawn as it is now" {
+  cook = start("Practice")
+  cook.tap(cook.on(0))
+  cook.drag(cook.on(0, x: -40), cook.on(0, x: 40))
+  wait(200ms)
+  expect cook.opacity(0, 30, 0) == 255 and cook.opacity(0, 55, 0) == 0
+
+  // It is unfolded on another tray, stretched, and folded along the same crease.
+  cook.drag(cook.on(0, x: 20), cook.on(2))
+  cook.tab.click("Unfold")
+  cook.drag(cook.on(2, x: 44), cook.on(2, x: 80), hold: 500ms)
+  cook.drag(cook.on(2, x: -40), cook.on(2, x: 40))
+  cook.drag(cook.on(2, x: 20, y: -5), cook.on(0))
+  wait(200ms)
+  expect cook.label(0).starts_with("Folded") and cook.opacity(0, 55, 0) > 200
+}

@@ -50,7 +50,7 @@ fn look_of(piece: Piece) -> List<Int> {
     }
     :folded(sheet, parcel) => {
       creases = parcel.creases.map(crease => crease.offset * 8 + Int(crease.heading))
-      [piece.id, 1, sheet.dryness / 300] + creases
+      [piece.id, 1, sheet.patches.sum(patch => patch.area), sheet.dryness / 300] + creases
     }
     :fried(bread) => [piece.id, 2, bread.top_side(), if bread.is_flipped { 1 } else { 0 }]
   }
