@@ -1,7 +1,8 @@
 // Where a flat sheet's dough lies on the counter. The picture and the count of layers both ask
 // here, so a hole that shows is a hole that counts.
 import math { tau }
-import ./sheet { Sheet, index_of, patch_count, rings, wedges }
+import ./patch { Patch }
+import ./sheet { Sheet, index_of, patch_count, radius_of, rings, wedges }
 import ./vector { Vector }
 
 // A torn patch opens into an oval, which points away from the middle of the sheet.
@@ -19,9 +20,17 @@ pub fn Hole.has(self, position: Vector) -> Bool {
 pub type Shape { radii: List<F64>, pub readonly microns: List<F64>, pub readonly holes: List<Hole> }
 
 pub fn Shape.new(sheet: Sheet) -> Shape {
-  radii = List.filled_by(patch_count, index => sheet.radius(index / rings, ring: index % rings))
+  // There is a hole for each torn patch, and so none in a sheet that is whole.
+  claim result.holes.size == sheet.patches.count(patch => patch.is_torn)
+
+  shape_of(sheet.patches)
+}
+
+// This gets only the patches, so that drying and oiling plainly can't change a shape.
+fn shape_of(patches: [Patch]) -> Shape {
+  radii = List.filled_by(patch_count, index => radius_of(patches, index / rings, index % rings))
   var holes = List<Hole>()
-  for index, patch in sheet.patches {
+  for index, patch in patches {
     if not patch.is_torn { continue }
     (inner, outer) = (if index % rings == 0 { 0.0 } else { radii[index - 1] }, radii[index])
     middle = (inner + outer) / 2.0
@@ -32,7 +41,7 @@ pub fn Shape.new(sheet: Sheet) -> Shape {
     })
   }
 
-  Shape { radii, microns: sheet.patches.map(patch => F64(patch.microns())), holes }
+  Shape { radii, microns: patches.map(patch => F64(patch.microns())), holes }
 }
 
 // A direction, as the two wedges on either side of it and how far it is from the first.

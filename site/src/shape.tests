@@ -1,4 +1,4 @@
-import ./helpers { thin_sheet, tug }
+import ./helpers { ragged_sheet, thin_sheet, tug }
 
 // Counts the whole units of the counter that have dough on them, and adds up that dough.
 fn area_and_dough(shape: Shape) -> (F64, F64) {
@@ -37,4 +37,17 @@ test "a tear is a hole on the side that was pulled" {
   }
 
   expect shape.has_dough(Vector { x: -20.0 })
+}
+
+test "each hole is over its own torn patch, and takes no dough from the middle of a whole one" {
+  sheet = ragged_sheet()
+  shape = Shape(sheet)
+  expect sheet.torn_count() > 0
+  for index, patch in sheet.patches {
+    (wedge, ring) = (index / rings, index % rings)
+    inner = if ring == 0 { 0.0 } else { sheet.radius(wedge, ring: ring - 1) }
+    middle =
+      Vector.polar(F64(wedge) * tau / F64(wedges), (inner + sheet.radius(wedge, ring: ring)) / 2.0)
+    expect shape.has_dough(middle) == not patch.is_torn
+  }
 }

@@ -116,9 +116,11 @@ pub fn Sheet.oil(edit self) {
   @dryness = 0
 }
 
+pub fn Sheet.radius(self, wedge: Wedge, ring: Ring = rings - 1) -> F64 { radius_of(@patches, wedge, ring) }
+
 // How far out a ring of a wedge reaches, which is as far as the areas inside it need.
-pub fn Sheet.radius(self, wedge: Wedge, ring: Ring = rings - 1) -> F64 {
-  area = @patches[index_of(wedge, 0)..=index_of(wedge, ring)].sum(patch => patch.area)
+pub fn radius_of(patches: [Patch], wedge: Wedge, ring: Ring) -> F64 {
+  area = patches[index_of(wedge, 0)..=index_of(wedge, ring)].sum(patch => patch.area)
   (F64(area) / 100.0 * F64(wedges) / pi).sqrt()
 }
 
