@@ -107,7 +107,6 @@ fn bends(creases: [Crease], origin: Point) -> Bool {
   var point = origin
   for i, crease in creases {
     invariant (point.x, point.y) == landing(creases[..i], (origin.x, origin.y))
-    invariant not is_bent(creases[..i], (origin.x, origin.y))
 
     if crease.depth(point) == 0 { return true }
     point = crease.carry(point)

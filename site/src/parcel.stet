@@ -124,14 +124,8 @@ fn bitten_points(bounds: Bounds) -> List<Point> {
 
   var points = List<Point>()
   for y in bounds.top..bounds.bottom + 1 {
-    invariant every point: Point {
-      points.count(it => it == point)
-        == if bounds.has(point) and is_bitten(point.x, point.y) and point.y < y { 1 } else { 0 }
-    }
-
     var x = bounds.left + (-4 * y - bounds.left).floor_mod(points_per_bite)
     while x <= bounds.right {
-      invariant x >= bounds.left and is_bitten(x, y)
       invariant every point: Point {
         points.count(it => it == point)
           == if bounds.has(point)

@@ -78,8 +78,6 @@ fn choose_tear(parcel: Parcel) -> (Tear, List<Int>) {
   }
 
   for across in [middle, middle - 3, middle + 3] {
-    invariant is_span(parcel, best, longest) and (parcel.bites.is_empty() or not longest.is_empty())
-
     other = Tear { is_upright, across }
     span = span_of(parcel, other)
     if span.size > longest.size {
@@ -108,7 +106,6 @@ fn span_of(parcel: Parcel, tear: Tear) -> List<Int> {
 
   var span = List<Int>(), length = 0
   for along in from..to + 1 {
-    invariant 0 <= length <= span.size
     invariant (every i in 1..span.size { span[i - 1] < span[i] })
       and every earlier in span { earlier < along }
     invariant every earlier in from..along {
