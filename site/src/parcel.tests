@@ -112,7 +112,9 @@ test "every point has the layers of a plain model, in the same order, and is wit
 
 test "the bounds take in an edge that pokes out between the points that they are found from" {
   set_time_limit(2m)
-  for seed in 0..60 {
+
+  // A margin that was one unit less missed part of the sheets from seeds 61, 96 and 115.
+  for seed in 0..120 {
     var sheet = Sheet(seed, wobble: 0.05)
     tug(edit sheet, F64(seed), 60.0, 30)
     parcel = folded_by(sheet, [])
