@@ -61,8 +61,7 @@ pub type Parcel {
 }
   // What a customer bites is what was folded.
   claim every bite in @bites { bite.layers == layers_over(@shape, @creases, bite.at).size }
-  // No bite is picked or left out for its layers. There is one at each point of the grid with
-  // dough.
+  // No bite is picked or left out for its layers: each point of the grid that has dough gets one.
   claim every bite in @bites { @bounds.has(bite.at) }
   claim every at: Point {
     if @bounds.has(at) {
@@ -127,14 +126,9 @@ fn bitten_points(bounds: Bounds) -> List<Point> {
     var x = bounds.left + (-4 * y - bounds.left).floor_mod(points_per_bite)
     while x <= bounds.right {
       invariant every point: Point {
+        spec is_passed = point.y < y or (point.y == y and point.x < x)
         points.count(it => it == point)
-          == if bounds.has(point)
-              and is_bitten(point.x, point.y)
-              and (point.y < y or (point.y == y and point.x < x)) {
-                1
-              } else {
-                0
-              }
+          == if is_passed and bounds.has(point) and is_bitten(point.x, point.y) { 1 } else { 0 }
       }
 
       points.push(Point { x, y })

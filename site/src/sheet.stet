@@ -116,7 +116,9 @@ pub fn Sheet.oil(edit self) {
   @dryness = 0
 }
 
-pub fn Sheet.radius(self, wedge: Wedge, ring: Ring = rings - 1) -> F64 { radius_of(@patches, wedge, ring) }
+pub fn Sheet.radius(self, wedge: Wedge, ring: Ring = rings - 1) -> F64 {
+  radius_of(@patches, wedge, ring)
+}
 
 // How far out a ring of a wedge reaches, which is as far as the areas inside it need.
 pub fn radius_of(patches: [Patch], wedge: Wedge, ring: Ring) -> F64 {
