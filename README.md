@@ -42,31 +42,59 @@ A sheet is 288 patches, each with its own dough, area and strain.
 
 **A tear starts only where the local strain passes the limit.**
 - Proved: a whole patch tears exactly when it is widened and its own strain is then past the sheet's
-  limit. Resting, drying and oiling never start a tear or mend one. A resting patch springs back
-  exactly when its strain is more than the counter holds.
-- Only tested: how a pull spreads over the patches, that the limit falls as dough dries, and that a
-  tear leaves a hole.
+  limit, which falls from 220% to 120% as the dough dries. Only the flat sheet that is being pulled
+  can widen or tear, and nothing mends a tear. A sheet has one hole for each torn patch.
+- Proved: at each tick, all dough dries until it can get no drier, and every flat sheet that isn't
+  held rests. A resting patch eases its strain, and springs back exactly when that is more than the
+  counter holds.
+- Only tested: how a pull spreads over the patches, how fast dough springs back and relaxes, where a
+  hole lies, and that the page's clock ticks the stall with what is in the hand.
 
 **The layers at any point are the sheet thicknesses folded over it, and customers judge by those.**
 - Proved: after any folds, a point has one layer for each point of the flat sheet that has dough and
   that the folds carry there, and it has no others. A point is a whole unit of the counter, which
   stands for 2 mm. Each bite that is judged, and each column of the torn face, has that many layers.
+- Proved: within a bread's bounds, there is one bite at each point of a fixed grid that has dough
+  and isn't on a crease, and there are no others. The grid has one point in 17 of every row, column
+  and diagonal.
 - Proved: a bread's stars follow from the share of its bites that have the layers that were ordered,
   and nothing else can add to them. Its pay follows from its stars, and is nothing just when a side
   is raw or burnt.
-- Only tested: where the flat sheet has dough, that the bites cover the bread evenly, how many stars
-  thickness, shade and dryness take away, and the pictures, including the order of the layers.
+- Only tested, against a plain model that folds every point of the sheet: that the bounds take in
+  all of the dough, the order of the layers, and that the share of bites is near the share over the
+  whole bread. Bites are a sample, so a bread that is close to a star's edge can fall on either side.
+  In 1,000 random foldings each, the share was off by at most 4 points for a stretched sheet, and 11
+  for a round that was never stretched.
+- Only tested: where the flat sheet has dough, which folds are allowed, that a fold always leaves a
+  bite, and how many stars thickness, shade and dryness take away.
 
-It is also proved that everyone who has come is waiting, has been served or has given up, that a
-bread leaves the kitchen when it is sold, and that a piece is never moved onto another. The claims
-are about calls that return, so they don't rule out a panic. The gestures, the keys, the labels, the
-advice and the saved takings are only tested. The sounds are played in the tests, but not checked.
+**Every bread is shown torn open, with the layers that your handling really made.**
+- Proved: a piece stays the same dough from the tray to the customer. A fold is of the sheet that lay
+  there, with its holes, and unfolding gives that sheet back. Oil changes only its dryness. The
+  griddle gets the parcel that was folded, as dry as it was, and then only browns the side that is
+  down. A serving is of the bread and the customer that were chosen, and both then leave.
+- Proved: a move touches only the piece that it names, and a refused one changes nothing. A piece is
+  never moved onto another, or left in two places. A free place takes any piece, unless that is
+  dough that is too wide for the griddle, and any bread can be served to anyone who is waiting.
+- Proved: the torn face has a column, in order, for all of the dough on its line that is within the
+  bounds and not on a crease. A bread that has a bite has a face.
+- Only tested: that the tear runs through the middle, each layer's thickness, and the pictures. The
+  face's layout is checked for up to 32 layers, and its pixels are counted for 1, 4, 8, 12, 16 and
+  28. The colors of the ruler and the map are read back, but the ruler's numerals aren't.
+
+It is also proved that everyone who has come is waiting, has been served or has given up, that
+nobody's seat or order changes while they wait, and that the S key's choice is a customer who would
+give the most stars. The claims are about calls that return, so they don't rule out a panic. The
+gestures, the keys, the labels, the advice and the saved takings are only tested. The sounds are
+played in the tests, but not checked.
 
 ## What was decided
 
 The brief leaves these open.
 - A crease runs straight or at 45 degrees, which keeps the count of layers exact. A sheet takes five
-  folds, and they can be undone until it is fried.
+  folds, and they can be undone until it is fried. A fold is refused if it catches only a sliver, or
+  would leave a rope that is all creases.
+- A label's layers leave out the fifth of the bites that have fewest, and the fifth that have most.
 - A folded piece doesn't relax or spring back, but it goes on drying.
 - The dough slips from your fingers just after it tears, so one yank makes a hole and not a ruin.
 - The stall waits while a bread is shown torn open. Its layers are drawn much taller than life, and
