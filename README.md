@@ -63,7 +63,7 @@ A sheet is 288 patches, each with its own dough, area and strain.
 - Only tested, against a plain model that folds every point of the sheet: that the bounds take in
   all of the dough, the order of the layers, and that the share of bites is near the share over the
   whole bread. Bites are a sample, so a bread that is close to a star's edge can fall on either side.
-  In 1,000 random foldings each, the share was off by at most 4 points for a stretched sheet, and 11
+  In 1,000 random foldings each, the share was off by at most 3 points for a stretched sheet, and 9
   for a round that was never stretched.
 - Only tested: where the flat sheet has dough, which folds are allowed, that a fold always leaves a
   bite, and how many stars thickness, shade and dryness take away.

@@ -172,6 +172,7 @@ pub fn Kitchen.oil(edit self, place: Place) {
       and after.sheet() is some(sheet)
       and sheet.dryness == 0
       and sheet.patches == before.sheet()?.patches
+      and identical(some(sheet.softness), before.sheet()?.softness)
   }
 
   edit piece = @places[place] else fail Refusal.empty
