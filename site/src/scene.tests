@@ -63,3 +63,18 @@ test "a parcel that comes back to its tray is drawn as it is now" {
   wait(200ms)
   expect cook.label(0).starts_with("Folded") and cook.opacity(0, 55, 0) > 200
 }
+
+test "no dough vanishes when nearly all of a sheet is folded outward" {
+  set_time_limit(3m)
+  cook = start("Practice")
+  cook.tap(cook.on(0))
+  cook.stretch(0)
+  cook.tab.press("f")
+  for _ in 0..20 { cook.tab.press("up") }
+  cook.tab.press("f")
+  wait(200ms)
+
+  // The sheet is over 200 units wide, and a tenth of that is beyond the crease.
+  covered = List.filled_by(48, i => cook.opacity(0, F64(i) * 10.0 - 135.0, 0) > 0)
+  expect covered.count(is_dough => is_dough) >= 17
+}
