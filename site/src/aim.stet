@@ -1,13 +1,14 @@
 // Lines up a fold without a pointer.
 import ./crease { Crease, Heading }
+import ./kitchen { fits_tray }
 import ./parcel { Parcel }
 
-// The first offer is to fold the parcel in half, across its length.
+// The first offer is to fold the parcel in half, across its length, from a side that keeps it on
+// its tray.
 pub fn first_crease(parcel: Parcel) -> Crease {
-  through_middle(
-    parcel,
-    if parcel.bounds.width() >= parcel.bounds.height() { :east } else { :south },
-  )
+  is_wide = parcel.bounds.width() >= parcel.bounds.height()
+  crease = through_middle(parcel, if is_wide { :east } else { :south })
+  if fits_tray(parcel.folded(crease)) { crease } else { turned(parcel, crease, 4) }
 }
 
 // Turns the crease by this many eighths of a turn, and puts it back through the middle.

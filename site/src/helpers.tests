@@ -65,8 +65,8 @@ pub fn folded_by(sheet: Sheet, folds: [(Heading, Int)]) -> Parcel {
   Parcel(Shape(sheet), folds.map(((heading, offset)) => Crease { heading, offset }))
 }
 
-// Makes up to five folds that the kitchen would allow. For every other seed they are all parallel,
-// which makes narrow strips that are easy to miss.
+// Makes up to five folds that the dough would take, wherever they land. For every other seed they
+// are all parallel, which makes narrow strips that are easy to miss.
 pub fn folded_at_random(sheet: Sheet, seed: Int) -> Parcel {
   var rng = random.new(seed), parcel = Parcel(Shape(sheet), [])
   (axis, tries) = (rng.below(4), 2 + rng.below(6))

@@ -19,6 +19,15 @@ pub fn is_on_griddle(place: Place) -> Bool { place >= tray_count }
 // A parcel whose bounds are wider than this would hang over its neighbor on the griddle.
 pub const widest_to_fry = 202
 
+// A flap may hang a little over its tray. Any further from the middle, and it could be out of view.
+const farthest_fold = 160
+
+pub fn fits_tray(parcel: Parcel) -> Bool {
+  bounds = parcel.bounds
+  min(bounds.left, bounds.top) >= -farthest_fold
+    and max(bounds.right, bounds.bottom) <= farthest_fold
+}
+
 // A folded piece keeps its sheet, which goes on drying and can be unfolded.
 pub type Stage = flat(Sheet) | folded(Sheet, Parcel) | fried(Bread)
 pub data Piece { id: Int, stage: Stage }
@@ -76,6 +85,7 @@ pub table Refusal | message: Str {
   too_wide        | "That is too wide for the griddle. Fold it smaller first."
   too_many_folds  | "Five folds is all that a sheet will take."
   missed_fold     | "A fold needs dough on both sides of its crease."
+  off_the_tray    | "That would land off the tray. Fold a smaller flap, or from the other side."
   not_folded      | "That has no folds to undo."
   nothing_to_oil  | "There is no dough out to oil."
   no_customer     | "Nobody is waiting there."
@@ -186,7 +196,8 @@ pub fn Kitchen.fold(edit self, place: Place, crease: Crease) {
   claim succeeds
     == ((old @places)[place] is some(before)
       and before.sheet() is not none
-      and before.parcel().can_fold(crease))
+      and before.parcel().can_fold(crease)
+      and fits_tray(before.parcel().folded(crease)))
   claim if fails { identical(self, old self) } else { @differs_only_at(old self, [place]) }
 
   // What is folded is the sheet that lay there, on top of the folds that it had.
@@ -201,7 +212,9 @@ pub fn Kitchen.fold(edit self, place: Place, crease: Crease) {
   parcel = piece.parcel()
   if parcel.creases.size >= most_folds { fail Refusal.too_many_folds }
   if not parcel.can_fold(crease) { fail Refusal.missed_fold }
-  piece.stage = :folded(sheet, parcel.folded(crease))
+  folded = parcel.folded(crease)
+  if not fits_tray(folded) { fail Refusal.off_the_tray }
+  piece.stage = :folded(sheet, folded)
 }
 
 // Undoes the last fold.

@@ -1,4 +1,6 @@
-import ./helpers { thin_sheet }
+import ./aim { first_crease }
+import ./crease { Heading }
+import ./helpers { go_round, rest, thin_sheet }
 
 const in_half = Crease { heading: :east, offset: 0 }
 
@@ -95,6 +97,25 @@ test "a sheet takes five folds, and each has to catch some dough" {
   expect kitchen.fold(0, Crease { heading: :east, offset: -50 }) fails Refusal.missed_fold
   for offset in [-34, -24, -14, -4, 6] { kitchen.fold(0, Crease { heading: :east, offset }) }
   expect kitchen.fold(0, Crease { heading: :south, offset: 0 }) fails Refusal.too_many_folds
+}
+
+test "the widest sheet can be folded in half any way, and then as the keys offer" {
+  var sheet = thin_sheet()
+  for round in 0..3 {
+    go_round(edit sheet, start: F64(round))
+    rest(edit sheet, 9)
+  }
+
+  expect sheet.radius(0) > 128.0
+  for heading in Heading.all {
+    var kitchen = Kitchen(1)
+    kitchen.places[0] = Piece { id: 0, stage: :flat(sheet) }
+    expect kitchen.fold(0, Crease { heading, offset: 60 }) fails Refusal.off_the_tray
+    expect kitchen.fold(0, Crease { heading, offset: 0 }) succeeds
+    for _ in 0..4 {
+      expect kitchen.fold(0, first_crease(kitchen.piece(0).parcel())) succeeds
+    }
+  }
 }
 
 test "a wide sheet has to be folded to fit the griddle" {

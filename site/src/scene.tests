@@ -1,4 +1,4 @@
-import test_tabs { wait }
+import test_tabs { role, wait }
 import ./cook { Cook, start }
 
 with test_tabs
@@ -71,8 +71,10 @@ test "no dough vanishes when nearly all of a sheet is folded outward" {
   cook.stretch(0)
   cook.tab.press("f")
   for _ in 0..20 { cook.tab.press("up") }
+  expect cook.label(0) == "Off the tray"
   cook.tab.press("f")
   wait(200ms)
+  expect cook.tab.has_text(role(:status), "off the tray")
 
   // The sheet is over 200 units wide, and a tenth of that is beyond the crease.
   covered = List.filled_by(48, i => cook.opacity(0, F64(i) * 10.0 - 135.0, 0) > 0)

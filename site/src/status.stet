@@ -1,7 +1,7 @@
 // The few words that say how each piece is doing.
 import ./bread { Bread, shade_of }
 import ./crease { Crease }
-import ./kitchen { Piece, Place, is_on_griddle }
+import ./kitchen { Piece, Place, fits_tray, is_on_griddle }
 import ./parcel { Parcel }
 import ./sheet { Sheet }
 import ./verdict { thin_enough, too_dry }
@@ -33,7 +33,9 @@ pub fn status_of(piece: Piece?, place: Place) -> Status? {
 pub fn fold_status(piece: Piece, crease: Crease) -> Status {
   parcel = piece.parcel()
   if not parcel.can_fold(crease) { return Status { text: "No fold", tone: :quiet } }
-  Status { text: "Makes {layers_in(parcel.folded(crease))}", tone: :waiting }
+  folded = parcel.folded(crease)
+  if not fits_tray(folded) { return Status { text: "Off the tray", tone: :quiet } }
+  Status { text: "Makes {layers_in(folded)}", tone: :waiting }
 }
 
 pub fn layers_in(parcel: Parcel) -> Text {
