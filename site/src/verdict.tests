@@ -1,9 +1,11 @@
 import ./crease { Crease }
-import ./helpers { folded_at_random, folded_by, halved, ragged_sheet, thin_sheet }
+import ./helpers { folded_at_random, folded_by, halved, ragged_sheet, rest, thin_sheet, tug }
+import ./kitchen { Piece }
 import ./parcel { Parcel }
 import ./piles { piles_of }
 import ./shape { Shape }
 import ./sheet { Sheet }
+import ./status { status_of }
 
 // Twelve seconds on each side is golden.
 fn golden(sheet: Sheet, folds: Int) -> Bread {
@@ -92,4 +94,19 @@ test "a bread that is folded into narrow strips is judged on all of them" {
     (:west, -7), (:west, -4), (:west, 10), (:east, -13), (:east, 1),
   ])
   expect share_error(thin) <= 2 and share_error(thick) <= 8
+}
+
+test "a sheet whose label says that it is thin enough loses no star for being doughy" {
+  // The sheet is whole or torn, and is eased out until its label turns.
+  var sheet = Sheet(1, wobble: 0.05), side = 0.0
+  tug(edit sheet, 0.0, 500.0, each(0, 60))
+  while status_of(Piece { id: 1, stage: :flat(sheet) }, 0)?.text.starts_with("Thin") != true {
+    rest(edit sheet, 1)
+    tug(edit sheet, side, 40.0, 1)
+    side += 2.4
+  }
+
+  for folds in 2..=4 {
+    expect judge(:canai, golden(sheet, folds)).lost_to_thickness == 0
+  }
 }
