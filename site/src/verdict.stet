@@ -1,7 +1,8 @@
 // What customers order, and how they judge what they get.
 import ./bread { Bread, Shade, shade_of }
 import ./parcel { Bite }
-import ./sheet { driest }
+import ./shape { Shape }
+import ./sheet { Sheet, driest }
 
 // The prices are in sen, of which there are 100 to a ringgit.
 pub table Dish | title: Str      | fewest: Int | most: Int | shade: Shade | price: Int {
@@ -76,6 +77,13 @@ pub fn judge(dish: Dish, bread: Bread) -> Verdict {
     stars,
     pay: dish.price * stars / 5,
   }
+}
+
+// However a sheet is torn or folded, its bread is judged by the thickness that its label showed.
+pub proof fn thin_enough_is_never_doughy(sheet: Sheet, bread: Bread, dish: Dish) {
+  require identical(bread.parcel.shape, Shape(sheet))
+  claim bread.parcel.layer_microns() == sheet.microns()
+  claim (judge(dish, bread).lost_to_thickness == 0) == (sheet.microns() <= thin_enough)
 }
 
 pub fn share_accepted(dish: Dish, bites: [Bite]) -> Int {
