@@ -20,8 +20,8 @@ pub proof fn bites_are_even(x: Int, y: Int, heading: Heading) {
     == 1
 }
 
-// The layers at one point of a parcel, and how thick they are together.
-pub data Bite { at: Point, layers: Int, microns: Int }
+// The layers at one point of a parcel.
+pub data Bite { at: Point, layers: Int }
 
 pub data Bounds { left: Int, top: Int, right: Int, bottom: Int }
 
@@ -108,8 +108,7 @@ fn bites_at(shape: Shape, creases: [Crease], points: [Point]) -> List<Bite> {
 
     layers = layers_over(shape, creases, at)
     if layers.is_empty() or any_bends(creases, layers) { continue }
-    microns = layers.sum(origin => microns_at(shape, origin))
-    bites.push(Bite { at, layers: layers.size, microns })
+    bites.push(Bite { at, layers: layers.size })
   }
 
   bites
@@ -191,8 +190,5 @@ pub fn Parcel.usual_layers(self) -> (Int, Int) {
   (counts[counts.size / 5], counts[counts.size - 1 - counts.size / 5])
 }
 
-// The thickness of an average layer.
-pub fn Parcel.layer_microns(self) -> Int {
-  if @bites.is_empty() { return 0 }
-  @bites.sum(bite => bite.microns) / @bites.sum(bite => bite.layers)
-}
+// The thickness of an average layer, which folding doesn't change.
+pub fn Parcel.layer_microns(self) -> Int { @shape.average_microns }

@@ -2,7 +2,7 @@
 // here, so a hole that shows is a hole that counts.
 import math { tau }
 import ./patch { Patch }
-import ./sheet { Sheet, index_of, patch_count, radius_of, rings, wedges }
+import ./sheet { Sheet, average_microns, index_of, patch_count, radius_of, rings, wedges }
 import ./vector { Vector }
 
 // A torn patch opens into an oval, which points away from the middle of the sheet.
@@ -17,7 +17,12 @@ pub fn Hole.has(self, position: Vector) -> Bool {
 }
 
 // Each list of numbers has one for each patch. A radius is that of the patch's outer edge.
-pub type Shape { radii: List<F64>, pub readonly microns: List<F64>, pub readonly holes: List<Hole> }
+pub type Shape {
+  radii: List<F64>,
+  pub readonly microns: List<F64>,
+  pub readonly average_microns: Int,
+  pub readonly holes: List<Hole>,
+}
 
 pub fn Shape.new(sheet: Sheet) -> Shape {
   // There is a hole for each torn patch, and so none in a sheet that is whole.
@@ -41,7 +46,8 @@ fn shape_of(patches: [Patch]) -> Shape {
     })
   }
 
-  Shape { radii, microns: patches.map(patch => F64(patch.microns())), holes }
+  microns = patches.map(patch => F64(patch.microns()))
+  Shape { radii, microns, average_microns: average_microns(patches), holes }
 }
 
 // A direction, as the two wedges on either side of it and how far it is from the first.

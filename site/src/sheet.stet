@@ -138,7 +138,11 @@ pub fn Sheet.tension(self) -> Int {
 
 pub fn Sheet.torn_count(self) -> Int { @patches.count(patch => patch.is_torn) }
 
-// The sheet's average thickness.
-pub fn Sheet.microns(self) -> Int {
-  (@patches.sum(patch => patch.dough / 1_000_000)) / @patches.sum(patch => patch.area)
+pub fn Sheet.microns(self) -> Int { average_microns(@patches) }
+
+// A torn patch makes no layer, so this is the average thickness of those that are whole.
+pub fn average_microns(patches: [Patch]) -> Int {
+  whole = patches.filter(patch => not patch.is_torn)
+  if whole.is_empty() { return 0 }
+  whole.sum(patch => patch.dough / 1_000_000) / whole.sum(patch => patch.area)
 }
