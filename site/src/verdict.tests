@@ -110,3 +110,10 @@ test "a sheet whose label says that it is thin enough loses no star for being do
     expect judge(:canai, golden(sheet, folds)).lost_to_thickness == 0
   }
 }
+
+test "a parcel that earns only four stars for its layers isn't labeled as the order's match" {
+  parcel = folded_by(thin_sheet(), [(:east, -30), (:south, 0), (:east, 70)])
+  expect judge(:lembut, Bread { parcel }).layer_stars == 4
+  (fewest, most) = parcel.usual_layers()
+  expect fewest < 3 or most > 5
+}
