@@ -86,6 +86,12 @@ pub proof fn thin_enough_is_never_doughy(sheet: Sheet, bread: Bread, dish: Dish)
   claim (judge(dish, bread).lost_to_thickness == 0) == (sheet.microns() <= thin_enough)
 }
 
+// A parcel whose label matches an order earns all five stars for its layers.
+pub proof fn matching_label_earns_five(bread: Bread, dish: Dish) {
+  spec usual = bread.parcel.usual_layers()
+  claim if dish.fewest <= usual.0 and usual.1 <= dish.most { judge(dish, bread).layer_stars == 5 }
+}
+
 pub fn share_accepted(dish: Dish, bites: [Bite]) -> Int {
   if bites.is_empty() { return 0 }
   bites.count(bite => dish.accepts(bite.layers)) * 100 / bites.size
