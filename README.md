@@ -94,7 +94,7 @@ The brief leaves these open.
 - A crease runs straight or at 45 degrees, which keeps the count of layers exact. A sheet takes five
   folds, and they can be undone until it is fried. A fold is refused if it catches only a sliver,
   would leave a rope that is all creases, or would land well off the tray.
-- A label's layers leave out the fifth of the bites that have fewest, and the fifth that have most.
+- A label's layers leave out the bites that have fewest and most, but take in at least 72% of them.
 - A folded piece doesn't relax or spring back, but it goes on drying.
 - The dough slips from your fingers just after it tears, so one yank makes a hole and not a ruin.
 - The stall waits while a bread is shown torn open. Its layers are drawn much taller than life, and

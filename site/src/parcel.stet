@@ -182,12 +182,25 @@ pub fn Parcel.can_fold(self, crease: Crease) -> Bool {
 
 pub fn Parcel.folded(self, crease: Crease) -> Parcel { Parcel(@shape, @creases + [crease]) }
 
+// The percentage of its bites that a bread has to get right for five stars.
+const five_star_share = 72
+
 // The fewest and the most layers, leaving out a fifth of the bites at each extreme. Up to a sixth
-// of them can be on the ragged rim of a round that was folded perfectly.
+// of them can be on the ragged rim of a round that was folded perfectly. The range is then widened,
+// if need be, until it takes in enough of the bites for five stars.
 pub fn Parcel.usual_layers(self) -> (Int, Int) {
+  claim if @bites.is_empty() { result == (0, 0) }
+  claim @bites.count(bite => result.0 <= bite.layers <= result.1) * 100 >= @bites.size * 72
+
   counts = @bites.map(bite => bite.layers).sorted()
   if counts.is_empty() { return (0, 0) }
-  (counts[counts.size / 5], counts[counts.size - 1 - counts.size / 5])
+  var fewest = counts[counts.size / 5], most = counts[counts.size - 1 - counts.size / 5]
+  while @bites.count(bite => fewest <= bite.layers <= most) * 100 < @bites.size * five_star_share {
+    has_more_below = counts.count(it => it < fewest) > counts.count(it => it > most)
+    if has_more_below { fewest -= 1 } else { most += 1 }
+  }
+
+  (fewest, most)
 }
 
 // The thickness of an average layer, which folding doesn't change.
