@@ -210,6 +210,33 @@ test "the best takings are kept if the page is left at the last customer's bread
   expect cook.tab.texts(css("#best")) == ["Your best morning took RM 0.30."]
 }
 
+test "however a morning ends, it never shows as over with a better record unsaved" {
+  set_time_limit(5m)
+  (is_last_served, record) = (each(true, false), each(20, 40))
+  cook = served_in_a_rush(9)
+  cook.tab.store(:local, "best-takings", "{record}")
+  cook.tab.click("Back to the stall")
+  cook.tab.resize(500, 400)
+  always(
+    () => {
+      is_over = cook.tab.texts(css("#progress")).join("") is "Served 10 of 10"
+        | "Served 9 of 10 · 1 gave up"
+      cook.tab.stored(:local, "best-takings") == "{if is_over { max(record, 30) } else { record }}"
+    },
+    () => if is_last_served {
+      wait(600ms)
+      for key in ["d", "g", "s", "escape"] { cook.tab.press(key) }
+      wait(1s)
+    } else {
+      wait(122s)
+    },
+  )
+
+  expect cook.tab.texts(css("#best")) == [
+    if record < 30 { "That is your best morning yet." } else { "Your best morning took RM 0.40." },
+  ]
+}
+
 test "Unfold takes back the last fold of the piece that was last touched" {
   cook = start("Practice")
   cook.tap(cook.on(0))
