@@ -183,6 +183,8 @@ test "a morning ends with its breads and its takings, and the best is remembered
   cook.tab.click("Back")
   cook.tab.click("Another morning")
   expect cook.tab.texts(css("#takings")) == ["RM 0.00"]
+  wait(7m)
+  expect cook.tab.texts(css("#best")) == ["Your best morning took RM 0.30."]
   cook.tab.reload()
   expect cook.tab.texts(css("#best")) == ["Your best morning took RM 0.30."]
 }

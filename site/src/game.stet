@@ -84,7 +84,8 @@ fn tick() {
   }
 
   if edit @hand is some(hand) { hand.feel(@stall.kitchen) }
-  if @stall.queue.is_over() { close_stall() }
+  keep_record()
+  if @stall.queue.is_over() { enter(:closed) }
 }
 
 // Only the sheet in the hand can tear.
@@ -98,16 +99,19 @@ fn enter(next: Phase) {
   @phase = next
 }
 
-fn close_stall() {
+// A morning can end with a sale or with a tick, and its record is saved at once.
+fn keep_record() {
+  if not @stall.queue.is_over() { return }
   takings = @stall.takings()
-  @is_new_best = takings > @best_takings
-  if @is_new_best { @best.change(it => it = max(it, takings)) }
-  enter(:closed)
+  if takings <= @best_takings { return }
+  @is_new_best = true
+  @best.change(it => it = max(it, takings))
 }
 
 pub fn open_stall(mode: Mode) {
   @stall = Stall(mode, Random.below(1_000_000))
   @selected = 0
+  @is_new_best = false
   enter(:cooking)
 }
 
@@ -123,6 +127,7 @@ pub fn play(move: Move) {
     return
   }
 
+  keep_record()
   @notice = none
   sounds.play(cue_for(move))
   if move is :serve(_, _) | :offer(_) { enter(:tasting) }
