@@ -80,3 +80,23 @@ test "G puts a piece on the griddle, and takes it off again to wait" {
   wait(6s)
   expect [cook.label(0), cook.label(4)] == ["Top raw · under pale", ""]
 }
+
+test "going from one arrow to the next without a gap pulls the next side" {
+  cook = start("Practice")
+  cook.tab.press("d")
+  cook.tab.key_down("right")
+  wait(600ms)
+  cook.tab.key_down("left")
+  cook.tab.key_up("right")
+  wait(1s)
+  expect not cook.tab.has_text(role(:status), "It tore!") and cook.opacity(0, -55, 0) > 200
+}
+
+test "a fold stays aimed when the arrows of the last pull are let go" {
+  cook = start("Practice")
+  cook.tab.press("d")
+  for arrow in ["right", "up"] { cook.tab.key_down(arrow) }
+  cook.tab.press("f")
+  for arrow in ["right", "up"] { cook.tab.key_up(arrow) }
+  expect cook.label(0) == "Makes 2 layers"
+}
