@@ -1,5 +1,6 @@
 import test_tabs { role, wait }
 import ./cook { Cook, start }
+import ./crease { Heading }
 
 with test_tabs
 
@@ -99,4 +100,32 @@ test "a fold stays aimed when the arrows of the last pull are let go" {
   cook.tab.press("f")
   for arrow in ["right", "up"] { cook.tab.key_up(arrow) }
   expect cook.label(0) == "Makes 2 layers"
+}
+
+// The ways in which the dough on the first tray has been pulled well out, of the eight.
+fn Cook.pulled_sides(self) -> List<(Int, Int)> {
+  Heading.all.map(heading => (heading.dx, heading.dy)).filter(((x, y)) => {
+    at = Vector.polar(F64(y).atan2(F64(x)), 68.0)
+    @opacity(0, at.x, at.y) > 0
+  })
+}
+
+test "the side that is pulled is the one that the held arrows point to, however they got there" {
+  set_time_limit(3m)
+  cook = start("Practice")
+  arrows = [("left", -1, 0), ("right", 1, 0), ("up", 0, -1), ("down", 0, 1)]
+  for first in arrows {
+    for second in arrows.filter(arrow => arrow != first) {
+      both = [first, second]
+      for held in [both[..], both[..1], both[1..]] {
+        cook.press_all(["x", "d"])
+        for (key, _, _) in both { cook.tab.key_down(key) }
+        for (key, _, _) in both.filter(arrow => not held.has(arrow)) { cook.tab.key_up(key) }
+        wait(600ms)
+        toward = (held.sum(arrow => arrow.1), held.sum(arrow => arrow.2))
+        expect cook.pulled_sides() == [toward].filter(side => side != (0, 0))
+        for (key, _, _) in held { cook.tab.key_up(key) }
+      }
+    }
+  }
 }
