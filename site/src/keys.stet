@@ -71,6 +71,9 @@ pub fn press(event: KeyEvent) {
     press_arrow(arrow, event.repeat)
   } else if @listener.press(event, commands + selections) is some(order) and not event.repeat {
     @are_in_use = true
+
+    // Any order ends a pull, so letting go of its arrows later mustn't disturb what comes next.
+    @held = Set<Arrow>()
     run(order)
   }
 }
@@ -79,7 +82,9 @@ pub fn release(event: KeyEvent) {
   arrow = arrow_of(event) else return
   if not @held.has(arrow) { return }
   @held.swap_remove(arrow)
-  if @held.is_empty() { game.let_go() }
+
+  // Dough that has slipped isn't taken up again until an arrow is pressed.
+  if game.hand?.gesture != :idle or @held.is_empty() { follow_arrows() }
 }
 
 fn arrow_of(event: KeyEvent) -> Arrow? { Arrow.all.first_where(arrow => arrow.key == event.key) }
@@ -89,10 +94,14 @@ fn press_arrow(arrow: Arrow, is_repeat: Bool) {
     game.adjust_aim(arrow.x, -arrow.y)
   } else if not is_repeat {
     @held.add(arrow)
-    var toward = Vector {}
-    for each in @held { toward += Vector { x: F64(each.x), y: F64(each.y) } }
-    game.pull_toward(toward.angle())
+    follow_arrows()
   }
+}
+
+fn follow_arrows() {
+  var toward = Vector {}
+  for arrow in @held { toward += Vector { x: F64(arrow.x), y: F64(arrow.y) } }
+  if toward == Vector {} { game.let_go() } else { game.pull_toward(toward.angle()) }
 }
 
 fn run(order: Order) {
