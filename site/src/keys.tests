@@ -1,4 +1,4 @@
-import test_tabs { role, wait }
+import test_tabs { css, role, wait }
 import ./cook { Cook, start }
 import ./crease { Heading }
 
@@ -128,4 +128,16 @@ test "the side that is pulled is the one that the held arrows point to, however 
       }
     }
   }
+}
+
+test "the keys can sell a bread to someone who would pay more than the one that S chooses" {
+  cook = start("Morning rush")
+  cook.press_all(["d", "g"])
+  wait(7s)
+  cook.tab.press("t")
+  wait(7s)
+
+  // Both customers would give one star, and the first would pay RM 0.30.
+  cook.tab.press("8")
+  expect cook.tab.texts(css("#takings")) == ["RM 0.40"]
 }
