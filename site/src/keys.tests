@@ -141,3 +141,25 @@ test "the keys can sell a bread to someone who would pay more than the one that 
   cook.tab.press("8")
   expect cook.tab.texts(css("#takings")) == ["RM 0.40"]
 }
+
+test "whoever a bread can be dragged to, a key serves with the same result" {
+  set_time_limit(3m)
+  (seat, key) = each((0, "7"), (1, "8"), (2, "9"), (3, "0"))
+  outcomes = [true, false].map(is_by_key => {
+    cook = start("Practice")
+    cook.press_all(["d", "g", "s", "escape"])
+    wait(600ms)
+
+    // There are now three customers, and the last seat is empty.
+    cook.press_all(["d", "g"])
+    names = cook.tab.texts(css(".tickets small"))
+    if is_by_key { cook.tab.press(key) } else { cook.drag(cook.on(4), cook.seat(seat)) }
+    left = cook.tab.texts(css(".tickets small"))
+    outcome = (names.map(name => left.has(name)), cook.label(4), cook.tab.texts(css(".refused")))
+    cook.tab.close()
+    outcome
+  })
+
+  expect outcomes[0] == outcomes[1]
+  expect outcomes[0].0 == [0, 1, 2].map(other => other != seat)
+}
