@@ -106,6 +106,7 @@ main > footer button { flex: none }
 }
 
 .tickets li.offered { outline: 0.25em solid var(--leaf) }
+.tickets .place-number { position: absolute; top: calc(100% - 0.2em); right: 0.2em; margin: 0 }
 .tickets small { font-size: 0.85em; color: #7a6250 }
 .tickets strong { font: bold 1.12em var(--font-heading) }
 .tickets progress { --bar: var(--leaf); appearance: none; width: 100%; height: 0.45em; margin-top: 0.15em; border: 0; background: #eadcc0 }

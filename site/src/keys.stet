@@ -2,6 +2,7 @@
 import widgets/shortcuts { Command }
 import ./game
 import ./kitchen { Place, is_on_griddle, place_count }
+import ./queue { Seat, seat_count }
 import ./vector { Vector }
 
 pub type Order =
@@ -13,7 +14,8 @@ pub type Order =
   | unfold
   | fry
   | flip
-  | serve
+  | offer
+  | serve(Seat)
   | scrap
   | menu
 
@@ -25,7 +27,7 @@ pub const commands: List<Command<Order>> = [
   Command { id: :unfold, label: "Unfold", keys: "u" },
   Command { id: :fry, label: "Griddle, on or off", keys: "g" },
   Command { id: :flip, label: "Turn over", keys: "t" },
-  Command { id: :serve, label: "Serve whoever it suits", keys: "s" },
+  Command { id: :offer, label: "Serve whoever it suits", keys: "s" },
   Command { id: :scrap, label: "Scrap", keys: "x" },
   Command { id: :menu, label: "Menu", keys: "m" },
 ]
@@ -34,6 +36,15 @@ const selections = List.filled_by(place_count, place => {
   Command<Order> { id: :select(place), label: "Place {place + 1}", keys: "{place + 1}" }
 })
 
+// The seats' keys follow the places' along the row of digits.
+pub fn key_of(seat: Seat) -> Text { "{(place_count + seat + 1) % 10}" }
+
+const servings = List.filled_by(seat_count, seat => {
+  Command<Order> { id: :serve(seat), label: "Serve seat {seat + 1}", keys: key_of(seat) }
+})
+
+const all_commands = commands + selections + servings
+
 table Arrow | key: Str     | x: Int | y: Int {
   left      | "ArrowLeft"  | -1     | 0
   right     | "ArrowRight" | 1      | 0
@@ -41,7 +52,7 @@ table Arrow | key: Str     | x: Int | y: Int {
   down      | "ArrowDown"  | 0      | 1
 }
 
-// The places show their numbers once a key has been used.
+// The places and the customers show their numbers once a key has been used.
 pub var are_in_use = false
 
 var listener = shortcuts.Listener()
@@ -69,7 +80,7 @@ pub fn press(event: KeyEvent) {
     event.prevent_default()
     @are_in_use = true
     press_arrow(arrow, event.repeat)
-  } else if @listener.press(event, commands + selections) is some(order) and not event.repeat {
+  } else if @listener.press(event, all_commands) is some(order) and not event.repeat {
     @are_in_use = true
 
     // Any order ends a pull, so letting go of its arrows later mustn't disturb what comes next.
@@ -122,7 +133,8 @@ fn run(order: Order) {
     :unfold => game.play(:unfold(place))
     :fry => game.play(if is_on_griddle(place) { :set_aside(place) } else { :fry(place) })
     :flip => game.play(:flip(place))
-    :serve => game.play(:offer(place))
+    :offer => game.play(:offer(place))
+    :serve(seat) => game.play(:serve(place, seat))
     :scrap => game.play(:discard(place))
     :menu => game.pause()
   }

@@ -138,6 +138,7 @@ test "the keys can sell a bread to someone who would pay more than the one that 
   wait(7s)
 
   // Both customers would give one star, and the first would pay RM 0.30.
+  expect cook.tab.texts(css(".tickets .place-number")) == ["7", "8"]
   cook.tab.press("8")
   expect cook.tab.texts(css("#takings")) == ["RM 0.40"]
 }

@@ -91,6 +91,7 @@ view Ticket(seat: Seat) {
 
   if game.stall.queue.seats[seat] is some(customer) {
     <li class.offered={@is_offered} style.grid-column={seat + 1}>
+      if keys.are_in_use { <p class="place-number">{keys.key_of(seat)}</p> }
       <small>{name_of(customer.who)}</small>
       <strong>{customer.dish.title}</strong>
       <span>"{customer.dish.fewest}–{customer.dish.most} layers"</span>
