@@ -44,7 +44,9 @@ pub view Paused() {
     <Recipe/>
     <details class="wide-only">
       <summary>"Play from the keyboard"</summary>
-      <p>"Choose a place with 1 to 6, hold the arrows to pull, and serve a customer with 7 to 0."</p>
+      <p>
+        "Choose a place with 1 to 6, hold the arrows to pull, and serve a customer with 7 to 0."
+      </p>
       <shortcuts.Sheet commands={keys.commands}/>
     </details>
     <footer>
