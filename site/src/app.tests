@@ -1,5 +1,5 @@
 import test_tabs { TestColor, css, role, wait }
-import ./cook { Cook, as_ordered, start, too_few }
+import ./cook { Cook, as_ordered, served_in_a_rush, start, too_few }
 
 with test_tabs
 
@@ -187,21 +187,6 @@ test "a morning ends with its breads and its takings, and the best is remembered
   expect cook.tab.texts(css("#best")) == ["Your best morning took RM 0.30."]
   cook.tab.reload()
   expect cook.tab.texts(css("#best")) == ["Your best morning took RM 0.30."]
-}
-
-// Plays a morning up to the sale to this many customers. Only the first bread is fit to pay for.
-fn served_in_a_rush(customers: Int) -> Cook {
-  cook = start("Morning rush")
-  cook.tap(cook.on(0))
-  cook.fry(cook.on(0), 5s)
-  cook.drag(cook.on(4), cook.seat(0))
-  for _ in 1..customers {
-    cook.tab.click("Back to the stall")
-    wait(600ms)
-    for key in ["d", "g", "s"] { cook.tab.press(key) }
-  }
-
-  cook
 }
 
 test "the best takings are kept if the page is left at the last customer's bread" {

@@ -86,6 +86,21 @@ pub fn Cook.fry(self, from: Vector, each_side: Duration) {
   wait(each_side)
 }
 
+// Plays a morning up to the sale to this many customers. Only the first bread is fit to pay for.
+pub fn served_in_a_rush(customers: Int) -> Cook {
+  cook = start("Morning rush")
+  cook.tap(cook.on(0))
+  cook.fry(cook.on(0), 5s)
+  cook.drag(cook.on(4), cook.seat(0))
+  for _ in 1..customers {
+    cook.tab.click("Back to the stall")
+    wait(600ms)
+    for key in ["d", "g", "s"] { cook.tab.press(key) }
+  }
+
+  cook
+}
+
 // The color of the moving picture at a point of a place. The scenery is on another canvas.
 pub fn Cook.color(self, place: Int, x: F64, y: F64) -> TestColor {
   at = @on_screen(@on(place, x: x, y: y))

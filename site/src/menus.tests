@@ -1,5 +1,5 @@
-import test_tabs { css }
-import ./cook { start }
+import test_tabs { css, wait }
+import ./cook { Cook, served_in_a_rush, start }
 
 with test_tabs
 
@@ -15,4 +15,38 @@ test "the menu lists the keys in a narrow window" {
   cook.tab.resize(700, 800)
   cook.tab.press("m")
   expect cook.tab.is_visible("Play from the keyboard")
+}
+
+fn Cook.expect_card_in_view(self, width: Int, height: Int) {
+  wait(400ms)
+  (top, button) = (css("dialog > :first-child"), css("dialog button.primary"))
+  (card, pressed) = (@tab.bounding_box(css("dialog")), @tab.bounding_box(button))
+  expect 0.0 <= card.y <= @tab.bounding_box(top).y
+  expect @tab.is_focused(button)
+    and pressed.y + pressed.height <= card.y + card.height <= F64(height)
+  expect not @tab.overflows_horizontally(css("dialog"))
+
+  // It says as much as it does in a large window.
+  words = @tab.texts(css("dialog *"))
+  @tab.resize(1280, 800)
+  expect @tab.texts(css("dialog *")) == words
+  @tab.resize(width, height)
+}
+
+test "in any window, each card opens at its top, with its main button in view and nothing left out" {
+  set_time_limit(5m)
+  (width, height) = each((320, 480), (375, 553), (740, 340))
+  cook = served_in_a_rush(9)
+  cook.tab.resize(width, height)
+  for keys in ["escape m", "escape d g s", "escape", "escape"] {
+    for key in keys.words() {
+      cook.tab.press(key)
+      wait(400ms)
+    }
+
+    // These are the menu, a tasting, the closing card and the welcome.
+    cook.expect_card_in_view(width, height)
+  }
+
+  expect cook.tab.is_visible(css("dialog.welcome"))
 }
