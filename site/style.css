@@ -6,6 +6,7 @@
   --font-heading: Georgia, "Liberation Serif", serif;
   --night: #24160f;
   --cream: #fff4dc;
+  --card: #fffaee;
   --ink: #3a2415;
   --gold: #f5b942;
   --leaf: #2c7a3f;
@@ -138,7 +139,7 @@ main > footer button { flex: none }
 
 @keyframes arrive { from { opacity: 0; translate: 0 0.8em } }
 
-dialog { background: #fffaee; color: var(--ink) }
+dialog { background: var(--card); color: var(--ink) }
 dialog h2 { font: bold 1.7rem / 1.2 var(--font-heading) }
 
 dialog.tasting {
@@ -170,6 +171,10 @@ dialog.tasting {
 .effect { color: var(--chili); font-weight: 700 }
 .effect.good { color: var(--leaf) }
 .bill button { margin-top: auto }
+
+/* A card's main button takes the focus, which would scroll a tall card if it were out of view. */
+.bill button, .menu footer { position: sticky; bottom: 0 }
+.menu footer { background: inherit; box-shadow: 0 0 0 0.5rem var(--card), 0 1.2rem 0 0.5rem var(--card) }
 
 @media (max-width: 46rem) {
   dialog.tasting { grid-template-columns: minmax(0, 1fr); gap: 0.7rem; padding: 0.8rem }
@@ -213,7 +218,7 @@ dialog.closing:has(.gallery li) { width: min(62rem, 94vw) }
 .gallery canvas { width: 100%; border-radius: 0.5rem }
 .gallery .stars { font-size: 1.05rem }
 
-.menu dl.shortcuts { display: block; columns: 2; column-gap: 1.5rem; font-size: 0.9rem }
+.menu dl.shortcuts { display: block; columns: 11rem 2; column-gap: 1.5rem; font-size: 0.9rem }
 .menu dl.shortcuts > * { break-inside: avoid }
 
 @media (max-width: 40rem) {

@@ -42,7 +42,7 @@ pub view Paused() {
   <dialog.Dialog class="menu light" aria-label="Paused" on.close={game.resume()}>
     <h2>"Teh tarik break"</h2>
     <Recipe/>
-    <details class="wide-only">
+    <details>
       <summary>"Play from the keyboard"</summary>
       <p>
         "Choose a place with 1 to 6, hold the arrows to pull, and serve a customer with 7 to 0."
