@@ -86,6 +86,17 @@ test "practice begins with one customer who never leaves, and never runs out of 
   expect stall.queue.waiting() == 3 and not stall.queue.is_over()
 }
 
+test "a regular who is kept waiting in practice doesn't come again meanwhile" {
+  var stall = Stall(:practice, 1)
+  for _ in 0..morning_size + 2 {
+    stall.cook()
+    stall.serve(4, 0)
+    stall.wait(1)
+    waiting = stall.queue.seats.filter_map(seated => seated?.who)
+    expect waiting.size == 3 and Set.of(waiting).size == 3
+  }
+}
+
 test "a bread that suits two customers equally is offered to the one who has waited longer" {
   var stall = Stall(:rush, 1)
   stall.wait(13)
