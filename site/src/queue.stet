@@ -47,6 +47,10 @@ pub type Queue {
   since_arrival: Int = 0,
 }
   claim @seats.size == seat_count
+  // Nobody is in two seats.
+  claim every seat in 0..seat_count {
+    every other in 0..seat { @seats[seat] is none or @seats[seat]?.who != @seats[other]?.who }
+  }
 
 pub fn Queue.new(mode: Mode, seed: Int) -> Queue {
   claim result.arrived == 0 and result.gave_up == 0 and result.waiting() == 0
