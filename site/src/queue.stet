@@ -44,12 +44,15 @@ pub type Queue {
   pub readonly arrived: Int = 0,
   pub readonly gave_up: Int = 0,
   lineup: List<Customer>,
+  turn: Int = 0,
   since_arrival: Int = 0,
 }
   claim @seats.size == seat_count
   // Nobody is in two seats.
   claim every seat in 0..seat_count {
-    every other in 0..seat { @seats[seat] is none or @seats[seat]?.who != @seats[other]?.who }
+    every other in 0..seat {
+      @seats[seat] is none or @seats[seat]?.who != @seats[other]?.who
+    }
   }
 
 pub fn Queue.new(mode: Mode, seed: Int) -> Queue {
@@ -85,12 +88,19 @@ pub fn Queue.tick(edit self) {
   @since_arrival += 1
   if not @is_someone_due() { return }
   seat = @seats.find_where(customer => customer is none) else return
-  @seats[seat] = @lineup[@arrived % morning_size]
+  next = @lineup[@turn % morning_size]
+  @turn += 1
+
+  // In practice the regulars come round again, and one who is still waiting misses that turn.
+  if @seats.any(seated => seated?.who == next.who) { return }
+  @seats[seat] = next
   @arrived += 1
   @since_arrival = 0
 }
 
 fn Queue.wear_patience(edit self) {
+  claim @waiting() + @gave_up == old (@waiting() + @gave_up)
+
   for seat in 0..seat_count {
     edit customer = @seats[seat] else continue
     customer.patience_left -= 1
