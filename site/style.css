@@ -6,7 +6,7 @@
   --font-heading: Georgia, "Liberation Serif", serif;
   --night: #24160f;
   --cream: #fff4dc;
-  --card: #fffaee;
+  --paper: #fffaee;
   --ink: #3a2415;
   --gold: #f5b942;
   --leaf: #2c7a3f;
@@ -139,7 +139,7 @@ main > footer button { flex: none }
 
 @keyframes arrive { from { opacity: 0; translate: 0 0.8em } }
 
-dialog { background: var(--card); color: var(--ink) }
+dialog { background: var(--paper); color: var(--ink) }
 dialog h2 { font: bold 1.7rem / 1.2 var(--font-heading) }
 
 dialog.tasting {
@@ -174,7 +174,7 @@ dialog.tasting {
 
 /* A card's main button takes the focus, which would scroll a tall card if it were out of view. */
 .bill button, .menu footer { position: sticky; bottom: 0 }
-.menu footer { background: inherit; box-shadow: 0 0 0 0.5rem var(--card), 0 1.2rem 0 0.5rem var(--card) }
+.menu footer { background: inherit; box-shadow: 0 0 0 0.5rem var(--paper), 0 1.2rem 0 0.5rem var(--paper) }
 
 @media (max-width: 46rem) {
   dialog.tasting { grid-template-columns: minmax(0, 1fr); gap: 0.7rem; padding: 0.8rem }
