@@ -61,6 +61,17 @@ test "an interrupted fold isn't made, and a second finger doesn't disturb the fi
   expect [cook.label(0), cook.label(1)] == ["Folded · 2 layers", "Tap for dough"]
 }
 
+test "a fold goes on when some other touch is canceled, as a resting palm's is" {
+  cook = start_on_phone()
+  cook.touch(cook.on(0))
+  cook.tab.finger_up()
+  cook.touch(cook.on(0, x: -40))
+  cook.slide(cook.on(0, x: 40))
+  cook.tab.fire_event(stage(), "pointercancel")
+  cook.tab.finger_up()
+  expect cook.label(0) == "Folded · 2 layers"
+}
+
 test "turning the screen drops what is in the hand, and keeps the dough" {
   cook = start("Practice")
   cook.tap(cook.on(0))
