@@ -61,15 +61,24 @@ test "an interrupted fold isn't made, and a second finger doesn't disturb the fi
   expect [cook.label(0), cook.label(1)] == ["Folded · 2 layers", "Tap for dough"]
 }
 
-test "a fold goes on when some other touch is canceled, as a resting palm's is" {
+test "a fold or a carry goes on whatever another pointer does, such as a palm that is canceled" {
+  set_time_limit(2m)
   cook = start_on_phone()
-  cook.touch(cook.on(0))
-  cook.tab.finger_up()
-  cook.touch(cook.on(0, x: -40))
-  cook.slide(cook.on(0, x: 40))
-  cook.tab.fire_event(stage(), "pointercancel")
-  cook.tab.finger_up()
-  expect cook.label(0) == "Folded · 2 layers"
+  for event in ["pointerdown", "pointermove", "pointerup", "pointercancel"] {
+    cook.touch(cook.on(0))
+    cook.tab.finger_up()
+    for (from, to, label) in [
+      (cook.on(0, x: -40), cook.on(0, x: 40), "Folded · 2 layers"),
+      (cook.on(0, x: 20), cook.layout.bin, "Tap for dough"),
+    ] {
+      wait(400ms)
+      cook.touch(from)
+      cook.slide(to)
+      cook.tab.fire_event(stage(), event)
+      cook.tab.finger_up()
+      expect "{event}: {cook.label(0)}" == "{event}: {label}"
+    }
+  }
 }
 
 test "turning the screen drops what is in the hand, and keeps the dough" {
