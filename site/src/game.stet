@@ -182,6 +182,10 @@ pub fn release(event: PointerEvent) {
   if move is some(made) { play(made) }
 }
 
+pub fn cancel(event: PointerEvent) {
+  if event.id == @pointer_id { let_go() }
+}
+
 // Whatever was held goes back to where it was, and no move is made.
 pub fn let_go() {
   @hand = none

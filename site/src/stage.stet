@@ -65,7 +65,7 @@ pub view Stage() {
       on.pointerdown={game.press(event)}
       on.pointermove={game.drag(event)}
       on.pointerup={game.release(event)}
-      on.pointercancel={game.let_go()}
+      on.pointercancel={game.cancel(event)}
     ></canvas>
     <ul class="tickets" aria-label="Orders">
       for seat in 0..seat_count { <Ticket seat={seat}/> }
