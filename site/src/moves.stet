@@ -29,6 +29,13 @@ pub fn play(edit stall: Stall, move: Move) -> Place {
     identical(stall.servings, old stall.servings) and identical(stall.queue, old stall.queue)
   }
 
+  // A piece leaves the kitchen only if it is sold or scrapped.
+  claim if move is not :serve(_, _) | :offer(_) | :discard(_) {
+    every before in (old stall.kitchen).places {
+      before is none or any after in stall.kitchen.places { after?.id == before?.id }
+    }
+  }
+
   // Each move is made on the piece that it names, and on no other.
   claim if succeeds {
     match move {

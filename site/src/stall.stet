@@ -73,9 +73,12 @@ pub fn Stall.serve(edit self, place: Place, seat: Seat) {
   @queue.send_off(seat)
 }
 
-// The customer who would like this bread best. Of two who would like it equally, it is the one who
-// has waited longer.
+// The customer who would like this bread best. Of two who would like it equally, it is the one with
+// less patience left.
 pub fn Stall.best_seat_for(self, place: Place) -> Seat {
+  claim succeeds
+    == (@kitchen.places[place]?.stage is some(:fried(_))
+      and any seated in @queue.seats { seated is not none })
   claim if succeeds {
     @kitchen.places[place]?.stage is some(:fried(bread))
       and @queue.seats[result] is some(chosen)
