@@ -37,8 +37,9 @@ A sheet is 288 patches, each with its own dough, area and strain.
 **Stretching preserves the dough, so a wider patch is always thinner.**
 - Proved: whatever is done to a sheet, each patch has the dough that it began with, and a torn one
   keeps its dough too. Any widening of a patch, however small, makes it thinner.
-- Only tested: that the outline on the counter is as large as those patches and holds that much
-  dough, to within 2%, and that thinner dough is drawn clearer.
+- Only tested: that a whole sheet's outline is as large as those patches and holds that much dough,
+  to within 2%, and that thinner dough is drawn clearer. A torn patch's dough is drawn as a lip round
+  its hole, and is in no layer.
 
 **A tear starts only where the local strain passes the limit.**
 - Proved: a whole patch tears exactly when it is widened and its own strain is then past the sheet's
@@ -60,13 +61,16 @@ A sheet is 288 patches, each with its own dough, area and strain.
 - Proved: a bread's stars follow from the share of its bites that have the layers that were ordered,
   and nothing else can add to them. Its pay follows from its stars, and is nothing just when a side
   is raw or burnt.
+- Proved: the figures on the labels agree with the customers. A sheet that is 0.50 mm or less when
+  it is folded loses no star for thickness, and a parcel whose layers match an order gets all five
+  stars for them.
 - Only tested, against a plain model that folds every point of the sheet: that the bounds take in
   all of the dough, the order of the layers, and that the share of bites is near the share over the
   whole bread. Bites are a sample, so a bread that is close to a star's edge can fall on either side.
-  In 1,000 random foldings each, the share was off by at most 3 points for a stretched sheet, and 9
-  for a round that was never stretched.
+  In 1,500 random foldings each, the share was off by at most 4 points for a stretched sheet, and 13
+  for a round that was never stretched, which gets one star anyway.
 - Only tested: where the flat sheet has dough, which folds are allowed, that a fold always leaves a
-  bite, and how many stars thickness, shade and dryness take away.
+  bite and stays in view, and how many stars thickness, shade and dryness take away.
 
 **Every bread is shown torn open, with the layers that your handling really made.**
 - Proved: a piece stays the same dough from the tray to the customer. A fold is of the sheet that lay
@@ -74,8 +78,9 @@ A sheet is 288 patches, each with its own dough, area and strain.
   griddle gets the parcel that was folded, as dry as it was, and then only browns the side that is
   down. A serving is of the bread and the customer that were chosen, and both then leave.
 - Proved: a move touches only the piece that it names, and a refused one changes nothing. A piece is
-  never moved onto another, or left in two places. A free place takes any piece, unless that is
-  dough that is too wide for the griddle, and any bread can be served to anyone who is waiting.
+  never moved onto another or left in two places, and it leaves only if it is sold or scrapped. A
+  free place takes any piece, unless that is dough that is too wide for the griddle, and any bread
+  can be served to anyone who is waiting.
 - Proved: the torn face has a column, in order, for all of the dough on its line that is within the
   bounds and not on a crease. A bread that has a bite has a face.
 - Only tested: that the tear runs through the middle, each layer's thickness, and the pictures. The
@@ -83,10 +88,10 @@ A sheet is 288 patches, each with its own dough, area and strain.
   28. The colors of the ruler and the map are read back, but the ruler's numerals aren't.
 
 It is also proved that everyone who has come is waiting, has been served or has given up, that
-nobody's seat or order changes while they wait, and that the S key's choice is a customer who would
-give the most stars. The claims are about calls that return, so they don't rule out a panic. The
-gestures, the keys, the labels, the advice and the saved takings are only tested. The sounds are
-played in the tests, but not checked.
+nobody is in two seats or changes seat or order while they wait, and that the S key's choice is a
+customer who would give the most stars. The claims are about calls that return, so they don't rule
+out a panic. The gestures, the keys, the labels' words, the advice, how long customers wait and the
+saved takings are only tested. The sounds are played in the tests, but not checked.
 
 ## What was decided
 
@@ -95,10 +100,22 @@ The brief leaves these open.
   folds, and they can be undone until it is fried. A fold is refused if it catches only a sliver,
   would leave a rope that is all creases, or would land well off the tray.
 - A label's layers leave out the bites that have fewest and most, but take in at least 72% of them.
+- A sheet's thickness is the average of its patches that aren't torn.
 - A folded piece doesn't relax or spring back, but it goes on drying.
 - The dough slips from your fingers just after it tears, so one yank makes a hole and not a ruin.
 - The stall waits while a bread is shown torn open. Its layers are drawn much taller than life, and
   their ripples are decoration, but their number, ends and thicknesses come from the bread.
+
+## Questions for the owner
+
+- Should a bread be judged at every point? With the sample of bites, about one verdict in a hundred
+  on a stretched sheet is a star off. Every point would be 17 times the work for each fold's label.
+- Should a sheet spring back before it is folded? A fold by the keys, 0.1 s after a pull, kept a
+  sheet at 0.99 mm that would have sprung back to 1.21 mm. After 0.3 s there is little to gain.
+- Should a drag have to start on the dough? It can start anywhere on the tray, which suits a finger,
+  but a short outward drag near the rim tears a new round if it is held for 0.6 s.
+- Should a morning outlast a reload? Only the best takings of a finished one are kept, and the
+  menu's buttons start a new one without asking.
 
 ## The code
 
