@@ -50,3 +50,12 @@ test "in any window, each card opens at its top, with its main button in view an
 
   expect cook.tab.is_visible(css("dialog.welcome"))
 }
+
+test "the buttons of a tall card don't cover what has the focus" {
+  cook = start("Practice")
+  cook.tab.resize(320, 553)
+  for key in ["m", "shift+tab"] { cook.tab.press(key) }
+  expect cook.tab.is_focused(css("summary"))
+  expect not cook.tab.bounding_box(css("summary"))
+    .overlaps(cook.tab.bounding_box(css(".menu footer")))
+}
