@@ -2,10 +2,12 @@
 import math { tau }
 import random
 import ./crease { Crease, Heading }
+import ./kitchen { Hold }
 import ./parcel { Parcel }
 import ./pull { pull, wedge_toward }
 import ./shape { Shape }
 import ./sheet { Sheet }
+import ./stall { Serving, Stall }
 import ./ticks
 import ./vector { Vector }
 
@@ -78,4 +80,37 @@ pub fn folded_at_random(sheet: Sheet, seed: Int) -> Parcel {
   }
 
   parcel
+}
+
+// A morning of practice, with its first round of dough on the first tray.
+pub fn practice() -> Stall {
+  var stall = Stall(:practice, 1)
+  stall.kitchen.add_dough(0)
+  stall
+}
+
+pub fn leave_alone(edit stall: Stall, time: Duration) {
+  for _ in 0..time.ms() / ticks.milliseconds { stall.tick(none) }
+}
+
+// Pulls the sheet on the first tray, with a hand that goes round this far from its middle.
+pub fn circle(edit stall: Stall, radius: F64, laps: Int) {
+  for step in 0..24 * laps {
+    hand = Vector.polar(F64(step) * tau / 24.0, radius)
+    for _ in 0..2 { stall.tick(Hold { place: 0, pulling_to: hand }) }
+  }
+}
+
+// Folds that sheet in half up to twice, fries it pale, and serves it as a roti lembut.
+pub fn finish(edit stall: Stall, folds: Int = 2) -> Serving {
+  for heading in [Heading.east, :south][..folds] {
+    stall.kitchen.fold(0, Crease { heading, offset: 0 })
+  }
+
+  stall.kitchen.move(0, 4)
+  leave_alone(edit stall, 5s)
+  stall.kitchen.flip(4)
+  leave_alone(edit stall, 5s)
+  stall.serve(4, 0)
+  stall.servings[0]
 }

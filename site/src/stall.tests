@@ -1,5 +1,7 @@
 import ./crease { Crease, Heading }
+import ./helpers { circle, finish, leave_alone, practice }
 import ./queue { morning_size }
+import ./status { millimeters }
 import ./ticks
 import ./vector { Vector }
 
@@ -131,4 +133,13 @@ test "a bread is offered to the customer who would like it best" {
 
   // Eight golden layers are a roti canai, which the second customer ordered.
   expect stall.best_seat_for(4) == 1
+}
+
+test "a hard pull makes a bread of 1.22 mm, however soon it is folded or fried" {
+  var stall = practice()
+  circle(edit stall, 95, 3)
+  leave_alone(edit stall, each(0s, 100ms, 1s))
+  served = finish(edit stall, folds: each(2, 0))
+  expect millimeters(served.bread.parcel.layer_microns()) == "1.22 mm"
+  expect served.verdict.stars == 1 and served.verdict.pay == 30
 }
