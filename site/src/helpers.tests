@@ -2,7 +2,7 @@
 import math { tau }
 import random
 import ./crease { Crease, Heading }
-import ./kitchen { Hold }
+import ./kitchen { Hold, Kitchen }
 import ./parcel { Parcel }
 import ./pull { pull, wedge_toward }
 import ./shape { Shape }
@@ -113,4 +113,18 @@ pub fn finish(edit stall: Stall, folds: Int = 2) -> Serving {
   leave_alone(edit stall, 5s)
   stall.serve(4, 0)
   stall.servings[0]
+}
+
+// The hand has only just left the sheet on the first tray, which may be thin, lopsided or torn.
+pub fn pulled_at_random(seed: Int) -> Kitchen {
+  var rng = random.new(seed), kitchen = Kitchen(seed)
+  kitchen.add_dough(0)
+  for _ in 0..=rng.below(24) {
+    for _ in 0..rng.below(100) { kitchen.tick(none) }
+    kitchen.oil(0)
+    hand = Vector.polar(rng.float() * tau, 80.0 + rng.float() * 120.0)
+    for _ in 0..=rng.below(35) { kitchen.tick(Hold { place: 0, pulling_to: hand }) }
+  }
+
+  kitchen
 }

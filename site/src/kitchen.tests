@@ -1,6 +1,7 @@
+import random
 import ./aim { first_crease }
 import ./crease { Heading }
-import ./helpers { go_round, rest, thin_sheet }
+import ./helpers { go_round, pulled_at_random, rest, thin_sheet }
 
 const in_half = Crease { heading: :east, offset: 0 }
 
@@ -143,4 +144,30 @@ test "a bread fries only while it lies on the griddle, and can't be worked again
   expect (kitchen.bread_at(2).back, kitchen.bread_at(2).face) == (100, 30)
   expect kitchen.fold(2, in_half) fails Refusal.already_fried
   expect kitchen.oil(2) fails Refusal.already_fried
+}
+
+// Tries these folds and then the griddle. Returns the refusals, and the bread's parcel if it fried.
+fn cooked(take kitchen: Kitchen, creases: [Crease]) -> (List<Refusal>, Parcel?) {
+  var refusals = List<Refusal>()
+  for crease in creases {
+    kitchen.fold(0, crease) catch refusal { refusals.push(refusal) }
+  }
+
+  kitchen.move(0, 4) catch refusal { refusals.push(refusal) }
+  (refusals, kitchen.places[4]?.parcel())
+}
+
+test "after any pulls, a hurried cook gets the same refusals and bread as one who waits" (
+  seed: u8,
+) {
+  var rng = random.new(seed), hurried = pulled_at_random(seed)
+  hurried.wait(rng.below(4))
+  var patient = copy hurried
+  patient.wait(500)
+  creases = List.filled_by(rng.below(4), _ => Crease {
+    heading: Heading.all[rng.below(8)],
+    offset: rng.below(140) - 80,
+  })
+
+  expect cooked(hurried, creases) == cooked(patient, creases)
 }
