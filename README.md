@@ -51,6 +51,13 @@ A sheet is 288 patches, each with its own dough, area and strain.
 - Only tested: how a pull spreads over the patches, how fast dough springs back and relaxes, where a
   hole lies, and that the page's clock ticks the stall with what is in the hand.
 
+**A sheet that is folded or fried at once is as thick as if the cook had waited.**
+- Proved: when a flat sheet is first folded, or put on the griddle, each patch takes the area that
+  it would have ended with if left alone. It keeps its dough, and no tear is made or mended. Whether
+  the move is refused goes by that settled sheet.
+- Proved: no tick without a pull changes those areas, or the thickness that they make.
+- Only tested: that a settled sheet is still tense, so that folding and unfolding is no way to rest it.
+
 **The layers at any point are the sheet thicknesses folded over it, and customers judge by those.**
 - Proved: after any folds, a point has one layer for each point of the flat sheet that has dough and
   that the folds carry there, and it has no others. A point is a whole unit of the counter, which
@@ -74,9 +81,10 @@ A sheet is 288 patches, each with its own dough, area and strain.
 
 **Every bread is shown torn open, with the layers that your handling really made.**
 - Proved: a piece stays the same dough from the tray to the customer. A fold is of the sheet that lay
-  there, with its holes, and unfolding gives that sheet back. Oil changes only its dryness. The
-  griddle gets the parcel that was folded, as dry as it was, and then only browns the side that is
-  down. A serving is of the bread and the customer that were chosen, and both then leave.
+  there, with its holes, once it has settled, and unfolding gives that settled sheet back. Oil
+  changes only its dryness. The griddle gets the parcel that was folded, as dry as it was, and then
+  only browns the side that is down. A serving is of the bread and the customer that were chosen, and
+  both then leave.
 - Proved: a move touches only the piece that it names, and a refused one changes nothing. A piece is
   never moved onto another or left in two places, and it leaves only if it is sold or scrapped. A
   free place takes any piece, unless that is dough that is too wide for the griddle, and any bread
@@ -101,7 +109,8 @@ The brief leaves these open.
   would leave a rope that is all creases, or would land well off the tray.
 - A label's layers leave out the bites that have fewest and most, but take in at least 72% of them.
 - A sheet's thickness is the average of its patches that aren't torn.
-- A folded piece doesn't relax or spring back, but it goes on drying.
+- A flat sheet finishes springing back as it is folded or fried, in no time on the stall's clock. A
+  folded piece doesn't relax, but it goes on drying.
 - The dough slips from your fingers just after it tears, so one yank makes a hole and not a ruin.
 - The stall waits while a bread is shown torn open. Its layers are drawn much taller than life, and
   their ripples are decoration, but their number, ends and thicknesses come from the bread.
@@ -110,8 +119,6 @@ The brief leaves these open.
 
 - Should a bread be judged at every point? With the sample of bites, about one verdict in a hundred
   on a stretched sheet is a star off. Every point would be 17 times the work for each fold's label.
-- Should a sheet spring back before it is folded? A fold by the keys, 0.1 s after a pull, kept a
-  sheet at 0.99 mm that would have sprung back to 1.21 mm. After 0.3 s there is little to gain.
 - Should a drag have to start on the dough? It can start anywhere on the tray, which suits a finger,
   but a short outward drag near the rim tears a new round if it is held for 0.6 s.
 - Should a morning outlast a reload? Only the best takings of a finished one are kept, and the

@@ -49,27 +49,28 @@ pub spec fn Piece.creases(self) -> [Crease] {
 }
 
 // A piece may be folded, unfolded, oiled, put on the griddle or flipped, and still be the same
-// dough.
+// dough. A flat sheet springs back as it is folded or fried.
 pub spec fn Piece.is_same_dough(self, before: Piece) -> Bool {
   @id == before.id and match (before.stage, @stage) {
     (:fried(was), :fried(bread)) => identical(bread, Bread { ..was, is_flipped: bread.is_flipped })
     (:fried(_), _) => false
-    (:flat(was), :fried(bread)) => identical(bread.parcel.shape, Shape(was))
+    (:flat(was), :fried(bread)) => identical(bread.parcel.shape, Shape(was.settled()))
       and bread.parcel.creases.is_empty()
       and bread.dryness == was.dryness
     (:folded(was, parcel), :fried(bread)) =>
       identical(bread.parcel, parcel) and bread.dryness == was.dryness
+    (:flat(was), :folded(sheet, _)) => sheet.patches == was.settled().patches
     else => @sheet()?.patches == before.sheet()?.patches
   }
 }
 
-// A flat sheet counts as a parcel with no folds.
+// A flat sheet counts as a parcel with no folds, in the shape that it will spring back to.
 pub fn Piece.parcel(self) -> Parcel {
   claim result.creases == @creases()
-  claim if @stage is :flat(sheet) { identical(result.shape, Shape(sheet)) }
+  claim if @stage is :flat(sheet) { identical(result.shape, Shape(sheet.settled())) }
 
   match @stage {
-    :flat(sheet) => Parcel(Shape(sheet), [])
+    :flat(sheet) => Parcel(Shape(sheet.settled()), [])
     :folded(_, parcel) => parcel
     :fried(bread) => bread.parcel
   }
@@ -111,7 +112,8 @@ pub type Kitchen { pub readonly places: List<Piece?>, next_id: Int }
       @places[place] is none or @places[place]?.id != @places[other]?.id
     }
   }
-  // Only time and the hand change the dough itself. This covers any method that is added later.
+  // Only time, the hand and springing back change the dough itself. This covers any method that is
+  // added later.
   claim every method except [tick] { @has_dough_of(old self) }
 
 // Whether each piece is the same dough as one that was there before, or is new to an empty place.
@@ -200,10 +202,12 @@ pub fn Kitchen.fold(edit self, place: Place, crease: Crease) {
       and fits_tray(before.parcel().folded(crease)))
   claim if fails { identical(self, old self) } else { @differs_only_at(old self, [place]) }
 
-  // What is folded is the sheet that lay there, on top of the folds that it had.
+  // What is folded is the sheet that lay there, on top of the folds that it had. If it had none, it
+  // springs back first.
   claim if succeeds and (old @places)[place] is some(before) {
+    spec sheet = if before.stage is :flat(flat) { some(flat.settled()) } else { before.sheet() }
     @places[place] is some(after)
-      and identical(after.sheet(), before.sheet())
+      and identical(after.sheet(), sheet)
       and after.creases() == before.creases() + [crease]
   }
 
@@ -214,7 +218,7 @@ pub fn Kitchen.fold(edit self, place: Place, crease: Crease) {
   if not parcel.can_fold(crease) { fail Refusal.missed_fold }
   folded = parcel.folded(crease)
   if not fits_tray(folded) { fail Refusal.off_the_tray }
-  piece.stage = :folded(sheet, folded)
+  piece.stage = :folded(if piece.stage is :flat(_) { sheet.settled() } else { sheet }, folded)
 }
 
 // Undoes the last fold.
@@ -315,12 +319,13 @@ pub fn Kitchen.clear(edit self, place: Place) {
 }
 
 // What one tick does to the piece in a place. All dough dries. A flat sheet rests unless it is
-// held, and gets wider or tears only if it is pulled. A bread fries only while it lies on the
-// griddle.
+// held. Only a pull widens it, tears it or changes what it will spring back to. A bread fries only
+// while it lies on the griddle.
 pub spec fn Piece.has_ticked_from(self, before: Piece, place: Place, hold: Hold?) -> Bool {
   is_held = hold?.place == place
   @id == before.id and match (before.stage, @stage) {
     (:flat(was), :flat(sheet)) => sheet.dryness == min(was.dryness + 1, driest)
+      and ((is_held and hold?.pulling_to is not none) or sheet.will_end_like(was))
       and every index, patch in sheet.patches {
         if not is_held {
           patch.has_rested_from(was.patches[index])

@@ -74,7 +74,7 @@ test "unfolding undoes one fold at a time, back to a sheet that can be pulled" {
   expect kitchen.unfold(0) fails Refusal.not_folded
 }
 
-test "a torn, tense and dry sheet is the same after folding and unfolding, and fries with its holes" {
+test "a torn, tense and dry sheet has only sprung back when it is unfolded, and fries with its holes" {
   var kitchen = with_dough()
   kitchen.wait(100)
   kitchen.wait(45, hold: Hold { place: 0, pulling_to: Vector { x: 260.0 } })
@@ -86,11 +86,33 @@ test "a torn, tense and dry sheet is the same after folding and unfolding, and f
   kitchen.move(0, 2)
   kitchen.unfold(2)
   kitchen.unfold(2)
-  expect kitchen.piece(2).stage == :flat(torn)
+  settled = torn.settled()
+  expect kitchen.piece(2).stage == :flat(settled)
+
+  // Folding is no way to skip the rest that it still needs.
+  expect settled.torn_count() == torn.torn_count() and 73 <= settled.tension() <= 75
 
   kitchen.fold(2, in_half)
   kitchen.move(2, 5)
-  expect kitchen.bread_at(5) == Bread { parcel: Parcel(Shape(torn), [in_half]), dryness: 145 }
+  expect kitchen.bread_at(5) == Bread { parcel: Parcel(Shape(settled), [in_half]), dryness: 145 }
+}
+
+test "a tense sheet doesn't spring back for a refused move, or for a move to another tray" {
+  var kitchen = with_dough()
+  for reach in [90.0, 140.0, 200.0] {
+    kitchen.wait(450)
+    for side in 0..5 {
+      kitchen.wait(20, hold: Hold { place: 0, pulling_to: Vector.polar(F64(side) * 1.257, reach) })
+    }
+  }
+
+  tense = kitchen.piece(0).unfried_sheet()
+  expect tense.settled() != tense
+  expect kitchen.fold(0, Crease { heading: :east, offset: -140 }) fails Refusal.missed_fold
+  expect kitchen.fold(0, Crease { heading: :east, offset: 60 }) fails Refusal.off_the_tray
+  expect kitchen.move(0, 4) fails Refusal.too_wide
+  kitchen.move(0, 1)
+  expect kitchen.piece(1).stage == :flat(tense)
 }
 
 test "a sheet takes five folds, and each has to catch some dough" {

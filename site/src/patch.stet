@@ -79,12 +79,42 @@ pub spec fn Patch.has_rested_from(self, before: Patch) -> Bool {
     and (@area == @relaxed_area or @relaxed_area > before.relaxed_area)
 }
 
+fn Patch.held_area(self) -> Int { @relaxed_area * (100 + holding_strain) / 100 }
+
 // One tick of being left alone. Strain that the counter can't hold springs back within half a
 // second, and the rest eases away in about eight seconds.
 pub fn Patch.rest(edit self) {
   claim @has_rested_from(old self)
 
-  held_area = @relaxed_area * (100 + holding_strain) / 100
-  if @area > held_area { @area -= (@area - held_area).ceil_div(6) }
+  if @area > @held_area() { @area -= (@area - @held_area()).ceil_div(6) }
   @relaxed_area = min(@area, @relaxed_area + max(1, (@relaxed_area + 340) / 680))
+}
+
+pub spec fn Patch.rested(self) -> Patch {
+  var later = self
+  later.rest()
+  later
+}
+
+// The area that this patch ends with, if it is left alone.
+pub spec fn Patch.kept_area(self) -> Int {
+  decreases @area
+
+  if @is_past(holding_strain) { @rested().kept_area() } else { @area }
+}
+
+// What springing back all the way does. It loses no dough, and neither makes nor mends a tear.
+pub spec fn Patch.is_settled_from(self, before: Patch) -> Bool {
+  @dough == before.dough
+    and @is_torn == before.is_torn
+    and @area == before.kept_area()
+    and not @is_past(holding_strain)
+    and (before.is_past(holding_strain) or self == before)
+}
+
+// Finishes springing back at once. The strain that the counter holds still needs time to ease.
+pub fn Patch.settle(edit self) {
+  claim @is_settled_from(old self)
+
+  while @area > @held_area() { @rest() }
 }

@@ -99,8 +99,34 @@ pub fn Sheet.widen(edit self, areas: [Area]) {
 pub fn Sheet.rest(edit self) {
   claim @dryness == old @dryness
   claim every index, patch in @patches { patch.has_rested_from((old @patches)[index]) }
+  claim @will_end_like(old self)
 
   for edit patch in @patches { patch.rest() }
+}
+
+// Whether two sheets would spring back to the same thing.
+pub spec fn Sheet.will_end_like(self, other: Sheet) -> Bool {
+  every index, patch in @patches {
+    spec twin = other.patches[index]
+    patch.kept_area() == twin.kept_area() and patch.is_torn == twin.is_torn
+  }
+}
+
+pub proof fn like_sheets_settle_as_thick(hurried: Sheet, rested: Sheet) {
+  require hurried.will_end_like(rested)
+  claim hurried.settled().microns() == rested.settled().microns()
+
+  strain_adds_no_thickness(hurried.settled().patches, rested.settled().patches)
+}
+
+// This sheet once it has finished springing back. That takes no time, so it is no drier.
+pub fn Sheet.settled(self) -> Sheet {
+  claim result.dryness == @dryness and identical(result.softness, @softness)
+  claim every index, patch in result.patches { patch.is_settled_from(@patches[index]) }
+
+  var sheet = copy self
+  for edit patch in sheet.patches { patch.settle() }
+  sheet
 }
 
 // One tick in the open air.
@@ -145,4 +171,22 @@ pub fn average_microns(patches: [Patch]) -> Int {
   whole = patches.filter(patch => not patch.is_torn)
   if whole.is_empty() { return 0 }
   whole.sum(patch => patch.dough / 1_000_000) / whole.sum(patch => patch.area)
+}
+
+proof fn strain_adds_no_thickness(these: [Patch], those: [Patch]) {
+  require these.size == those.size
+  require every index, patch in these {
+    spec twin = those[index]
+    patch.dough == twin.dough and patch.area == twin.area and patch.is_torn == twin.is_torn
+  }
+
+  spec whole = these.filter(patch => not patch.is_torn)
+  spec twins = those.filter(patch => not patch.is_torn)
+  claim whole.size == twins.size
+  claim whole.sum(patch => patch.dough / 1_000_000) == twins.sum(patch => patch.dough / 1_000_000)
+  claim whole.sum(patch => patch.area) == twins.sum(patch => patch.area)
+
+  if these.size > 0 {
+    strain_adds_no_thickness(these[..these.size - 1], those[..those.size - 1])
+  }
 }
