@@ -101,7 +101,17 @@ pub fn circle(edit stall: Stall, radius: F64, laps: Int) {
   }
 }
 
-// Folds that sheet in half up to twice, fries it pale, and serves it as a roti lembut.
+// The hand is still on a sheet that is 0.48 mm now, and will spring back to 0.68 mm.
+pub fn overstretched() -> Stall {
+  var stall = practice()
+  circle(edit stall, 85, 2)
+  leave_alone(edit stall, 8s)
+  stall.kitchen.oil(0)
+  circle(edit stall, 115, 3)
+  stall
+}
+
+// Folds the first tray's sheet in half up to twice, fries it pale, and serves it as a roti lembut.
 pub fn finish(edit stall: Stall, folds: Int = 2) -> Serving {
   for heading in [Heading.east, :south][..folds] {
     stall.kitchen.fold(0, Crease { heading, offset: 0 })
