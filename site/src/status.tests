@@ -1,6 +1,9 @@
+import random
 import ./coach { advice }
-import ./helpers { finish, overstretched }
-import ./kitchen { Kitchen }
+import ./crease { Heading }
+import ./helpers { finish, overstretched, pulled_at_random, rest }
+import ./kitchen { Hold, Kitchen }
+import ./vector { Vector }
 
 fn label(kitchen: Kitchen) -> Text {
   status_of(kitchen.places[0], 0)?.text else panic("a tray has a label")
@@ -14,4 +17,36 @@ test "a sheet that is thin only while it is held isn't called thin enough" {
   served = finish(edit stall)
   expect millimeters(served.bread.parcel.layer_microns()) == "0.68 mm"
   expect served.verdict.stars == 4 and served.verdict.pay == 120
+}
+
+fn microns_after_a_rest(kitchen: Kitchen) -> Int {
+  some(:flat(sheet)) = kitchen.places[0]?.stage else panic("the sheet is on its tray")
+  var later = copy sheet
+  rest(edit later, 2)
+  later.microns()
+}
+
+test "all through any pulls, the label and the advice go by the thickness that lasts" (seed: u8) {
+  var rng = random.new(seed), kitchen = Kitchen(seed)
+  kitchen.add_dough(0)
+  while microns_after_a_rest(kitchen) > 480 {
+    kitchen.oil(0)
+    hand = Vector.polar(rng.float() * 6.3, 160.0)
+    for tick in 0..100 {
+      kitchen.tick(if tick < 18 { Hold { place: 0, pulling_to: hand } } else { none })
+      if tick is not 8 | 17 | 19 | 99 { continue }
+      (kept, words) = (microns_after_a_rest(kitchen), label(kitchen))
+      expect words.cut_text(" · ").1 == millimeters(kept)
+      expect words.starts_with("Let go!") or words.starts_with("Thin enough") == (kept <= 500)
+      expect advice(kitchen, 0).starts_with("Thin enough") == (kept <= 500)
+    }
+  }
+}
+
+test "a fold's label is the same straight after any pulls as it is after a rest" (seed: u8) {
+  var rng = random.new(seed), kitchen = pulled_at_random(seed)
+  crease = Crease { heading: Heading.all[rng.below(8)], offset: rng.below(160) - 100 }
+  hurried = kitchen.places[0].map(piece => fold_status(piece, crease))
+  for _ in 0..500 { kitchen.tick(none) }
+  expect hurried == kitchen.places[0].map(piece => fold_status(piece, crease))
 }
