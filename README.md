@@ -17,7 +17,7 @@ one has been tried only in Chromium.
 1. **Tap a tray** for a round of dough.
 2. **Drag its edge outward,** on every side. It blushes as it strains, and red is about to tear.
 3. **Let it rest** while the gold ring runs down, and pull another meanwhile. About three rounds of
-   pulls get it down to 0.50 mm, which is thin enough.
+   pulls get it down to 0.50 mm, which is thin enough. Its label gives the thickness that it will keep.
 4. **Oil it** by tapping the bowl or dragging from it. Dry dough tears sooner, and fries leathery.
 5. **Drag an edge inward to fold it.** The label says how many layers that will make. Two folds in
    half make 4, thirds both ways make about 7, and one more half doubles either.
@@ -56,7 +56,9 @@ A sheet is 288 patches, each with its own dough, area and strain.
   it would have ended with if left alone. It keeps its dough, and no tear is made or mended. Whether
   the move is refused goes by that settled sheet.
 - Proved: no tick without a pull changes those areas, or the thickness that they make.
-- Only tested: that a settled sheet is still tense, so that folding and unfolding is no way to rest it.
+- Only tested: that the label and the advice show that thickness, even during a pull, while the
+  picture shows the dough as it is. Also that a settled sheet is still tense, so that folding and
+  unfolding is no way to rest it.
 
 **The layers at any point are the sheet thicknesses folded over it, and customers judge by those.**
 - Proved: after any folds, a point has one layer for each point of the flat sheet that has dough and
@@ -68,9 +70,8 @@ A sheet is 288 patches, each with its own dough, area and strain.
 - Proved: a bread's stars follow from the share of its bites that have the layers that were ordered,
   and nothing else can add to them. Its pay follows from its stars, and is nothing just when a side
   is raw or burnt.
-- Proved: the figures on the labels agree with the customers. A sheet that is 0.50 mm or less when
-  it is folded loses no star for thickness, and a parcel whose layers match an order gets all five
-  stars for them.
+- Proved: the figures on the labels agree with the customers. A sheet that will keep 0.50 mm or less
+  loses no star for thickness, and a parcel whose layers match an order gets all five stars for them.
 - Only tested, against a plain model that folds every point of the sheet: that the bounds take in
   all of the dough, the order of the layers, and that the share of bites is near the share over the
   whole bread. Bites are a sample, so a bread that is close to a star's edge can fall on either side.

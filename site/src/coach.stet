@@ -27,7 +27,7 @@ pub fn advice(kitchen: Kitchen, place: Place) -> Str {
 
 fn for_sheet(sheet: Sheet) -> Str {
   if sheet.dryness >= needs_oil { return oil_advice }
-  if sheet.microns() <= thin_enough {
+  if sheet.kept_microns() <= thin_enough {
     return "Thin enough! Drag an edge inward to fold it. Each fold in half doubles the layers."
   }
 

@@ -25,6 +25,19 @@ test "dough turns red where it is about to tear, and then has a hole there" {
   expect cook.shows_hole()
 }
 
+test "held dough is drawn as wide as it is, and labeled as thick as it will be" {
+  cook = start("Practice")
+  cook.tap(cook.on(0))
+  cook.grab(cook.on(0, x: 44), cook.on(0, x: 92))
+  wait(1s)
+  held = cook.label(0)
+  expect cook.opacity(0, 70, 0) > 0
+  cook.tab.pointer_up()
+  wait(1s)
+  expect cook.opacity(0, 70, 0) == 0
+  expect cook.label(0).cut_text(" · ").1 == held.cut_text(" · ").1
+}
+
 test "a flap is drawn where it lands" {
   cook = start("Practice")
   cook.tap(cook.on(0))

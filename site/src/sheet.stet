@@ -114,7 +114,7 @@ pub spec fn Sheet.will_end_like(self, other: Sheet) -> Bool {
 
 pub proof fn like_sheets_settle_as_thick(hurried: Sheet, rested: Sheet) {
   require hurried.will_end_like(rested)
-  claim hurried.settled().microns() == rested.settled().microns()
+  claim hurried.kept_microns() == rested.kept_microns()
 
   strain_adds_no_thickness(hurried.settled().patches, rested.settled().patches)
 }
@@ -165,6 +165,9 @@ pub fn Sheet.tension(self) -> Int {
 pub fn Sheet.torn_count(self) -> Int { @patches.count(patch => patch.is_torn) }
 
 pub fn Sheet.microns(self) -> Int { average_microns(@patches) }
+
+// The thickness that this sheet will have once it has sprung back, which is what a customer gets.
+pub fn Sheet.kept_microns(self) -> Int { @settled().microns() }
 
 // A torn patch makes no layer, so this is the average thickness of those that are whole.
 pub fn average_microns(patches: [Patch]) -> Int {

@@ -44,11 +44,12 @@ pub fn layers_in(parcel: Parcel) -> Text {
 }
 
 fn sheet_status(sheet: Sheet) -> Status {
+  microns = sheet.kept_microns()
   (word, tone) = if sheet.tension() * 4 > sheet.limit() * 3 {
     ("Let go!", Tone.urgent)
   } else if sheet.dryness >= needs_oil {
     ("Needs oil", :urgent)
-  } else if sheet.microns() <= thin_enough {
+  } else if microns <= thin_enough {
     ("Thin enough", :ready)
   } else if sheet.tension() > rested_strain {
     ("Tense", :waiting)
@@ -56,7 +57,7 @@ fn sheet_status(sheet: Sheet) -> Status {
     ("Ready to pull", :ready)
   }
 
-  Status { text: "{word} · {millimeters(sheet.microns())}", tone }
+  Status { text: "{word} · {millimeters(microns)}", tone }
 }
 
 fn parcel_status(parcel: Parcel, dryness: Int) -> Status {

@@ -79,11 +79,12 @@ pub fn judge(dish: Dish, bread: Bread) -> Verdict {
   }
 }
 
-// However a sheet is torn or folded, its bread is judged by the thickness that its label showed.
+// However a sheet is torn, strained or folded, its bread is judged by the thickness that its label
+// showed.
 pub proof fn thin_enough_is_never_doughy(sheet: Sheet, bread: Bread, dish: Dish) {
-  require identical(bread.parcel.shape, Shape(sheet))
-  claim bread.parcel.layer_microns() == sheet.microns()
-  claim (judge(dish, bread).lost_to_thickness == 0) == (sheet.microns() <= thin_enough)
+  require identical(bread.parcel.shape, Shape(sheet.settled()))
+  claim bread.parcel.layer_microns() == sheet.kept_microns()
+  claim (judge(dish, bread).lost_to_thickness == 0) == (sheet.kept_microns() <= thin_enough)
 }
 
 // A parcel whose label matches an order earns all five stars for its layers.
