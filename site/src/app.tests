@@ -253,6 +253,20 @@ test "a yank tears a hole, says so, and slips from the hand" {
   expect cook.label(0).starts_with("Ready to pull")
 }
 
+test "a drag on the bare tray pulls nothing, and says where to start" {
+  cook = start("Practice")
+  cook.tap(cook.on(0))
+  for from in [120.0, 86.0] {
+    cook.drag(cook.on(0, x: from), cook.on(0, x: from + 12.0), hold: 1s)
+    expect cook.label(0) == "Ready to pull · 2.20 mm"
+    expect cook.tab.texts(css(".refused")) == ["To pull, start at the dough's edge."]
+    wait(4s)
+  }
+
+  cook.drag(cook.on(0, x: 66), cook.on(0, x: 78), hold: 1s)
+  expect cook.label(0).starts_with("Tense · 1.") and cook.tab.count(css(".refused")) == 0
+}
+
 test "the sound can be turned off, and stays off" {
   cook = start("Practice")
   expect cook.tab.attribute("Sound", "aria-pressed") == "true"
