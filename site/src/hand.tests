@@ -1,4 +1,6 @@
+import ./helpers { pulled_at_random }
 import ./layout { tall, wide }
+import ./shape { Shape }
 
 // There is a new round on the first tray, and a bread in the first place on the griddle.
 fn busy_kitchen() -> Kitchen {
@@ -28,6 +30,31 @@ test "an edge that is dragged outward is pulled, even beyond its tray" {
   hand = drag(busy_kitchen(), on_tray(40, 0), on_tray(300, 0))
   expect hand.hold(wide) == Hold { place: 0, pulling_to: Vector { x: 300.0 } }
   expect hand.release(wide, busy_kitchen()) is none
+}
+
+test "on any sheet, an outward drag pulls just when it starts within 30 units of the edge" (
+  seed: u8,
+) {
+  kitchen = pulled_at_random(seed)
+  some(:flat(sheet)) = kitchen.places[0]?.stage else panic("the sheet is on its tray")
+  shape = Shape(sheet)
+  for side in -15..=15 {
+    angle = F64(side) / 5.0
+    for beyond in [-10.0, 0.0, 29.9, 30.1, 60.0] {
+      from = wide.places[0] + Vector.polar(angle, shape.edge(angle) + beyond)
+      if wide.target_at(from) != :place(0) { continue }
+      hold = drag(kitchen, from, from + Vector.polar(angle, 12.0)).hold(wide)
+      expect if beyond <= 30.0 { hold?.pulling_to is not none } else { hold is none }
+    }
+  }
+}
+
+test "a drag from the bare tray can fold, but can't become a pull by reaching the dough" {
+  expect outcome(on_tray(-120, 0), on_tray(120, 0))
+    == :fold(0, Crease { heading: :east, offset: 0 })
+  var hand = drag(busy_kitchen(), on_tray(120, 0), on_tray(120, 20))
+  for x in [44.0, 90.0] { hand.move(wide, busy_kitchen(), on_tray(x, 0)) }
+  expect hand.hold(wide) is none and hand.release(wide, busy_kitchen()) is none
 }
 
 test "an edge that is dragged inward is folded, unless it is brought back" {
