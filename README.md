@@ -112,6 +112,8 @@ The brief leaves these open.
 - A sheet's thickness is the average of its patches that aren't torn.
 - A flat sheet finishes springing back as it is folded or fried, in no time on the stall's clock. A
   folded piece doesn't relax, but it goes on drying.
+- A pull starts on the dough, or at most 30 units beyond where its edge is as the drag begins. From
+  further out it pulls nothing, and a notice says so. A fold can start anywhere on the tray.
 - The dough slips from your fingers just after it tears, so one yank makes a hole and not a ruin.
 - The stall waits while a bread is shown torn open. Its layers are drawn much taller than life, and
   their ripples are decoration, but their number, ends and thicknesses come from the bread.
@@ -120,8 +122,6 @@ The brief leaves these open.
 
 - Should a bread be judged at every point? With the sample of bites, about one verdict in a hundred
   on a stretched sheet is a star off. Every point would be 17 times the work for each fold's label.
-- Should a drag have to start on the dough? It can start anywhere on the tray, which suits a finger,
-  but a short outward drag near the rim tears a new round if it is held for 0.6 s.
 - Should a morning outlast a reload? Only the best takings of a finished one are kept, and the
   menu's buttons start a new one without asking.
 

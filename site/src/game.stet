@@ -171,7 +171,11 @@ pub fn press(event: PointerEvent) {
 pub fn drag(event: PointerEvent) {
   if event.id != @pointer_id { return }
   position = position_of(event)
+  had_missed = @hand?.gesture == :missing_the_dough
   if edit @hand is some(hand) { hand.move(@layout, @stall.kitchen, position) }
+  if @hand?.gesture == :missing_the_dough and not had_missed {
+    show_notice("To pull, start at the dough's edge.")
+  }
 }
 
 pub fn release(event: PointerEvent) {

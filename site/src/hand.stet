@@ -4,10 +4,14 @@ import ./kitchen { Hold, Kitchen, Place, is_on_griddle }
 import ./layout { Layout, Target, tray_radius }
 import ./moves { Move }
 import ./pull { wedge_toward }
+import ./shape { Shape }
 import ./vector { Vector }
 
 // A press that moves less than this is a tap.
 const tap_distance = 9.0
+
+// A pull can start this far beyond the dough's edge, since a finger hides what it is aiming at.
+const grip_margin = 30.0
 
 // Dough slips from the fingers once a pull has torn this many patches.
 const slipping_tears = 4
@@ -15,6 +19,7 @@ const slipping_tears = 4
 pub type Gesture =
   | pressing(Target)
   | pulling(Place, torn_before: Int)
+  | missing_the_dough
   | folding(Place)
   | carrying(Place)
   | bringing_dough
@@ -64,7 +69,9 @@ fn Hand.drag_of_piece(self, layout: Layout, kitchen: Kitchen, place: Place) -> G
     :flat(sheet) => {
       if grip.length() < 0.5 * sheet.radius(wedge_toward(grip)) { return :carrying(place) }
       is_inward = step.along(grip) < -0.5 * step.length() * grip.length()
-      if is_inward { :folding(place) } else { :pulling(place, torn_before: sheet.torn_count()) }
+      if is_inward { return :folding(place) }
+      if grip.length() > Shape(sheet).edge(grip.angle()) + grip_margin { return :missing_the_dough }
+      :pulling(place, torn_before: sheet.torn_count())
     }
     :folded(_, parcel) => {
       // An edge has bare tray just behind it.

@@ -132,7 +132,7 @@ fn Scene.draw_hand(self, pen: Pen, edit sprites: Sprites, hand: Hand) {
     }
     :bringing_dough => draw_ball(pen, hand.position, 26)
     :bringing_oil => draw_ladle(pen, hand.position)
-    :pressing(_) | :folding(_) | :idle => {}
+    :pressing(_) | :missing_the_dough | :folding(_) | :idle => {}
   }
 }
 
