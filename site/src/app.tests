@@ -148,6 +148,25 @@ test "a poor bread is told what was wrong with it, and the stall waits meanwhile
     and cook.tab.texts(css(".tickets strong")) == ["Roti canai"]
 }
 
+test "a doughy bread gets one star, and its bill says why if that doesn't add up" {
+  cook = start("Practice")
+  (folds, remark, effects) =
+    each((2, "So doughy!", "5 ★, −4 ★, ✓, ✓"), (0, "Where are my layers?", "1 ★, −4 ★, ✓, ✓, 1 ★"))
+  cook.tab.press("d")
+  for _ in 0..2 * folds { cook.tab.press("f") }
+  for key in ["g", "t"] {
+    cook.tab.press(key)
+    wait(5s)
+  }
+
+  cook.tab.press("s")
+  expect cook.tab.is_visible(role(:img, "1 of 5 stars"))
+    and cook.tab.has_text(css("#pay"), "pays RM 0.30")
+  expect cook.tab.has_text(css(".bill blockquote"), remark)
+  expect cook.tab.has_text(css(".bill"), "an edible bread always gets one star") == (folds == 0)
+  expect cook.tab.texts(css(".effect")).join(", ") == effects
+}
+
 test "the menu stops the clock, and a new morning starts afresh" {
   cook = start("Morning rush")
   cook.tap(cook.on(0))
