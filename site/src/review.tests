@@ -1,5 +1,5 @@
 import ./bread { Bread }
-import ./helpers { finish, folded_by, halved, overstretched, thin_sheet }
+import ./helpers { finish, folded_by, go_round, halved, overstretched, rest, thin_sheet }
 import ./queue { Customer }
 import ./sheet { Sheet, driest }
 import ./verdict { Dish, judge }
@@ -30,4 +30,56 @@ test "a bread with 71% of its bites right was close" {
   bread = Bread { parcel, back: 250, face: 250 }
   expect judge(:lembut, bread).right_share == 71
   expect said(:lembut, bread) == "So close! Some bites need more layers. Fold a bit more over."
+}
+
+// Roti lembut at each of the four thicknesses, with folds that range from far too little to far too
+// much. Each is served supple and dry, and with its face raw, pale, golden and burnt.
+fn all_kinds() -> List<Serving> {
+  var servings = List<Serving>(), sheet = Sheet(1)
+  for _ in 0..4 {
+    at = List.filled_by(16, i => (sheet.radius(0) * F64(i) / 20.0).to_int_clamped())
+    too_few = at.map(x => folded_by(sheet, [(:east, -x), (:south, 0)]))
+    too_many = at.map(x => folded_by(sheet, [(:east, 0), (:south, 0), (:east, x + 3)]))
+    for parcel in too_few + too_many {
+      for dryness in [0, driest] {
+        for face in [0, 250, 600, 1200] {
+          bread = Bread { parcel, dryness, back: 250, face }
+          customer = Customer { who: :lim, dish: :lembut }
+          servings.push(Serving { customer, bread, verdict: judge(:lembut, bread) })
+        }
+      }
+    }
+
+    go_round(edit sheet)
+    rest(edit sheet, 9)
+  }
+
+  servings
+}
+
+test "a customer says that it was close just when the fault that they mention cost one star" {
+  var costs = Set<(Int, Int)>()
+  for serving in all_kinds().filter(it => it.verdict.is_edible) {
+    (thickness, layers) = (serving.verdict.lost_to_thickness, 5 - serving.verdict.layer_stars)
+    costs.add((thickness, layers))
+    words = remark(serving)
+    expect words.contains("close") == (max(thickness, layers) == 1)
+    if not words.contains("close") { continue }
+    expect words.contains(match (layers, serving.bread.parcel.creases.size) {
+      (0, _) => "Stretch it a bit more"
+      (_, 2) => "Fold a bit more"
+      else => "Fold a bit less"
+    })
+  }
+
+  expect costs.size == 4 * 5
+}
+
+test "a sold bread's bill adds up to its stars, or else says why not" {
+  for serving in all_kinds() {
+    bill = findings(serving)
+    total = bill[..4].sum(line => line.effect.replace("−", "-").cut(' ').0.to_int() else 0)
+    expect bill.any(line => line.detail.contains("always gets one star"))
+      == (serving.verdict.pay > 0 and total != serving.verdict.stars)
+  }
 }
