@@ -27,8 +27,10 @@ Practice has no clock. The morning rush has ten customers who each wait two minu
 takings are kept in the browser. It all works by touch too, and by the keys that the menu lists.
 
 Layers earn the stars: one, and one more for each 18% of bites that have as many as were ordered.
-Thick layers, the wrong shade and dry dough take stars away, down to one. A raw or burnt side gets
-none. The customer pays a fifth of the price for each star.
+Thick layers, the wrong shade and dry dough take stars away, down to one, and the bill says so if
+they would have left less. A raw or burnt side gets none. The customer pays a fifth of the price for
+each star, and mentions the worst fault. If that is thickness or layers, and cost just one star, they
+say that it was close, and what to change.
 
 ## The rules, and how they are checked
 

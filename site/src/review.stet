@@ -15,7 +15,7 @@ pub table title_for(takings: Int) -> Str {
   else        => "Raja roti!"
 }
 
-// A customer mentions the worst thing about the bread.
+// A customer mentions the worst thing about the bread, and is gentle if it cost just one star.
 pub fn remark(serving: Serving) -> Text {
   (verdict, dish, bread) = (serving.verdict, serving.customer.dish, serving.bread)
   shades = [shade_of(bread.back), shade_of(bread.face)]
@@ -27,7 +27,19 @@ pub fn remark(serving: Serving) -> Text {
   }
 
   if verdict.lost_to_thickness > 5 - verdict.layer_stars {
-    return "So doughy! Stretch it until you can see the tray."
+    return if verdict.lost_to_thickness == 1 {
+      "So close! It's only a little thick. Stretch it a bit more."
+    } else {
+      "So doughy! Stretch it until you can see the tray."
+    }
+  }
+
+  if verdict.layer_stars == 4 {
+    return if too_few >= too_many {
+      "So close! Some bites need more layers. Fold a bit more over."
+    } else {
+      "So close! Some bites have too many layers. Fold a bit less over."
+    }
   }
 
   if verdict.layer_stars < 5 {
@@ -56,7 +68,7 @@ pub fn findings(serving: Serving) -> List<Finding> {
   (verdict, dish, bread) = (serving.verdict, serving.customer.dish, serving.bread)
   (back, face) = (shade_of(bread.back), shade_of(bread.face))
   sides = if back == face { "{back.label} on both sides" } else { "{back.label} and {face.label}" }
-  [
+  var bill: List<Finding> = [
     Finding {
       topic: "Layers",
       detail: "{verdict.right_share}% of bites had {dish.fewest}–{dish.most}",
@@ -79,6 +91,18 @@ pub fn findings(serving: Serving) -> List<Finding> {
       verdict.lost_to_drying,
     ),
   ]
+
+  lost = verdict.lost_to_thickness + verdict.lost_to_frying + verdict.lost_to_drying
+  if verdict.is_edible and verdict.layer_stars - lost < 1 {
+    bill.push(Finding {
+      topic: "Minimum",
+      detail: "an edible bread always gets one star",
+      effect: "1 ★",
+      is_good: false,
+    })
+  }
+
+  bill
 }
 
 fn deduction(topic: Str, detail: Str, lost: Stars) -> Finding {

@@ -65,9 +65,11 @@ test "a customer says that it was close just when the fault that they mention co
     words = remark(serving)
     expect words.contains("close") == (max(thickness, layers) == 1)
     if not words.contains("close") { continue }
-    expect words.contains(match (layers, serving.bread.parcel.creases.size) {
+    wrong = serving.bread.parcel.bites.filter(bite => bite.layers is not 3..=5)
+    are_mostly_flat = wrong.count(bite => bite.layers < 3) * 2 >= wrong.size
+    expect words.contains(match (layers, are_mostly_flat) {
       (0, _) => "Stretch it a bit more"
-      (_, 2) => "Fold a bit more"
+      (_, true) => "Fold a bit more"
       else => "Fold a bit less"
     })
   }
