@@ -91,6 +91,31 @@ test "turning the screen drops what is in the hand, and keeps the dough" {
   expect cook.tab.count(css(".stage.tall")) == 1 and cook.label(0).starts_with("Ready to pull")
 }
 
+// There is dough on every tray, two breads are frying, and three customers are waiting.
+fn busy_sideways() -> Cook {
+  cook = start("Practice")
+  cook.tab.resize(800, 390)
+  for key in "d g s escape d g d g".words() { cook.tab.press(key) }
+  for tray in 0..4 { cook.tap(cook.on(tray)) }
+  wait(600ms)
+  cook
+}
+
+// A test can't ask for a font's size, so this works it out. A line of an order is 1.2 times as tall
+// as its type, and a label with its padding is 1.6 times.
+fn Cook.smallest_type(self) -> F64 {
+  orders =
+    @tab.bounding_boxes(css(".tickets :is(small, strong, span)")).map(box => box.height / 1.2)
+  labels = @tab.bounding_boxes(css(".label")).map(box => box.height / 1.6)
+  (orders + labels).min() else panic("there are labels")
+}
+
+test "on a phone that is held sideways, the labels and orders are in type of at least 10 pixels" {
+  cook = busy_sideways()
+  expect cook.tab.count(css(".label")) == 9 and cook.tab.count(css(".tickets li")) == 3
+  expect cook.smallest_type() >= 10.0
+}
+
 test "nothing that is done at random breaks the page" {
   cook = start("Morning rush")
   cook.tab.run_random_steps(40)
