@@ -1,4 +1,4 @@
-import test_tabs { css, open_blank_tab, wait }
+import test_tabs { BoundingBox, css, open_blank_tab, wait }
 import ./cook { Cook, stage, start }
 import ./layout { tall }
 
@@ -114,6 +114,53 @@ test "on a phone that is held sideways, the labels and orders are in type of at 
   cook = busy_sideways()
   expect cook.tab.count(css(".label")) == 9 and cook.tab.count(css(".tickets li")) == 3
   expect cook.smallest_type() >= 10.0
+  cook.expect_all_in_view(800, 390)
+}
+
+fn is_within(inner: BoundingBox, outer: BoundingBox) -> Bool {
+  outer.x <= inner.x <= outer.x + outer.width - inner.width
+    and outer.y <= inner.y <= outer.y + outer.height - inner.height
+}
+
+fn Cook.expect_apart_within(self, selector: Str, frame: BoundingBox) {
+  boxes = @tab.bounding_boxes(css(selector))
+  for i, box in boxes {
+    expect is_within(box, frame)
+    expect boxes[..i].filter(other => other.overlaps(box)) == []
+  }
+}
+
+fn Cook.expect_all_in_view(self, width: Int, height: Int) {
+  screen = BoundingBox { x: 0.0, y: 0.0, width: F64(width), height: F64(height) }
+  @expect_apart_within("main", screen)
+  @expect_apart_within(".stage, main > header > *, main > footer > *", screen)
+  for orders in [".tickets li", ".tickets li > *"] {
+    @expect_apart_within(".pinned, {orders}", @tab.bounding_box(css(".stage")))
+  }
+
+  expect not @tab.overflows_horizontally(css("html, header, footer, .label, .tickets li"))
+}
+
+test "the longest labels and a full queue can be read on any common phone, held sideways" {
+  set_time_limit(3m)
+  cook = start("Morning rush")
+  cook.tab.resize(800, 390)
+  wait(40s)
+
+  // Golden breads have the longest labels, and these wait side by side.
+  for keys in ["d g d g", "5 t 6 t", "5 g 6 g d g d g", "5 t 6 t"] {
+    for key in keys.words() { cook.tab.press(key) }
+    wait(10s)
+  }
+
+  for key in "d d f f".words() { cook.tab.press(key) }
+  expect [0, 1, 4, 5].all(place => cook.label(place) == "Top golden · under golden")
+  expect cook.tab.count(css(".tickets li")) == 4 and cook.tab.is_visible("Unfold")
+  for (width, height) in [(740, 360), (800, 390), (844, 390), (932, 430)] {
+    cook.tab.resize(width, height)
+    cook.expect_all_in_view(width, height)
+    expect cook.smallest_type() >= 10.0
+  }
 }
 
 test "nothing that is done at random breaks the page" {
