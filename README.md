@@ -117,6 +117,9 @@ The brief leaves these open.
 - A pull starts on the dough, or at most 30 units beyond where its edge is as the drag begins. From
   further out it pulls nothing, and a notice says so. A fold can start anywhere on the tray.
 - The dough slips from your fingers just after it tears, so one yank makes a hole and not a ruin.
+- On a phone held sideways, the header and the advice stand beside the stall. The labels and orders
+  are in type of 11 pixels at 800 by 390, and 10 at 740 by 360. Below that they shrink, so as not to
+  overlap.
 - The stall waits while a bread is shown torn open. Its layers are drawn much taller than life, and
   their ripples are decoration, but their number, ends and thicknesses come from the bread.
 

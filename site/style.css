@@ -228,3 +228,24 @@ dialog.closing:has(.gallery li) { width: min(62rem, 94vw) }
   main > footer { font-size: 0.9rem }
   #progress { margin-inline-end: auto }
 }
+
+/* On a phone held sideways, the stage takes the whole height, and its type is as large as fits. */
+@media (max-height: 30rem) and (min-aspect-ratio: 3 / 2) {
+  main { grid-template: auto minmax(0, 1fr) / minmax(0, 1fr) 11rem }
+  .room { grid-row: 1 / 3 }
+  main > header, main > footer { gap: 0.5rem; padding: 0.6rem }
+  main > header { flex-wrap: wrap }
+  main > header h1 { font-size: 0.95rem; white-space: normal }
+  main > header p, .lost { display: block; width: 100% }
+  main > footer { flex-direction: column; align-items: start; justify-content: space-between; height: auto; font-size: 0.9rem; text-align: start }
+  .stage { font-size: calc(var(--width) / 56) }
+  .label { padding-inline: 0.35em }
+  .label.under-gauge { translate: 0 0.4em }
+  .label, .tickets small, .tickets strong { font-size: 1em; line-height: inherit }
+  .tickets { top: 0.5em }
+  .tickets li { gap: 0.1em; margin: 0 0.3em 0 5.5em; padding: 0.35em 0.5em }
+  dialog.tasting { grid-template-columns: minmax(0, 1fr) minmax(19rem, 1.1fr); padding: 0.7rem }
+  .bill { gap: 0.4rem }
+  .bill blockquote { font-size: 1rem }
+  .bill dl div { padding-block: 0.1rem }
+}

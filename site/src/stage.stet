@@ -116,9 +116,12 @@ view StatusLabel(place: Place) {
   }
 
   if @status is some(status) {
-    drop = if kitchen.is_on_griddle(place) { 112.0 } else { 134.0 }
+    has_gauge = kitchen.is_on_griddle(place)
+    drop = if has_gauge { 112.0 } else { 134.0 }
     <Pinned at={game.layout.places[place] + Vector { y: drop }}>
-      <p class="label tone-{status.tone.name}" id="place-{place}">{status.text}</p>
+      <p class="label tone-{status.tone.name}" class.under-gauge={has_gauge} id="place-{place}">
+        {status.text}
+      </p>
     </Pinned>
   }
 }

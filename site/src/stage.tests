@@ -135,7 +135,7 @@ fn Cook.expect_all_in_view(self, width: Int, height: Int) {
   @expect_apart_within("main", screen)
   @expect_apart_within(".stage, main > header > *, main > footer > *", screen)
   for orders in [".tickets li", ".tickets li > *"] {
-    @expect_apart_within(".pinned, {orders}", @tab.bounding_box(css(".stage")))
+    @expect_apart_within(".pinned > *, {orders}", @tab.bounding_box(css(".stage")))
   }
 
   expect not @tab.overflows_horizontally(css("html, header, footer, .label, .tickets li"))
@@ -161,6 +161,16 @@ test "the longest labels and a full queue can be read on any common phone, held 
     cook.expect_all_in_view(width, height)
     expect cook.smallest_type() >= 10.0
   }
+}
+
+test "the longest bill needs no scroll on a phone that is held sideways" {
+  cook = start("Practice")
+  cook.tab.resize(800, 390)
+  cook.tap(cook.on(0))
+  cook.fry(cook.on(0), 5s)
+  cook.tab.press("s")
+  expect cook.tab.count(css(".bill dt")) == 5
+  cook.expect_apart_within(".tasting figure, .bill > *", cook.tab.bounding_box(css("dialog")))
 }
 
 test "nothing that is done at random breaks the page" {
