@@ -96,7 +96,7 @@ A sheet is 288 patches, each with its own dough, area and strain.
   bounds and not on a crease. A bread that has a bite has a face.
 - Only tested: that the tear runs through the middle, each layer's thickness, and the pictures. The
   face's layout is checked for up to 32 layers, and its pixels are counted for 1, 4, 8, 12, 16 and
-  28. The colors of the ruler and the map are read back, but the ruler's numerals aren't.
+  28. The colors of the ruler and the map are read back, and so are the ruler's numerals for 8 and 4.
 
 It is also proved that everyone who has come is waiting, has been served or has given up, that
 nobody is in two seats or changes seat or order while they wait, and that the S key's choice is a
