@@ -101,8 +101,12 @@ A sheet is 288 patches, each with its own dough, area and strain.
 It is also proved that everyone who has come is waiting, has been served or has given up, that
 nobody is in two seats or changes seat or order while they wait, and that the S key's choice is a
 customer who would give the most stars. The claims are about calls that return, so they don't rule
-out a panic. The gestures, the keys, the labels' words, the advice, how long customers wait and the
-saved takings are only tested. The sounds are played in the tests, but not checked.
+out a panic. The gestures, the keys, the labels' words, the advice, the customers' remarks, the
+bill's lines, the layout, how long customers wait and the saved takings are only tested.
+
+It is proved that no cue is played while the sound is off, and tested that a tap plays its cue while
+it is on. Both see a cue as it is handed to the code that drives Web Audio. The tests run that code,
+but no test or claim can see the browser itself start a sound, or hear it.
 
 ## What was decided
 

@@ -5,10 +5,15 @@ import ./game
 import ./keys
 import ./menus { Closing, Paused, Welcome }
 import ./queue { morning_size }
-import ./sounds
+import ./sounds { Audio, WebAudio }
 import ./stage { Stage }
 import ./tasting { Tasting }
 import ./verdict { ringgit }
+
+with Audio = WebAudio {}
+
+// Every cue goes through `play`, which knows whether the sound is off.
+claim never uses Audio except [sounds.play]
 
 view Page() {
   <main class="dark" on.keydown={keys.press(event)} on.keyup={keys.release(event)}>

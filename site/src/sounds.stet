@@ -28,8 +28,25 @@ fn Speaker.new() -> Speaker {
   Speaker { context: AudioContext(), noise }
 }
 
+// A test can't hear the browser, but it can see the calls of a port.
+pub port Audio {
+  start(cue: Cue)
+}
+
+pub data WebAudio {}
+
+pub WebAudio is Audio {
+  fn start(self, cue: Cue) { synthesize(cue) }
+}
+
 pub fn play(cue: Cue) {
+  claim if old @is_muted { Audio.start never called }
+
   if @is_muted or not window.supports("AudioContext") { return }
+  Audio.start(cue)
+}
+
+fn synthesize(cue: Cue) {
   if @speaker is none { @speaker = Speaker() }
   out = @speaker else return
   match cue {
