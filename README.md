@@ -126,13 +126,10 @@ The brief leaves these open.
   overlap.
 - The stall waits while a bread is shown torn open. Its layers are drawn much taller than life, and
   their ripples are decoration, but their number, ends and thicknesses come from the bread.
-
-## Questions for the owner
-
-- Should a bread be judged at every point? With the sample of bites, about one verdict in a hundred
-  on a stretched sheet is a star off. Every point would be 17 times the work for each fold's label.
-- Should a morning outlast a reload? Only the best takings of a finished one are kept, and the
-  menu's buttons start a new one without asking.
+- A bread is judged by the sample of bites, since every point would be 17 times the work for each
+  fold's label. So about one verdict in a hundred on a stretched sheet is a star off.
+- A reload, or one of the menu's "New" buttons, ends a morning without asking. Only the best takings
+  of a finished one are kept.
 
 ## The code
 
