@@ -137,8 +137,13 @@ test "a poor bread is told what was wrong with it, and the stall waits meanwhile
   cook.tap(cook.on(0))
   cook.drag(cook.on(0), cook.on(5))
   cook.drag(cook.on(4), cook.seat(0))
-  expect cook.tab.texts(css(".bill dd:not(.effect)"))
-    == ["0% of bites had 3–5", "2.20 mm a layer", "golden on both sides", "supple", "an edible bread always gets one star"]
+  expect cook.tab.texts(css(".bill dd:not(.effect)")) == [
+    "0% of bites had 3–5",
+    "2.20 mm a layer",
+    "golden on both sides",
+    "supple",
+    "an edible bread always gets one star",
+  ]
   expect cook.tab.texts(css(".effect")) == ["1 ★", "−4 ★", "−1 ★", "✓", "1 ★"]
   expect cook.tab.has_text(css("#pay"), "pays RM 0.30")
   wait(6s)
