@@ -32,6 +32,32 @@ they would have left less. A raw or burnt side gets none. The customer pays a fi
 each star, and mentions the worst fault. If that is thickness or layers, and cost just one star, they
 say that it was close, and what to change.
 
+## The week
+
+Five mornings grow busy enough to need several sheets on the go. Each begins with a card and an empty
+stall, and customers arrive and wait as in the rush. L, C, G and B are lembut, canai, garing and
+berlapis, and 2L is one customer who wants two lembut.
+
+| Morning | Orders, in turn | Seconds apart | Target | What is different |
+|-|-|-|-|-|
+| Monday | L, C, L, C, G, C | 25 | RM 6.00 | |
+| Tuesday | 2L, C, 2C, G, 2L, B | 30 | RM 10.00 | Families |
+| Wednesday | C, 2L, B, 2C, 2L, G, C | 25 | RM 13.00 | Low gas |
+| Thursday | 2C, G, 2L, 2B, C, 2G, 2C | 25 | RM 19.00 | Heat |
+| Friday | 3L, 2C, G, 3C, 2B, 2G, 3C, 2B | 25 | RM 27.00 | A crowd |
+
+- **Families.** Each bread is served, judged and paid for on its own, and a raw or burnt one counts
+  toward the order too. The customer stays until the last, with no more patience than before. If
+  they give up, what they paid stays paid.
+- **Tips.** A customer tips RM 0.50 a bread, with their last, if every one got five stars and the
+  last came within 60 seconds of their sitting down. Nobody tips in practice or the rush.
+- **Low gas.** Nothing can be put on the griddle's second place.
+- **Heat.** Dough dries twice as fast. "Needs oil" still gives eight seconds' warning.
+- **Closing.** A morning ends when its last customer leaves. If its bills and tips reach the target,
+  it is passed, and is kept in the browser at once. Any other try counts for nothing. After Friday
+  the best total is kept, and the next week starts on Monday.
+- **Starting over** asks first, and keeps the best total. The week never touches the rush's best.
+
 ## The rules, and how they are checked
 
 A sheet is 288 patches, each with its own dough, area and strain.
@@ -128,8 +154,8 @@ The brief leaves these open.
   their ripples are decoration, but their number, ends and thicknesses come from the bread.
 - A bread is judged by the sample of bites, since every point would be 17 times the work for each
   fold's label. So about one verdict in a hundred on a stretched sheet is a star off.
-- A reload, or one of the menu's "New" buttons, ends a morning without asking. Only the best takings
-  of a finished one are kept.
+- A reload, or one of the menu's "New" buttons, ends a morning without asking, and loses only that
+  morning. The rush's best takings, the week's passed mornings and its best total are kept.
 
 ## The code
 
