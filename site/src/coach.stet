@@ -15,18 +15,14 @@ pub fn advice(kitchen: Kitchen, place: Place) -> Str {
     } else {
       "Go back to a piece that is waiting, or tap a tray to start another."
     }
+    some(:flat(sheet) | :folded(sheet, _)) if needs_oil(sheet, kitchen.conditions) => oil_advice
     some(:flat(sheet)) => for_sheet(sheet)
-    some(:folded(sheet, parcel)) => if sheet.dryness >= needs_oil {
-      oil_advice
-    } else {
-      for_parcel(parcel)
-    }
+    some(:folded(_, parcel)) => for_parcel(parcel)
     some(:fried(bread)) => for_bread(bread, is_on_griddle(place))
   }
 }
 
 fn for_sheet(sheet: Sheet) -> Str {
-  if sheet.dryness >= needs_oil { return oil_advice }
   if sheet.kept_microns() <= thin_enough {
     return "Thin enough! Drag an edge inward to fold it. Each fold in half doubles the layers."
   }

@@ -16,6 +16,12 @@ pub type Place = Int where 0 <= it < place_count
 
 pub fn is_on_griddle(place: Place) -> Bool { place >= tray_count }
 
+// What the cook has to put up with, all through a morning.
+pub table Conditions | drying_rate: u8 {
+  usual              | 1
+  heat               | 2
+}
+
 // A parcel whose bounds are wider than this would hang over its neighbor on the griddle.
 pub const widest_to_fry = 202
 
@@ -95,7 +101,11 @@ pub table Refusal | message: Str {
 // What the cook is doing with the piece in a place. While it is held, it neither rests nor fries.
 pub data Hold { place: Place, pulling_to: Vector? = none }
 
-pub type Kitchen { pub readonly places: List<Piece?>, next_id: Int }
+pub type Kitchen {
+  pub readonly places: List<Piece?>,
+  pub readonly conditions: Conditions,
+  next_id: Int,
+}
   claim @places.size == place_count
   // A parcel has the outline, the thickness and the holes of the sheet that it was folded from.
   claim every piece in @places {
@@ -115,6 +125,7 @@ pub type Kitchen { pub readonly places: List<Piece?>, next_id: Int }
   // Only time, the hand and springing back change the dough itself. This covers any method that is
   // added later.
   claim every method except [tick] { @has_dough_of(old self) }
+  claim every method { @conditions == old @conditions }
 
 // Whether each piece is the same dough as one that was there before, or is new to an empty place.
 pub spec fn Kitchen.has_dough_of(self, before: Kitchen) -> Bool {
@@ -133,8 +144,8 @@ pub spec fn Kitchen.differs_only_at(self, before: Kitchen, changed: [Place]) -> 
 }
 
 // The seed decides how evenly each round is kneaded.
-pub fn Kitchen.new(seed: Int) -> Kitchen {
-  Kitchen { places: List.filled(place_count, none), next_id: seed }
+pub fn Kitchen.new(seed: Int, conditions: Conditions = :usual) -> Kitchen {
+  Kitchen { places: List.filled(place_count, none), conditions, next_id: seed }
 }
 
 pub fn Kitchen.free_tray(self) -> Place {
@@ -318,13 +329,20 @@ pub fn Kitchen.clear(edit self, place: Place) {
   @places[place] = none
 }
 
-// What one tick does to the piece in a place. All dough dries. A flat sheet rests unless it is
-// held. Only a pull widens it, tears it or changes what it will spring back to. A bread fries only
-// while it lies on the griddle.
-pub spec fn Piece.has_ticked_from(self, before: Piece, place: Place, hold: Hold?) -> Bool {
+// What one tick does to the piece in a place. All dough dries, and twice as fast in the heat. A
+// flat sheet rests unless it is held. Only a pull widens it, tears it or changes what it will
+// spring back to. A bread fries only while it lies on the griddle.
+pub spec fn Piece.has_ticked_from(
+  self,
+  before: Piece,
+  place: Place,
+  hold: Hold?,
+  conditions: Conditions,
+) -> Bool {
   is_held = hold?.place == place
+  drying = if conditions == :heat { 2 } else { 1 }
   @id == before.id and match (before.stage, @stage) {
-    (:flat(was), :flat(sheet)) => sheet.dryness == min(was.dryness + 1, driest)
+    (:flat(was), :flat(sheet)) => sheet.dryness == min(was.dryness + drying, driest)
       and ((is_held and hold?.pulling_to is not none) or sheet.will_end_like(was))
       and every index, patch in sheet.patches {
         if not is_held {
@@ -336,7 +354,7 @@ pub spec fn Piece.has_ticked_from(self, before: Piece, place: Place, hold: Hold?
         }
       }
     (:folded(was, was_parcel), :folded(sheet, parcel)) => sheet.dryness
-        == min(was.dryness + 1, driest)
+        == min(was.dryness + drying, driest)
       and sheet.patches == was.patches
       and identical(parcel, was_parcel)
     (:fried(was), :fried(bread)) => if is_on_griddle(place) and not is_held {
@@ -348,14 +366,20 @@ pub spec fn Piece.has_ticked_from(self, before: Piece, place: Place, hold: Hold?
   }
 }
 
-pub spec fn has_ticked(before: Piece?, after: Piece?, place: Place, hold: Hold?) -> Bool {
+pub spec fn has_ticked(
+  before: Piece?,
+  after: Piece?,
+  place: Place,
+  hold: Hold?,
+  conditions: Conditions,
+) -> Bool {
   was = before else return after is none
-  after is some(piece) and piece.has_ticked_from(was, place, hold)
+  after is some(piece) and piece.has_ticked_from(was, place, hold, conditions)
 }
 
 pub spec fn Kitchen.has_ticked_from(self, before: Kitchen, hold: Hold?) -> Bool {
   every place in 0..place_count {
-    has_ticked(before.places[place], @places[place], place, hold)
+    has_ticked(before.places[place], @places[place], place, hold, before.conditions)
   }
 }
 
@@ -365,18 +389,20 @@ pub fn Kitchen.tick(edit self, hold: Hold?) {
   for place in 0..place_count {
     // The places so far have had their tick, and the rest are untouched.
     invariant @places.size == place_count
-      and (every done in 0..place { has_ticked((old @places)[done], @places[done], done, hold) })
+      and (every done in 0..place {
+        has_ticked((old @places)[done], @places[done], done, hold, @conditions)
+      })
       and (every later in place..place_count { identical(@places[later], (old @places)[later]) })
 
     edit piece = @places[place] else continue
     is_held = hold?.place == place
     match edit piece.stage {
       :flat(sheet) => {
-        sheet.dry()
+        sheet.dry(@conditions.drying_rate)
         if is_held and hold?.pulling_to is some(hand) { pull(edit sheet, hand) }
         if not is_held { sheet.rest() }
       }
-      :folded(sheet, _) => sheet.dry()
+      :folded(sheet, _) => sheet.dry(@conditions.drying_rate)
       :fried(bread) => if is_on_griddle(place) and not is_held { bread.fry() }
     }
   }

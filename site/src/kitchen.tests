@@ -193,3 +193,24 @@ test "after any pulls, a hurried cook gets the same refusals and bread as one wh
 
   expect cooked(hurried, creases) == cooked(patient, creases)
 }
+
+test "in the heat dough dries twice as fast, but rests and fries as ever" {
+  [usual, hot] = [Conditions.usual, :heat].map(conditions => {
+    var kitchen = Kitchen(1, conditions: conditions)
+    for place in 0..3 { kitchen.add_dough(place) }
+    kitchen.places[0] = pulled_at_random(3).places[0].map(piece => Piece { ..piece, id: 1 })
+    kitchen.oil(0)
+    kitchen.fold(1, in_half)
+    kitchen.move(2, 4)
+    kitchen.wait(100)
+    kitchen
+  }) else panic("there are two kitchens")
+
+  for place in [0, 1] {
+    (mild, dry) = (usual.piece(place).unfried_sheet(), hot.piece(place).unfried_sheet())
+    expect (mild.dryness, dry.dryness) == (100, 200) and mild.patches == dry.patches
+  }
+
+  expect hot.piece(0).unfried_sheet().tension() > 0
+  expect hot.bread_at(4) == usual.bread_at(4) and hot.bread_at(4).back == 100
+}

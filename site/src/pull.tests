@@ -41,7 +41,7 @@ test "even the hardest yank leaves half a second in which to let go" (seed: u8) 
 
 test "dry dough tears sooner, until it is oiled" {
   var sheet = Sheet(1)
-  for _ in 0..driest { sheet.dry() }
+  for _ in 0..driest { sheet.dry(1) }
   expect sheet.limit() == 120 and ticks_to_tear(sheet) < ticks_to_tear(Sheet(1)) - 5
   sheet.oil()
   expect sheet.limit() == 220

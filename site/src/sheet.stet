@@ -12,7 +12,7 @@ pub const patch_count = wedges * rings
 pub type Wedge = Int where 0 <= it < wedges
 pub type Ring = Int where 0 <= it < rings
 
-// How many ticks it is since the dough was oiled. It gets no drier than this.
+// How many ticks of ordinary air the dough has had since it was oiled. It gets no drier than this.
 pub const driest = 55 * ticks.per_second
 pub type Dryness = Int where 0 <= it <= driest
 
@@ -129,11 +129,11 @@ pub fn Sheet.settled(self) -> Sheet {
   sheet
 }
 
-// One tick in the open air.
-pub fn Sheet.dry(edit self) {
-  claim @patches == old @patches and @dryness == min(old @dryness + 1, driest)
+// One tick in the open air, which dries dough this many times as fast as usual.
+pub fn Sheet.dry(edit self, rate: u8) {
+  claim @patches == old @patches and @dryness == min(old @dryness + rate, driest)
 
-  @dryness = min(@dryness + 1, driest)
+  @dryness = min(@dryness + rate, driest)
 }
 
 pub fn Sheet.oil(edit self) {

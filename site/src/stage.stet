@@ -112,7 +112,7 @@ view Ticket(seat: Seat) {
 view StatusLabel(place: Place) {
   live status = match (game.stall.kitchen.places[place], game.coming_fold) {
     (some(piece), some((folding, crease))) if folding == place => some(fold_status(piece, crease))
-    (piece, _) => status_of(piece, place)
+    (piece, _) => status_of(piece, place, game.stall.kitchen.conditions)
   }
 
   if @status is some(status) {

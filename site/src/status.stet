@@ -1,9 +1,10 @@
 // The few words that say how each piece is doing.
 import ./bread { Bread, shade_of }
 import ./crease { Crease }
-import ./kitchen { Piece, Place, fits_tray, is_on_griddle }
+import ./kitchen { Conditions, Piece, Place, fits_tray, is_on_griddle }
 import ./parcel { Parcel }
 import ./sheet { Sheet }
+import ./ticks
 import ./verdict { thin_enough, too_dry }
 
 pub type Tone = quiet | waiting | ready | urgent
@@ -12,19 +13,21 @@ pub data Status { text: Text, tone: Tone }
 // A sheet with no more strain than this is as good as rested.
 pub const rested_strain = 10
 
-// The cook is warned eight seconds before dough is too dry.
-pub const needs_oil = too_dry - 400
+// The cook is warned eight seconds before dough is too dry, however fast it is drying.
+pub fn needs_oil(sheet: Sheet, conditions: Conditions) -> Bool {
+  sheet.dryness + 8 * ticks.per_second * Int(conditions.drying_rate) >= too_dry
+}
 
 // This rounds up, so that dough never reads as thin enough before it is.
 pub fn millimeters(microns: Int) -> Text { "{(F64(microns.ceil_div(10)) / 100.0).to_fixed(2)} mm" }
 
 expect [500, 501, 2200].map(millimeters) == ["0.50 mm", "0.51 mm", "2.20 mm"]
 
-pub fn status_of(piece: Piece?, place: Place) -> Status? {
+pub fn status_of(piece: Piece?, place: Place, conditions: Conditions) -> Status? {
   match piece?.stage {
     none => if is_on_griddle(place) { none } else { Status { text: "Tap for dough", tone: :quiet } }
-    some(:flat(sheet)) => sheet_status(sheet)
-    some(:folded(sheet, parcel)) => parcel_status(parcel, sheet.dryness)
+    some(:flat(sheet)) => sheet_status(sheet, conditions)
+    some(:folded(sheet, parcel)) => parcel_status(parcel, sheet, conditions)
     some(:fried(bread)) => bread_status(bread)
   }
 }
@@ -43,11 +46,11 @@ pub fn layers_in(parcel: Parcel) -> Text {
   if fewest == most { most.with_noun("layer", "layers") } else { "{fewest}–{most} layers" }
 }
 
-fn sheet_status(sheet: Sheet) -> Status {
+fn sheet_status(sheet: Sheet, conditions: Conditions) -> Status {
   microns = sheet.kept_microns()
   (word, tone) = if sheet.tension() * 4 > sheet.limit() * 3 {
     ("Let go!", Tone.urgent)
-  } else if sheet.dryness >= needs_oil {
+  } else if needs_oil(sheet, conditions) {
     ("Needs oil", :urgent)
   } else if microns <= thin_enough {
     ("Thin enough", :ready)
@@ -60,9 +63,9 @@ fn sheet_status(sheet: Sheet) -> Status {
   Status { text: "{word} · {millimeters(microns)}", tone }
 }
 
-fn parcel_status(parcel: Parcel, dryness: Int) -> Status {
+fn parcel_status(parcel: Parcel, sheet: Sheet, conditions: Conditions) -> Status {
   layers = layers_in(parcel)
-  if dryness >= needs_oil {
+  if needs_oil(sheet, conditions) {
     return Status { text: "Needs oil · {layers}", tone: :urgent }
   }
 

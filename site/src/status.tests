@@ -6,7 +6,7 @@ import ./kitchen { Hold, Kitchen }
 import ./vector { Vector }
 
 fn label(kitchen: Kitchen) -> Text {
-  status_of(kitchen.places[0], 0)?.text else panic("a tray has a label")
+  status_of(kitchen.places[0], 0, kitchen.conditions)?.text else panic("a tray has a label")
 }
 
 test "a sheet that is thin only while it is held isn't called thin enough" {
@@ -49,4 +49,18 @@ test "a fold's label is the same straight after any pulls as it is after a rest"
   hurried = kitchen.places[0].map(piece => fold_status(piece, crease))
   for _ in 0..500 { kitchen.tick(none) }
   expect hurried == kitchen.places[0].map(piece => fold_status(piece, crease))
+}
+
+test "the label and the advice ask for oil eight seconds before dough dries out, in any heat" {
+  (conditions, warned_at) = each((Conditions.usual, 1525), (Conditions.heat, 563))
+  var kitchen = Kitchen(1, conditions: conditions)
+  kitchen.add_dough(0)
+  if each(false, true) { kitchen.fold(0, Crease { heading: :east, offset: 0 }) }
+  for tick in 1..=warned_at + 400 {
+    kitchen.tick(none)
+    expect label(kitchen).starts_with("Needs oil") == (tick >= warned_at)
+    expect advice(kitchen, 0).starts_with("It is drying out") == (tick >= warned_at)
+    some(:flat(sheet) | :folded(sheet, _)) = kitchen.places[0]?.stage else panic("it is dough")
+    expect (sheet.dryness >= too_dry) == (tick == warned_at + 400)
+  }
 }

@@ -100,7 +100,8 @@ test "a sheet whose label says that it is thin enough loses no star for being do
   // The sheet is whole or torn, and is eased out until its label turns.
   var sheet = Sheet(1, wobble: 0.05), side = 0.0
   tug(edit sheet, 0.0, 500.0, each(0, 60))
-  while status_of(Piece { id: 1, stage: :flat(sheet) }, 0)?.text.starts_with("Thin") != true {
+  while status_of(Piece { id: 1, stage: :flat(sheet) }, 0, :usual)?.text.starts_with("Thin")
+      != true {
     rest(edit sheet, 1)
     tug(edit sheet, side, 40.0, 1)
     side += 2.4
