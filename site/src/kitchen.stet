@@ -19,7 +19,13 @@ pub fn is_on_griddle(place: Place) -> Bool { place >= tray_count }
 // What the cook has to put up with, all through a morning.
 pub table Conditions | drying_rate: u8 {
   usual              | 1
+  low_gas            | 1
   heat               | 2
+}
+
+// With low gas, the griddle's second place is out.
+pub fn Conditions.is_out(self, place: Place) -> Bool {
+  self == :low_gas and place == tray_count + 1
 }
 
 // A parcel whose bounds are wider than this would hang over its neighbor on the griddle.
@@ -87,6 +93,7 @@ pub table Refusal | message: Str {
   taken           | "There is something there already."
   no_tray         | "Every tray is taken."
   no_griddle      | "The griddle is full."
+  no_gas          | "The gas is low, so only the griddle's first place is lit."
   already_fried   | "That has been on the griddle, so its layers are set."
   not_fried       | "Nobody wants raw dough. Fry it first."
   too_wide        | "That is too wide for the griddle. Fold it smaller first."
@@ -107,6 +114,8 @@ pub type Kitchen {
   next_id: Int,
 }
   claim @places.size == place_count
+  // Nothing ever lies on a place that is out.
+  claim if @conditions == :low_gas { @places[5] is none }
   // A parcel has the outline, the thickness and the holes of the sheet that it was folded from.
   claim every piece in @places {
     if piece?.stage is some(:folded(sheet, parcel)) {
@@ -264,11 +273,13 @@ fn Piece.unfried_sheet(self) -> Sheet {
 
 // Dough becomes a bread as it lands on the griddle. A bread may wait on a tray.
 pub fn Kitchen.move(edit self, from: Place, to: Place) {
-  // A free place takes any piece, unless that is dough that is too wide for the griddle.
+  // A free place takes any piece, unless the place is out or that is dough that is too wide for the
+  // griddle.
   claim if (old @places)[from] is some(before) and (old @places)[to] is none {
     spec bounds = before.parcel().bounds
     spec fits = bounds.width() <= widest_to_fry and bounds.height() <= widest_to_fry
-    succeeds == (fits or not is_on_griddle(to) or before.stage is :fried(_))
+    spec is_out = @conditions == :low_gas and to == 5
+    succeeds == (not is_out and (fits or not is_on_griddle(to) or before.stage is :fried(_)))
   }
 
   claim if fails or from == to { identical(self, old self) }
@@ -290,6 +301,7 @@ pub fn Kitchen.move(edit self, from: Place, to: Place) {
 
   var piece = copy @places[from] else fail Refusal.empty
   if from == to { return }
+  if @conditions.is_out(to) { fail Refusal.no_gas }
   if @places[to] is not none { fail Refusal.taken }
   if is_on_griddle(to) and piece.stage is not :fried(_) {
     parcel = piece.parcel()

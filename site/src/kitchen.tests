@@ -214,3 +214,18 @@ test "in the heat dough dries twice as fast, but rests and fries as ever" {
   expect hot.piece(0).unfried_sheet().tension() > 0
   expect hot.bread_at(4) == usual.bread_at(4) and hot.bread_at(4).back == 100
 }
+
+test "with low gas, the griddle's second place takes neither dough nor a bread" {
+  var kitchen = Kitchen(1, conditions: :low_gas)
+  for place in 0..2 { kitchen.add_dough(place) }
+  kitchen.fold(0, in_half)
+  before = copy kitchen.places
+  expect kitchen.move(0, 5) fails Refusal.no_gas
+  expect kitchen.places == before
+
+  kitchen.move(0, kitchen.free_griddle())
+  expect kitchen.move(4, 5) fails Refusal.no_gas
+  expect kitchen.move(1, kitchen.free_griddle()) fails Refusal.no_gas
+  kitchen.wait(10)
+  expect kitchen.bread_at(4).back == 10 and kitchen.places[1]?.stage is some(:flat(_))
+}
