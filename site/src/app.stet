@@ -43,6 +43,7 @@ view Header() {
         match game.stall.queue.mode {
           :practice => "Practice"
           :rush => "Served {@served} of {morning_size}"
+          :week(day) => "{day.title}"
         }
         if @gave_up > 0 { <span class="lost">" · {@gave_up} gave up"</span> }
       </p>

@@ -101,7 +101,7 @@ fn enter(next: Phase) {
 
 // A morning can end with a sale or with a tick, and its record is saved at once.
 fn keep_record() {
-  if not @stall.queue.is_over() { return }
+  if @stall.queue.mode != :rush or not @stall.queue.is_over() { return }
   takings = @stall.takings()
   if takings <= @best_takings { return }
   @is_new_best = true

@@ -1,5 +1,6 @@
 // The customers' side of the stall: who arrives when, and how long they will wait.
 import random
+import ./day { Day }
 import ./ticks
 import ./verdict { Dish }
 
@@ -7,7 +8,7 @@ pub const seat_count = 4
 pub type Seat = Int where 0 <= it < seat_count
 
 // In practice, nobody is in a hurry, and there is always one more customer.
-pub type Mode = practice | rush
+pub type Mode = practice | rush | week(Day)
 
 pub type Regular = aminah | lim | kumar | siti | raju | mei | hafiz | devi | wong | zul
 
@@ -25,7 +26,18 @@ pub table name_of(regular: Regular) -> Str {
 }
 
 pub const patience = 120 * ticks.per_second
-pub data Customer { who: Regular, dish: Dish, patience_left: Int = patience }
+
+pub data Customer {
+  who: Regular,
+  dish: Dish,
+  // How many came before them this morning. That tells apart a regular's visits in practice.
+  number: Int = 0,
+  ordered: Int = 1,
+  served: Int = 0,
+  patience_left: Int = patience,
+}
+
+pub fn Customer.still_to_come(self) -> Int { @ordered - @served }
 
 // The seconds before each customer of the rush. They come faster than one sheet at a time can feed.
 const gaps = [0, 12, 26, 26, 24, 22, 22, 20, 18, 16]
@@ -60,40 +72,55 @@ pub fn Queue.new(mode: Mode, seed: Int) -> Queue {
 
   var rng = random.new(seed)
   var regulars = Regular.all.map(who => who)
-  var dishes = copy later_dishes
   rng.shuffle(edit regulars)
-  rng.shuffle(edit dishes)
-  dishes = first_dishes + dishes
-  lineup = List.filled_by(morning_size, i => Customer { who: regulars[i], dish: dishes[i] })
+  lineup = if mode is :week(day) {
+    orders = day.orders()
+    List.filled_by(orders.size, i => Customer {
+      who: regulars[i],
+      dish: orders[i].1,
+      ordered: orders[i].0,
+    })
+  } else {
+    var dishes = copy later_dishes
+    rng.shuffle(edit dishes)
+    dishes = first_dishes + dishes
+    List.filled_by(morning_size, i => Customer { who: regulars[i], dish: dishes[i] })
+  }
+
   Queue { mode, seats: List.filled(seat_count, none), lineup }
 }
 
 pub fn Queue.waiting(self) -> Int { @seats.count(seat => seat is not none) }
 
 pub fn Queue.is_over(self) -> Bool {
-  @mode == :rush and @arrived == morning_size and @waiting() == 0
+  @mode != :practice and @arrived == @lineup.size and @waiting() == 0
 }
 
-pub fn Queue.send_off(edit self, seat: Seat) { @seats[seat] = none }
+// Whoever is in this seat gets one bread, and leaves if that was their last.
+pub fn Queue.hand_over(edit self, seat: Seat) {
+  edit customer = @seats[seat] else panic("a bread is handed to someone who is waiting")
+  customer.served += 1
+  if customer.still_to_come() == 0 { @seats[seat] = none }
+}
 
 pub fn Queue.tick(edit self) {
   // Nobody changes seat or order, or leaves while they still have patience.
   claim every seat, seated in old @seats {
     if seated is some(was) and (@mode == :practice or was.patience_left > 1) {
-      @seats[seat]?.who == was.who and @seats[seat]?.dish == was.dish
+      @seats[seat] is some(now) and now == Customer { ..was, patience_left: now.patience_left }
     }
   }
 
-  if @mode == :rush { @wear_patience() }
+  if @mode != :practice { @wear_patience() }
   @since_arrival += 1
   if not @is_someone_due() { return }
   seat = @seats.find_where(customer => customer is none) else return
-  next = @lineup[@turn % morning_size]
+  next = @lineup[@turn % @lineup.size]
   @turn += 1
 
   // In practice the regulars come round again, and one who is still waiting misses that turn.
   if @seats.any(seated => seated?.who == next.who) { return }
-  @seats[seat] = next
+  @seats[seat] = Customer { ..next, number: @arrived }
   @arrived += 1
   @since_arrival = 0
 }
@@ -113,9 +140,11 @@ fn Queue.wear_patience(edit self) {
 
 // A cook who has served everyone isn't left idle.
 fn Queue.is_someone_due(self) -> Bool {
-  match @mode {
-    :practice => @waiting() < if @arrived == @waiting() { 1 } else { 3 }
-    :rush => @arrived < morning_size
-      and (@waiting() == 0 or @since_arrival >= gaps[@arrived] * ticks.per_second)
+  if @mode == :practice {
+    return @waiting() < if @arrived == @waiting() { 1 } else { 3 }
   }
+
+  if @arrived >= @lineup.size { return false }
+  gap = if @mode is :week(day) { day.gap } else { gaps[@arrived] }
+  @waiting() == 0 or @since_arrival >= gap * ticks.per_second
 }

@@ -4,22 +4,27 @@ import ./kitchen { Hold, Kitchen, Place, Refusal }
 import ./queue { Customer, Mode, Queue, Seat }
 import ./verdict { Verdict, judge }
 
+// The customer is as they were just before this bread came.
 pub data Serving { customer: Customer, bread: Bread, verdict: Verdict }
+
+pub fn Serving.still_to_come(self) -> Int { @customer.still_to_come() - 1 }
 
 pub type Stall {
   pub kitchen: Kitchen,
   pub readonly queue: Queue,
   pub readonly servings: List<Serving> = [],
 }
-  // Everyone who has come is waiting, has been served once, or has given up.
-  claim @queue.arrived == @queue.waiting() + @servings.size + @queue.gave_up
+  // Everyone who has come is waiting, has had their last bread, or has given up.
+  claim @queue.arrived
+    == @queue.waiting() + @servings.count(serving => serving.still_to_come() == 0) + @queue.gave_up
   // Each verdict is that of the bread that was served, against the order of whoever got it.
   claim every serving in @servings {
     serving.verdict == judge(serving.customer.dish, serving.bread)
   }
 
 pub fn Stall.new(mode: Mode, seed: Int) -> Stall {
-  Stall { kitchen: Kitchen(seed), queue: Queue(mode, seed) }
+  conditions = if mode is :week(day) { day.conditions } else { :usual }
+  Stall { kitchen: Kitchen(seed, conditions: conditions), queue: Queue(mode, seed) }
 }
 
 pub fn Stall.tick(edit self, hold: Hold?) {
@@ -45,19 +50,25 @@ pub fn Stall.tick(edit self, hold: Hold?) {
 }
 
 // What a sale does. The bread that lay in this place goes, just as it was, to whoever sat in this
-// seat. Both then leave, so a bread is sold only once, and no other piece or customer is touched.
+// seat. It leaves the kitchen, so it is sold only once. The customer leaves if it was their last,
+// and otherwise stays with the patience that they had. No other piece or customer is touched.
 pub spec fn Stall.has_sold(self, before: Stall, place: Place, seat: Seat) -> Bool {
   some(:fried(bread)) = before.kitchen.places[place]?.stage else return false
   customer = before.queue.seats[seat] else return false
   serving = @servings.last() else return false
+  is_seat_right = if customer.served + 1 == customer.ordered {
+    @queue.seats[seat] is none
+  } else {
+    @queue.seats[seat] == Customer { ..customer, served: customer.served + 1 }
+  }
+
   identical(serving.bread, bread)
     and serving.customer == customer
     and identical(@servings, before.servings + [serving])
     and @kitchen.places[place] is none
     and @kitchen.differs_only_at(before.kitchen, [place])
-    and every other, seated in @queue.seats {
-      seated == if other == seat { none } else { before.queue.seats[other] }
-    }
+    and is_seat_right
+    and every other, seated in @queue.seats { other == seat or seated == before.queue.seats[other] }
 }
 
 pub fn Stall.serve(edit self, place: Place, seat: Seat) {
@@ -70,7 +81,7 @@ pub fn Stall.serve(edit self, place: Place, seat: Seat) {
   customer = copy @queue.seats[seat] else fail Refusal.no_customer
   @servings.push(Serving { customer, bread, verdict: judge(customer.dish, bread) })
   @kitchen.clear(place)
-  @queue.send_off(seat)
+  @queue.hand_over(seat)
 }
 
 // The customer who would like this bread best. Of two who would like it equally, it is the one with

@@ -143,3 +143,21 @@ test "a hard pull makes a bread of 1.22 mm, however soon it is folded or fried" 
   expect millimeters(served.bread.parcel.layer_microns()) == "1.22 mm"
   expect served.verdict.stars == 1 and served.verdict.pay == 30
 }
+
+test "a family stays for its last bread, with no more patience, and a raw one counts" {
+  var stall = Stall(:week(:friday), 1)
+  stall.cook()
+  stall.serve(4, 0)
+  expect stall.queue.seats[0]?.still_to_come() == 2 and stall.takings() == 30
+  expect stall.queue.seats[0]?.patience_left == 110 * ticks.per_second + 1
+
+  stall.kitchen.add_dough(0)
+  stall.kitchen.move(0, 4)
+  stall.serve(4, 0)
+  expect stall.queue.seats[0]?.still_to_come() == 1 and stall.takings() == 30
+
+  stall.cook()
+  stall.serve(4, 0)
+  expect stall.queue.seats[0] is none and stall.takings() == 60
+  expect stall.servings.map(serving => serving.still_to_come()) == [2, 1, 0]
+}
