@@ -1,15 +1,18 @@
 // Ways of handling dough that the tests of several files share.
 import math { tau }
 import random
+import ./aim { first_crease }
 import ./crease { Crease, Heading }
 import ./kitchen { Hold, Kitchen }
 import ./parcel { Parcel }
 import ./pull { pull, wedge_toward }
+import ./queue { Seat }
 import ./shape { Shape }
 import ./sheet { Sheet }
 import ./stall { Serving, Stall }
 import ./ticks
 import ./vector { Vector }
+import ./verdict { Dish }
 
 // Holds a hand this far beyond the edge, for this many ticks.
 pub fn tug(edit sheet: Sheet, angle: F64, beyond: F64, duration: Int) {
@@ -137,4 +140,46 @@ pub fn pulled_at_random(seed: Int) -> Kitchen {
   }
 
   kitchen
+}
+
+// A bread is worth five stars if it is perfect, four if one side is too dark, and none if it is raw.
+pub type Quality = perfect | dark | raw
+
+fn kitchen_with(dish: Dish, quality: Quality) -> Kitchen {
+  var kitchen = Kitchen(1)
+  kitchen.add_dough(0)
+  for reach in [90.0, 112.0, 144.0] {
+    for side in 0..5 {
+      hand = Vector.polar(F64(side) * 1.257, reach)
+      for _ in 0..20 { kitchen.tick(Hold { place: 0, pulling_to: hand }) }
+    }
+
+    for _ in 0..400 { kitchen.tick(none) }
+  }
+
+  kitchen.oil(0)
+  for _ in 0..folds_for(dish) {
+    kitchen.fold(0, first_crease(kitchen.places[0]?.parcel() else panic("it is on its tray")))
+  }
+
+  kitchen.move(0, 4)
+  if quality == :raw { return kitchen }
+  for seconds in [dish.shade.from, dish.shade.from + if quality == :dark { 6 } else { 0 }] {
+    for _ in 0..seconds * ticks.per_second { kitchen.tick(none) }
+    kitchen.flip(4)
+  }
+
+  kitchen
+}
+
+pub table folds_for(dish: Dish) -> Int {
+  :lembut or :garing => 2
+  :canai => 3
+  :berlapis => 4
+}
+
+// Serves whoever is in this seat a bread of their dish, which took no time on the stall's clock.
+pub fn sell(edit stall: Stall, seat: Seat, quality: Quality = :perfect) {
+  stall.kitchen = kitchen_with(stall.queue.seats[seat]?.dish else panic("nobody is there"), quality)
+  stall.serve(4, seat)
 }

@@ -2,7 +2,7 @@
 import random
 import ./day { Day }
 import ./ticks
-import ./verdict { Dish }
+import ./verdict { Dish, Stars }
 
 pub const seat_count = 4
 pub type Seat = Int where 0 <= it < seat_count
@@ -27,6 +27,10 @@ pub table name_of(regular: Regular) -> Str {
 
 pub const patience = 120 * ticks.per_second
 
+// A tip is this many sen for each bread, and is for an order that takes no longer than this.
+const tip_per_bread = 50
+const tipping_time = 60 * ticks.per_second
+
 pub data Customer {
   who: Regular,
   dish: Dish,
@@ -35,9 +39,24 @@ pub data Customer {
   ordered: Int = 1,
   served: Int = 0,
   patience_left: Int = patience,
+  // Only the week's customers come ready to tip, and any bread short of five stars ends that.
+  is_ready_to_tip: Bool = false,
 }
 
 pub fn Customer.still_to_come(self) -> Int { @ordered - @served }
+
+pub fn Customer.can_still_tip(self) -> Bool {
+  @is_ready_to_tip and patience - @patience_left <= tipping_time
+}
+
+// The tip that comes with this customer's next bread, if it gets this many stars.
+pub fn Customer.tip_for(self, stars: Stars) -> Int {
+  if @can_still_tip() and stars == 5 and @still_to_come() == 1 {
+    tip_per_bread * @ordered
+  } else {
+    0
+  }
+}
 
 // The seconds before each customer of the rush. They come faster than one sheet at a time can feed.
 const gaps = [0, 12, 26, 26, 24, 22, 22, 20, 18, 16]
@@ -79,6 +98,7 @@ pub fn Queue.new(mode: Mode, seed: Int) -> Queue {
       who: regulars[i],
       dish: orders[i].1,
       ordered: orders[i].0,
+      is_ready_to_tip: true,
     })
   } else {
     var dishes = copy later_dishes
@@ -97,9 +117,10 @@ pub fn Queue.is_over(self) -> Bool {
 }
 
 // Whoever is in this seat gets one bread, and leaves if that was their last.
-pub fn Queue.hand_over(edit self, seat: Seat) {
+pub fn Queue.hand_over(edit self, seat: Seat, stars: Stars) {
   edit customer = @seats[seat] else panic("a bread is handed to someone who is waiting")
   customer.served += 1
+  if stars < 5 { customer.is_ready_to_tip = false }
   if customer.still_to_come() == 0 { @seats[seat] = none }
 }
 

@@ -8,6 +8,7 @@ import ./verdict { Verdict, judge }
 pub data Serving { customer: Customer, bread: Bread, verdict: Verdict }
 
 pub fn Serving.still_to_come(self) -> Int { @customer.still_to_come() - 1 }
+pub fn Serving.tip(self) -> Int { @customer.tip_for(@verdict.stars) }
 
 pub type Stall {
   pub kitchen: Kitchen,
@@ -59,7 +60,11 @@ pub spec fn Stall.has_sold(self, before: Stall, place: Place, seat: Seat) -> Boo
   is_seat_right = if customer.served + 1 == customer.ordered {
     @queue.seats[seat] is none
   } else {
-    @queue.seats[seat] == Customer { ..customer, served: customer.served + 1 }
+    @queue.seats[seat] == Customer {
+      ..customer,
+      served: customer.served + 1,
+      is_ready_to_tip: customer.is_ready_to_tip and serving.verdict.stars == 5,
+    }
   }
 
   identical(serving.bread, bread)
@@ -79,9 +84,10 @@ pub fn Stall.serve(edit self, place: Place, seat: Seat) {
 
   bread = @kitchen.bread_at(place)
   customer = copy @queue.seats[seat] else fail Refusal.no_customer
-  @servings.push(Serving { customer, bread, verdict: judge(customer.dish, bread) })
+  verdict = judge(customer.dish, bread)
+  @servings.push(Serving { customer, bread, verdict })
   @kitchen.clear(place)
-  @queue.hand_over(seat)
+  @queue.hand_over(seat, verdict.stars)
 }
 
 // The customer who would like this bread best. Of two who would like it equally, it is the one with
@@ -108,4 +114,6 @@ pub fn Stall.best_seat_for(self, place: Place) -> Seat {
   @queue.seats.find(best) else panic("the best customer has a seat")
 }
 
-pub fn Stall.takings(self) -> Int { @servings.sum(serving => serving.verdict.pay) }
+pub fn Stall.bills(self) -> Int { @servings.sum(serving => serving.verdict.pay) }
+pub fn Stall.tips(self) -> Int { @servings.sum(serving => serving.tip()) }
+pub fn Stall.takings(self) -> Int { @bills() + @tips() }
