@@ -1,7 +1,6 @@
 // Ways of handling dough that the tests of several files share.
 import math { tau }
 import random
-import ./aim { first_crease }
 import ./crease { Crease, Heading }
 import ./kitchen { Hold, Kitchen }
 import ./parcel { Parcel }
@@ -158,10 +157,7 @@ fn kitchen_with(dish: Dish, quality: Quality) -> Kitchen {
   }
 
   kitchen.oil(0)
-  for _ in 0..folds_for(dish) {
-    kitchen.fold(0, first_crease(kitchen.places[0]?.parcel() else panic("it is on its tray")))
-  }
-
+  for (heading, offset) in folds_for(dish) { kitchen.fold(0, Crease { heading, offset }) }
   kitchen.move(0, 4)
   if quality == :raw { return kitchen }
   for seconds in [dish.shade.from, dish.shade.from + if quality == :dark { 6 } else { 0 }] {
@@ -172,10 +168,13 @@ fn kitchen_with(dish: Dish, quality: Quality) -> Kitchen {
   kitchen
 }
 
-pub table folds_for(dish: Dish) -> Int {
-  :lembut or :garing => 2
-  :canai => 3
-  :berlapis => 4
+// These make 4, 8 and 16 layers.
+fn folds_for(dish: Dish) -> List<(Heading, Int)> {
+  match dish {
+    :lembut | :garing => [(:east, 0), (:south, 0)]
+    :canai => [(:east, 0), (:south, 0), (:south_west, 0)]
+    :berlapis => [(:east, 0), (:south, 0), (:east, 54), (:south, 52)]
+  }
 }
 
 // Serves whoever is in this seat a bread of their dish, which took no time on the stall's clock.

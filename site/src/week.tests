@@ -1,0 +1,80 @@
+import ./helpers { Quality, leave_alone, sell }
+
+// Plays a morning in which each customer in turn gets these breads, as soon as they sit down or
+// else just too late for a tip. Anyone else gets nothing.
+fn played(day: Day, orders: [(List<Quality>, Bool)]) -> Stall {
+  var stall = Stall(:week(day), 1), to_serve = List.filled(orders.size, true)
+  while not stall.queue.is_over() {
+    stall.tick(none)
+    for seat in 0..4 {
+      customer = copy stall.queue.seats[seat] else continue
+      (breads, is_prompt) = orders.get(customer.number) else continue
+      if to_serve[customer.number] and (is_prompt or not customer.can_still_tip()) {
+        to_serve[customer.number] = false
+        for quality in breads { sell(edit stall, seat, quality: quality) }
+      }
+    }
+  }
+
+  stall
+}
+
+// Each customer in turn gets this many five-star breads, too late for a tip.
+fn sold(day: Day, counts: [Int]) -> Stall {
+  played(day, counts.map(count => (List.filled(count, Quality.perfect), false)))
+}
+
+test "Monday is passed by takings that reach RM 6.00, with its tips" {
+  (canai, is_prompt, takings) =
+    each((Quality.perfect, false, 600), (Quality.dark, false, 560), (Quality.dark, true, 610))
+  stall = played(:monday, [
+    ([:perfect], is_prompt),
+    ([canai], false),
+    ([], false),
+    ([], false),
+    ([:perfect], false),
+  ])
+  var week = Week()
+  expect stall.takings() == takings and week.count(stall) == (takings != 560)
+  expect (week.today(), week.total())
+    == if takings == 560 { (some(Day.monday), 0) } else { (some(Day.tuesday), takings) }
+}
+
+test "a morning counts only once it has ended, only once, and only in its turn" {
+  var week = Week(), stall = Stall(:week(:monday), 1)
+  for _ in 0..3 {
+    stall.tick(none)
+    sell(edit stall, 0)
+  }
+
+  expect stall.takings() == 650 and not week.count(stall)
+  leave_alone(edit stall, 200s)
+  expect not week.count(sold(:tuesday, [2, 1, 2, 1]))
+  expect week.count(stall) and not week.count(stall)
+  expect week.passed == [650]
+}
+
+test "a week's total leaves out its misses, and the best total outlasts a worse week" {
+  set_time_limit(2m)
+  mornings = [
+    sold(:monday, [1, 1, 0, 0, 1]),
+    sold(:tuesday, [2, 0, 2, 0, 2]),
+    sold(:wednesday, [1, 2, 1, 2]),
+    sold(:wednesday, [0, 2, 1, 2, 2]),
+    sold(:thursday, [2, 0, 2, 2, 1, 0, 2]),
+    sold(:friday, [2, 0, 0, 3, 2, 0, 3, 2]),
+  ]
+
+  expect mornings.map(stall => stall.takings()) == [600, 1000, 1200, 1300, 1900, 2700]
+  for (best_before, best) in [(0, 7500), (7490, 7500), (8000, 8000)] {
+    var week = Week { best_total: best_before }
+    for stall in mornings {
+      expect week.best_total == best_before
+      expect week.count(stall) == (stall.takings() != 1200)
+    }
+
+    expect (week.today(), week.total(), week.best_total) == (none, 7500, best)
+    week.start_over()
+    expect (week.today(), week.total(), week.best_total) == (some(Day.monday), 0, best)
+  }
+}
