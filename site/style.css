@@ -183,12 +183,20 @@ dialog.tasting {
 
 #takings { color: var(--gold); font-size: 1.15rem; font-weight: 700; font-variant-numeric: tabular-nums; white-space: nowrap }
 .lost { color: #ff9d8a }
+.target { color: var(--cream); font-size: 0.875rem; font-weight: 400 }
 
 dialog.menu { width: min(30rem, 94vw); max-width: none; padding: 1.6rem; font-size: 1rem }
 .menu > * { margin: 0 0 0.9rem }
 .menu .lead { color: inherit; font-size: 1.08rem; line-height: 1.4 }
 .menu footer { display: flex; flex-wrap: wrap; gap: 0.6rem; margin: 1.2rem 0 0 }
 .menu footer button { flex: 1 1 auto; min-height: 2.75rem; font-size: 1rem }
+
+#week { width: 100%; margin: 0; font-size: 0.9rem; line-height: 1.3 }
+
+.menu dl.receipt { display: block; max-width: 27rem; font-variant-numeric: tabular-nums }
+.receipt div { display: flex; justify-content: space-between; gap: 1rem; padding: 0.15rem 0 }
+.receipt :is(dt, dd) { margin: 0; color: inherit; font: inherit }
+.receipt div:last-child { border-top: 1px solid var(--ink); font-weight: 700 }
 
 .recipe { display: grid; gap: 0.65rem; padding: 0; list-style: none; counter-reset: step }
 .recipe li { position: relative; min-height: 1.65rem; margin: 0; padding-inline-start: 2.3rem; line-height: 1.35; counter-increment: step }

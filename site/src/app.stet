@@ -9,6 +9,7 @@ import ./sounds { Audio, WebAudio }
 import ./stage { Stage }
 import ./tasting { Tasting }
 import ./verdict { ringgit }
+import ./week_cards { MorningClosing, MorningOpening }
 
 with Audio = WebAudio {}
 
@@ -22,12 +23,13 @@ view Page() {
     <Footer/>
     match game.phase {
       :welcome => <Welcome/>
+      :opening => if game.stall.queue.mode is :week(day) { <MorningOpening day={day}/> }
       :cooking => {}
       :paused => <Paused/>
       :tasting => if game.stall.servings.last() is some(serving) {
         <Tasting serving={serving} way_back="Back to the stall" on.close={game.resume()}/>
       }
-      :closed => <Closing/>
+      :closed => if game.stall.queue.mode is :week(day) { <MorningClosing day={day}/> } else { <Closing/> }
     }
   </main>
 }
@@ -47,7 +49,10 @@ view Header() {
         }
         if @gave_up > 0 { <span class="lost">" · {@gave_up} gave up"</span> }
       </p>
-      <p id="takings">{ringgit(game.stall.takings())}</p>
+      <p id="takings">
+        {ringgit(game.stall.takings())}
+        if game.stall.queue.mode is :week(day) { <span class="target">" of {ringgit(day.target)}"</span> }
+      </p>
       <button
         class="small icon"
         aria-label="Sound"

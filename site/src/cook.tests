@@ -1,22 +1,86 @@
 // A cook for the page tests, who works in the stage's own units.
 import math { tau }
 import test_tabs { BrowserTab, TestColor, css, open_blank_tab, role, wait }
+import ./day { Day }
 import ./layout { Layout, wide }
 import ./vector { Vector }
+import ./verdict { Dish }
 
 pub data Cook { tab: BrowserTab, layout: Layout }
 
 pub fn stage() -> Text { role(:img, "The stall") }
 
-pub fn start(mode: Str) -> Cook {
+pub fn welcomed() -> Cook {
   tab = open_blank_tab()
   tab.resize(1280, 800)
   tab.set_frame_rate(5)
   tab.visit("/")
-  tab.click(mode)
-  wait(300ms)
   Cook { tab, layout: wide }
 }
+
+pub fn start(mode: Str) -> Cook {
+  cook = welcomed()
+  cook.tab.click(mode)
+  wait(300ms)
+  cook
+}
+
+// Opens the stall on a morning of the week, after each one before it has just made its target.
+pub fn start_morning(day: Day) -> Cook {
+  cook = welcomed()
+  passed = ["600", "1000", "1300", "1900"][..Int(day)].join(",")
+  cook.tab.store(:local, "week", "\{\"passed\":[{passed}]}")
+  for button in ["The week", "Open the stall"] { cook.tab.click(button) }
+  wait(300ms)
+  cook
+}
+
+pub fn Cook.keys(self, keys: Str) {
+  for key in keys.words() { @tab.press(key) }
+}
+
+// Stretches and folds a sheet for each dish, by the keys, on the first trays. It takes about 30 s.
+pub fn Cook.prepare(self, dishes: [Dish]) {
+  for round in 0..3 {
+    if round > 0 { wait(2.4s * (4 - dishes.size)) }
+    for tray in 1..=dishes.size {
+      @keys(if round == 0 { "{tray} d" } else { "{tray} o" })
+      for arrow in ["left", "up", "right", "down"] {
+        @tab.key_down(arrow)
+        wait(600ms)
+        @tab.key_up(arrow)
+      }
+    }
+  }
+
+  for tray, dish in dishes {
+    @keys("{tray + 1} o f f f f")
+    if dish == :canai { @keys("f right right right f") }
+    if dish == :berlapis { @keys("f up f f f") }
+  }
+}
+
+// Fries what has been prepared, two at a time, and serves each to whoever it suits.
+pub fn Cook.fry_and_serve(self, dishes: [Dish]) {
+  for first in 0..dishes.size by 2 {
+    pair = dishes[first..min(first + 2, dishes.size)]
+    for i in 0..pair.size { @keys("{first + i + 1} g") }
+    for second in 1..=2 * (pair.map(dish => dish.shade.from + 1).max() else 0) {
+      wait(1s)
+      for i, dish in pair {
+        if second == dish.shade.from + 1 { @keys("{5 + i} t") }
+        if second == 2 * (dish.shade.from + 1) { @keys("{5 + i} s escape") }
+      }
+    }
+  }
+}
+
+pub fn Cook.sell(self, dishes: [Dish]) {
+  @prepare(dishes)
+  @fry_and_serve(dishes)
+}
+
+pub fn Cook.text(self, selector: Str) -> Text { @tab.texts(css(selector)).join(" | ") }
 
 pub fn Cook.on(self, place: Int, x: F64 = 0.0, y: F64 = 0.0) -> Vector {
   @layout.places[place] + Vector { x, y }

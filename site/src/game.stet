@@ -12,8 +12,9 @@ import ./sounds { Cue }
 import ./stall { Stall }
 import ./ticks
 import ./vector { Vector }
+import ./week { Week }
 
-pub type Phase = welcome | cooking | paused | tasting | closed
+pub type Phase = welcome | opening | cooking | paused | tasting | closed
 
 pub var phase = Phase.welcome
 pub var stall = showpiece.stall()
@@ -37,6 +38,12 @@ pub var notice: Text? = none
 live best = storage.slot("best-takings", 0)
 pub live best_takings = @best.value
 pub var is_new_best = false
+
+live saved_week = storage.slot("week", Week())
+pub live week_so_far = @saved_week.value
+
+// Whether this morning has been added to the week.
+pub var is_counted = false
 
 pub var window_size = Window.size()
 pub live layout = if @window_size.0 < @window_size.1 * 4 / 5 { tall } else { wide }
@@ -101,7 +108,17 @@ fn enter(next: Phase) {
 
 // A morning can end with a sale or with a tick, and its record is saved at once.
 fn keep_record() {
-  if @stall.queue.mode != :rush or not @stall.queue.is_over() { return }
+  if not @stall.queue.is_over() { return }
+  if @stall.queue.mode == :rush { keep_best_takings() } else { keep_week() }
+}
+
+fn keep_week() {
+  if @is_counted { return }
+  morning = copy @stall
+  @is_counted = @saved_week.change(it => it.count(morning))
+}
+
+fn keep_best_takings() {
   takings = @stall.takings()
   if takings <= @best_takings { return }
   @is_new_best = true
@@ -112,7 +129,17 @@ pub fn open_stall(mode: Mode) {
   @stall = Stall(mode, Random.below(1_000_000))
   @selected = 0
   @is_new_best = false
-  enter(:cooking)
+  @is_counted = false
+  enter(if mode is :week(_) { :opening } else { :cooking })
+}
+
+pub fn open_week() {
+  if @week_so_far.today() is some(day) {
+    open_stall(:week(day))
+  } else {
+    @saved_week.change(it => it.start_over())
+    open_stall(:week(:monday))
+  }
 }
 
 pub fn show_welcome() { enter(:welcome) }

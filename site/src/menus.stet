@@ -1,12 +1,13 @@
 // The cards that come before, during and after a morning.
 import widgets/dialog
 import widgets/shortcuts
+import ./closing_card { ClosingCard }
 import ./game
 import ./keys
-import ./queue { morning_size, name_of }
-import ./review { stars_text, title_for }
-import ./tasting { Tasting, Thumbnail }
+import ./queue { morning_size }
+import ./review { title_for }
 import ./verdict { ringgit }
+import ./week_cards { WeekProgress }
 
 pub view Welcome() {
   <dialog.AlertDialog
@@ -23,8 +24,10 @@ pub view Welcome() {
       <p id="best">"Your best morning took {ringgit(game.best_takings)}."</p>
     }
     <footer>
+      <WeekProgress/>
       <button class="primary" autofocus on.click={game.open_stall(:practice)}>"Practice"</button>
       <button on.click={game.open_stall(:rush)}>"Morning rush"</button>
+      <button on.click={game.open_week()}>"The week"</button>
     </footer>
   </dialog.AlertDialog>
 }
@@ -53,20 +56,17 @@ pub view Paused() {
       <button class="primary" autofocus on.click={game.resume()}>"Carry on"</button>
       <button on.click={game.open_stall(:rush)}>"New morning rush"</button>
       <button on.click={game.open_stall(:practice)}>"New practice"</button>
+      <button on.click={game.open_week()}>
+        if game.stall.queue.mode is :week(_) { "New try at this morning" } else { "The week" }
+      </button>
     </footer>
   </dialog.Dialog>
 }
 
-// Every bread of the morning, each of which can be looked at again.
 pub view Closing() {
-  var chosen: Int? = none
   live servings = game.stall.servings
 
-  <dialog.AlertDialog
-    class="menu closing light"
-    aria-label="Closing time"
-    on.close={game.show_welcome()}
-  >
+  <ClosingCard>
     <h2>{title_for(game.stall.takings())}</h2>
     <p class="lead" id="summary">
       "You served {@servings.size} of {morning_size} customers, and took {ringgit(game.stall.takings())}."
@@ -81,25 +81,9 @@ pub view Closing() {
         "Everyone went next door for nasi lemak. Practice has no clock, if you'd like to try that."
       </p>
     }
-    <ul class="gallery">
-      for i, serving in @servings key i {
-        <li>
-          <button class="plain" on.click={@chosen = i}>
-            <Thumbnail serving={serving}/>
-            <span>{name_of(serving.customer.who)}</span>
-            <span class="stars" role="img" aria-label="{serving.verdict.stars} of 5 stars">
-              {stars_text(serving.verdict.stars)}
-            </span>
-          </button>
-        </li>
-      }
-    </ul>
-    <footer>
+    view buttons() {
       <button class="primary" autofocus on.click={game.open_stall(:rush)}>"Another morning"</button>
       <button on.click={game.open_stall(:practice)}>"Practice"</button>
-    </footer>
-  </dialog.AlertDialog>
-  if @chosen is some(i) and @servings.get(i) is some(serving) {
-    <Tasting serving={serving} way_back="Back" on.close={@chosen = none}/>
-  }
+    }
+  </ClosingCard>
 }

@@ -44,8 +44,8 @@ fn animate(canvas: HTMLCanvasElement) {
       seconds,
     }.draw(pen, edit sprites)
 
-    // Nothing moves behind a card, apart from the first one.
-    await until game.phase is :cooking | :welcome
+    // Nothing moves behind a card, unless the card comes before a morning.
+    await until game.phase is :cooking | :welcome | :opening
     seconds = (await Window.next_frame()) / 1000.0
   }
 }

@@ -7,7 +7,7 @@ import ./stall { Stall }
 pub type Week { pub readonly passed: List<Int> = [], pub readonly best_total: Int = 0 }
   claim @passed.size <= 5
 
-Week is Json
+pub Week is Json
 
 pub fn Week.new() -> Week { Week {} }
 

@@ -1,0 +1,68 @@
+// The cards that come before and after each morning of the week.
+import widgets/dialog
+import ./closing_card { ClosingCard }
+import ./day { Day }
+import ./game
+import ./verdict { ringgit }
+
+table news_of(day: Day) -> (Str, Str) {
+  :monday    => ("Tips", "A customer tips RM 0.50 a bread if every one gets five stars, and the last comes within 60 seconds of their sitting down. Their order says “Tip” while you can still win it.")
+  :tuesday   => ("Families", "Some customers want more than one bread. They pay for each as it comes, and stay for the last, but they won't wait any longer than the others.")
+  :wednesday => ("Low gas", "The griddle's second place is out, so only one bread can fry at a time.")
+  :thursday  => ("Heat", "Dough dries twice as fast today, so keep the oil close. Resting and frying take as long as ever.")
+  :friday    => ("A crowd", "Eight customers want eighteen breads between them. Keep every tray busy.")
+}
+
+pub view WeekProgress() {
+  live week = game.week_so_far
+
+  <p id="week">
+    "The week: {@week.passed.size} of {Day.all.size} mornings passed, for {ringgit(@week.total())}."
+    if @week.today() is some(day) { " {day.title} is next." }
+    if @week.best_total > 0 { " Your best week took {ringgit(@week.best_total)}." }
+  </p>
+}
+
+pub view MorningOpening(day: Day) {
+  (topic, news) = news_of(day)
+
+  <dialog.AlertDialog class="menu light" aria-label={day.title} on.close={game.show_welcome()}>
+    <h2>{day.title}</h2>
+    <p class="lead" id="target">"Take {ringgit(day.target)} to pass the morning."</p>
+    <p id="news"><b>"{topic}. "</b>{news}</p>
+    <footer>
+      <button class="primary" autofocus on.click={game.resume()}>"Open the stall"</button>
+      <button on.click={game.show_welcome()}>"Not now"</button>
+    </footer>
+  </dialog.AlertDialog>
+}
+
+pub view MorningClosing(day: Day) {
+  live takings = game.stall.takings()
+
+  <ClosingCard>
+    if game.is_counted {
+      <h2>"{day.title} is passed"</h2>
+    } else if @takings < day.target {
+      <h2>"{day.title} fell short"</h2>
+    } else {
+      <h2>"{day.title} wasn't counted"</h2>
+      <p>"The week has changed in another tab since this morning began."</p>
+    }
+    <dl class="receipt">
+      <div><dt>"Bills"</dt><dd>{ringgit(game.stall.bills())}</dd></div>
+      <div><dt>"Tips"</dt><dd>{ringgit(game.stall.tips())}</dd></div>
+      <div><dt>"Takings"</dt><dd>"{ringgit(@takings)} of {ringgit(day.target)}"</dd></div>
+    </dl>
+    view buttons() {
+      <button class="primary" autofocus on.click={game.open_week()}>
+        match game.week_so_far.today() {
+          some(next) if next == day => "Try {day.title} again"
+          some(next) => "On to {next.title}"
+          none => "See the week"
+        }
+      </button>
+      <button on.click={game.show_welcome()}>"Not now"</button>
+    }
+  </ClosingCard>
+}

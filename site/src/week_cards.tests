@@ -1,0 +1,116 @@
+import test_tabs { css, wait }
+import ./cook { Cook, start, start_morning, welcomed }
+
+with test_tabs
+
+// A small window and few frames make a long wait quick to test.
+fn Cook.hurry(self, time: Duration) {
+  @tab.resize(500, 400)
+  @tab.set_frame_rate(4)
+  wait(time)
+}
+
+test "a Monday on which nobody is served closes at 265 s, and is offered again" {
+  set_time_limit(3m)
+  cook = start("The week")
+  expect cook.text("dialog h2, #target") == "Monday | Take RM 6.00 to pass the morning."
+  wait(5s)
+  expect cook.tab.count(css(".tickets li")) == 0 and cook.label(0) == "Tap for dough"
+  cook.tab.click("Open the stall")
+  expect cook.text("#progress, #takings") == "Monday | RM 0.00 of RM 6.00"
+  cook.hurry(264.5s)
+  expect cook.tab.count(css("dialog")) == 0
+  wait(1s)
+  expect cook.text("dialog h2") == "Monday fell short"
+  expect cook.text(".receipt dd") == "RM 0.00 | RM 0.00 | RM 0.00 of RM 6.00"
+  cook.tab.click("Try Monday again")
+  expect cook.text("dialog h2, #progress") == "Monday | Monday"
+}
+
+test "each morning's card gives its target and what is different" {
+  cook = welcomed()
+  for (passed, progress, card) in [
+    ("610", "1 of 5 mornings passed, for RM 6.10. Tuesday", "Tuesday | RM 10.00 | Families."),
+    (
+      "610,1000",
+      "2 of 5 mornings passed, for RM 16.10. Wednesday",
+      "Wednesday | RM 13.00 | Low gas.",
+    ),
+    (
+      "610,1000,1350",
+      "3 of 5 mornings passed, for RM 29.60. Thursday",
+      "Thursday | RM 19.00 | Heat.",
+    ),
+    (
+      "610,1000,1350,1900",
+      "4 of 5 mornings passed, for RM 48.60. Friday",
+      "Friday | RM 27.00 | A crowd.",
+    ),
+  ] {
+    cook.tab.store(:local, "week", "\{\"passed\":[{passed}]}")
+    expect cook.text("#week") == "The week: {progress} is next."
+    cook.tab.click("The week")
+    expect cook.text("dialog h2, #target, #news b")
+        .replace("Take ", "")
+        .replace(" to pass the morning.", "")
+      == card
+    cook.tab.click("Not now")
+  }
+}
+
+// Three breads get five stars and a tip, and a roti canai gets four. The last two are raw, and the
+// last is left torn open.
+fn sold_out_monday() -> Cook {
+  cook = start_morning(:monday)
+  cook.tab.resize(500, 400)
+  cook.sell([:lembut, :canai, :lembut, :canai])
+  for keys in ["d g s escape", "d g s"] {
+    wait(600ms)
+    cook.keys(keys)
+  }
+
+  cook
+}
+
+const after_monday = "The week: 1 of 5 mornings passed, for RM 8.10. Tuesday is next."
+
+test "a passed morning is kept at its last sale, and a reload or a New button loses only the next" {
+  set_time_limit(3m)
+  cook = sold_out_monday()
+  expect cook.tab.is_visible("Back to the stall")
+  cook.tab.reload()
+  expect cook.text("#week") == after_monday and cook.tab.count(css("#best")) == 0
+  for way_out in ["reload", "New try at this morning", "New practice"] {
+    if cook.tab.is_visible("The week") { cook.tab.click("The week") }
+    cook.tab.click("Open the stall")
+    expect cook.text("#progress, #takings") == "Tuesday | RM 0.00 of RM 10.00"
+    cook.keys("d g")
+    wait(5s)
+    cook.keys("t")
+    wait(5s)
+    cook.keys("s escape m")
+    expect cook.text("#takings") == "RM 0.30 of RM 10.00"
+    if way_out == "reload" { cook.tab.reload() } else { cook.tab.click(way_out) }
+  }
+
+  cook.keys("m")
+  for button in ["The week", "Not now"] { cook.tab.click(button) }
+  expect cook.text("#week") == after_monday
+}
+
+test "a passed morning's card has every bread and its sums, and opens the next morning" {
+  set_time_limit(3m)
+  cook = sold_out_monday()
+  cook.keys("escape")
+  wait(600ms)
+  expect cook.text("dialog h2") == "Monday is passed"
+  expect cook.text(".receipt dt") == "Bills | Tips | Takings"
+  expect cook.text(".receipt dd") == "RM 6.60 | RM 1.50 | RM 8.10 of RM 6.00"
+  expect cook.tab.count(css(".gallery li")) == 6
+  cook.tab.click(css(".gallery li:nth-child(4) button"))
+  expect cook.text(".bill .effect") == "4 ★ | ✓ | ✓ | ✓"
+  cook.tab.click("Back")
+  cook.tab.click("On to Tuesday")
+  cook.tab.click("Not now")
+  expect cook.text("#week") == after_monday
+}
