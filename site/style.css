@@ -74,11 +74,14 @@ main > footer button { flex: none }
   inset: 2.1em 0 auto;
   display: grid;
   grid-template-columns: repeat(4, minmax(0, 1fr));
+  align-items: start;
   margin: 0;
   padding: 0;
   list-style: none;
   pointer-events: none;
 }
+
+.stage:not(.tall) .tickets:has(.tip) { top: 0.5em }
 
 .tickets li {
   position: relative;
@@ -108,6 +111,9 @@ main > footer button { flex: none }
 
 .tickets li.offered { outline: 0.25em solid var(--leaf) }
 .tickets .place-number { position: absolute; top: calc(100% - 0.2em); right: 0.2em; margin: 0 }
+.tickets .to-come { color: var(--chili) }
+.tickets .tip { position: absolute; top: 100%; left: 0.4em; margin: 0; padding: 0 0.3em; border-radius: 0 0 0.4em 0.4em; background: var(--leaf); color: white; font-weight: 700 }
+.tickets .tip.gone { background: #5c5048; font-weight: 400 }
 .tickets small { font-size: 0.85em; color: #7a6250 }
 .tickets strong { font: bold 1.12em var(--font-heading) }
 .tickets progress { --bar: var(--leaf); appearance: none; width: 100%; height: 0.45em; margin-top: 0.15em; border: 0; background: #eadcc0 }
@@ -136,6 +142,7 @@ main > footer button { flex: none }
 .tall .tickets li { gap: 0; margin: 0 0.2em; padding: 0.2em 0.4em 0.3em; font-size: 0.92em }
 .tall .tickets li::before, .tall .tickets small { display: none }
 .tall .tickets strong { font-size: 1em }
+.tall .tickets .tip { width: min-content; padding-inline: 0.2em; white-space: normal }
 
 @keyframes arrive { from { opacity: 0; translate: 0 0.8em } }
 
@@ -162,6 +169,7 @@ dialog.tasting {
 .bill { display: flex; flex-direction: column; gap: 0.8rem }
 .bill header { display: flex; justify-content: space-between; gap: 0.5rem }
 .bill header canvas { width: 6rem; height: 6rem; border-radius: 0.6rem; background: var(--night) }
+#tip { color: var(--leaf); font-weight: 700 }
 .stars { color: #c47f00; font-size: 1.7rem; line-height: 1.25 }
 .bill blockquote { padding: 0; border: 0; color: inherit; font: italic 1.2rem / 1.35 var(--font-heading) }
 .bill dl { display: block }
@@ -252,6 +260,7 @@ dialog.closing:has(.gallery li) { width: min(62rem, 94vw) }
   .label, .tickets small, .tickets strong { font-size: 1em; line-height: inherit }
   .tickets { top: 0.5em }
   .tickets li { gap: 0.1em; margin: 0 0.3em 0 5.5em; padding: 0.35em 0.5em }
+  .tickets li:has(.to-come) small { display: none }
   dialog.tasting { grid-template-columns: minmax(0, 1fr) minmax(19rem, 1.1fr); padding: 0.7rem }
   .bill { gap: 0.4rem }
   .bill blockquote { font-size: 1rem }

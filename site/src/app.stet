@@ -29,7 +29,11 @@ view Page() {
       :tasting => if game.stall.servings.last() is some(serving) {
         <Tasting serving={serving} way_back="Back to the stall" on.close={game.resume()}/>
       }
-      :closed => if game.stall.queue.mode is :week(day) { <MorningClosing day={day}/> } else { <Closing/> }
+      :closed => if game.stall.queue.mode is :week(day) {
+        <MorningClosing day={day}/>
+      } else {
+        <Closing/>
+      }
     }
   </main>
 }
@@ -51,7 +55,9 @@ view Header() {
       </p>
       <p id="takings">
         {ringgit(game.stall.takings())}
-        if game.stall.queue.mode is :week(day) { <span class="target">" of {ringgit(day.target)}"</span> }
+        if game.stall.queue.mode is :week(day) {
+          <span class="target">" of {ringgit(day.target)}"</span>
+        }
       </p>
       <button
         class="small icon"

@@ -96,7 +96,12 @@ view Ticket(seat: Seat) {
       <strong>{customer.dish.title}</strong>
       <span>"{customer.dish.fewest}–{customer.dish.most} layers"</span>
       <span class="shade-{customer.dish.shade.name}">{customer.dish.shade.label}</span>
-      if game.stall.queue.mode == :rush {
+      if customer.ordered > 1 { <b class="to-come">"{customer.still_to_come()} to come"</b> }
+      if game.stall.queue.mode is :week(_) {
+        can_tip = customer.can_still_tip()
+        <p class="tip" class.gone={not can_tip}>if can_tip { "Tip" } else { "No tip" }</p>
+      }
+      if game.stall.queue.mode != :practice {
         seconds = customer.patience_left.ceil_div(ticks.per_second)
         <progress
           aria-label="Patience"
