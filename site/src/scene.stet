@@ -140,6 +140,7 @@ fn Scene.draw_hand(self, pen: Pen, edit sprites: Sprites, hand: Hand) {
 fn Scene.mark_destination(self, pen: Pen, hand: Hand) {
   (center, radius) = match hand.release(@layout, @stall.kitchen) {
     some(:put_dough(place) | :oil(place) | :carry(_, place)) => {
+      if @stall.kitchen.conditions.is_out(place) { return }
       (@layout.places[place], if is_on_griddle(place) { 105.0 } else { tray_radius })
     }
     some(:discard(_)) => (@layout.bin, bowl_radius)

@@ -1,5 +1,6 @@
-import test_tabs { role, wait }
-import ./cook { Cook, start }
+import test_tabs { TestColor, css, role, wait }
+import ./cook { Cook, start, start_morning }
+import ./vector { Vector }
 
 with test_tabs
 
@@ -92,4 +93,67 @@ test "no dough vanishes when nearly all of a sheet is folded outward" {
   // The sheet is over 200 units wide, and a tenth of that is beyond the crease.
   covered = List.filled_by(48, i => cook.opacity(0, F64(i) * 10.0 - 135.0, 0) > 0)
   expect covered.count(is_dough => is_dough) >= 17
+}
+
+fn Cook.scenery_at(self, position: Vector) -> TestColor {
+  at = @on_screen(position)
+  @tab.color_at(css(".stage canvas[aria-hidden]"), at.x, at.y)
+}
+
+test "on Wednesday the second place looks cold and refuses everything, and on Thursday it fries" {
+  cook = start_morning(:wednesday)
+  why = "The gas is low, so only the griddle's first place is lit."
+  expect cook.label(5) == "No gas" and cook.label(4) == ""
+  expect cook.scenery_at(cook.on(5, x: 100)).b > 110 and cook.scenery_at(cook.on(4, x: 100)).b < 50
+  cook.keys("d f f f f")
+
+  // The ring that marks where a piece would land doesn't show there.
+  cook.grab(cook.on(0, x: 12, y: 12), cook.on(4))
+  wait(200ms)
+  expect cook.opacity(4, -105, 0) > 0
+  cook.point(cook.on(5))
+  wait(200ms)
+  expect cook.opacity(5, -105, 0) == 0
+  cook.tab.pointer_up()
+  expect cook.text(".refused") == why and cook.label(0) == "Folded · 4 layers"
+
+  cook.keys("g")
+  expect cook.label(4) == "Top raw · under raw" and cook.text(".refused") == ""
+  cook.keys("d g")
+  expect cook.text(".refused") == why and cook.label(0) == "Ready to pull · 2.20 mm"
+
+  cook.tab.store(:local, "week", `{"passed":[600,1000,1300]}`)
+  cook.keys("m")
+  for button in ["New try at this morning", "Open the stall"] { cook.tab.click(button) }
+  expect cook.label(5) == "" and cook.scenery_at(cook.on(5, x: 100)).b < 50
+  cook.keys("d g d g")
+  wait(5s)
+  expect [4, 5].all(place => cook.label(place) == "Top raw · under pale")
+}
+
+test "on Thursday the street looks hot and a round needs oil by 11.5 s, but not in the next rush" {
+  cook = start_morning(:thursday)
+  street = Vector { x: 20.0, y: 100.0 }
+  hot = cook.scenery_at(street)
+  cook.keys("d")
+  wait(11s)
+  expect cook.label(0) == "Ready to pull · 2.20 mm"
+  wait(500ms)
+  expect cook.label(0) == "Needs oil · 2.20 mm"
+  cook.keys("m")
+  cook.tab.click("New morning rush")
+  mild = cook.scenery_at(street)
+  expect hot.r >= mild.r and hot.b < mild.b - 60
+}
+
+test "a morning's card has an empty stall behind it" {
+  cook = start("Practice")
+  cook.keys("d")
+  wait(200ms)
+  expect cook.opacity(0, 0, 0) > 0
+  cook.keys("m")
+  wait(400ms)
+  cook.tab.click("The week")
+  wait(400ms)
+  expect cook.opacity(0, 0, 0) == 0
 }

@@ -1,19 +1,25 @@
-// The parts of the stall that never move. They have a canvas of their own, which is painted once.
+// The parts of the stall that never move. They have a canvas of their own, which is painted once for
+// each kind of morning.
 import browser
 import math { pi, tau }
-import ./kitchen { tray_count }
+import ./kitchen { Conditions, place_count, tray_count }
 import ./layout { Layout, Rectangle, tray_radius, bowl_radius, street_height }
 import ./paint {
-  Pen, begin_picture, fill_box, fill_circle, fill_glow, fill_oval, scatter, stroke_arc, stroke_path,
+  Pen, begin_picture, fill_box, fill_circle, fill_glow, fill_oval, scatter, stroke_arc, stroke_path, trace_path,
 }
 import ./vector { Vector }
 
-pub fn draw_scenery(pen: Pen, layout: Layout) {
+pub fn draw_scenery(pen: Pen, layout: Layout, conditions: Conditions) {
   begin_picture(pen, layout.width)
   draw_street(pen, layout.width)
+  if conditions == :heat { draw_heat(pen, layout.width) }
   draw_counter(pen, layout)
   for tray in 0..tray_count { draw_tray(pen, layout.places[tray], tray) }
   draw_griddle(pen, layout.griddle)
+  for place in 0..place_count {
+    if conditions.is_out(place) { draw_cold_plate(pen, layout.places[place]) }
+  }
+
   draw_dough_tub(pen, layout.dough_tub)
   draw_oil_bowl(pen, layout.oil_bowl)
   draw_bin(pen, layout.bin)
@@ -38,6 +44,19 @@ fn draw_street(pen: Pen, width: F64) {
     color = if stripe % 2 == 0 { "#c23b2b" } else { "#fff4dc" }
     fill_circle(pen, Vector { x: F64(stripe) * 40.0, y: 2.0 }, 20, "rgb(60 30 10 / 0.15)")
     fill_circle(pen, Vector { x: F64(stripe) * 40.0, y: -3.0 }, 20, color)
+  }
+}
+
+// The street bakes orange in the glare, and the air shimmers as it rises.
+fn draw_heat(pen: Pen, width: F64) {
+  fill_box(pen, 0, 0, width, street_height, 0, "rgb(255 110 10 / 0.5)")
+  sun = Vector { x: width / 2.0 + 14.0, y: 30.0 }
+  fill_glow(pen, sun, 260, "rgb(255 236 130 / 0.8)", "rgb(255 200 60 / 0)")
+  fill_glow(pen, sun, 44, "#fffdf0", "rgb(255 245 180 / 0)", from: 0.7)
+  for wisp in 0..29 {
+    foot = Vector { x: F64(wisp) * 45.0 + 8.0, y: street_height - 10.0 - 60.0 * scatter(wisp, 7) }
+    points = List.filled_by(20, i => foot + Vector { x: 5.0 * (F64(i) * 0.7).sin(), y: F64(i) * -5.0 })
+    stroke_path(pen, points, 3, "rgb(255 245 200 / 0.5)")
   }
 }
 
@@ -127,6 +146,20 @@ fn draw_griddle(pen: Pen, box: Rectangle) {
   }
 
   pen.restore()
+}
+
+// A place that is out is cold and gray, and has a flame that is struck through.
+fn draw_cold_plate(pen: Pen, center: Vector) {
+  fill_box(pen, center.x - 128.0, center.y - 104.0, 256, 218, 16, "#66737c")
+  for (size, color) in [(1.0, "#3b464e"), (0.45, "#66737c")] {
+    base = center + Vector { y: 44.0 - 28.0 * size }
+    fill_circle(pen, base, 28.0 * size, color)
+    trace_path(pen, [(-25.0, -13.0), (0.0, -62.0), (25.0, -13.0)].map(((x, y)) => base + Vector { x, y } * size))
+    pen.fill()
+  }
+
+  stroke_arc(pen, center, 66, 9, "#e8563f")
+  stroke_path(pen, [center + Vector.polar(pi * 1.25, 66), center + Vector.polar(pi * 0.25, 66)], 9, "#e8563f")
 }
 
 fn draw_bowl(pen: Pen, center: Vector, inside: Str, rim: Str) {

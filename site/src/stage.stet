@@ -28,7 +28,7 @@ fn fit_to_screen(canvas: HTMLCanvasElement) {
 
 fn paint_scenery(canvas: HTMLCanvasElement) {
   fit_to_screen(canvas)
-  draw_scenery(pen_of(canvas), game.layout)
+  draw_scenery(pen_of(canvas), game.layout, game.stall.kitchen.conditions)
 }
 
 fn animate(canvas: HTMLCanvasElement) {
@@ -56,7 +56,7 @@ pub view Stage() {
     class.tall={game.layout.is_tall}
     style.--aspect={game.layout.width / game.layout.height}
   >
-    <canvas key={game.window_size} aria-hidden="true" on.mount={paint_scenery(element)}></canvas>
+    <canvas key={(game.window_size, game.stall.kitchen.conditions)} aria-hidden="true" on.mount={paint_scenery(element)}></canvas>
     <canvas
       key={game.window_size}
       role="img"
