@@ -147,6 +147,7 @@ main > footer button { flex: none }
 @keyframes arrive { from { opacity: 0; translate: 0 0.8em } }
 
 dialog { background: var(--paper); color: var(--ink) }
+.question { display: contents }
 dialog h2 { font: bold 1.7rem / 1.2 var(--font-heading) }
 
 dialog.tasting {

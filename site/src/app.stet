@@ -1,5 +1,6 @@
 // Let the Dough Rest: a game about running a roti canai stall.
 import icons { Icon }
+import widgets/dialog
 import ./coach { advice }
 import ./game
 import ./keys
@@ -9,7 +10,7 @@ import ./sounds { Audio, WebAudio }
 import ./stage { Stage }
 import ./tasting { Tasting }
 import ./verdict { ringgit }
-import ./week_cards { MorningClosing, MorningOpening }
+import ./week_cards { MorningClosing, MorningOpening, WeekDone }
 
 with Audio = WebAudio {}
 
@@ -34,7 +35,9 @@ view Page() {
       } else {
         <Closing/>
       }
+      :week_done(week) => <WeekDone week={week}/>
     }
+    <div class="question light"><dialog.ConfirmDialog/></div>
   </main>
 }
 

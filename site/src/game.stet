@@ -1,5 +1,6 @@
 // The page's state, and the clock that drives it.
 import storage
+import widgets/dialog
 import ./aim { first_crease, slid, turned }
 import ./crease { Crease }
 import ./hand { Hand }
@@ -14,7 +15,7 @@ import ./ticks
 import ./vector { Vector }
 import ./week { Week }
 
-pub type Phase = welcome | opening | cooking | paused | tasting | closed
+pub type Phase = welcome | opening | cooking | paused | tasting | closed | week_done(Week)
 
 pub var phase = Phase.welcome
 pub var stall = showpiece.stall()
@@ -133,13 +134,29 @@ pub fn open_stall(mode: Mode) {
   enter(if mode is :week(_) { :opening } else { :cooking })
 }
 
+// A finished week stays saved until its card shows, so that a reload can't skip that.
 pub fn open_week() {
   if @week_so_far.today() is some(day) {
     open_stall(:week(day))
   } else {
-    @saved_week.change(it => it.start_over())
-    open_stall(:week(:monday))
+    enter(:week_done(@week_so_far))
+    @saved_week.change(it => if it.today() is none { it.start_over() })
   }
+}
+
+pub action ask_to_start_over() {
+  skip if running
+
+  is_sure = await dialog.confirm(
+    "Start the week over?",
+    detail: "The mornings that you have passed will be lost. Your best total is kept.",
+    accept: "Start over",
+    decline: "Keep my week",
+    is_destructive: true,
+  )
+  if not is_sure { return }
+  @saved_week.change(it => it.start_over())
+  open_week()
 }
 
 pub fn show_welcome() { enter(:welcome) }

@@ -7,7 +7,7 @@ import ./keys
 import ./queue { morning_size }
 import ./review { title_for }
 import ./verdict { ringgit }
-import ./week_cards { WeekProgress }
+import ./week_cards { StartOver, WeekProgress }
 
 pub view Welcome() {
   <dialog.AlertDialog
@@ -28,6 +28,7 @@ pub view Welcome() {
       <button class="primary" autofocus on.click={game.open_stall(:practice)}>"Practice"</button>
       <button on.click={game.open_stall(:rush)}>"Morning rush"</button>
       <button on.click={game.open_week()}>"The week"</button>
+      <StartOver/>
     </footer>
   </dialog.AlertDialog>
 }

@@ -4,6 +4,7 @@ import ./closing_card { ClosingCard }
 import ./day { Day }
 import ./game
 import ./verdict { ringgit }
+import ./week { Week }
 
 table news_of(day: Day) -> (Str, Str) {
   :monday    => ("Tips", "A customer tips RM 0.50 a bread if every one gets five stars, and the last comes within 60 seconds of their sitting down. Their order says “Tip” while you can still win it.")
@@ -14,13 +15,19 @@ table news_of(day: Day) -> (Str, Str) {
 }
 
 pub view WeekProgress() {
-  live week = game.week_so_far
+  live so_far = game.week_so_far
 
   <p id="week">
-    "The week: {@week.passed.size} of {Day.all.size} mornings passed, for {ringgit(@week.total())}."
-    if @week.today() is some(day) { " {day.title} is next." }
-    if @week.best_total > 0 { " Your best week took {ringgit(@week.best_total)}." }
+    "The week: {@so_far.passed.size} of {Day.all.size} mornings passed, for {ringgit(@so_far.total())}."
+    if @so_far.today() is some(day) { " {day.title} is next." }
+    if @so_far.best_total > 0 { " Your best week took {ringgit(@so_far.best_total)}." }
   </p>
+}
+
+pub view StartOver() {
+  if not game.week_so_far.passed.is_empty() {
+    <button on.click={game.ask_to_start_over()}>"Start the week over"</button>
+  }
 }
 
 pub view MorningOpening(day: Day) {
@@ -33,6 +40,7 @@ pub view MorningOpening(day: Day) {
     <footer>
       <button class="primary" autofocus on.click={game.resume()}>"Open the stall"</button>
       <button on.click={game.show_welcome()}>"Not now"</button>
+      <StartOver/>
     </footer>
   </dialog.AlertDialog>
 }
@@ -65,4 +73,25 @@ pub view MorningClosing(day: Day) {
       <button on.click={game.show_welcome()}>"Not now"</button>
     }
   </ClosingCard>
+}
+
+pub view WeekDone(week: Week) {
+  <dialog.AlertDialog
+    class="menu light"
+    aria-label="The week is done"
+    on.close={game.show_welcome()}
+  >
+    <h2>"The week is done"</h2>
+    <dl class="receipt">
+      for i, takings in week.passed key i {
+        <div><dt>{Day.all[i].title}</dt><dd>{ringgit(takings)}</dd></div>
+      }
+      <div><dt>"Total"</dt><dd>{ringgit(week.total())}</dd></div>
+    </dl>
+    <p id="best">"Your best week took {ringgit(week.best_total)}."</p>
+    <footer>
+      <button class="primary" autofocus on.click={game.open_week()}>"Another week"</button>
+      <button on.click={game.show_welcome()}>"Not now"</button>
+    </footer>
+  </dialog.AlertDialog>
 }

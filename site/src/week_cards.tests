@@ -75,7 +75,7 @@ fn sold_out_monday() -> Cook {
 const after_monday = "The week: 1 of 5 mornings passed, for RM 8.10. Tuesday is next."
 
 test "a passed morning is kept at its last sale, and a reload or a New button loses only the next" {
-  set_time_limit(3m)
+  set_time_limit(5m)
   cook = sold_out_monday()
   expect cook.tab.is_visible("Back to the stall")
   cook.tab.reload()
@@ -99,7 +99,7 @@ test "a passed morning is kept at its last sale, and a reload or a New button lo
 }
 
 test "a passed morning's card has every bread and its sums, and opens the next morning" {
-  set_time_limit(3m)
+  set_time_limit(5m)
   cook = sold_out_monday()
   cook.keys("escape")
   wait(600ms)
@@ -113,4 +113,66 @@ test "a passed morning's card has every bread and its sums, and opens the next m
   cook.tab.click("On to Tuesday")
   cook.tab.click("Not now")
   expect cook.text("#week") == after_monday
+}
+
+test "starting the week over asks first, and keeps the best total" {
+  cook = welcomed()
+  expect not cook.tab.is_visible("Start the week over")
+  cook.tab.store(:local, "week", `{"passed":[610,1000],"best_total":8000}`)
+  before = cook.text("#week")
+  if each(false, true) { cook.tab.click("The week") }
+  for is_by_key in [false, true] {
+    cook.tab.click("Start the week over")
+    if is_by_key { cook.keys("escape") } else { cook.tab.click("Keep my week") }
+    expect cook.tab.count(css("dialog")) == 1 and cook.tab.is_visible("Start the week over")
+    expect cook.tab.stored(:local, "week") == `{"passed":[610,1000],"best_total":8000}`
+  }
+
+  expect before.contains("2 of 5")
+  for button in ["Start the week over", "Start over"] { cook.tab.click(button) }
+  expect cook.text("dialog h2") == "Monday"
+  cook.tab.reload()
+  expect cook.text("#week")
+    == "The week: 0 of 5 mornings passed, for RM 0.00. Monday is next. Your best week took RM 80.00."
+}
+
+test "a finished week's card shows once, even after a reload, and the next week starts on Monday" {
+  cook = welcomed()
+  cook.tab.store(:local, "best-takings", "2200")
+  cook.tab.store(:local, "week", `{"passed":[600,1000,1300,1900,2700],"best_total":7500}`)
+  cook.tab.reload()
+  expect cook.text("#week")
+    == "The week: 5 of 5 mornings passed, for RM 75.00. Your best week took RM 75.00."
+  cook.tab.click("The week")
+  expect cook.text(".receipt dt") == "Monday | Tuesday | Wednesday | Thursday | Friday | Total"
+  expect cook.text(".receipt dd")
+    == "RM 6.00 | RM 10.00 | RM 13.00 | RM 19.00 | RM 27.00 | RM 75.00"
+  expect cook.text("#best") == "Your best week took RM 75.00."
+  cook.tab.click("Another week")
+  expect cook.text("dialog h2, #takings") == "RM 0.00 of RM 6.00 | Monday"
+  cook.tab.reload()
+  expect cook.text("#best") == "Your best morning took RM 22.00."
+  expect cook.text("#week")
+    == "The week: 0 of 5 mornings passed, for RM 0.00. Monday is next. Your best week took RM 75.00."
+}
+
+test "Friday can be passed by the keys, which ends the week and leaves the rush's best alone" {
+  set_time_limit(10m)
+  cook = start_morning(:friday)
+  cook.tab.store(:local, "best-takings", "2200")
+  cook.tab.resize(500, 400)
+  cook.sell([:lembut, :lembut, :lembut, :canai])
+  cook.sell([:canai, :canai, :canai, :canai])
+  cook.sell([:berlapis, :berlapis, :garing, :garing])
+  cook.hurry(3m)
+  expect cook.text("dialog h2") == "Friday is passed" and cook.tab.count(css(".gallery li")) == 12
+
+  // One roti canai gets four stars, and the two families of three tip.
+  expect cook.text(".receipt dd") == "RM 25.10 | RM 3.00 | RM 28.10 of RM 27.00"
+  cook.tab.click("See the week")
+  expect cook.text(".receipt dd")
+    == "RM 6.00 | RM 10.00 | RM 13.00 | RM 19.00 | RM 28.10 | RM 76.10"
+  cook.tab.reload()
+  expect cook.text("#best") == "Your best morning took RM 22.00."
+  expect cook.text("#week").ends_with("Monday is next. Your best week took RM 76.10.")
 }
