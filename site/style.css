@@ -200,7 +200,8 @@ dialog.menu { width: min(30rem, 94vw); max-width: none; padding: 1.6rem; font-si
 .menu footer { display: flex; flex-wrap: wrap; gap: 0.6rem; margin: 1.2rem 0 0 }
 .menu footer button { flex: 1 1 auto; min-height: 2.75rem; font-size: 1rem }
 
-#week { width: 100%; margin: 0; font-size: 0.9rem; line-height: 1.3 }
+#week { width: 100%; max-width: none; margin: 0; font-size: 0.9rem; line-height: 1.3 }
+#week b { white-space: nowrap }
 
 .menu dl.receipt { display: block; max-width: 27rem; font-variant-numeric: tabular-nums }
 .receipt div { display: flex; justify-content: space-between; gap: 1rem; padding: 0.15rem 0 }
@@ -246,6 +247,14 @@ dialog.closing:has(.gallery li) { width: min(62rem, 94vw) }
   #progress { margin-inline-end: auto }
 }
 
+/* On a narrow screen the day stands over its takings, so that the header is no taller than usual. */
+@media (max-width: 40rem) and (aspect-ratio < 3 / 2) {
+  main > header:has(.target) { display: grid; grid-template-columns: 1fr auto auto; align-content: center; row-gap: 0; padding-block: 0; line-height: 1.15 }
+  main > header:has(.target) p { grid-column: 1 }
+  main > header:has(.target) button { grid-area: 1 / 2 / 3 }
+  main > header:has(.target) button:last-child { grid-column: 3 }
+}
+
 /* On a phone held sideways, the stage takes the whole height, and its type is as large as fits. */
 @media (max-height: 30rem) and (min-aspect-ratio: 3 / 2) {
   main { grid-template: auto minmax(0, 1fr) / minmax(0, 1fr) 11rem }
@@ -253,7 +262,7 @@ dialog.closing:has(.gallery li) { width: min(62rem, 94vw) }
   main > header, main > footer { gap: 0.5rem; padding: 0.6rem }
   main > header { flex-wrap: wrap }
   main > header h1 { font-size: 0.95rem; white-space: normal }
-  main > header p, .lost { display: block; width: 100% }
+  main > header p, .lost, .target { display: block; width: 100% }
   main > footer { flex-direction: column; align-items: start; justify-content: space-between; height: auto; font-size: 0.9rem; text-align: start }
   .stage { font-size: calc(var(--width) / 56) }
   .label { padding-inline: 0.35em }
@@ -263,6 +272,8 @@ dialog.closing:has(.gallery li) { width: min(62rem, 94vw) }
   .tickets li { gap: 0.1em; margin: 0 0.3em 0 5.5em; padding: 0.35em 0.5em }
   .tickets li:has(.to-come) small { display: none }
   dialog.tasting { grid-template-columns: minmax(0, 1fr) minmax(19rem, 1.1fr); padding: 0.7rem }
+  dialog.menu { width: min(42rem, 94vw); padding: 1rem }
+  .receipt div { padding: 0 }
   .bill { gap: 0.4rem }
   .bill blockquote { font-size: 1rem }
   .bill dl div { padding-block: 0.1rem }

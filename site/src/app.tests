@@ -328,12 +328,12 @@ test "a family's order counts down, and the bill for its last bread has the tip 
   }
 
   expect cook.text("#pay").ends_with(" pays RM 1.50")
-  expect cook.text("#tip, #to-come") == "with 1 more to come"
+  expect cook.text("#tip") == ""
   cook.keys("escape")
   expect cook.text(order) == "Roti lembut | 1 to come | Tip"
   cook.drag(cook.on(5), cook.seat(0))
   expect cook.text("#pay").ends_with(" pays RM 1.50")
-  expect cook.text("#tip, #to-come") == "and tips RM 1.00"
+  expect cook.text("#tip") == "and tips RM 1.00"
   cook.keys("escape")
   expect cook.text("#takings") == "RM 4.00 of RM 10.00"
   expect cook.text(".tickets :is(strong, .to-come, .tip)") == "Roti canai | Tip"

@@ -141,7 +141,8 @@ pub fn pulled_at_random(seed: Int) -> Kitchen {
   kitchen
 }
 
-// A bread is worth five stars if it is perfect, four if one side is too dark, and none if it is raw.
+// A bread is worth five stars if it is perfect, four if one side is too dark, and none if it is
+// raw.
 pub type Quality = perfect | dark | raw
 
 fn kitchen_with(dish: Dish, quality: Quality) -> Kitchen {

@@ -1,5 +1,5 @@
 import test_tabs { css, wait }
-import ./cook { Cook, served_in_a_rush, start }
+import ./cook { Cook, served_in_a_rush, start, start_morning }
 
 with test_tabs
 
@@ -58,4 +58,31 @@ test "the buttons of a tall card don't cover what has the focus" {
   expect cook.tab.is_focused(css("summary"))
   expect not cook.tab.bounding_box(css("summary"))
     .overlaps(cook.tab.bounding_box(css(".menu footer")))
+}
+
+test "in any window, the week's cards open at their tops too, with their main buttons in view" {
+  set_time_limit(5m)
+  cook = start_morning(:tuesday)
+  cook.keys("d g s escape")
+  cook.tab.resize(500, 400)
+  wait(5m)
+
+  // These are the closing card, the opening card, the welcome and the whole week's card.
+  for (button, heading) in [
+    ("", "Tuesday fell short"),
+    ("Try Tuesday again", "Tuesday"),
+    ("Not now", "Let the Dough Rest"),
+    ("The week", "The week is done"),
+  ] {
+    if button == "The week" {
+      cook.tab.store(:local, "week", `{"passed":[600,1000,1300,1900,2700],"best_total":7500}`)
+    }
+
+    if button != "" { cook.tab.press_in(button, "enter") }
+    expect cook.text("dialog h2") == heading
+    for (width, height) in [(740, 340), (375, 553), (320, 480)] {
+      cook.tab.resize(width, height)
+      cook.expect_card_in_view(width, height)
+    }
+  }
 }

@@ -1,11 +1,12 @@
-// The parts of the stall that never move. They have a canvas of their own, which is painted once for
-// each kind of morning.
+// The parts of the stall that never move. They have a canvas of their own, which is painted once
+// for each kind of morning.
 import browser
 import math { pi, tau }
 import ./kitchen { Conditions, place_count, tray_count }
 import ./layout { Layout, Rectangle, tray_radius, bowl_radius, street_height }
 import ./paint {
-  Pen, begin_picture, fill_box, fill_circle, fill_glow, fill_oval, scatter, stroke_arc, stroke_path, trace_path,
+  Pen, begin_picture, fill_box, fill_circle, fill_glow, fill_oval, scatter, stroke_arc, stroke_path,
+  trace_path,
 }
 import ./vector { Vector }
 
@@ -55,7 +56,8 @@ fn draw_heat(pen: Pen, width: F64) {
   fill_glow(pen, sun, 44, "#fffdf0", "rgb(255 245 180 / 0)", from: 0.7)
   for wisp in 0..29 {
     foot = Vector { x: F64(wisp) * 45.0 + 8.0, y: street_height - 10.0 - 60.0 * scatter(wisp, 7) }
-    points = List.filled_by(20, i => foot + Vector { x: 5.0 * (F64(i) * 0.7).sin(), y: F64(i) * -5.0 })
+    points =
+      List.filled_by(20, i => foot + Vector { x: 5.0 * (F64(i) * 0.7).sin(), y: F64(i) * -5.0 })
     stroke_path(pen, points, 3, "rgb(255 245 200 / 0.5)")
   }
 }
@@ -154,12 +156,20 @@ fn draw_cold_plate(pen: Pen, center: Vector) {
   for (size, color) in [(1.0, "#3b464e"), (0.45, "#66737c")] {
     base = center + Vector { y: 44.0 - 28.0 * size }
     fill_circle(pen, base, 28.0 * size, color)
-    trace_path(pen, [(-25.0, -13.0), (0.0, -62.0), (25.0, -13.0)].map(((x, y)) => base + Vector { x, y } * size))
+    trace_path(
+      pen,
+      [(-25.0, -13.0), (0.0, -62.0), (25.0, -13.0)].map(((x, y)) => base + Vector { x, y } * size),
+    )
     pen.fill()
   }
 
   stroke_arc(pen, center, 66, 9, "#e8563f")
-  stroke_path(pen, [center + Vector.polar(pi * 1.25, 66), center + Vector.polar(pi * 0.25, 66)], 9, "#e8563f")
+  stroke_path(
+    pen,
+    [center + Vector.polar(pi * 1.25, 66), center + Vector.polar(pi * 0.25, 66)],
+    9,
+    "#e8563f",
+  )
 }
 
 fn draw_bowl(pen: Pen, center: Vector, inside: Str, rim: Str) {

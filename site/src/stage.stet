@@ -56,7 +56,11 @@ pub view Stage() {
     class.tall={game.layout.is_tall}
     style.--aspect={game.layout.width / game.layout.height}
   >
-    <canvas key={(game.window_size, game.stall.kitchen.conditions)} aria-hidden="true" on.mount={paint_scenery(element)}></canvas>
+    <canvas
+      key={(game.window_size, game.stall.kitchen.conditions)}
+      aria-hidden="true"
+      on.mount={paint_scenery(element)}
+    ></canvas>
     <canvas
       key={game.window_size}
       role="img"
@@ -99,7 +103,9 @@ view Ticket(seat: Seat) {
       if customer.ordered > 1 { <b class="to-come">"{customer.still_to_come()} to come"</b> }
       if game.stall.queue.mode is :week(_) {
         can_tip = customer.can_still_tip()
-        <p class="tip" class.gone={not can_tip}>if can_tip { "Tip" } else { "No tip" }</p>
+        <p class="tip" class.gone={not can_tip}>
+          if can_tip { "Tip" } else { "No tip" }
+        </p>
       }
       if game.stall.queue.mode != :practice {
         seconds = customer.patience_left.ceil_div(ticks.per_second)

@@ -1,16 +1,16 @@
 import test_tabs { BoundingBox, css, open_blank_tab, wait }
-import ./cook { Cook, stage, start }
+import ./cook { Cook, stage, start, start_morning }
 import ./layout { tall }
 
 with test_tabs
 
-fn start_on_phone() -> Cook {
+fn start_on_phone(buttons: [Str] = ["Morning rush"]) -> Cook {
   tab = open_blank_tab()
   tab.add_touch_screen()
   tab.resize(360, 700)
   tab.set_frame_rate(5)
   tab.visit("/")
-  tab.tap("Morning rush")
+  for button in buttons { tab.tap(button) }
   Cook { tab, layout: tall }
 }
 
@@ -104,8 +104,8 @@ fn busy_sideways() -> Cook {
 // A test can't ask for a font's size, so this works it out. A line of an order is 1.2 times as tall
 // as its type, and a label with its padding is 1.6 times.
 fn Cook.smallest_type(self) -> F64 {
-  orders =
-    @tab.bounding_boxes(css(".tickets :is(small, strong, span)")).map(box => box.height / 1.2)
+  orders = @tab.bounding_boxes(css(".tickets :is(small, strong, span, b, .tip)"))
+    .map(box => box.height / 1.2)
   labels = @tab.bounding_boxes(css(".label")).map(box => box.height / 1.6)
   (orders + labels).min() else panic("there are labels")
 }
@@ -161,6 +161,48 @@ test "the longest labels and a full queue can be read on any common phone, held 
     cook.expect_all_in_view(width, height)
     expect cook.smallest_type() >= 10.0
   }
+}
+
+test "the week's orders and header are in view, in type as large as the rush's, held either way" {
+  set_time_limit(5m)
+  screens = [(320, 568), (360, 700), (390, 844), (568, 320), (740, 360), (800, 390), (932, 430)]
+  rush = start("Morning rush")
+  sizes = screens.map(((width, height)) => {
+    rush.tab.resize(width, height)
+    wait(400ms)
+    rush.smallest_type()
+  })
+
+  rush.tab.close()
+
+  // Wednesday has the longest name, and by now there are families, tips and someone who gave up.
+  cook = start_morning(:wednesday)
+  cook.tab.resize(500, 400)
+  wait(130s)
+  cook.keys("d")
+  expect cook.text("#progress") == "Wednesday · 1 gave up"
+  expect cook.text(".tickets .tip") == "Tip | No tip | No tip | Tip"
+  expect cook.tab.count(css(".to-come")) == 3
+  for i, (width, height) in screens {
+    cook.tab.resize(width, height)
+    wait(400ms)
+    cook.expect_all_in_view(width, height)
+    expect cook.smallest_type() >= sizes[i]
+  }
+}
+
+test "a finger can open the week, and take a bread to its first customer" {
+  cook = start_on_phone(buttons: ["The week", "Open the stall"])
+  cook.touch(cook.on(3))
+  cook.tab.finger_up()
+  for (from, to) in [(cook.on(3), cook.on(5)), (cook.on(5), cook.seat(0))] {
+    wait(400ms)
+    cook.touch(from)
+    cook.slide(to)
+    cook.tab.finger_up()
+  }
+
+  expect cook.tab.has_text(css("#pay"), "pays RM 0.00")
 }
 
 test "the longest bill needs no scroll on a phone that is held sideways" {

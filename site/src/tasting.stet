@@ -69,9 +69,6 @@ pub view Tasting(serving: Serving, way_back: Str, on.close) {
           </p>
           <p id="pay">"{name_of(serving.customer.who)} pays {ringgit(verdict.pay)}"</p>
           if serving.tip() > 0 { <p id="tip">"and tips {ringgit(serving.tip())}"</p> }
-          if serving.still_to_come() > 0 {
-            <p id="to-come">"with {serving.still_to_come()} more to come"</p>
-          }
         </div>
         <canvas
           width="200"

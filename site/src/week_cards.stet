@@ -18,15 +18,19 @@ pub view WeekProgress() {
   live so_far = game.week_so_far
 
   <p id="week">
-    "The week: {@so_far.passed.size} of {Day.all.size} mornings passed, for {ringgit(@so_far.total())}."
+    "The week: {@so_far.passed.size} of {Day.all.size} mornings passed, for "
+    <b>{ringgit(@so_far.total())}</b>
+    "."
     if @so_far.today() is some(day) { " {day.title} is next." }
-    if @so_far.best_total > 0 { " Your best week took {ringgit(@so_far.best_total)}." }
+    if @so_far.best_total > 0 {
+      " Your best week took " <b>{ringgit(@so_far.best_total)}</b> "."
+    }
   </p>
 }
 
 pub view StartOver() {
   if not game.week_so_far.passed.is_empty() {
-    <button on.click={game.ask_to_start_over()}>"Start the week over"</button>
+    <button class="ghost" on.click={game.ask_to_start_over()}>"Start the week over"</button>
   }
 }
 
