@@ -1,4 +1,4 @@
-import test_tabs { css, wait }
+import test_tabs { css, open_tab, wait }
 import ./cook { Cook, start, start_morning, welcomed }
 
 with test_tabs
@@ -58,13 +58,13 @@ test "each morning's card gives its target and what is different" {
   }
 }
 
-// Three breads get five stars and a tip, and a roti canai gets four. The last two are raw, and the
-// last is left torn open.
-fn sold_out_monday() -> Cook {
+// Three breads get five stars and a tip, and a roti canai gets four. The fifth is raw, and the last
+// customer is waiting for the raw bread that is on the griddle.
+fn nearly_sold_out() -> Cook {
   cook = start_morning(:monday)
   cook.tab.resize(500, 400)
   cook.sell([:lembut, :canai, :lembut, :canai])
-  for keys in ["d g s escape", "d g s"] {
+  for keys in ["d g s escape", "d g"] {
     wait(600ms)
     cook.keys(keys)
   }
@@ -76,7 +76,8 @@ const after_monday = "The week: 1 of 5 mornings passed, for RM 8.10. Tuesday is 
 
 test "a passed morning is kept at its last sale, and a reload or a New button loses only the next" {
   set_time_limit(5m)
-  cook = sold_out_monday()
+  cook = nearly_sold_out()
+  cook.keys("s")
   expect cook.tab.is_visible("Back to the stall")
   cook.tab.reload()
   expect cook.text("#week") == after_monday and cook.tab.count(css("#best")) == 0
@@ -100,8 +101,8 @@ test "a passed morning is kept at its last sale, and a reload or a New button lo
 
 test "a passed morning's card has every bread and its sums, and opens the next morning" {
   set_time_limit(5m)
-  cook = sold_out_monday()
-  cook.keys("escape")
+  cook = nearly_sold_out()
+  cook.keys("s escape")
   wait(600ms)
   expect cook.text("dialog h2") == "Monday is passed"
   expect cook.text(".receipt dt") == "Bills | Tips | Takings"
@@ -175,4 +176,48 @@ test "Friday can be passed by the keys, which ends the week and leaves the rush'
   cook.tab.reload()
   expect cook.text("#best") == "Your best morning took RM 22.00."
   expect cook.text("#week").ends_with("Monday is next. Your best week took RM 76.10.")
+}
+
+test "a morning that another tab has passed meanwhile isn't counted again, even unheard" {
+  set_time_limit(5m)
+  cook = nearly_sold_out()
+  cook.tab.store(:local, "week", `{"passed":[650]}`, is_heard: false)
+  cook.keys("s escape")
+  wait(600ms)
+  expect cook.text("dialog h2") == "Monday wasn't counted" and cook.tab.is_visible("On to Tuesday")
+  cook.tab.reload()
+  expect cook.text("#week") == "The week: 1 of 5 mornings passed, for RM 6.50. Tuesday is next."
+}
+
+test "a passed morning doesn't come back once another tab has started the week over" {
+  set_time_limit(5m)
+  cook = nearly_sold_out()
+  cook.keys("s")
+  other = open_tab("/")
+  for button in ["Start the week over", "Start over"] { other.click(button) }
+  cook.keys("escape")
+  wait(600ms)
+  expect cook.tab.is_visible("Try Monday again")
+  other.reload()
+  expect other.has_text(css("#week"), "0 of 5 mornings passed, for RM 0.00.")
+}
+
+test "the week goes on in a browser that has no room to keep it" {
+  set_time_limit(5m)
+  cook = nearly_sold_out()
+  cook.tab.set_storage_full(true)
+  cook.keys("s escape")
+  wait(600ms)
+  expect cook.tab.has_text(css("body"), "couldn't be saved")
+  expect cook.text("dialog h2") == "Monday is passed"
+  cook.tab.click("On to Tuesday")
+  expect cook.text("#progress") == "Tuesday"
+}
+
+test "a saved week that makes no sense starts on Monday" {
+  cook = welcomed()
+  cook.tab.store(:local, "week", each("[", `{"passed":[600,1000,1300,1900,2700,600]}`))
+  cook.tab.reload()
+  cook.tab.click("The week")
+  expect cook.text("dialog h2") == "Monday"
 }
