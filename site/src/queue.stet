@@ -82,9 +82,27 @@ pub type Queue {
   // Nobody is in two seats.
   claim every seat in 0..seat_count {
     every other in 0..seat {
-      @seats[seat] is none or @seats[seat]?.who != @seats[other]?.who
+      @seats[seat] is none
+        or (@seats[seat]?.who != @seats[other]?.who
+          and @seats[seat]?.number != @seats[other]?.number)
     }
   }
+  // Whoever is waiting still has a bread to come. Only the week has families and tips.
+  claim every seated in @seats {
+    if seated is some(customer) {
+      customer.number < @arrived and customer.served < customer.ordered and customer.suits(@mode)
+    }
+  }
+  claim every customer in @lineup {
+    customer.served == 0
+      and customer.ordered > 0
+      and customer.patience_left == patience
+      and customer.suits(@mode)
+  }
+
+pub spec fn Customer.suits(self, mode: Mode) -> Bool {
+  mode is :week(_) or (@ordered == 1 and not @is_ready_to_tip)
+}
 
 pub fn Queue.new(mode: Mode, seed: Int) -> Queue {
   claim result.arrived == 0 and result.gave_up == 0 and result.waiting() == 0
@@ -125,10 +143,14 @@ pub fn Queue.hand_over(edit self, seat: Seat, stars: Stars) {
 }
 
 pub fn Queue.tick(edit self) {
-  // Nobody changes seat or order, or leaves while they still have patience.
+  // Nobody changes seat or order, or leaves while they still have patience, of which each tick
+  // takes one. Anyone else who is there has just sat down, with all of theirs.
   claim every seat, seated in old @seats {
     if seated is some(was) and (@mode == :practice or was.patience_left > 1) {
-      @seats[seat] is some(now) and now == Customer { ..was, patience_left: now.patience_left }
+      spec worn = if @mode == :practice { 0 } else { 1 }
+      @seats[seat] == Customer { ..was, patience_left: was.patience_left - worn }
+    } else if @seats[seat] is some(new) {
+      new.number == old @arrived and new.served == 0 and new.patience_left == 120 * 50
     }
   }
 

@@ -8,7 +8,29 @@ import ./verdict { Verdict, judge }
 pub data Serving { customer: Customer, bread: Bread, verdict: Verdict }
 
 pub fn Serving.still_to_come(self) -> Int { @customer.still_to_come() - 1 }
-pub fn Serving.tip(self) -> Int { @customer.tip_for(@verdict.stars) }
+
+pub fn Serving.tip(self) -> Int {
+  spec waited = 120 * 50 - @customer.patience_left
+  spec is_last = @customer.served + 1 == @customer.ordered
+  spec is_earned =
+    @customer.is_ready_to_tip and @verdict.stars == 5 and is_last and waited <= 60 * 50
+  claim result == if is_earned { 50 * @customer.ordered } else { 0 }
+
+  @customer.tip_for(@verdict.stars)
+}
+
+// What a customer has really had, whatever their own count says.
+spec fn breads_for(servings: [Serving], number: Int) -> Int {
+  servings.count(serving => serving.customer.number == number)
+}
+
+spec fn perfect_breads_for(servings: [Serving], number: Int) -> Int {
+  servings.count(serving => serving.customer.number == number and serving.verdict.stars == 5)
+}
+
+spec fn tips_from(servings: [Serving], number: Int) -> Int {
+  servings.count(serving => serving.customer.number == number and serving.tip() != 0)
+}
 
 pub type Stall {
   pub kitchen: Kitchen,
@@ -22,8 +44,38 @@ pub type Stall {
   claim every serving in @servings {
     serving.verdict == judge(serving.customer.dish, serving.bread)
   }
+  // Nobody is served, and so billed for, more breads than they ordered.
+  claim every serving in @servings {
+    serving.customer.number < @queue.arrived
+      and breads_for(@servings, serving.customer.number) <= serving.customer.ordered
+  }
+  // Nobody tips twice, outside the week, or without a five-star bread for each that they ordered.
+  claim every serving in @servings {
+    if serving.tip() != 0 {
+      @queue.mode is :week(_)
+        and tips_from(@servings, serving.customer.number) == 1
+        and perfect_breads_for(@servings, serving.customer.number) == serving.customer.ordered
+    }
+  }
+  // A waiting customer's order agrees with what they have had, and they haven't tipped yet.
+  claim every seated in @queue.seats {
+    if seated is some(customer) {
+      customer.served == breads_for(@servings, customer.number)
+        and (not customer.is_ready_to_tip
+          or customer.served == perfect_breads_for(@servings, customer.number))
+        and every serving in @servings {
+          if serving.customer.number == customer.number {
+            serving.customer.ordered == customer.ordered and serving.tip() == 0
+          }
+        }
+    }
+  }
 
 pub fn Stall.new(mode: Mode, seed: Int) -> Stall {
+  claim result.servings.is_empty() and every piece in result.kitchen.places { piece is none }
+  claim (result.kitchen.conditions == :low_gas) == (mode == :week(:wednesday))
+  claim (result.kitchen.conditions == :heat) == (mode == :week(:thursday))
+
   conditions = if mode is :week(day) { day.conditions } else { :usual }
   Stall { kitchen: Kitchen(seed, conditions: conditions), queue: Queue(mode, seed) }
 }
@@ -116,4 +168,9 @@ pub fn Stall.best_seat_for(self, place: Place) -> Seat {
 
 pub fn Stall.bills(self) -> Int { @servings.sum(serving => serving.verdict.pay) }
 pub fn Stall.tips(self) -> Int { @servings.sum(serving => serving.tip()) }
-pub fn Stall.takings(self) -> Int { @bills() + @tips() }
+
+pub fn Stall.takings(self) -> Int {
+  claim result == @servings.sum(serving => serving.verdict.pay + serving.tip())
+
+  @bills() + @tips()
+}
