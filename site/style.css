@@ -184,7 +184,7 @@ dialog.tasting {
 /* A card's main button takes the focus, which would scroll a tall card if it were out of view. */
 .bill button, .menu footer { position: sticky; bottom: 0 }
 .menu footer { background: inherit; box-shadow: 0 0 0 0.5rem var(--paper), 0 1.2rem 0 0.5rem var(--paper) }
-.menu summary, .gallery button { scroll-margin-bottom: 12rem }
+.menu summary, .gallery button { scroll-margin-bottom: 16rem }
 
 @media (max-width: 46rem) {
   dialog.tasting { grid-template-columns: minmax(0, 1fr); gap: 0.7rem; padding: 0.8rem }

@@ -52,7 +52,7 @@ test "in any window, each card opens at its top, with its main button in view an
 }
 
 test "the buttons of a tall card don't cover what has the focus" {
-  cook = start("Practice")
+  cook = if each(false, true) { start_morning(:monday) } else { start("Practice") }
   cook.tab.resize(320, 553)
   for key in ["m", "shift+tab"] { cook.tab.press(key) }
   expect cook.tab.is_focused(css("summary"))
