@@ -24,7 +24,8 @@ one has been tried only in Chromium.
 6. **Drag it to the griddle,** tap it to flip it, and **drag it to a customer.**
 
 Practice has no clock. The morning rush has ten customers who each wait two minutes, and your best
-takings are kept in the browser. It all works by touch too, and by the keys that the menu lists.
+takings are kept in the browser. The week, below, is five mornings with targets to pass. It all works
+by touch too, and by the keys that the menu lists.
 
 Layers earn the stars: one, and one more for each 18% of bites that have as many as were ordered.
 Thick layers, the wrong shade and dry dough take stars away, down to one, and the bill says so if
@@ -73,9 +74,9 @@ A sheet is 288 patches, each with its own dough, area and strain.
 - Proved: a whole patch tears exactly when it is widened and its own strain is then past the sheet's
   limit, which falls from 220% to 120% as the dough dries. Only the flat sheet that is being pulled
   can widen or tear, and nothing mends a tear. A sheet has one hole for each torn patch.
-- Proved: at each tick, all dough dries until it can get no drier, and every flat sheet that isn't
-  held rests. A resting patch eases its strain, and springs back exactly when that is more than the
-  counter holds.
+- Proved: at each tick, all dough dries until it can get no drier, twice as fast in the heat, and
+  every flat sheet that isn't held rests. A resting patch eases its strain, and springs back exactly
+  when that is more than the counter holds.
 - Only tested: how a pull spreads over the patches, how fast dough springs back and relaxes, where a
   hole lies, and that the page's clock ticks the stall with what is in the hand.
 
@@ -112,23 +113,44 @@ A sheet is 288 patches, each with its own dough, area and strain.
 - Proved: a piece stays the same dough from the tray to the customer. A fold is of the sheet that lay
   there, with its holes, once it has settled, and unfolding gives that settled sheet back. Oil
   changes only its dryness. The griddle gets the parcel that was folded, as dry as it was, and then
-  only browns the side that is down. A serving is of the bread and the customer that were chosen, and
-  both then leave.
+  only browns the side that is down. A serving is of the bread and the customer that were chosen. The
+  bread then leaves, and so does the customer if it was their last.
 - Proved: a move touches only the piece that it names, and a refused one changes nothing. A piece is
   never moved onto another or left in two places, and it leaves only if it is sold or scrapped. A
-  free place takes any piece, unless that is dough that is too wide for the griddle, and any bread
-  can be served to anyone who is waiting.
+  free place takes any piece, unless the place is out or that is dough that is too wide for the
+  griddle, and any bread can be served to anyone who is waiting.
 - Proved: the torn face has a column, in order, for all of the dough on its line that is within the
   bounds and not on a crease. A bread that has a bite has a face.
 - Only tested: that the tear runs through the middle, each layer's thickness, and the pictures. The
   face's layout is checked for up to 32 layers, and its pixels are counted for 1, 4, 8, 12, 16 and
   28. The colors of the ruler and the map are read back, and so are the ruler's numerals for 8 and 4.
 
-It is also proved that everyone who has come is waiting, has been served or has given up, that
+**Nobody is served or charged for more than they ordered, or tips for an unfinished order.**
+- Proved: no customer has more breads, and so more bills, than they ordered. A family that isn't
+  finished keeps its seat and the patience that it had, and each tick takes one tick of that.
+- Proved: a customer tips at most once, only in the week, and only with a five-star bread for each
+  one that they ordered. The tip is RM 0.50 a bread, and needs the last within 60 seconds.
+- Only tested: that each of the week's customers comes ready to tip, the table of orders, when people
+  arrive, and what the orders and bills show.
+
+**Every sen is counted once.**
+- Proved: a morning's takings are the pay and the tip of each bread that was served.
+- Proved: a morning is added to the week exactly when it has ended, is the next that the week needs,
+  and has reached its target. It adds its takings, and any other try changes nothing. The best total
+  changes only as Friday is passed, and then to the larger of itself and the five mornings' sum.
+  Starting over keeps it.
+- Only tested: the targets, when a morning ends, the sums that the cards show, and that the page saves
+  a morning at once and only once, whatever is reloaded or done in another tab.
+
+It is proved that a morning starts with no dough out, that the heat is Thursday's alone and the low
+gas Wednesday's, and that with low gas nothing ever lies on the griddle's second place. The eight
+seconds' warning, and how both mornings look, are only tested.
+
+It is also proved that everyone who has come is waiting, has had their order or has given up, that
 nobody is in two seats or changes seat or order while they wait, and that the S key's choice is a
 customer who would give the most stars. The claims are about calls that return, so they don't rule
 out a panic. The gestures, the keys, the labels' words, the advice, the customers' remarks, the
-bill's lines, the layout, how long customers wait and the saved takings are only tested.
+bill's lines, the layout, when customers give up and the rush's saved takings are only tested.
 
 It is proved that no cue is played while the sound is off, and tested that a tap plays its cue while
 it is on. Both see a cue as it is handed to the code that drives Web Audio. The tests run that code,
@@ -136,7 +158,7 @@ but no test or claim can see the browser itself start a sound, or hear it.
 
 ## What was decided
 
-The brief leaves these open.
+The brief and the tickets leave these open.
 - A crease runs straight or at 45 degrees, which keeps the count of layers exact. A sheet takes five
   folds, and they can be undone until it is fried. A fold is refused if it catches only a sliver,
   would leave a rope that is all creases, or would land well off the tray.
@@ -156,6 +178,15 @@ The brief leaves these open.
   fold's label. So about one verdict in a hundred on a stretched sheet is a star off.
 - A reload, or one of the menu's "New" buttons, ends a morning without asking, and loses only that
   morning. The rush's best takings, the week's passed mornings and its best total are kept.
+- A morning's clock starts as its first customer sits down, on the first tick after its card.
+- An order says how many breads are to come only if it is for more than one. On a sideways phone,
+  that line takes the place of the customer's name.
+- The menu leads to the week from practice and the rush. The week can be started over from the
+  welcome card, or from a morning's opening card.
+- A finished week is kept until its card has been shown, so a reload after Friday's last sale doesn't
+  skip that card. Its total counts toward the best at once.
+- Tabs share one week. If another tab has passed the same morning meanwhile, or started the week
+  over so that it is no longer next, this tab's morning isn't counted, and its card says so.
 
 ## The code
 
@@ -164,12 +195,13 @@ It is all in site/src.
 | Part | Files |
 |-|-|
 | The dough's rules | patch, sheet, pull, shape, crease, parcel, section |
-| The stall's rules | bread, verdict, kitchen, queue, stall, moves |
+| The stall's rules | bread, verdict, kitchen, queue, stall, moves, day, week |
 | Input | layout, hand, aim, keys |
 | Words | status, coach, review |
-| State and views | game, app, stage, menus, tasting, sounds, showpiece |
+| State and views | game, app, stage, menus, week_cards, closing_card, tasting, sounds, showpiece |
 | Pictures | scenery, scene, people, sprites, dough_picture, parcel_picture, crumb, torn_picture, plate, layer_map, paint |
 
 Of Stet's parts, it uses the look, icons, dialog and shortcuts. It leaves out extra/gestures, which
 pans and zooms where this page has to know what was grabbed, and toasts, which would cover the
-griddle, so notices take the place of the line of advice.
+griddle, so notices take the place of the line of advice. The sums on the week's cards are short lists
+of a name and an amount, like the bill, with nothing to sort, so they don't use extra/data_table.
