@@ -126,8 +126,8 @@ A sheet is 288 patches, each with its own dough, area and strain.
   28. The colors of the ruler and the map are read back, and so are the ruler's numerals for 8 and 4.
 
 **Nobody is served or charged for more than they ordered, or tips for an unfinished order.**
-- Proved: no customer has more breads, and so more bills, than they ordered. A family that isn't
-  finished keeps its seat and the patience that it had, and each tick takes one tick of that.
+- Proved: no customer has more breads, and so more bills, than they ordered. A bread that isn't
+  their last leaves them in their seat, with the patience that they had.
 - Proved: a customer tips at most once, only in the week, and only with a five-star bread for each
   one that they ordered. The tip is RM 0.50 a bread, and needs the last within 60 seconds.
 - Only tested: that each of the week's customers comes ready to tip, the table of orders, when people
