@@ -33,6 +33,17 @@ they would have left less. A raw or burnt side gets none. The customer pays a fi
 each star, and mentions the worst fault. If that is thickness or layers, and cost just one star, they
 say that it was close, and what to change.
 
+## Making another
+
+The card of a bread that gets fewer than five stars has a second button, "Make another", in practice,
+the rush and the week. "Back to the stall" has the focus, and it and Escape keep the sale.
+
+- **The bread is taken back,** and is gone for good. It doesn't count toward the order or the rush's
+  "Served", and the closing card leaves it out.
+- **Its price is given back.** What the customer paid for earlier breads stays paid.
+- **The customer waits again,** in the same seat and with the patience that they had. They won't tip.
+- **Once in a visit** is all that a customer allows, however many breads they ordered.
+
 ## The week
 
 Five mornings grow busy enough to need several sheets on the go. Each begins with a card and an empty
@@ -48,8 +59,8 @@ berlapis, and 2L is one customer who wants two lembut.
 | Friday | 3L, 2C, G, 3C, 2B, 2G, 3C, 2B | 25 | RM 27.00 | A crowd |
 
 - **Families.** Each bread is served, judged and paid for on its own, and a raw or burnt one counts
-  toward the order too. The customer stays until the last, with no more patience than before. If
-  they give up, what they paid stays paid.
+  toward the order too, unless it is taken back. The customer stays until the last, with no more
+  patience than before. If they give up, what they paid stays paid.
 - **Tips.** A customer tips RM 0.50 a bread, with their last, if every one got five stars and the
   last came within 60 seconds of their sitting down. Nobody tips in practice or the rush.
 - **Low gas.** Nothing can be put on the griddle's second place.
@@ -185,6 +196,12 @@ The brief and the tickets leave these open.
   welcome card, or from a morning's opening card.
 - A finished week is kept until its card has been shown, so a reload after Friday's last sale doesn't
   skip that card. Its total counts toward the best at once.
+- A morning's last bread can be taken back like any other. Its sale ends the morning and is saved at
+  once, so a reload at its card keeps the sale. "Make another" puts the saved week or the rush's best
+  back as it was, and the morning is counted when it ends again. If another tab has changed that
+  record since the sale, it is left as that tab has it.
+- A bread can be taken back only from the card that opens as it is served, and not from the closing
+  card. A regular who comes again in practice is on a new visit.
 - Tabs share one week. If another tab has passed the same morning meanwhile, or started the week
   over so that it is no longer next, this tab's morning isn't counted, and its card says so.
 
