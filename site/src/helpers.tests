@@ -141,13 +141,25 @@ pub fn pulled_at_random(seed: Int) -> Kitchen {
   kitchen
 }
 
-// A bread is worth five stars if it is perfect, four if one side is too dark, and none if it is
-// raw.
-pub type Quality = perfect | dark | raw
+// A bread is worth five stars if it is perfect, four if one side is too dark, one if it is a flat
+// round that was never stretched or folded, and none if it is raw.
+pub type Quality = perfect | dark | flat | raw
 
 fn kitchen_with(dish: Dish, quality: Quality) -> Kitchen {
   var kitchen = Kitchen(1)
   kitchen.add_dough(0)
+  if quality != :flat { stretch_and_fold(edit kitchen, dish) }
+  kitchen.move(0, 4)
+  if quality == :raw { return kitchen }
+  for seconds in [dish.shade.from, dish.shade.from + if quality == :dark { 6 } else { 0 }] {
+    for _ in 0..seconds * ticks.per_second { kitchen.tick(none) }
+    kitchen.flip(4)
+  }
+
+  kitchen
+}
+
+fn stretch_and_fold(edit kitchen: Kitchen, dish: Dish) {
   for reach in [90.0, 112.0, 144.0] {
     for side in 0..5 {
       hand = Vector.polar(F64(side) * 1.257, reach)
@@ -159,14 +171,6 @@ fn kitchen_with(dish: Dish, quality: Quality) -> Kitchen {
 
   kitchen.oil(0)
   for (heading, offset) in folds_for(dish) { kitchen.fold(0, Crease { heading, offset }) }
-  kitchen.move(0, 4)
-  if quality == :raw { return kitchen }
-  for seconds in [dish.shade.from, dish.shade.from + if quality == :dark { 6 } else { 0 }] {
-    for _ in 0..seconds * ticks.per_second { kitchen.tick(none) }
-    kitchen.flip(4)
-  }
-
-  kitchen
 }
 
 // These make 4, 8 and 16 layers.

@@ -41,6 +41,8 @@ pub data Customer {
   patience_left: Int = patience,
   // Only the week's customers come ready to tip, and any bread short of five stars ends that.
   is_ready_to_tip: Bool = false,
+  // A customer lets the cook take one bread back in a visit.
+  has_given_back: Bool = false,
 }
 
 pub fn Customer.still_to_come(self) -> Int { @ordered - @served }
@@ -140,6 +142,11 @@ pub fn Queue.hand_over(edit self, seat: Seat, stars: Stars) {
   customer.served += 1
   if stars < 5 { customer.is_ready_to_tip = false }
   if customer.still_to_come() == 0 { @seats[seat] = none }
+}
+
+// Undoes `hand_over`, given the customer as they were before it. That costs the cook their tip.
+pub fn Queue.take_back(edit self, seat: Seat, customer: Customer) {
+  @seats[seat] = Customer { ..customer, is_ready_to_tip: false, has_given_back: true }
 }
 
 pub fn Queue.tick(edit self) {

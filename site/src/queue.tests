@@ -1,4 +1,5 @@
 import ./helpers { Quality, leave_alone, sell }
+import ./kitchen { Refusal }
 import ./stall { Stall }
 
 // The first customer has just sat down.
@@ -60,4 +61,103 @@ test "nobody tips in practice or the rush" {
   var stall = opened(each(Mode.practice, Mode.rush))
   sell(edit stall, 0)
   expect stall.servings[0].verdict.stars == 5 and stall.takings() == 150
+}
+
+test "a customer whose bread is taken back is repaid, and waits for it as they were" {
+  var stall = opened(:rush)
+  leave_alone(edit stall, 11s)
+  who = stall.queue.seats[0]?.who
+  sell(edit stall, 0, quality: :flat)
+  expect (stall.servings.size, stall.takings()) == (1, 30) and stall.can_take_back()
+  stall.take_back()
+  expect (stall.servings.size, stall.takings()) == (0, 0) and not stall.can_take_back()
+  expect stall.kitchen.places.all(piece => piece is none)
+  expect stall.serve(4, 0) fails Refusal.empty
+  customer = copy stall.queue.seats[0] else panic("they are back")
+  expect customer.who == who and customer.dish == :lembut
+  expect customer.patience_left == 109 * ticks.per_second
+
+  sell(edit stall, 0)
+  expect not stall.can_take_back() and stall.queue.seats[0] is none and stall.takings() == 150
+}
+
+test "a family's earlier bread stays paid when its last is taken back, and it won't tip" {
+  var stall = opened(:week(:tuesday))
+  leave_alone(edit stall, 30s)
+  sell(edit stall, 0)
+  expect not stall.can_take_back()
+  leave_alone(edit stall, 10s)
+  sell(edit stall, 0, quality: :dark)
+  expect stall.takings() == 270
+  stall.take_back()
+  customer = copy stall.queue.seats[0] else panic("they are back")
+  expect stall.takings() == 150 and customer.still_to_come() == 1 and not customer.can_still_tip()
+  expect customer.patience_left == 80 * ticks.per_second
+
+  leave_alone(edit stall, 15s)
+  sell(edit stall, 0)
+  expect stall.queue.seats[0] is none and (stall.takings(), stall.tips()) == (300, 0)
+}
+
+test "a family gives back only one bread, and the next customer has their own turn" {
+  var stall = opened(:week(:tuesday))
+  sell(edit stall, 0, quality: :raw)
+  stall.take_back()
+  expect stall.queue.seats[0]?.still_to_come() == 2 and stall.takings() == 0
+  for _ in 0..2 {
+    sell(edit stall, 0, quality: :flat)
+    expect not stall.can_take_back()
+  }
+
+  expect stall.queue.seats[0] is none and stall.takings() == 60
+  stall.tick(none)
+  sell(edit stall, 0, quality: :flat)
+  expect stall.can_take_back()
+}
+
+test "a bread that is taken back doesn't move the next arrival, the giving up or the closing" {
+  var stall = opened(:week(:monday))
+  leave_alone(edit stall, 11s)
+  sell(edit stall, 0, quality: :flat)
+  stall.take_back()
+
+  // Each of these pairs is a tick before, and then at, 25 s, 120 s and 265 s.
+  for (time, arrived, gave_up) in [
+    (13.98s, 1, 0),
+    (20ms, 2, 0),
+    (94.98s, 4, 0),
+    (20ms, 5, 1),
+    (144.98s, 6, 5),
+    (20ms, 6, 6),
+  ] {
+    expect not stall.queue.is_over()
+    leave_alone(edit stall, time)
+    expect (stall.queue.arrived, stall.queue.gave_up) == (arrived, gave_up)
+  }
+
+  expect stall.queue.is_over() and stall.servings.is_empty() and stall.takings() == 0
+}
+
+test "only the last bread can be taken back, from its own seat, and only before the next tick" {
+  var stall = opened(:rush)
+  leave_alone(edit stall, 40s)
+  sell(edit stall, 0, quality: :flat)
+  sell(edit stall, 2, quality: :raw)
+  stall.take_back()
+  expect stall.queue.seats.map(seated => seated?.number) == [none, 1, 2, none]
+  expect stall.takings() == 30 and not stall.can_take_back()
+  sell(edit stall, 1, quality: :raw)
+  stall.tick(none)
+  expect not stall.can_take_back()
+}
+
+test "a regular who comes again in practice will give back another bread" {
+  var stall = opened(:practice)
+  for _ in 0..2 * morning_size {
+    sell(edit stall, 0, quality: :flat)
+    expect stall.can_take_back()
+    stall.take_back()
+    sell(edit stall, 0, quality: :flat)
+    stall.tick(none)
+  }
 }

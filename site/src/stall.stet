@@ -36,6 +36,8 @@ pub type Stall {
   pub kitchen: Kitchen,
   pub readonly queue: Queue,
   pub readonly servings: List<Serving> = [],
+  // The seat that the last bread went to, for as long as that bread can be taken back.
+  seat_to_make_good: Seat? = none,
 }
   // Everyone who has come is waiting, has had their last bread, or has given up.
   claim @queue.arrived
@@ -98,6 +100,7 @@ pub fn Stall.tick(edit self, hold: Hold?) {
     }
   }
 
+  @seat_to_make_good = none
   @kitchen.tick(hold)
   @queue.tick()
 }
@@ -140,6 +143,19 @@ pub fn Stall.serve(edit self, place: Place, seat: Seat) {
   @servings.push(Serving { customer, bread, verdict })
   @kitchen.clear(place)
   @queue.hand_over(seat, verdict.stars)
+  @seat_to_make_good = if verdict.stars < 5 and not customer.has_given_back { seat } else { none }
+}
+
+// A poor bread can be taken back until the clock moves on, or another is served.
+pub fn Stall.can_take_back(self) -> Bool { @seat_to_make_good is not none }
+
+// Undoes the last sale, except that its bread doesn't return to the kitchen.
+pub fn Stall.take_back(edit self) {
+  require @can_take_back()
+
+  seat = @seat_to_make_good.take() else panic("there is a bread to take back")
+  serving = @servings.pop() else panic("that bread was served")
+  @queue.take_back(seat, serving.customer)
 }
 
 // The customer who would like this bread best. Of two who would like it equally, it is the one with
