@@ -46,6 +46,15 @@ pub fn Week.count(edit self, stall: Stall) -> Bool {
   true
 }
 
+// Undoes the counting of this morning, whose last bread is about to be taken back. `before` is the
+// week that it was added to. If another tab has changed the week since, this returns false.
+pub fn Week.uncount(edit self, stall: Stall, before: Week) -> Bool {
+  var after = copy before
+  if not after.count(stall) or self != after { return false }
+  self = before
+  true
+}
+
 pub fn Week.start_over(edit self) {
   claim @passed.is_empty() and @best_total == old @best_total
 
