@@ -179,10 +179,11 @@ dialog.tasting {
 .bill dd { margin: 0 }
 .effect { color: var(--chili); font-weight: 700 }
 .effect.good { color: var(--leaf) }
-.bill button { margin-top: auto }
+.bill footer { display: flex; gap: 0.6rem; margin-top: auto; background: var(--paper) }
+.bill button { flex: 1 1 auto }
 
 /* A card's main button takes the focus, which would scroll a tall card if it were out of view. */
-.bill button, .menu footer { position: sticky; bottom: 0 }
+.bill footer, .menu footer { position: sticky; bottom: 0 }
 .menu footer { background: inherit; box-shadow: 0 0 0 0.5rem var(--paper), 0 1.2rem 0 0.5rem var(--paper) }
 .menu summary, .gallery button { scroll-margin-bottom: 16rem }
 

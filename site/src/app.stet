@@ -28,7 +28,11 @@ view Page() {
       :cooking => {}
       :paused => <Paused/>
       :tasting => if game.stall.servings.last() is some(serving) {
-        <Tasting serving={serving} way_back="Back to the stall" on.close={game.resume()}/>
+        <Tasting serving={serving} way_back="Back to the stall" on.close={game.resume()}>
+          if game.stall.can_take_back() {
+            <button on.click={game.make_another()}>"Make another"</button>
+          }
+        </Tasting>
       }
       :closed => if game.stall.queue.mode is :week(day) {
         <MorningClosing day={day}/>

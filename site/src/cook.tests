@@ -80,6 +80,16 @@ pub fn Cook.sell(self, dishes: [Dish]) {
   @fry_and_serve(dishes)
 }
 
+// Fries a round that was never stretched or folded, in 10 s, and serves it to whoever it suits.
+pub fn Cook.serve_flat_bread(self) {
+  for keys in ["d g", "t"] {
+    @keys(keys)
+    wait(5s)
+  }
+
+  @keys("s")
+}
+
 pub fn Cook.text(self, selector: Str) -> Text { @tab.texts(css(selector)).join(" | ") }
 
 pub fn Cook.on(self, place: Int, x: F64 = 0.0, y: F64 = 0.0) -> Vector {

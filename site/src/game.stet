@@ -38,13 +38,20 @@ pub var notice: Text? = none
 
 live best = storage.slot("best-takings", 0)
 pub live best_takings = @best.value
-pub var is_new_best = false
+
+// The best takings that this morning has beaten.
+var beaten_best: Int? = none
+pub live is_new_best = @beaten_best is not none
 
 live saved_week = storage.slot("week", Week())
 pub live week_so_far = @saved_week.value
 
-// Whether this morning has been added to the week.
-pub var is_counted = false
+// Whether this morning has been added to the week. It is overtaken if it should have come out again
+// but another tab had changed the week, and then it isn't added a second time.
+type Counting = not_yet | added_to(Week) | overtaken
+
+var counting = Counting.not_yet
+pub live is_counted = @counting is :added_to(_)
 
 pub var window_size = Window.size()
 pub live layout = if @window_size.0 < @window_size.1 * 4 / 5 { tall } else { wide }
@@ -114,23 +121,39 @@ fn keep_record() {
 }
 
 fn keep_week() {
-  if @is_counted { return }
+  if @counting != :not_yet { return }
   morning = copy @stall
-  @is_counted = @saved_week.change(it => it.count(morning))
+  @counting = @saved_week.change(it => {
+    before = copy it
+    if it.count(morning) { Counting.added_to(before) } else { :not_yet }
+  })
 }
 
 fn keep_best_takings() {
   takings = @stall.takings()
   if takings <= @best_takings { return }
-  @is_new_best = true
-  @best.change(it => it = max(it, takings))
+  @beaten_best = @best.change(it => replace(edit it, max(it, takings)))
+}
+
+// A morning hasn't ended after all if its last bread is taken back. A record that another tab has
+// changed since that sale is left alone.
+fn withdraw_record() {
+  morning = copy @stall
+  if @beaten_best.take() is some(beaten) {
+    @best.change(it => if it == morning.takings() { it = beaten })
+  }
+
+  if copy @counting is :added_to(before) {
+    is_undone = @saved_week.change(it => it.uncount(morning, before))
+    @counting = if is_undone { :not_yet } else { :overtaken }
+  }
 }
 
 pub fn open_stall(mode: Mode) {
   @stall = Stall(mode, Random.below(1_000_000))
   @selected = 0
-  @is_new_best = false
-  @is_counted = false
+  @beaten_best = none
+  @counting = :not_yet
   enter(if mode is :week(_) { :opening } else { :cooking })
 }
 
@@ -175,6 +198,13 @@ pub fn play(move: Move) {
   @notice = none
   sounds.play(cue_for(move))
   if move is :serve(_, _) | :offer(_) { enter(:tasting) }
+}
+
+pub fn make_another() {
+  withdraw_record()
+  @stall.take_back()
+  sounds.play(:pat)
+  resume()
 }
 
 // This is asked once the move has been made.

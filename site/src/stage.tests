@@ -130,6 +130,12 @@ fn Cook.expect_apart_within(self, selector: Str, frame: BoundingBox) {
   }
 }
 
+// These parts of the open card are in the window, need no scrolling, and don't cover each other.
+fn Cook.expect_card_shows(self, parts: Str) {
+  @expect_apart_within("dialog", @tab.bounding_box(css("main")))
+  @expect_apart_within(parts, @tab.bounding_box(css("dialog")))
+}
+
 fn Cook.expect_all_in_view(self, width: Int, height: Int) {
   screen = BoundingBox { x: 0.0, y: 0.0, width: F64(width), height: F64(height) }
   @expect_apart_within("main", screen)
@@ -203,6 +209,25 @@ test "a finger can open the week, and take a bread to its first customer" {
   }
 
   expect cook.tab.has_text(css("#pay"), "pays RM 0.00")
+}
+
+test "a finger can take a bread back" {
+  cook = start_on_phone()
+  cook.serve_flat_bread()
+  expect cook.text("#takings") == "RM 0.30"
+  cook.tab.tap("Make another")
+  expect cook.text("#takings, .tickets strong") == "RM 0.00 | Roti lembut"
+}
+
+test "a poor bread's face, whole bill and two buttons fit a phone that is held either way" {
+  cook = start("Practice")
+  cook.serve_flat_bread()
+  expect cook.tab.count(css(".bill dt")) == 5 and cook.tab.count(css(".bill button")) == 2
+  for (width, height) in [(390, 800), (800, 390)] {
+    cook.tab.resize(width, height)
+    wait(400ms)
+    cook.expect_card_shows(".tasting figure, .bill :is(header, blockquote, dl div, button)")
+  }
 }
 
 test "the longest bill needs no scroll on a phone that is held sideways" {

@@ -36,7 +36,8 @@ pub view Thumbnail(serving: Serving) {
   ></canvas>
 }
 
-pub view Tasting(serving: Serving, way_back: Str, on.close) {
+// Its children are any buttons besides the way back.
+pub view Tasting(serving: Serving, way_back: Str, on.close, children: view()) {
   (dish, verdict) = (serving.customer.dish, serving.verdict)
 
   <dialog.AlertDialog
@@ -88,7 +89,10 @@ pub view Tasting(serving: Serving, way_back: Str, on.close) {
           </div>
         }
       </dl>
-      <button class="primary" autofocus on.click={on.close()}>{way_back}</button>
+      <footer>
+        <button class="primary" autofocus on.click={on.close()}>{way_back}</button>
+        children()
+      </footer>
     </div>
   </dialog.AlertDialog>
 }

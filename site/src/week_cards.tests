@@ -109,7 +109,7 @@ test "a passed morning's card has every bread and its sums, and opens the next m
   expect cook.text(".receipt dd") == "RM 6.60 | RM 1.50 | RM 8.10 of RM 6.00"
   expect cook.tab.count(css(".gallery li")) == 6
   cook.tab.click(css(".gallery li:nth-child(4) button"))
-  expect cook.text(".bill .effect") == "4 ★ | ✓ | ✓ | ✓"
+  expect cook.text(".bill .effect") == "4 ★ | ✓ | ✓ | ✓" and cook.text(".bill button") == "Back"
   cook.tab.click("Back")
   cook.tab.click("On to Tuesday")
   cook.tab.click("Not now")
@@ -220,4 +220,49 @@ test "a saved week that makes no sense starts on Monday" {
   cook.tab.reload()
   cook.tab.click("The week")
   expect cook.text("dialog h2") == "Monday"
+}
+
+test "a bread that was taken back isn't on the closing card, and the one made for it is" {
+  set_time_limit(5m)
+  (is_made_again, sums, stars) = each(
+    (false, "RM 0.00 | RM 0.00 | RM 0.00 of RM 6.00", ""),
+    (true, "RM 1.50 | RM 0.00 | RM 1.50 of RM 6.00", "★★★★★"),
+  )
+  cook = start_morning(:monday)
+  cook.hurry(1s)
+  cook.serve_flat_bread()
+  cook.tab.click("Make another")
+  if is_made_again { cook.sell([:lembut]) }
+  cook.hurry(255s)
+  expect cook.text(".receipt dd") == sums and cook.text(".gallery .stars") == stars
+}
+
+test "a morning whose last bread is taken back leaves the week, and counts as it really ends" {
+  set_time_limit(5m)
+  cook = nearly_sold_out()
+  cook.keys("x")
+  cook.serve_flat_bread()
+  expect cook.tab.stored(:local, "week") == `{"passed":[850],"best_total":0}`
+  cook.tab.click("Make another")
+  wait(1s)
+  expect cook.tab.count(css("dialog")) == 0
+  expect cook.tab.stored(:local, "week") == `{"passed":[],"best_total":0}`
+  cook.keys("d g s escape")
+  wait(600ms)
+  expect cook.text("dialog h2") == "Monday is passed"
+  cook.tab.reload()
+  expect cook.text("#week") == after_monday
+}
+
+test "taking the last bread back leaves alone a week that another tab has changed, even unheard" {
+  set_time_limit(5m)
+  changed = each(`{"passed":[810,1000],"best_total":0}`, `{"passed":[],"best_total":0}`)
+  cook = nearly_sold_out()
+  cook.keys("s")
+  cook.tab.store(:local, "week", changed, is_heard: false)
+  cook.tab.click("Make another")
+  cook.keys("d g s escape")
+  wait(600ms)
+  expect cook.text("dialog h2") == "Monday wasn't counted"
+  expect cook.tab.stored(:local, "week") == changed
 }
