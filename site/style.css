@@ -274,6 +274,15 @@ dialog.closing:has(.gallery li) { width: min(62rem, 94vw) }
   .tickets li:has(.to-come) small { display: none }
   dialog.tasting { grid-template-columns: minmax(0, 1fr) minmax(19rem, 1.1fr); padding: 0.7rem }
   dialog.menu { width: min(42rem, 94vw); padding: 1rem }
+  dialog.welcome { width: min(46rem, 94vw) }
+  :is(.welcome, .closing) > * { margin-bottom: 0.45rem }
+  :is(.welcome, .closing) footer { margin-top: 0.6rem }
+  .welcome h2 { font-size: 1.7rem }
+  .welcome .lead { font-size: 1rem; line-height: 1.25 }
+  .welcome #best { font-size: 0.9rem; line-height: 1.3 }
+  .welcome .recipe { gap: 0.15rem }
+  .gallery { grid-template-columns: repeat(auto-fill, minmax(6.5rem, 1fr)) }
+  .gallery button { font-size: 0.875rem }
   .receipt div { padding: 0 }
   .bill { gap: 0.4rem }
   .bill blockquote { font-size: 1rem }

@@ -1,5 +1,6 @@
-import test_tabs { BoundingBox, css, open_blank_tab, wait }
-import ./cook { Cook, stage, start, start_morning }
+import test_tabs { BoundingBox, becomes_true, css, open_blank_tab, wait }
+import ./cook { Cook, stage, start, start_morning, welcomed }
+import ./day { Day }
 import ./layout { tall }
 
 with test_tabs
@@ -238,6 +239,38 @@ test "the longest bill needs no scroll on a phone that is held sideways" {
   cook.tab.press("s")
   expect cook.tab.count(css(".bill dt")) == 5
   cook.expect_apart_within(".tasting figure, .bill > *", cook.tab.bounding_box(css("dialog")))
+}
+
+test "the welcome's four steps need no scroll on a phone that is held sideways" {
+  cook = welcomed()
+  cook.tab.resize(800, 390)
+  for (key, saved) in [
+    ("week", `{"passed":[]}`),
+    ("week", `{"passed":[610,1000],"best_total":10450}`),
+    ("best-takings", "2200"),
+  ] {
+    cook.tab.store(:local, key, saved)
+    wait(400ms)
+    expect cook.tab.count(css(".recipe li")) == 4
+    cook.expect_card_shows(".welcome :is(h2, .lead, li, #best, footer)")
+  }
+}
+
+test "the stars of a morning's first breads need no scroll on a phone that is held sideways" {
+  set_time_limit(5m)
+  (day, breads) = each((Day.monday, 1), (Day.friday, 18))
+  cook = start_morning(day)
+  cook.tab.resize(800, 390)
+  for _ in 0..breads {
+    cook.keys("d g s escape")
+    wait(400ms)
+  }
+
+  cook.tab.set_frame_rate(4)
+  expect becomes_true(5m, () => cook.tab.is_visible(css(".closing")))
+  wait(400ms)
+  expect cook.tab.count(css(".gallery .stars")) == breads
+  cook.expect_card_shows(".closing :is(h2, .receipt, li:nth-child(-n + 6) button > *, footer)")
 }
 
 test "nothing that is done at random breaks the page" {
