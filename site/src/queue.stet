@@ -99,11 +99,22 @@ pub type Queue {
     customer.served == 0
       and customer.ordered > 0
       and customer.patience_left == patience
+      and not customer.has_given_back
       and customer.suits(@mode)
+  }
+  // Nobody who has given a bread back will tip.
+  claim every seated in @seats {
+    if seated is some(customer) and customer.has_given_back { not customer.is_ready_to_tip }
   }
 
 pub spec fn Customer.suits(self, mode: Mode) -> Bool {
   mode is :week(_) or (@ordered == 1 and not @is_ready_to_tip)
+}
+
+pub spec fn Queue.differs_only_at(self, before: Queue, seat: Seat) -> Bool {
+  (@mode, @arrived, @gave_up) == (before.mode, before.arrived, before.gave_up)
+    and (@lineup, @turn, @since_arrival) == (before.lineup, before.turn, before.since_arrival)
+    and every other, seated in @seats { other == seat or seated == before.seats[other] }
 }
 
 pub fn Queue.new(mode: Mode, seed: Int) -> Queue {
@@ -144,8 +155,21 @@ pub fn Queue.hand_over(edit self, seat: Seat, stars: Stars) {
   if customer.still_to_come() == 0 { @seats[seat] = none }
 }
 
+// Whether this customer has come, has a bread to come, and isn't in any other seat.
+pub spec fn Queue.can_seat(self, seat: Seat, customer: Customer) -> Bool {
+  customer.number < @arrived
+    and customer.served < customer.ordered
+    and customer.suits(@mode)
+    and every other in 0..seat_count {
+      other == seat
+        or (@seats[other]?.who != customer.who and @seats[other]?.number != customer.number)
+    }
+}
+
 // Undoes `hand_over`, given the customer as they were before it. That costs the cook their tip.
 pub fn Queue.take_back(edit self, seat: Seat, customer: Customer) {
+  proved require @can_seat(seat, customer)
+
   @seats[seat] = Customer { ..customer, is_ready_to_tip: false, has_given_back: true }
 }
 
@@ -157,7 +181,10 @@ pub fn Queue.tick(edit self) {
       spec worn = if @mode == :practice { 0 } else { 1 }
       @seats[seat] == Customer { ..was, patience_left: was.patience_left - worn }
     } else if @seats[seat] is some(new) {
-      new.number == old @arrived and new.served == 0 and new.patience_left == 120 * 50
+      new.number == old @arrived
+        and new.served == 0
+        and new.patience_left == 120 * 50
+        and not new.has_given_back
     }
   }
 

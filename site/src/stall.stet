@@ -19,6 +19,16 @@ pub fn Serving.tip(self) -> Int {
   @customer.tip_for(@verdict.stars)
 }
 
+// The customer leaves if this bread was their last, and otherwise keeps the patience that they had.
+pub spec fn Serving.customer_after(self) -> Customer? {
+  if @customer.served + 1 == @customer.ordered { return none }
+  Customer {
+    ..@customer,
+    served: @customer.served + 1,
+    is_ready_to_tip: @customer.is_ready_to_tip and @verdict.stars == 5,
+  }
+}
+
 // What a customer has really had, whatever their own count says.
 spec fn breads_for(servings: [Serving], number: Int) -> Int {
   servings.count(serving => serving.customer.number == number)
@@ -72,6 +82,20 @@ pub type Stall {
         }
     }
   }
+  // While a bread can be taken back, its customer is just as that sale left them.
+  claim if @seat_to_make_good is some(seat) {
+    @servings.last() is some(sale)
+      and sale.verdict.stars < 5
+      and not sale.customer.has_given_back
+      and @queue.can_seat(seat, sale.customer)
+      and @queue.seats[seat] == sale.customer_after()
+      and breads_for(@servings, sale.customer.number) == sale.customer.served + 1
+      and every serving in @servings {
+        if serving.customer.number == sale.customer.number {
+          serving.customer.ordered == sale.customer.ordered and serving.tip() == 0
+        }
+      }
+  }
 
 pub fn Stall.new(mode: Mode, seed: Int) -> Stall {
   claim result.servings.is_empty() and every piece in result.kitchen.places { piece is none }
@@ -84,6 +108,7 @@ pub fn Stall.new(mode: Mode, seed: Int) -> Stall {
 
 pub fn Stall.tick(edit self, hold: Hold?) {
   claim @kitchen.has_ticked_from(old @kitchen, hold) and identical(@servings, old @servings)
+  claim not @can_take_back()
 
   // No dough gets wider, tears or mends by itself, and the hand can't mend it either.
   claim every place, piece in @kitchen.places {
@@ -112,22 +137,12 @@ pub spec fn Stall.has_sold(self, before: Stall, place: Place, seat: Seat) -> Boo
   some(:fried(bread)) = before.kitchen.places[place]?.stage else return false
   customer = before.queue.seats[seat] else return false
   serving = @servings.last() else return false
-  is_seat_right = if customer.served + 1 == customer.ordered {
-    @queue.seats[seat] is none
-  } else {
-    @queue.seats[seat] == Customer {
-      ..customer,
-      served: customer.served + 1,
-      is_ready_to_tip: customer.is_ready_to_tip and serving.verdict.stars == 5,
-    }
-  }
-
   identical(serving.bread, bread)
     and serving.customer == customer
     and identical(@servings, before.servings + [serving])
     and @kitchen.places[place] is none
     and @kitchen.differs_only_at(before.kitchen, [place])
-    and is_seat_right
+    and @queue.seats[seat] == serving.customer_after()
     and every other, seated in @queue.seats { other == seat or seated == before.queue.seats[other] }
 }
 
@@ -136,6 +151,9 @@ pub fn Stall.serve(edit self, place: Place, seat: Seat) {
     == ((old @kitchen).places[place]?.stage is some(:fried(_))
       and (old @queue).seats[seat] is not none)
   claim if fails { identical(self, old self) } else { @has_sold(old self, place, seat) }
+  claim if succeeds and @servings.last() is some(sale) {
+    @can_take_back() == (sale.verdict.stars < 5 and not sale.customer.has_given_back)
+  }
 
   bread = @kitchen.bread_at(place)
   customer = copy @queue.seats[seat] else fail Refusal.no_customer
@@ -152,10 +170,36 @@ pub fn Stall.can_take_back(self) -> Bool { @seat_to_make_good is not none }
 // Undoes the last sale, except that its bread doesn't return to the kitchen.
 pub fn Stall.take_back(edit self) {
   require @can_take_back()
+  claim identical(@kitchen, old @kitchen) and not @can_take_back()
+  claim (old @servings).last() is some(sale)
+    and identical(@servings + [sale], old @servings)
+    and @takings() == old @takings() - sale.verdict.pay
 
   seat = @seat_to_make_good.take() else panic("there is a bread to take back")
   serving = @servings.pop() else panic("that bread was served")
   @queue.take_back(seat, serving.customer)
+}
+
+spec fn Stall.sold_and_taken_back(self, place: Place, seat: Seat) -> Stall? {
+  var after = copy self
+  after.serve(place, seat) catch _ { return none }
+  if not after.can_take_back() { return none }
+  after.take_back()
+  after
+}
+
+// A sale that is taken back leaves the stall as it was before, except that the bread is gone and
+// its customer won't tip or give back another. So nobody gains patience, or loses their turn.
+pub proof fn taking_back_costs_only_the_bread(before: Stall, place: Place, seat: Seat) {
+  claim if before.sold_and_taken_back(place, seat) is some(after) {
+    identical(after.servings, before.servings)
+      and after.kitchen.places[place] is none
+      and after.kitchen.differs_only_at(before.kitchen, [place])
+      and before.queue.seats[seat] is some(was)
+      and after.queue.seats[seat]
+        == Customer { ..was, is_ready_to_tip: false, has_given_back: true }
+      and after.queue.differs_only_at(before.queue, seat)
+  }
 }
 
 // The customer who would like this bread best. Of two who would like it equally, it is the one with
