@@ -70,6 +70,15 @@ test "Enter and Escape keep the sale, and the keys alone can take it back" {
   expect cook.label(0).starts_with("Ready to pull")
 }
 
+test "a double click takes back only one bread" {
+  cook = start_morning(:friday)
+  cook.serve_flat_bread()
+  cook.keys("escape d g s")
+  cook.tab.double_click("Make another")
+  expect cook.text("#takings, .to-come") == "RM 0.30 of RM 27.00 | 2 to come"
+  expect cook.tab.count(role(:alert)) == 0
+}
+
 // The rush's first bread took RM 0.30, and so has its last, whose card is open.
 fn at_the_last_card(record: Int) -> Cook {
   cook = served_in_a_rush(9)
