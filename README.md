@@ -137,21 +137,34 @@ A sheet is 288 patches, each with its own dough, area and strain.
   28. The colors of the ruler and the map are read back, and so are the ruler's numerals for 8 and 4.
 
 **Nobody is served or charged for more than they ordered, or tips for an unfinished order.**
-- Proved: no customer has more breads, and so more bills, than they ordered. A bread that isn't
-  their last leaves them in their seat, with the patience that they had.
+- Proved: no customer keeps more breads, and so pays more bills, than they ordered. A bread that
+  isn't their last leaves them in their seat, with the patience that they had.
 - Proved: a customer tips at most once, only in the week, and only with a five-star bread for each
   one that they ordered. The tip is RM 0.50 a bread, and needs the last within 60 seconds.
 - Only tested: that each of the week's customers comes ready to tip, the table of orders, when people
   arrive, and what the orders and bills show.
 
+**A bread that is taken back is gone for good, and gives nobody more patience.**
+- Proved: a bread can be taken back exactly when it has fewer than five stars and its customer hasn't
+  given one back in this visit, and never after the next tick.
+- Proved: a sale that is taken back leaves the stall as it was before the sale, with the same bills,
+  pieces, customers, patience and arrivals to come. The only differences are that the bread is no
+  longer in the kitchen, where it would have to be to be sold again, and that its customer won't tip
+  or give back another. The takings fall by what was paid for it.
+- Only tested: that the card has the button just then, that the stall waits behind the card, and
+  what the header, the orders and the closing card show afterward.
+
 **Every sen is counted once.**
-- Proved: a morning's takings are the pay and the tip of each bread that was served.
+- Proved: a morning's takings are the pay and the tip of each bread that was served and kept.
 - Proved: a morning is added to the week exactly when it has ended, is the next that the week needs,
   and has reached its target. It adds its takings, and any other try changes nothing. The best total
-  changes only as Friday is passed, and then to the larger of itself and the five mornings' sum.
+  rises only as Friday is passed, and then to the larger of itself and the five mornings' sum.
   Starting over keeps it.
+- Proved: taking a morning straight out again leaves the week and its best total as they were, and
+  never takes out another morning with it.
 - Only tested: the targets, when a morning ends, the sums that the cards show, and that the page saves
-  a morning at once and only once, whatever is reloaded or done in another tab.
+  a morning at once and only once, whatever is reloaded or done in another tab. Also that the page
+  takes a morning out of the week, or the rush's best, when its last bread is taken back.
 
 It is proved that a morning starts with no dough out, that the heat is Thursday's alone and the low
 gas Wednesday's, and that with low gas nothing ever lies on the griddle's second place. The eight
@@ -182,7 +195,7 @@ The brief and the tickets leave these open.
 - The dough slips from your fingers just after it tears, so one yank makes a hole and not a ruin.
 - On a phone held sideways, the header and the advice stand beside the stall. The labels and orders
   are in type of 11 pixels at 800 by 390, and 10 at 740 by 360. Below that they shrink, so as not to
-  overlap.
+  overlap. The welcome and closing cards are set tighter there, and the closing card's breads smaller.
 - The stall waits while a bread is shown torn open. Its layers are drawn much taller than life, and
   their ripples are decoration, but their number, ends and thicknesses come from the bread.
 - A bread is judged by the sample of bites, since every point would be 17 times the work for each
@@ -199,7 +212,8 @@ The brief and the tickets leave these open.
 - A morning's last bread can be taken back like any other. Its sale ends the morning and is saved at
   once, so a reload at its card keeps the sale. "Make another" puts the saved week or the rush's best
   back as it was, and the morning is counted when it ends again. If another tab has changed that
-  record since the sale, it is left as that tab has it.
+  record since the sale, it is left as that tab has it, even if it has the refunded bread in it. A
+  morning of the week then isn't counted a second time, and its card says so.
 - A bread can be taken back only from the card that opens as it is served, and not from the closing
   card. A regular who comes again in practice is on a new visit.
 - Tabs share one week. If another tab has passed the same morning meanwhile, or started the week
