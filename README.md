@@ -72,7 +72,12 @@ berlapis, and 2L is one customer who wants two lembut.
 
 ## The rules, and how they are checked
 
-A sheet is 288 patches, each with its own dough, area and strain.
+A sheet is 288 patches, each with its own dough, area and strain. The stall's clock moves in ticks,
+50 to a second. A bite is a point of a bread at which the customer counts its layers.
+
+The proofs are about the stall's rules, and they don't rule out a crash. The page round those rules
+is only tested: that a gesture or a key makes the move that you meant, that the clock runs, the
+labels, advice, remarks and bills that you read, the layout, and what the browser keeps.
 
 **Stretching preserves the dough, so a wider patch is always thinner.**
 - Proved: whatever is done to a sheet, each patch has the dough that it began with, and a torn one
@@ -88,17 +93,17 @@ A sheet is 288 patches, each with its own dough, area and strain.
 - Proved: at each tick, all dough dries until it can get no drier, twice as fast in the heat, and
   every flat sheet that isn't held rests. A resting patch eases its strain, and springs back exactly
   when that is more than the counter holds.
-- Only tested: how a pull spreads over the patches, how fast dough springs back and relaxes, where a
-  hole lies, and that the page's clock ticks the stall with what is in the hand.
+- Only tested: how a pull spreads over the patches, how fast dough springs back and relaxes, and
+  where a hole lies.
 
 **A sheet that is folded or fried at once is as thick as if the cook had waited.**
 - Proved: when a flat sheet is first folded, or put on the griddle, each patch takes the area that
   it would have ended with if left alone. It keeps its dough, and no tear is made or mended. Whether
   the move is refused goes by that settled sheet.
 - Proved: no tick without a pull changes those areas, or the thickness that they make.
-- Only tested: that the label and the advice show that thickness, even during a pull, while the
-  picture shows the dough as it is. Also that a settled sheet is still tense, so that folding and
-  unfolding is no way to rest it.
+- Only tested: how the patches are averaged into one thickness, and that the label and the advice
+  show it, even during a pull, while the picture shows the dough as it is. Also that a settled sheet
+  is still tense, so that folding and unfolding is no way to rest it.
 
 **The layers at any point are the sheet thicknesses folded over it, and customers judge by those.**
 - Proved: after any folds, a point has one layer for each point of the flat sheet that has dough and
@@ -106,12 +111,13 @@ A sheet is 288 patches, each with its own dough, area and strain.
   stands for 2 mm. Each bite that is judged, and each column of the torn face, has that many layers.
 - Proved: within a bread's bounds, there is one bite at each point of a fixed grid that has dough
   and isn't on a crease, and there are no others. The grid has one point in 17 of every row, column
-  and diagonal.
+  and diagonal. So a hole through every layer is never bitten, and doesn't count against the bread.
 - Proved: a bread's stars follow from the share of its bites that have the layers that were ordered,
   and nothing else can add to them. Its pay follows from its stars, and is nothing just when a side
   is raw or burnt.
-- Proved: the figures on the labels agree with the customers. A sheet that will keep 0.50 mm or less
-  loses no star for thickness, and a parcel whose layers match an order gets all five stars for them.
+- Proved: the figures behind the labels agree with the customers. A sheet that will keep 0.50 mm or
+  less loses no star for thickness, and one whose range of layers is within an order's gets all five
+  stars for them.
 - Only tested, against a plain model that folds every point of the sheet: that the bounds take in
   all of the dough, the order of the layers, and that the share of bites is near the share over the
   whole bread. Bites are a sample, so a bread that is close to a star's edge can fall on either side.
@@ -127,9 +133,9 @@ A sheet is 288 patches, each with its own dough, area and strain.
   only browns the side that is down. A serving is of the bread and the customer that were chosen. The
   bread then leaves, and so does the customer if it was their last.
 - Proved: a move touches only the piece that it names, and a refused one changes nothing. A piece is
-  never moved onto another or left in two places, and it leaves only if it is sold or scrapped. A
-  free place takes any piece, unless the place is out or that is dough that is too wide for the
-  griddle, and any bread can be served to anyone who is waiting.
+  never moved onto another or left in two places, and it leaves only if it is sold or scrapped.
+- Proved: the rules let any piece go to any free place, except that the griddle refuses dough that is
+  too wide, and a place with no gas refuses everything. They let any bread go to anyone who is waiting.
 - Proved: the torn face has a column, in order, for all of the dough on its line that is within the
   bounds and not on a crease. A bread that has a bite has a face.
 - Only tested: that the tear runs through the middle, each layer's thickness, and the pictures. The
@@ -140,31 +146,34 @@ A sheet is 288 patches, each with its own dough, area and strain.
 - Proved: no customer keeps more breads, and so pays more bills, than they ordered. A bread that
   isn't their last leaves them in their seat, with the patience that they had.
 - Proved: a customer tips at most once, only in the week, and only with a five-star bread for each
-  one that they ordered. The tip is RM 0.50 a bread, and needs the last within 60 seconds.
-- Only tested: that each of the week's customers comes ready to tip, the table of orders, when people
-  arrive, and what the orders and bills show.
+  one that they ordered. The tip is RM 0.50 a bread, and needs the last to come while they still have
+  60 of their 120 seconds of patience.
+- Only tested: that patience runs down in step with the stall's clock, which is what makes that "within
+  60 seconds". Also that each of the week's customers comes ready to tip, the table of orders, and
+  when people arrive and give up.
 
 **A bread that is taken back is gone for good, and gives nobody more patience.**
 - Proved: a bread can be taken back exactly when it has fewer than five stars and its customer hasn't
   given one back in this visit, and never after the next tick.
-- Proved: a sale that is taken back leaves the stall as it was before the sale, with the same bills,
-  pieces, customers, patience and arrivals to come. The only differences are that the bread is no
-  longer in the kitchen, where it would have to be to be sold again, and that its customer won't tip
-  or give back another. The takings fall by what was paid for it.
+- Proved: taking a bread back leaves the stall as it was before that sale, with the same takings,
+  pieces, customers, patience and arrivals to come. The only differences are that the bread is gone,
+  and that its customer won't tip or give back another.
 - Only tested: that the card has the button just then, that the stall waits behind the card, and
   what the header, the orders and the closing card show afterward.
 
 **Every sen is counted once.**
 - Proved: a morning's takings are the pay and the tip of each bread that was served and kept.
-- Proved: a morning is added to the week exactly when it has ended, is the next that the week needs,
-  and has reached its target. It adds its takings, and any other try changes nothing. The best total
+- Proved: the week accepts a morning exactly when it has ended, is the next that the week needs, and
+  has reached its target. It adds its takings, and any other try changes nothing. The best total
   rises only as Friday is passed, and then to the larger of itself and the five mornings' sum.
   Starting over keeps it.
-- Proved: taking a morning straight out again leaves the week and its best total as they were, and
-  never takes out another morning with it.
-- Only tested: the targets, when a morning ends, the sums that the cards show, and that the page saves
-  a morning at once and only once, whatever is reloaded or done in another tab. Also that the page
-  takes a morning out of the week, or the rush's best, when its last bread is taken back.
+- Proved: undoing the morning that was just added puts the week and its best total back as they were,
+  and never removes another morning. "Make another" does this for a morning's last bread.
+- Only tested: the targets, when a morning ends, the sums that the cards show, and the rush's best.
+  Also that the page saves a morning at once and only once, and undoes that for "Make another".
+- Not always true with two tabs: if you play in one while a morning's last bread is on show in the
+  other, and then take that bread back, a passed morning or a best morning can be lost, or a best
+  can keep the refunded price. REVIEWS.md has the cases.
 
 It is proved that a morning starts with no dough out, that the heat is Thursday's alone and the low
 gas Wednesday's, and that with low gas nothing ever lies on the griddle's second place. The eight
@@ -172,13 +181,10 @@ seconds' warning, and how both mornings look, are only tested.
 
 It is also proved that everyone who has come is waiting, has had their order or has given up, that
 nobody is in two seats or changes seat or order while they wait, and that the S key's choice is a
-customer who would give the most stars. The claims are about calls that return, so they don't rule
-out a panic. The gestures, the keys, the labels' words, the advice, the customers' remarks, the
-bill's lines, the layout, when customers give up and the rush's saved takings are only tested.
+customer who would give the most stars.
 
-It is proved that no cue is played while the sound is off, and tested that a tap plays its cue while
-it is on. Both see a cue as it is handed to the code that drives Web Audio. The tests run that code,
-but no test or claim can see the browser itself start a sound, or hear it.
+It is proved that the game asks for no sound while the sound is off, and tested that a tap asks for
+one while it is on. No test or claim can see the browser itself start a sound, or hear it.
 
 ## What was decided
 
