@@ -23,8 +23,13 @@ def between(start, end, share):
     return tuple(a + (b - a) * share for a, b in zip(start, end))
 
 
-def pinch(tab, starts, ends):
+def pinch(tab, starts, ends, lead=(0, 0)):
+    """The first finger slides by `lead` before the second lands."""
     touch(tab, "touchStart", starts[0])
+    starts = [(starts[0][0] + lead[0], starts[0][1] + lead[1]), starts[1]]
+    if lead != (0, 0):
+        touch(tab, "touchMove", starts[0])
+        time.sleep(0.2)
     touch(tab, "touchStart", *starts)
     for step in range(1, 11):
         touch(tab, "touchMove", *[between(start, end, step / 10) for start, end in zip(starts, ends)])
@@ -35,38 +40,47 @@ def pinch(tab, starts, ends):
     tab.settle()
 
 
-def on_screen(tab, element):
-    """The middle of an element."""
-    return tuple(tab.ask(f"""{{
-        const box = {element}.getBoundingClientRect(), view = visualViewport;
-        [box.x + box.width / 2 - view.offsetLeft, box.y + box.height / 2 - view.offsetTop]
-            .map(it => it * view.scale)
-    }}"""))
+def on_screen(tab, point):
+    left, top = tab.ask("[visualViewport.offsetLeft, visualViewport.offsetTop]")
+    return ((point[0] - left) * zoom(tab), (point[1] - top) * zoom(tab))
 
 
-def tap(tab, element):
-    touch(tab, "touchStart", on_screen(tab, element))
+def middle_of(tab, label):
+    box = tab.ask(f"{button(label)}.getBoundingClientRect().toJSON()")
+    return (box["x"] + box["width"] / 2, box["y"] + box["height"] / 2)
+
+
+def at_stall(tab, x, y):
+    """The tall stage is 620 units wide."""
+    box = tab.ask("document.querySelector('.stage').getBoundingClientRect().toJSON()")
+    return (box["x"] + x * box["width"] / 620, box["y"] + y * box["width"] / 620)
+
+
+def tap(tab, point):
+    touch(tab, "touchStart", on_screen(tab, point))
     touch(tab, "touchEnd")
     tab.settle()
 
 
-def zoom_in_on(tab, element):
-    x, y = on_screen(tab, element)
+def zoom_in_on(tab, point):
+    x, y = on_screen(tab, point)
+    way = 1 if y < 400 else -1
 
     # Chromium doesn't count fingers that are less than about 125 pixels apart as a pinch.
-    pinch(tab, [(x, y), (x, y - 130)], [(x, y), (x, y - 295)])
-    assert zoom(tab) > 1.7, f"{element} can't be zoomed"
+    pinch(tab, [(x, y), (x, y + 130 * way)], [(x, y), (x, y + 295 * way)])
+    assert zoom(tab) > 1.7, "the card can't be zoomed"
 
 
 def leave_zoomed(tab, label):
-    zoom_in_on(tab, button(label))
-    tap(tab, button(label))
+    zoom_in_on(tab, middle_of(tab, label))
+    tap(tab, middle_of(tab, label))
     tab.wait_until("!document.querySelector('dialog[open]')")
 
 
-def pinch_back(tab):
-    first, second = (40, 150), (350, 600)
-    pinch(tab, [first, second], [between(first, second, 0.46), between(first, second, 0.54)])
+def pinch_back(tab, first=(40, 150), lead=(0, 0)):
+    second = (370 if first[0] < 195 else 20, 760 if first[1] < 400 else 40)
+    ends = [between(first, second, 0.46), between(first, second, 0.54)]
+    pinch(tab, [first, second], ends, lead)
     assert zoom(tab) == 1, f"stuck at a zoom of {zoom(tab)}"
 
 
@@ -93,7 +107,33 @@ def a_bread_fries_on_after_a_zoomed_bill(tab):
     assert tab.texts("#place-4")[0].startswith("Top raw") and trays(tab) == ["Tap for dough"] * 4
 
 
-for check in [monday_opens_from_a_zoomed_card, a_bread_fries_on_after_a_zoomed_bill]:
+def no_pinch_makes_a_move(tab):
+    """Wherever it lands, and even if one finger is early and has begun to slide."""
+    tab.choose("Practice")
+    tab.keys("d")
+    tab.settle()
+    edge, empty_tray, tub = at_stall(tab, 200, 352), at_stall(tab, 460, 644), at_stall(tab, 120, 1130)
+    for target in [edge, empty_tray, tub]:
+        for lead in [(0, 0), (40, 0), (-40, 0)]:
+            tab.keys("o m")
+            tab.settle()
+            zoom_in_on(tab, target)
+            tab.choose("Carry on")
+            pinch_back(tab, on_screen(tab, target), lead)
+            assert trays(tab) == ["Ready to pull · 2.20 mm"] + ["Tap for dough"] * 3, (lead, trays(tab))
+
+    # At its normal size the stall takes a finger again, and two don't zoom it.
+    tap(tab, empty_tray)
+    assert trays(tab)[3] == "Ready to pull · 2.20 mm"
+    pinch(tab, [(195, 300), (195, 430)], [(195, 200), (195, 530)])
+    assert zoom(tab) == 1
+
+
+for check in [
+    monday_opens_from_a_zoomed_card,
+    a_bread_fries_on_after_a_zoomed_bill,
+    no_pinch_makes_a_move,
+]:
     with open_tab() as tab:
         tab.visit(390, 800, is_phone=True)
         check(tab)
