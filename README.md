@@ -202,6 +202,9 @@ The brief and the tickets leave these open.
 - On a phone held sideways, the header and the advice stand beside the stall. The labels and orders
   are in type of 11 pixels at 800 by 390, and 10 at 740 by 360. Below that they shrink, so as not to
   overlap. The welcome and closing cards are set tighter there, and the closing card's breads smaller.
+- A card can be zoomed by a pinch. If the stall then opens zoomed in, it says so, and fingers only
+  move the view until it is pinched back to its normal size. The clock runs meanwhile, and a mouse and
+  the keys still work. At its normal size, the stall ignores a second finger.
 - The stall waits while a bread is shown torn open. Its layers are drawn much taller than life, and
   their ripples are decoration, but their number, ends and thicknesses come from the bread.
 - A bread is judged by the sample of bites, since every point would be 17 times the work for each

@@ -47,6 +47,8 @@ main > footer button { flex: none }
 
 .stage.tall { font-size: calc(var(--width) / 29) }
 .stage canvas { position: absolute; inset: 0; width: 100%; height: 100%; touch-action: none; cursor: grab }
+.stage.zoomed canvas { touch-action: manipulation }
+@media not (any-pointer: coarse) { #zoom-hint { display: none } }
 .stage canvas:active { cursor: grabbing }
 .pinned { position: absolute; translate: -50% -50%; pointer-events: none; white-space: nowrap }
 

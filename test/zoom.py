@@ -78,10 +78,12 @@ def leave_zoomed(tab, label):
 
 
 def pinch_back(tab, first=(40, 150), lead=(0, 0)):
+    assert tab.texts("#zoom-hint") == ["Pinch to zoom out"]
     second = (370 if first[0] < 195 else 20, 760 if first[1] < 400 else 40)
     ends = [between(first, second, 0.46), between(first, second, 0.54)]
     pinch(tab, [first, second], ends, lead)
     assert zoom(tab) == 1, f"stuck at a zoom of {zoom(tab)}"
+    assert tab.texts("#zoom-hint") == []
 
 
 def trays(tab):

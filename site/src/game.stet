@@ -14,6 +14,7 @@ import ./stall { Stall }
 import ./ticks
 import ./vector { Vector }
 import ./week { Week }
+import ./zoom
 
 pub type Phase = welcome | opening | cooking | paused | tasting | closed | week_done(Week)
 
@@ -235,6 +236,9 @@ fn position_of(event: PointerEvent) -> Vector {
 
 pub fn press(event: PointerEvent) {
   if @phase != :cooking or event.button != 0 { return }
+
+  // Any finger on a zoomed stall may be the start of a pinch, so it is left to the browser.
+  if event.touch and zoom.is_zoomed_in { return }
   if @hand is not none and event.id != @pointer_id { return }
   let_go()
   @pointer_id = event.id

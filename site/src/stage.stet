@@ -11,6 +11,7 @@ import ./sprites { Sprites }
 import ./status { fold_status, status_of }
 import ./ticks
 import ./vector { Vector }
+import ./zoom
 
 const below_bowl = Vector { y: 68.0 }
 
@@ -54,6 +55,7 @@ pub view Stage() {
   <div
     class="stage"
     class.tall={game.layout.is_tall}
+    class.zoomed={zoom.is_zoomed_in}
     style.--aspect={game.layout.width / game.layout.height}
   >
     <canvas
@@ -84,6 +86,11 @@ pub view Stage() {
           <p class="place-number" aria-current={place == game.selected}>"{place + 1}"</p>
         </Pinned>
       }
+    }
+    if zoom.is_zoomed_in and game.phase == :cooking {
+      <Pinned at={Vector { x: game.layout.width, y: game.layout.height } * 0.5}>
+        <p class="label tone-waiting" id="zoom-hint">"Pinch to zoom out"</p>
+      </Pinned>
     }
   </div>
 }
