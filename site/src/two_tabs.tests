@@ -1,0 +1,125 @@
+import test_tabs { css, wait }
+import ./cook { Cook, served_in_a_rush, start_morning, welcomed }
+
+with test_tabs
+
+// A small window is quick to draw.
+fn other_tab(buttons: [Str]) -> Cook {
+  cook = welcomed()
+  cook.tab.resize(500, 400)
+  for button in buttons { cook.tab.click(button) }
+  cook
+}
+
+// The last of these is left on show.
+fn Cook.serve_flat_breads(self, count: Int) {
+  for served in 0..count {
+    if served > 0 { @keys("escape") }
+    @serve_flat_bread()
+  }
+}
+
+fn Cook.serve_raw_breads(self, count: Int) {
+  for _ in 0..count {
+    wait(600ms)
+    @keys("d g s escape")
+  }
+
+  wait(600ms)
+}
+
+// It takes RM 6.10, and ends on a flat bread's card.
+fn Cook.pass_monday(self) {
+  @tab.click("Open the stall")
+  @sell([:lembut, :canai])
+  @serve_flat_breads(4)
+  expect @text("#takings") == "RM 6.10 of RM 6.00"
+}
+
+// It takes RM 0.60, and ends on a flat bread's card.
+fn rush_at_its_last_card() -> Cook {
+  cook = served_in_a_rush(9)
+  cook.keys("escape")
+  cook.tab.resize(500, 400)
+  cook.serve_flat_bread()
+  cook
+}
+
+fn Cook.expect_sale_stands(self) {
+  expect @text(".tasting button") == "Back to the stall"
+  expect @text("#stands")
+    == "This sale stands, because another tab has ended a morning or opened the week."
+  @keys("escape")
+  wait(600ms)
+}
+
+test "a Monday's last sale stands once another tab has passed Monday too" {
+  set_time_limit(5m)
+  (first, second) = (other_tab(["The week"]), other_tab(["The week"]))
+  first.pass_monday()
+  expect first.tab.is_visible("Make another") and first.text("#stands") == ""
+  second.pass_monday()
+  second.keys("escape")
+  wait(600ms)
+  expect second.text("dialog h2") == "Monday wasn't counted"
+  first.expect_sale_stands()
+  first.tab.reload()
+  expect first.text("#week") == "The week: 1 of 5 mornings passed, for RM 6.10. Tuesday is next."
+}
+
+test "a Monday's last sale stands once another tab has opened Tuesday, which then counts" {
+  set_time_limit(5m)
+  first = other_tab(["The week"])
+  first.pass_monday()
+  second = other_tab(["The week", "Open the stall"])
+  first.expect_sale_stands()
+  second.sell([:lembut, :lembut, :canai, :canai])
+  second.sell([:canai, :garing])
+  second.serve_raw_breads(3)
+  expect second.text("dialog h2") == "Tuesday is passed"
+  expect first.tab.is_visible("On to Wednesday")
+}
+
+test "a rush's last sale stands once another tab's rush has ended, and is the best in both" {
+  set_time_limit(5m)
+  first = rush_at_its_last_card()
+  second = other_tab(["Morning rush"])
+  second.serve_raw_breads(1)
+  second.serve_flat_bread()
+  second.keys("escape")
+  second.serve_raw_breads(8)
+  expect second.text("#takings, #best") == "RM 0.40 | Your best morning took RM 0.60."
+  first.expect_sale_stands()
+  expect first.text("#takings, #best") == "RM 0.60 | That is your best morning yet."
+  first.tab.reload()
+  expect first.text("#best") == "Your best morning took RM 0.60."
+}
+
+test "a last bread can still be taken back after another tab's welcome card and practice" {
+  set_time_limit(3m)
+  first = rush_at_its_last_card()
+  second = other_tab(["Practice"])
+  second.serve_flat_bread()
+  second.tab.click("Make another")
+  second.tab.reload()
+  first.tab.click("Make another")
+  expect first.text("#takings") == "RM 0.30" and second.tab.count(css("#best")) == 0
+}
+
+test "Friday's last sale stands once another tab has shown the finished week" {
+  set_time_limit(10m)
+  first = start_morning(:friday)
+  first.tab.resize(500, 400)
+  first.sell([:lembut, :lembut, :lembut, :canai])
+  first.sell([:canai, :canai, :canai, :canai])
+  first.sell([:berlapis, :berlapis, :garing, :garing])
+  first.serve_flat_breads(5)
+  expect first.text(".tasting h2") == "Roti berlapis" and first.tab.is_visible("Make another")
+  second = other_tab(["The week"])
+  expect second.text(".receipt div:last-child dd") == "RM 78.50"
+  first.expect_sale_stands()
+  expect first.text("dialog h2, .receipt div:last-child dd")
+    == "Friday is passed | RM 30.50 of RM 27.00"
+  first.tab.reload()
+  expect first.text("#week").ends_with("Your best week took RM 78.50.")
+}
