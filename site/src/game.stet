@@ -8,6 +8,7 @@ import ./kitchen { Place, Refusal, is_on_griddle }
 import ./layout { tall, wide }
 import ./moves { Move }
 import ./queue { Mode }
+import ./records { Ending, Records }
 import ./showpiece
 import ./sounds { Cue }
 import ./stall { Stall }
@@ -40,19 +41,18 @@ pub var notice: Text? = none
 live best = storage.slot("best-takings", 0)
 pub live best_takings = @best.value
 
-// The best takings that this morning has beaten.
-var beaten_best: Int? = none
-pub live is_new_best = @beaten_best is not none
-
 live saved_week = storage.slot("week", Week())
 pub live week_so_far = @saved_week.value
 
-// Whether this morning has been added to the week. It is overtaken if it should have come out again
-// but another tab had changed the week, and then it isn't added a second time.
-type Counting = not_yet | added_to(Week) | overtaken
+live records = Records { best_takings: @best_takings, week: @week_so_far }
 
-var counting = Counting.not_yet
-pub live is_counted = @counting is :added_to(_)
+// What this morning did to the records, once it has ended.
+var ending: Ending? = none
+pub live is_new_best = @ending?.is_new_best() else false
+pub live is_counted = @ending?.is_counted() else false
+
+// Another tab had changed the week when this morning should have come out of it again.
+var is_overtaken = false
 
 pub var window_size = Window.size()
 pub live layout = if @window_size.0 < @window_size.1 * 4 / 5 { tall } else { wide }
@@ -115,57 +115,35 @@ fn enter(next: Phase) {
   @phase = next
 }
 
+// A tab that was frozen may have missed what the others saved, so this reads the records afresh.
+fn change_records<R: Owned>(change: fn(edit Records) -> R) -> R {
+  @best.read_again()
+  @saved_week.read_again()
+  var changed = copy @records
+  outcome = change(edit changed)
+  if changed.best_takings != @best_takings { @best.set(changed.best_takings) }
+  if changed.week != @week_so_far { @saved_week.set(changed.week) }
+  outcome
+}
+
 // A morning can end with a sale or with a tick, and its record is saved at once.
 fn keep_record() {
-  if not @stall.queue.is_over() { return }
-  if @stall.queue.mode == :rush { keep_best_takings() } else { keep_week() }
-}
-
-fn keep_week() {
-  if @counting != :not_yet { return }
-  morning = copy @stall
-  @counting = @saved_week.change(it => {
-    before = copy it
-    if it.count(morning) { Counting.added_to(before) } else { :not_yet }
-  })
-}
-
-fn keep_best_takings() {
-  takings = @stall.takings()
-  if takings <= @best_takings { return }
-  @beaten_best = @best.change(it => replace(edit it, max(it, takings)))
-}
-
-// A morning hasn't ended after all if its last bread is taken back. A record that another tab has
-// changed since that sale is left alone.
-fn withdraw_record() {
-  morning = copy @stall
-  if @beaten_best.take() is some(beaten) {
-    @best.change(it => if it == morning.takings() { it = beaten })
-  }
-
-  if copy @counting is :added_to(before) {
-    is_undone = @saved_week.change(it => it.uncount(morning, before))
-    @counting = if is_undone { :not_yet } else { :overtaken }
-  }
+  if not @stall.queue.is_over() or @ending is not none or @is_overtaken { return }
+  @ending = change_records(it => it.end_morning(@stall))
 }
 
 pub fn open_stall(mode: Mode) {
   @stall = Stall(mode, Random.below(1_000_000))
   @selected = 0
-  @beaten_best = none
-  @counting = :not_yet
+  @ending = none
+  @is_overtaken = false
   enter(if mode is :week(_) { :opening } else { :cooking })
 }
 
 // A finished week stays saved until its card shows, so that a reload can't skip that.
 pub fn open_week() {
-  if @week_so_far.today() is some(day) {
-    open_stall(:week(day))
-  } else {
-    enter(:week_done(@week_so_far))
-    @saved_week.change(it => if it.today() is none { it.start_over() })
-  }
+  week = change_records(it => it.open_week())
+  if week.today() is some(day) { open_stall(:week(day)) } else { enter(:week_done(week)) }
 }
 
 pub action ask_to_start_over() {
@@ -179,7 +157,7 @@ pub action ask_to_start_over() {
     is_destructive: true,
   )
   if not is_sure { return }
-  @saved_week.change(it => it.start_over())
+  change_records(it => it.start_over())
   open_week()
 }
 
@@ -202,7 +180,14 @@ pub fn play(move: Move) {
 }
 
 pub fn make_another() {
-  withdraw_record()
+  if @ending.take() is some(ending) {
+    (counted, after) = (ending.is_counted(), ending.week_after())
+    @is_overtaken = change_records(it => {
+      is_changed = it.week != after
+      it.withdraw(ending) and counted and is_changed
+    })
+  }
+
   @stall.take_back()
   sounds.play(:pat)
   resume()

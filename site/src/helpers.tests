@@ -2,10 +2,11 @@
 import math { tau }
 import random
 import ./crease { Crease, Heading }
+import ./day { Day }
 import ./kitchen { Hold, Kitchen }
 import ./parcel { Parcel }
 import ./pull { pull, wedge_toward }
-import ./queue { Seat }
+import ./queue { Mode, Seat }
 import ./shape { Shape }
 import ./sheet { Sheet }
 import ./stall { Serving, Stall }
@@ -186,4 +187,28 @@ fn folds_for(dish: Dish) -> List<(Heading, Int)> {
 pub fn sell(edit stall: Stall, seat: Seat, quality: Quality = :perfect) {
   stall.kitchen = kitchen_with(stall.queue.seats[seat]?.dish else panic("nobody is there"), quality)
   stall.serve(4, seat)
+}
+
+// Plays a morning in which each customer in turn gets these breads, as soon as they sit down or
+// else just too late for a tip. Anyone else gets nothing.
+pub fn played(mode: Mode, orders: [(List<Quality>, Bool)]) -> Stall {
+  var stall = Stall(mode, 1), to_serve = List.filled(orders.size, true)
+  while not stall.queue.is_over() {
+    stall.tick(none)
+    for seat in 0..4 {
+      customer = copy stall.queue.seats[seat] else continue
+      (breads, is_prompt) = orders.get(customer.number) else continue
+      if to_serve[customer.number] and (is_prompt or not customer.can_still_tip()) {
+        to_serve[customer.number] = false
+        for quality in breads { sell(edit stall, seat, quality: quality) }
+      }
+    }
+  }
+
+  stall
+}
+
+// Each customer in turn gets this many five-star breads, too late for a tip.
+pub fn sold(day: Day, counts: [Int]) -> Stall {
+  played(:week(day), counts.map(count => (List.filled(count, Quality.perfect), false)))
 }

@@ -1,33 +1,9 @@
-import ./helpers { Quality, leave_alone, sell }
-
-// Plays a morning in which each customer in turn gets these breads, as soon as they sit down or
-// else just too late for a tip. Anyone else gets nothing.
-fn played(day: Day, orders: [(List<Quality>, Bool)]) -> Stall {
-  var stall = Stall(:week(day), 1), to_serve = List.filled(orders.size, true)
-  while not stall.queue.is_over() {
-    stall.tick(none)
-    for seat in 0..4 {
-      customer = copy stall.queue.seats[seat] else continue
-      (breads, is_prompt) = orders.get(customer.number) else continue
-      if to_serve[customer.number] and (is_prompt or not customer.can_still_tip()) {
-        to_serve[customer.number] = false
-        for quality in breads { sell(edit stall, seat, quality: quality) }
-      }
-    }
-  }
-
-  stall
-}
-
-// Each customer in turn gets this many five-star breads, too late for a tip.
-fn sold(day: Day, counts: [Int]) -> Stall {
-  played(day, counts.map(count => (List.filled(count, Quality.perfect), false)))
-}
+import ./helpers { Quality, leave_alone, played, sell, sold }
 
 test "Monday is passed by takings that reach RM 6.00, with its tips" {
   (canai, is_prompt, takings) =
     each((Quality.perfect, false, 600), (Quality.dark, false, 560), (Quality.dark, true, 610))
-  stall = played(:monday, [
+  stall = played(:week(:monday), [
     ([:perfect], is_prompt),
     ([canai], false),
     ([], false),
