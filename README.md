@@ -43,6 +43,8 @@ the rush and the week. "Back to the stall" has the focus, and it and Escape keep
 - **Its price is given back.** What the customer paid for earlier breads stays paid.
 - **The customer waits again,** in the same seat and with the patience that they had. They won't tip.
 - **Once in a visit** is all that a customer allows, however many breads they ordered.
+- **Other tabs.** If another tab ends a morning, or opens the week, while a morning's last bread is on
+  show, that sale stands. Its card stops offering "Make another", and says why.
 
 ## The week
 
@@ -167,13 +169,16 @@ labels, advice, remarks and bills that you read, the layout, and what the browse
   has reached its target. It adds its takings, and any other try changes nothing. The best total
   rises only as Friday is passed, and then to the larger of itself and the five mornings' sum.
   Starting over keeps it.
-- Proved: undoing the morning that was just added puts the week and its best total back as they were,
-  and never removes another morning. "Make another" does this for a morning's last bread.
-- Only tested: the targets, when a morning ends, the sums that the cards show, and the rush's best.
-  Also that the page saves a morning at once and only once, and undoes that for "Make another".
-- Not always true with two tabs: if you play in one while a morning's last bread is on show in the
-  other, and then take that bread back, a passed morning or a best morning can be lost, or a best
-  can keep the refunded price. REVIEWS.md has the cases.
+- Proved: the rush's best becomes the larger of itself and a rush's takings, and no other morning
+  touches it.
+- Proved: a morning's ending can be undone exactly when the records are still as it left them. That
+  puts the week, its best total and the rush's best back as they were, and a refusal changes nothing.
+  Ending any morning, opening the week and starting it over each raise a count in the records, which
+  nothing lowers. So after any of those, an earlier sale stands.
+- Only tested: the targets, when a morning ends, and the sums that the cards show. Also that the page
+  saves a morning at once and only once, undoes that for "Make another", and hears of other tabs. In
+  every order of five endings, openings, fresh starts and refunds, each tab is told what it would have
+  been if the refunded sales had never happened.
 
 It is proved that a morning starts with no dough out, that the heat is Thursday's alone and the low
 gas Wednesday's, and that with low gas nothing ever lies on the griddle's second place. The eight
@@ -220,9 +225,11 @@ The brief and the tickets leave these open.
   skip that card. Its total counts toward the best at once.
 - A morning's last bread can be taken back like any other. Its sale ends the morning and is saved at
   once, so a reload at its card keeps the sale. "Make another" puts the saved week or the rush's best
-  back as it was, and the morning is counted when it ends again. If another tab has changed that
-  record since the sale, it is left as that tab has it, even if it has the refunded bread in it. A
-  morning of the week then isn't counted a second time, and its card says so.
+  back as it was, and the morning is counted when it ends again.
+- For "Make another", another tab ends a morning with any rush or morning of the week, even one that
+  falls short or isn't counted. It opens the week by showing a morning's opening card or the finished
+  week's. Its welcome card and practice do neither. A browser has no lock on what it keeps, so two
+  tabs that save within a few milliseconds of each other may not hear of it in time.
 - A bread can be taken back only from the card that opens as it is served, and not from the closing
   card. A regular who comes again in practice is on a new visit.
 - Tabs share one week. If another tab has passed the same morning meanwhile, or started the week
@@ -235,8 +242,8 @@ It is all in site/src.
 | Part | Files |
 |-|-|
 | The dough's rules | patch, sheet, pull, shape, crease, parcel, section |
-| The stall's rules | bread, verdict, kitchen, queue, stall, moves, day, week |
-| Input | layout, hand, aim, keys |
+| The stall's rules | bread, verdict, kitchen, queue, stall, moves, day, week, records |
+| Input | layout, hand, aim, keys, zoom |
 | Words | status, coach, review |
 | State and views | game, app, stage, menus, week_cards, closing_card, tasting, sounds, showpiece |
 | Pictures | scenery, scene, people, sprites, dough_picture, parcel_picture, crumb, torn_picture, plate, layer_map, paint |

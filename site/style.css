@@ -183,6 +183,7 @@ dialog.tasting {
 .effect.good { color: var(--leaf) }
 .bill footer { display: flex; gap: 0.6rem; margin-top: auto; background: var(--paper) }
 .bill button { flex: 1 1 auto }
+#stands { align-self: center; font-size: 0.8rem; line-height: 1.15 }
 
 /* A card's main button takes the focus, which would scroll a tall card if it were out of view. */
 .bill footer, .menu footer { position: sticky; bottom: 0 }

@@ -29,9 +29,7 @@ view Page() {
       :paused => <Paused/>
       :tasting => if game.stall.servings.last() is some(serving) {
         <Tasting serving={serving} way_back="Back to the stall" on.close={game.resume()}>
-          if game.stall.can_take_back() {
-            <button on.click={game.make_another()}>"Make another"</button>
-          }
+          if game.stall.can_take_back() { <MakeAnother/> }
         </Tasting>
       }
       :closed => if game.stall.queue.mode is :week(day) {
@@ -43,6 +41,16 @@ view Page() {
     }
     <div class="question light"><dialog.ConfirmDialog/></div>
   </main>
+}
+
+view MakeAnother() {
+  if game.last_sale_stands {
+    <p id="stands" role="status">
+      "This sale stands, because another tab has ended a morning or opened the week."
+    </p>
+  } else {
+    <button on.click={game.make_another()}>"Make another"</button>
+  }
 }
 
 view Header() {

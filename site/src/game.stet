@@ -44,15 +44,20 @@ pub live best_takings = @best.value
 live saved_week = storage.slot("week", Week())
 pub live week_so_far = @saved_week.value
 
-live records = Records { best_takings: @best_takings, week: @week_so_far }
+// It holds nothing of the player's, so they aren't told if it can't be saved.
+live revision = storage.slot("revision", 0, shows_notice: false)
+
+live records = Records {
+  best_takings: @best_takings,
+  week: @week_so_far,
+  revision: @revision.value,
+}
 
 // What this morning did to the records, once it has ended.
 var ending: Ending? = none
-pub live is_new_best = @ending?.is_new_best() else false
-pub live is_counted = @ending?.is_counted() else false
-
-// Another tab had changed the week when this morning should have come out of it again.
-var is_overtaken = false
+pub live is_new_best = @ending?.is_new_best() == true and @stall.takings() == @best_takings
+pub live is_counted = @ending?.is_counted() == true
+pub live last_sale_stands = @ending is some(ending) and not @records.can_withdraw(ending)
 
 pub var window_size = Window.size()
 pub live layout = if @window_size.0 < @window_size.1 * 4 / 5 { tall } else { wide }
@@ -117,10 +122,12 @@ fn enter(next: Phase) {
 
 // A tab that was frozen may have missed what the others saved, so this reads the records afresh.
 fn change_records<R: Owned>(change: fn(edit Records) -> R) -> R {
+  @revision.read_again()
   @best.read_again()
   @saved_week.read_again()
   var changed = copy @records
   outcome = change(edit changed)
+  if changed.revision != @revision.value { @revision.set(changed.revision) }
   if changed.best_takings != @best_takings { @best.set(changed.best_takings) }
   if changed.week != @week_so_far { @saved_week.set(changed.week) }
   outcome
@@ -128,7 +135,7 @@ fn change_records<R: Owned>(change: fn(edit Records) -> R) -> R {
 
 // A morning can end with a sale or with a tick, and its record is saved at once.
 fn keep_record() {
-  if not @stall.queue.is_over() or @ending is not none or @is_overtaken { return }
+  if not @stall.queue.is_over() or @ending is not none { return }
   @ending = change_records(it => it.end_morning(@stall))
 }
 
@@ -136,7 +143,6 @@ pub fn open_stall(mode: Mode) {
   @stall = Stall(mode, Random.below(1_000_000))
   @selected = 0
   @ending = none
-  @is_overtaken = false
   enter(if mode is :week(_) { :opening } else { :cooking })
 }
 
@@ -180,14 +186,8 @@ pub fn play(move: Move) {
 }
 
 pub fn make_another() {
-  if @ending.take() is some(ending) {
-    (counted, after) = (ending.is_counted(), ending.week_after())
-    @is_overtaken = change_records(it => {
-      is_changed = it.week != after
-      it.withdraw(ending) and counted and is_changed
-    })
-  }
-
+  if copy @ending is some(ending) and not change_records(it => it.withdraw(ending)) { return }
+  @ending = none
   @stall.take_back()
   sounds.play(:pat)
   resume()

@@ -55,6 +55,7 @@ fn explore(start: Records, now: Records, history: [Entry], mornings: [Stall], de
     var next = copy now
     ending = entry.ending else continue
     if next.withdraw(ending) {
+      expect i == history.size - 1
       explore(start, next, history[..i] + history[i + 1..], mornings, depth - 1)
     } else {
       expect next == now
@@ -77,5 +78,22 @@ test "in any order of five deeds by any tabs, a bread that is taken back leaves 
   week = json.decode<Week>(`{"passed":[600,1000,1300,1900],"best_total":7490}`)
   for start in [Records {}, Records { best_takings: 50, week }] {
     explore(start, start, [], mornings, 5)
+  }
+}
+
+test "withdrawing Friday puts the best total back, once, unless the week has changed meanwhile" {
+  set_time_limit(2m)
+  friday = sold(:friday, [2, 0, 0, 3, 2, 0, 3, 2])
+  for best_total in [0, 7490, 8000] {
+    before = json.decode<Week>("\{\"passed\":[600,1000,1300,1900],\"best_total\":{best_total}}")
+    var records = Records { week: before }
+    first = records.end_morning(friday)
+    expect first.is_counted() and records.withdraw(first) and records.week == before
+    expect not records.withdraw(first) and records.week == before
+
+    second = records.end_morning(friday)
+    records.start_over()
+    expect not records.withdraw(second)
+    expect records.week.passed.is_empty() and records.week.best_total == max(best_total, 7500)
   }
 }

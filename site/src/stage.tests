@@ -1,5 +1,5 @@
 import test_tabs { BoundingBox, becomes_true, css, open_blank_tab, wait }
-import ./cook { Cook, stage, start, start_morning, welcomed }
+import ./cook { Cook, served_in_a_rush, stage, start, start_morning, welcomed }
 import ./day { Day }
 import ./layout { tall }
 
@@ -277,4 +277,19 @@ test "nothing that is done at random breaks the page" {
   cook = start("Morning rush")
   cook.tab.run_random_steps(40)
   expect cook.tab.count(css("canvas")) >= 2
+}
+
+test "a bill that says why its sale stands fits a phone that is held either way" {
+  set_time_limit(3m)
+  cook = served_in_a_rush(9)
+  cook.keys("escape")
+  cook.serve_flat_bread()
+  cook.tab.store(:local, "revision", "9")
+  for (width, height) in [(390, 800), (800, 390)] {
+    cook.tab.resize(width, height)
+    wait(400ms)
+    cook.expect_card_shows(
+      ".tasting figure, .bill :is(header, blockquote, dl div, button), #stands"
+    )
+  }
 }

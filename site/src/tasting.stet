@@ -36,7 +36,7 @@ pub view Thumbnail(serving: Serving) {
   ></canvas>
 }
 
-// Its children are any buttons besides the way back.
+// Its children stand beside the way back.
 pub view Tasting(serving: Serving, way_back: Str, on.close, children: view()) {
   (dish, verdict) = (serving.customer.dish, serving.verdict)
 

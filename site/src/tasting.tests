@@ -109,10 +109,28 @@ test "the rush goes on if its last bread is taken back, and that bread is in no 
     and cook.tab.count(css(".gallery li")) == 10
 }
 
-test "taking the rush's last bread back spares a better record from another tab, even unheard" {
+test "the rush's last sale stands if another tab has ended a morning, even unheard" {
   set_time_limit(3m)
+  (key, best, words) = each(
+    ("best-takings", "900", "Your best morning took RM 9.00."),
+    ("revision", "60", "That is your best morning yet."),
+  )
   cook = at_the_last_card(20)
-  cook.tab.store(:local, "best-takings", "900", is_heard: false)
+  cook.tab.store(:local, key, "900", is_heard: false)
   cook.tab.click("Make another")
-  expect cook.tab.stored(:local, "best-takings") == "900"
+  expect cook.tab.stored(:local, "best-takings") == best
+  expect cook.buttons() == "Back to the stall" and cook.tab.is_visible(css("#stands"))
+  cook.keys("escape")
+  wait(600ms)
+  expect cook.text("#takings, #best") == "RM 0.60 | {words}"
+}
+
+test "the rush's last bread can be taken back in a browser that has no room to keep anything" {
+  set_time_limit(3m)
+  cook = served_in_a_rush(9)
+  cook.tab.set_storage_full(true)
+  cook.keys("escape")
+  cook.serve_flat_bread()
+  cook.keys("tab enter")
+  expect cook.text("#progress, #takings") == "Served 9 of 10 | RM 0.30"
 }

@@ -73,6 +73,9 @@ test "a Monday's last sale stands once another tab has opened Tuesday, which the
   first.pass_monday()
   second = other_tab(["The week", "Open the stall"])
   first.expect_sale_stands()
+
+  // The fourth bread is for someone who comes after a minute.
+  wait(5s)
   second.sell([:lembut, :lembut, :canai, :canai])
   second.sell([:canai, :garing])
   second.serve_raw_breads(3)

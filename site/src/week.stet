@@ -46,30 +46,6 @@ pub fn Week.count(edit self, stall: Stall) -> Bool {
   true
 }
 
-// Undoes the counting of this morning, whose last bread is about to be taken back. `before` is the
-// week that it was added to. If another tab has changed the week since, this returns false.
-pub fn Week.uncount(edit self, stall: Stall, before: Week) -> Bool {
-  claim identical(self, if result { before } else { old self })
-
-  // No other morning ever comes out with it.
-  claim if result { old @passed == before.passed + [stall.takings()] }
-
-  var after = copy before
-  if not after.count(stall) or self != after { return false }
-  self = before
-  true
-}
-
-spec fn Week.counted_and_uncounted(self, stall: Stall) -> Week {
-  var week = copy self
-  if week.count(stall) { _ = week.uncount(stall, self) }
-  week
-}
-
-pub proof fn uncounting_leaves_no_trace(week: Week, stall: Stall) {
-  claim identical(week.counted_and_uncounted(stall), week)
-}
-
 pub fn Week.start_over(edit self) {
   claim @passed.is_empty() and @best_total == old @best_total
 

@@ -54,18 +54,3 @@ test "a week's total leaves out its misses, and the best total outlasts a worse 
     expect (week.today(), week.total(), week.best_total) == (some(Day.monday), 0, best)
   }
 }
-
-test "uncounting Friday puts the best total back, unless the week has changed meanwhile" {
-  set_time_limit(2m)
-  friday = sold(:friday, [2, 0, 0, 3, 2, 0, 3, 2])
-  for best_total in [0, 7490, 8000] {
-    before = Week { passed: [600, 1000, 1300, 1900], best_total }
-    var week = copy before
-    expect week.count(friday) and week.uncount(friday, before) and week == before
-    expect not week.uncount(friday, before) and week == before
-
-    expect week.count(friday)
-    week.start_over()
-    expect not week.uncount(friday, before) and week == Week { best_total: max(best_total, 7500) }
-  }
-}

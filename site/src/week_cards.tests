@@ -259,15 +259,16 @@ test "a morning whose last bread is taken back leaves the week, and counts as it
   expect cook.text("#week") == after_monday
 }
 
-test "taking the last bread back leaves alone a week that another tab has changed, even unheard" {
+test "the last sale stands if another tab has changed the week, even unheard" {
   set_time_limit(5m)
   changed = each(`{"passed":[810,1000],"best_total":0}`, `{"passed":[],"best_total":0}`)
   cook = nearly_sold_out()
   cook.keys("s")
   cook.tab.store(:local, "week", changed, is_heard: false)
   cook.tab.click("Make another")
-  cook.keys("d g s escape")
+  expect cook.text(".tasting button") == "Back to the stall" and cook.tab.is_visible(css("#stands"))
+  cook.keys("escape")
   wait(600ms)
-  expect cook.text("dialog h2") == "Monday wasn't counted"
+  expect cook.text("dialog h2") == "Monday is passed"
   expect cook.tab.stored(:local, "week") == changed
 }
