@@ -2,7 +2,7 @@
 import math { tau }
 import test_tabs { BrowserTab, TestColor, css, open_blank_tab, role, wait }
 import ./day { Day }
-import ./layout { Layout, wide }
+import ./layout { Layout, tall, wide }
 import ./vector { Vector }
 import ./verdict { Dish }
 
@@ -16,6 +16,15 @@ pub fn welcomed() -> Cook {
   tab.set_frame_rate(5)
   tab.visit("/")
   Cook { tab, layout: wide }
+}
+
+pub fn welcomed_by_touch(width: Int, height: Int) -> Cook {
+  tab = open_blank_tab()
+  tab.add_touch_screen()
+  tab.resize(width, height)
+  tab.set_frame_rate(5)
+  tab.visit("/")
+  Cook { tab, layout: if width < height { tall } else { wide } }
 }
 
 pub fn start(mode: Str) -> Cook {

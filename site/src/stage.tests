@@ -1,18 +1,13 @@
-import test_tabs { BoundingBox, becomes_true, css, open_blank_tab, wait }
-import ./cook { Cook, served_in_a_rush, stage, start, start_morning, welcomed }
+import test_tabs { BoundingBox, becomes_true, css, wait }
+import ./cook { Cook, served_in_a_rush, stage, start, start_morning, welcomed, welcomed_by_touch }
 import ./day { Day }
-import ./layout { tall }
 
 with test_tabs
 
 fn start_on_phone(buttons: [Str] = ["Morning rush"]) -> Cook {
-  tab = open_blank_tab()
-  tab.add_touch_screen()
-  tab.resize(360, 700)
-  tab.set_frame_rate(5)
-  tab.visit("/")
-  for button in buttons { tab.tap(button) }
-  Cook { tab, layout: tall }
+  cook = welcomed_by_touch(360, 700)
+  for button in buttons { cook.tab.tap(button) }
+  cook
 }
 
 fn Cook.touch(self, position: Vector, finger: Int = 1) {
