@@ -35,3 +35,36 @@ test "on a phone, a tap that slides 8 pixels is still a tap, and a longer drag s
   cook.touch_and_slide(cook.layout.oil_bowl, slide)
   expect cook.label(2) == "Ready to pull · 2.20 mm"
 }
+
+// Each press goes 10 pixels to one side of where it landed, and ends 10 pixels to the other.
+fn Cook.waver(self, position: Vector, slide: Vector) {
+  at = @on_screen(position)
+  @tab.point_at(stage(), at.x, at.y)
+  @tab.pointer_down()
+  for to in [at - slide, at + slide] { @tab.point_at(stage(), to.x, to.y) }
+  @tab.pointer_up()
+}
+
+test "in any window, a press that stays within 10 pixels is a tap, even if it slides off its target" {
+  set_time_limit(3m)
+  (width, height) = each((320, 480), (390, 800), (568, 320), (1280, 800), (2000, 1300))
+  cook = welcomed_by_touch(width, height)
+  cook.tab.click("Practice")
+  cook.keys("d g")
+  wait(5s)
+  for slide in [Vector { x: 10.0 }, Vector { x: -6.0, y: 8.0 }, Vector { x: -8.0, y: -6.0 }] {
+    // It lands in the middle, or near the rim that it then slides over.
+    for outward in [Vector {}, slide * 0.1] {
+      before = cook.label(4)
+      cook.waver(cook.on(4) + outward * 110.0, slide)
+      expect cook.label(4).starts_with("Top raw") != before.starts_with("Top raw")
+      cook.waver(cook.layout.oil_bowl + outward * 72.0, slide)
+      expect cook.text(".refused") == "There is no dough out to oil."
+      cook.waver(cook.on(2) + outward * 134.0, slide)
+      cook.waver(cook.layout.dough_tub + outward * 72.0, slide)
+      expect [0, 1, 2, 3].map(tray => cook.label(tray) != "Tap for dough")
+        == [true, false, true, false]
+      cook.keys("1 x 3 x")
+    }
+  }
+}
