@@ -203,6 +203,8 @@ The brief and the tickets leave these open.
   folded piece doesn't relax, but it goes on drying.
 - A pull starts on the dough, or at most 30 units beyond where its edge is as the drag begins. From
   further out it pulls nothing, and a notice says so. A fold can start anywhere on the tray.
+- On a bread, an empty tray, the tub or the oil, a press that stays within 10 pixels of where it landed
+  is a tap, even if it slides off the edge. A pull or a fold starts after 9 units of the stage.
 - The dough slips from your fingers just after it tears, so one yank makes a hole and not a ruin.
 - On a phone held sideways, the header and the advice stand beside the stall. The labels and orders
   are in type of 11 pixels at 800 by 390, and 10 at 740 by 360. Below that they shrink, so as not to

@@ -215,8 +215,10 @@ action show_notice(message: Text) {
   @notice = none
 }
 
+fn units_per_pixel(event: PointerEvent) -> F64 { @layout.width / event.width }
+
 fn position_of(event: PointerEvent) -> Vector {
-  Vector { x: event.x, y: event.y } * (@layout.width / event.width)
+  Vector { x: event.x, y: event.y } * units_per_pixel(event)
 }
 
 pub fn press(event: PointerEvent) {
@@ -233,9 +235,9 @@ pub fn press(event: PointerEvent) {
 
 pub fn drag(event: PointerEvent) {
   if event.id != @pointer_id { return }
-  position = position_of(event)
+  (position, pixel) = (position_of(event), units_per_pixel(event))
   had_missed = @hand?.gesture == :missing_the_dough
-  if edit @hand is some(hand) { hand.move(@layout, @stall.kitchen, position) }
+  if edit @hand is some(hand) { hand.move(@layout, @stall.kitchen, position, pixel) }
   if @hand?.gesture == :missing_the_dough and not had_missed {
     show_notice("To pull, start at the dough's edge.")
   }

@@ -7,8 +7,12 @@ import ./pull { wedge_toward }
 import ./shape { Shape }
 import ./vector { Vector }
 
-// A press that moves less than this is a tap.
-const tap_distance = 9.0
+// A press has to move this far across the stage to become a drag.
+const drag_distance = 9.0
+
+// A finger can't hold a spot better than 10 pixels, however small the stage is. The rest allows for
+// the browser's rounding.
+pub const finger_slip = 10.05
 
 // A pull can start this far beyond the dough's edge, since a finger hides what it is aiming at.
 const grip_margin = 30.0
@@ -41,9 +45,12 @@ pub fn Hand.pull(layout: Layout, kitchen: Kitchen, place: Place, angle: F64) -> 
   Hand { gesture: :pulling(place, torn_before: sheet.torn_count()), start: position, position }
 }
 
-pub fn Hand.move(edit self, layout: Layout, kitchen: Kitchen, position: Vector) {
+// One of the page's pixels is `pixel` units of the stage.
+pub fn Hand.move(edit self, layout: Layout, kitchen: Kitchen, position: Vector, pixel: F64) {
   @position = position
-  if @gesture is :pressing(target) and (position - @start).length() >= tap_distance {
+  distance = (position - @start).length()
+  if @gesture is :pressing(target) and distance >= drag_distance {
+    if tap(kitchen, target) is not none and distance <= finger_slip * pixel { return }
     @gesture = match target {
       :place(place) => @drag_of_piece(layout, kitchen, place)
       :dough_tub => :bringing_dough
@@ -110,7 +117,7 @@ pub fn Hand.hold(self, layout: Layout) -> Hold? {
 // The fold that letting go now would make.
 pub fn Hand.crease(self, layout: Layout) -> (Place, Crease)? {
   :folding(place) = @gesture else return none
-  if (@position - @start).length() < 2.0 * tap_distance { return none }
+  if (@position - @start).length() < 2.0 * drag_distance { return none }
   center = layout.places[place]
   (place, Crease.between(@start - center, @position - center))
 }
@@ -118,10 +125,8 @@ pub fn Hand.crease(self, layout: Layout) -> (Place, Crease)? {
 // What letting go now would do.
 pub fn Hand.release(self, layout: Layout, kitchen: Kitchen) -> Move? {
   if @crease(layout) is some((place, crease)) { return :fold(place, crease) }
+  if @gesture is :pressing(target) { return tap(kitchen, target) }
   match (@gesture, try layout.target_at(@position)) {
-    (:pressing(:dough_tub), _) => :take_dough
-    (:pressing(:oil_bowl), _) => :oil_driest
-    (:pressing(:place(place)), _) => tap(kitchen, place)
     (:bringing_dough, :place(place)) if not is_on_griddle(place) => :put_dough(place)
     (:bringing_oil, :place(place)) => :oil(place)
     (:carrying(from), :place(to)) => :carry(from, to)
@@ -131,10 +136,15 @@ pub fn Hand.release(self, layout: Layout, kitchen: Kitchen) -> Move? {
   }
 }
 
-fn tap(kitchen: Kitchen, place: Place) -> Move? {
-  match kitchen.places[place]?.stage {
-    none if not is_on_griddle(place) => :put_dough(place)
-    some(:fried(_)) => :flip(place)
-    else => none
+fn tap(kitchen: Kitchen, target: Target) -> Move? {
+  match target {
+    :dough_tub => :take_dough
+    :oil_bowl => :oil_driest
+    :place(place) => match kitchen.places[place]?.stage {
+      none if not is_on_griddle(place) => :put_dough(place)
+      some(:fried(_)) => :flip(place)
+      else => none
+    }
+    :bin | :seat(_) => none
   }
 }

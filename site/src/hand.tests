@@ -2,6 +2,9 @@ import ./helpers { pulled_at_random }
 import ./layout { tall, wide }
 import ./shape { Shape }
 
+// A pixel is this many units of the stage on a phone that is held sideways.
+const pixel = 2.08
+
 // There is a new round on the first tray, and a bread in the first place on the griddle.
 fn busy_kitchen() -> Kitchen {
   var kitchen = Kitchen(1)
@@ -14,7 +17,7 @@ fn busy_kitchen() -> Kitchen {
 fn drag(kitchen: Kitchen, from: Vector, to: Vector, layout: Layout = wide) -> Hand {
   var hand = Hand.press(layout, from) else panic("there is nothing there to press")
   for step in 1..=40 {
-    hand.move(layout, kitchen, from + (to - from) * (F64(step) / 40.0))
+    hand.move(layout, kitchen, from + (to - from) * (F64(step) / 40.0), pixel)
   }
 
   hand
@@ -53,7 +56,7 @@ test "a drag from the bare tray can fold, but can't become a pull by reaching th
   expect outcome(on_tray(-120, 0), on_tray(120, 0))
     == :fold(0, Crease { heading: :east, offset: 0 })
   var hand = drag(busy_kitchen(), on_tray(120, 0), on_tray(120, 20))
-  for x in [44.0, 90.0] { hand.move(wide, busy_kitchen(), on_tray(x, 0)) }
+  for x in [44.0, 90.0] { hand.move(wide, busy_kitchen(), on_tray(x, 0), pixel) }
   expect hand.hold(wide) is none and hand.release(wide, busy_kitchen()) is none
 }
 
@@ -61,7 +64,7 @@ test "an edge that is dragged inward is folded, unless it is brought back" {
   expect outcome(on_tray(0, -46), on_tray(3, 26))
     == :fold(0, Crease { heading: :south, offset: -10 })
   var hand = drag(busy_kitchen(), on_tray(0, -46), on_tray(3, 26))
-  hand.move(wide, busy_kitchen(), on_tray(2, -44))
+  hand.move(wide, busy_kitchen(), on_tray(2, -44), pixel)
   expect hand.release(wide, busy_kitchen()) is none
 }
 
@@ -86,6 +89,14 @@ test "each tap and carry means the same in both layouts" {
     expect outcome(places[0], layout.bin, layout: layout) == :discard(0)
     expect outcome(places[4], last_seat, layout: layout) == :serve(4, 3)
   }
+}
+
+test "a bread is picked up once a press has left its 10 pixels, but dough after 9 units" {
+  kitchen = busy_kitchen()
+  expect [20.8, 22.0].map(x => drag(kitchen, wide.places[4], wide.places[4] + Vector { x }).gesture)
+    == [:pressing(:place(4)), :carrying(4)]
+  expect [48.9, 49.0, 31.0].map(x => drag(kitchen, on_tray(40, 0), on_tray(x, 0)).gesture)
+    == [:pressing(:place(0)), :pulling(0, torn_before: 0), :folding(0)]
 }
 
 test "a drop in a senseless place does nothing" {

@@ -10,7 +10,7 @@ type Step = work(Offset, Offset, Offset, Offset, u8) | wait(u8) | start | fry | 
 
 fn work(edit stall: Stall, from: Vector, to: Vector, ticks: Int) {
   var hand = Hand.press(wide, wide.places[0] + from) else return
-  hand.move(wide, stall.kitchen, wide.places[0] + to)
+  hand.move(wide, stall.kitchen, wide.places[0] + to, 1.0)
   for _ in 0..ticks {
     stall.tick(hand.hold(wide))
     hand.feel(stall.kitchen)
