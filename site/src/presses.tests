@@ -1,5 +1,5 @@
-import test_tabs { css, wait }
-import ./cook { Cook, stage, welcomed_by_touch }
+import test_tabs { BoundingBox, css, wait }
+import ./cook { Cook, stage, start, welcomed_by_touch }
 import ./vector { Vector }
 
 with test_tabs
@@ -67,4 +67,87 @@ test "in any window, a press that stays within 10 pixels is a tap, even if it sl
       cook.keys("1 x 3 x")
     }
   }
+}
+
+// Whatever is in front, and where in it a spot of the window is.
+fn Cook.aim_at(self, spot: Vector) -> (Text, Vector) {
+  front =
+    ["dialog:is(.question *)", "dialog"].first_where(it => @tab.is_visible(css(it))) else "main"
+  box = @tab.bounding_box(css(front))
+  (css(front), spot - Vector { x: box.x, y: box.y })
+}
+
+fn Cook.click_at(self, spot: Vector, hold: Duration = 0s) {
+  (front, at) = @aim_at(spot)
+  @tab.point_at(front, at.x, at.y)
+  @tab.pointer_down()
+  wait(hold)
+  @tab.pointer_up()
+}
+
+fn Cook.tap_at(self, spot: Vector) {
+  (front, at) = @aim_at(spot)
+  @tab.finger_down(front, at.x, at.y)
+  @tab.finger_up()
+}
+
+fn middle_of(box: BoundingBox) -> Vector {
+  Vector { x: box.x + box.width / 2.0, y: box.y + box.height / 2.0 }
+}
+
+fn overlap_of(a: BoundingBox, b: BoundingBox) -> BoundingBox {
+  expect a.overlaps(b)
+  (x, y) = (max(a.x, b.x), max(a.y, b.y))
+  BoundingBox {
+    x,
+    y,
+    width: min(a.x + a.width, b.x + b.width) - x,
+    height: min(a.y + a.height, b.y + b.height) - y,
+  }
+}
+
+test "a double click on a bill's button doesn't flip the bread under it, but a later click does" {
+  cook = start("Practice")
+  cook.keys("d g d g")
+  wait(5s)
+  cook.keys("5 s")
+  wait(1s)
+  button = cook.tab.bounding_box(each("Make another", "Back to the stall"))
+  spot = middle_of(button) + Vector { x: button.width * 0.4 }
+  for _ in 0..2 { cook.click_at(spot) }
+  expect cook.tab.count(css("dialog")) == 0 and cook.label(5) == "Top raw · under pale"
+  wait(1s)
+  cook.click_at(spot)
+  expect cook.label(5) == "Top pale · under raw"
+}
+
+const four_passed = `{"passed":[600,1000,1300,1900],"best_total":0}`
+
+// Also gives a spot of "Start the week over" where the question's "Start over" comes up.
+fn at_fridays_card() -> (Cook, Vector) {
+  cook = welcomed_by_touch(800, 390)
+  cook.tab.store(:local, "week", four_passed)
+  boxes = ["The week", "Start the week over", "Start over"].map(button => {
+    wait(1s)
+    box = cook.tab.bounding_box(button)
+    if button == "Start over" { cook.keys("escape") } else { cook.tab.tap(button) }
+    box
+  })
+
+  wait(1s)
+  (cook, middle_of(overlap_of(boxes[1], boxes[2])))
+}
+
+test "two taps on Start the week over don't answer its question, but one a second later does" {
+  (cook, spot) = at_fridays_card()
+  cook.tap_at(spot)
+  wait(400ms)
+
+  // A test's wait takes no real time, so Chromium counts two taps as a double tap, which the
+  // question ignores by itself. It doesn't count a tap and a click so.
+  if each(true, false) { cook.tap_at(spot) } else { cook.click_at(spot) }
+  expect cook.tab.stored(:local, "week") == four_passed
+  wait(1s)
+  cook.tap_at(spot)
+  expect cook.text("dialog h2") == "Monday"
 }
