@@ -151,3 +151,89 @@ test "two taps on Start the week over don't answer its question, but one a secon
   cook.tap_at(spot)
   expect cook.text("dialog h2") == "Monday"
 }
+
+// A spot of this button that has something to tap under it, and for 12 pixels on either side.
+fn Cook.spot_over_a_tap(self, label: Str) -> Vector {
+  (button, stall) = (@tab.bounding_box(label), @tab.bounding_box(stage()))
+  for x in 0..10 {
+    for y in [0.2, 0.5, 0.8] {
+      spot = Vector {
+        x: button.x + button.width * F64(x + 1) / 11.0,
+        y: button.y + button.height * y,
+      }
+
+      is_over_a_tap = [-13.0, 0.0, 13.0].all(aside => {
+        at = spot - Vector { x: stall.x - aside, y: stall.y }
+        @layout.target_at(at * (@layout.width / stall.width))
+          is some(:place(0..=3) | :dough_tub | :oil_bowl)
+      })
+
+      if is_over_a_tap { return spot }
+    }
+  }
+
+  panic("there is nothing to tap under {label}")
+}
+
+test "after any button that leads to the stall, only a press at that spot waits half a second" {
+  set_time_limit(5m)
+  (width, height, steps, button) = each(
+    (800, 390, "", "Practice"),
+    (1280, 800, "The week", "Open the stall"),
+    (1280, 800, "Practice,m", "Carry on"),
+    (1280, 800, "Practice,m", "New morning rush"),
+    (1280, 800, "Practice,m", "New practice"),
+    (390, 800, "Practice,d g s", "Back to the stall"),
+    (390, 800, "Practice,d g s", "Make another"),
+  )
+  cook = welcomed_by_touch(width, height)
+  for step in steps.split(',') {
+    if step is "Practice" | "The week" { cook.tab.press_in(step, "enter") } else { cook.keys(step) }
+    wait(400ms)
+  }
+
+  spot = cook.spot_over_a_tap(button)
+  cook.click_at(spot)
+  wait(450ms)
+
+  // This one lands in time, and lifts too late.
+  cook.click_at(spot + Vector { x: 10.0 }, hold: 200ms)
+  expect cook.taps_heard() == 0
+  cook.click_at(spot)
+  expect cook.taps_heard() == 1
+}
+
+// At an empty stall, a tap either puts out a round or is told that there is nothing to oil.
+fn Cook.taps_heard(self) -> Int {
+  @tab.count(css(".label"), showing: "Ready to pull") + @tab.count(css(".refused"))
+}
+
+test "a press elsewhere, and the keys, work at once after a card's button" {
+  cook = welcomed_by_touch(800, 390)
+  spot = cook.spot_over_a_tap("Practice")
+  cook.tap_at(spot)
+  cook.tap_at(spot + Vector { x: 12.0 })
+  expect cook.taps_heard() == 1
+  cook.keys("d g")
+  expect cook.label(4) == "Top raw · under raw"
+
+  // A button that is chosen by a key has no spot.
+  cook.keys("m")
+  wait(1s)
+  under = cook.spot_over_a_tap("New morning rush")
+  cook.tab.press_in("New morning rush", "enter")
+  cook.click_at(under)
+  expect cook.taps_heard() == 1
+}
+
+test "no run of quick presses at one spot erases the week, but the keys can at once" {
+  (cook, spot) = at_fridays_card()
+  for _ in 0..5 {
+    cook.click_at(spot, hold: 200ms)
+    wait(450ms)
+  }
+
+  expect cook.tab.stored(:local, "week") == four_passed
+  cook.tab.press_in("Start over", "enter")
+  expect cook.text("dialog h2") == "Monday"
+}
