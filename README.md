@@ -205,6 +205,10 @@ The brief and the tickets leave these open.
   further out it pulls nothing, and a notice says so. A fold can start anywhere on the tray.
 - On a bread, an empty tray, the tub or the oil, a press that stays within 10 pixels of where it landed
   is a tap, even if it slides off the edge. A pull or a fold starts after 9 units of the stage.
+- For half a second after a card's button is clicked or tapped, a press that lands within 10 pixels of
+  that spot does nothing at the stall, and doesn't answer "Start the week over?". One that is ignored
+  on that question's button starts the half second again. Other cards, a press elsewhere and the keys
+  work at once.
 - The dough slips from your fingers just after it tears, so one yank makes a hole and not a ruin.
 - On a phone held sideways, the header and the advice stand beside the stall. The labels and orders
   are in type of 11 pixels at 800 by 390, and 10 at 740 by 360. Below that they shrink, so as not to
@@ -245,7 +249,7 @@ It is all in site/src.
 |-|-|
 | The dough's rules | patch, sheet, pull, shape, crease, parcel, section |
 | The stall's rules | bread, verdict, kitchen, queue, stall, moves, day, week, records |
-| Input | layout, hand, aim, keys, zoom |
+| Input | layout, hand, aim, keys, second_press, zoom |
 | Words | status, coach, review |
 | State and views | game, app, stage, menus, week_cards, closing_card, tasting, sounds, showpiece |
 | Pictures | scenery, scene, people, sprites, dough_picture, parcel_picture, crumb, torn_picture, plate, layer_map, paint |

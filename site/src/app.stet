@@ -6,6 +6,7 @@ import ./game
 import ./keys
 import ./menus { Closing, Paused, Welcome }
 import ./queue { morning_size }
+import ./second_press
 import ./sounds { Audio, WebAudio }
 import ./stage { Stage }
 import ./tasting { Tasting }
@@ -18,7 +19,14 @@ with Audio = WebAudio {}
 claim never uses Audio except [sounds.play]
 
 view Page() {
-  <main class="dark" on.keydown={keys.press(event)} on.keyup={keys.release(event)}>
+  <main
+    class="dark"
+    on.mount={second_press.listen()}
+    on.pointerdown={second_press.land(event)}
+    on.pointerup={second_press.lift(event)}
+    on.keydown={keys.press(event)}
+    on.keyup={keys.release(event)}
+  >
     <Header/>
     <div class="room"><Stage/></div>
     <Footer/>

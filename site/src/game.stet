@@ -9,6 +9,7 @@ import ./layout { tall, wide }
 import ./moves { Move }
 import ./queue { Mode }
 import ./records { Ending, Records }
+import ./second_press
 import ./showpiece
 import ./sounds { Cue }
 import ./stall { Stall }
@@ -222,7 +223,7 @@ fn position_of(event: PointerEvent) -> Vector {
 }
 
 pub fn press(event: PointerEvent) {
-  if @phase != :cooking or event.button != 0 { return }
+  if @phase != :cooking or event.button != 0 or second_press.is_second(event) { return }
 
   // Any finger on a zoomed stall may be the start of a pinch, so it is left to the browser.
   if event.touch and zoom.is_zoomed_in { return }

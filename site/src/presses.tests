@@ -148,7 +148,7 @@ test "two taps on Start the week over don't answer its question, but one a secon
   if each(true, false) { cook.tap_at(spot) } else { cook.click_at(spot) }
   expect cook.tab.stored(:local, "week") == four_passed
   wait(1s)
-  cook.tap_at(spot)
+  cook.click_at(spot)
   expect cook.text("dialog h2") == "Monday"
 }
 
@@ -233,7 +233,7 @@ test "no run of quick presses at one spot erases the week, but the keys can at o
     wait(450ms)
   }
 
-  expect cook.tab.stored(:local, "week") == four_passed
+  expect cook.tab.stored(:local, "week") == four_passed and cook.tab.is_focused("Keep my week")
   cook.tab.press_in("Start over", "enter")
   expect cook.text("dialog h2") == "Monday"
 }
