@@ -1,0 +1,82 @@
+#!/usr/bin/env -S python3 -B
+"""Every picture comes back after the browser has reset its graphics.
+
+This is a script because it really restarts Chromium's GPU process, as a driver's fault would.
+"""
+import time
+
+from support.chromium import open_tab
+
+GPU_IN_SOFTWARE = [
+    "--enable-gpu",
+    "--ignore-gpu-blocklist",
+    "--enable-gpu-rasterization",
+    "--use-angle=swiftshader",
+    "--enable-unsafe-swiftshader",
+    "--disable-gpu-process-crash-limit",
+]
+
+# Customers sway and steam rises, so the stall's own canvas is known by which places have a piece.
+# Any other canvas on the page is known by all of its pixels.
+PICTURES = """Promise.all([...document.querySelectorAll('canvas')].map(async canvas => {
+    const pen = new OffscreenCanvas(canvas.width, canvas.height).getContext('2d', {willReadFrequently: true});
+    pen.drawImage(canvas, 0, 0);
+    if (canvas.ariaLabel == 'The stall') {
+        const unit = canvas.width / 1280;
+        return [[410, 356], [725, 356], [410, 650], [725, 650], [1085, 370], [1085, 630]]
+            .map(([x, y]) => pen.getImageData((x + 15) * unit, y * unit, 1, 1).data[3] > 200 ? 'o' : '-')
+            .join('');
+    }
+
+    const pixels = pen.getImageData(0, 0, canvas.width, canvas.height).data;
+    if (!pixels.some(it => it)) return 'blank';
+    return new Uint32Array(await crypto.subtle.digest('SHA-1', pixels))[0].toString(16);
+}))"""
+
+
+def steady_pictures(tab):
+    """A served bread takes 0.7 s to open."""
+    pictures = None
+    while pictures != (pictures := tab.ask(PICTURES)):
+        time.sleep(0.8)
+        tab.settle()
+    assert "blank" not in pictures, pictures
+    return pictures
+
+
+def reset_graphics(tab):
+    tab.ask("""window.isRestored = false;
+        document.addEventListener('contextrestored', () => isRestored = true, true)""")
+    tab.send("Browser.crashGpuProcess")
+    tab.wait_until("isRestored")
+
+
+def expect_pictures(tab, pictures):
+    deadline = time.monotonic() + 20
+    while (shown := tab.ask(PICTURES)) != pictures:
+        assert time.monotonic() < deadline, f"{shown} should be {pictures}"
+        time.sleep(0.2)
+
+
+def survives_a_reset(tab):
+    pictures = steady_pictures(tab)
+    reset_graphics(tab)
+    expect_pictures(tab, pictures)
+    return pictures
+
+
+def in_practice(tab):
+    tab.choose("Practice")
+    tab.keys("d g d d f f")
+    tab.settle()
+    assert survives_a_reset(tab)[1] == "oo--o-"
+    assert tab.texts("#place-1") == ["Folded · 2 layers"]
+    tab.keys("5 s")
+    tab.wait_for(".tasting")
+    assert len(survives_a_reset(tab)) == 4
+
+
+for check in [in_practice]:
+    with open_tab(*GPU_IN_SOFTWARE) as tab:
+        tab.visit(800, 500)
+        check(tab)
