@@ -76,7 +76,49 @@ def in_practice(tab):
     assert len(survives_a_reset(tab)) == 4
 
 
-for check in [in_practice]:
+def on_every_other_card(tab):
+    survives_a_reset(tab)
+    tab.choose("Morning rush")
+    for _ in range(10):
+        tab.wait_for(".tickets li")
+        tab.keys("d g s")
+        tab.wait_for(".tasting")
+        tab.keys("Escape")
+        tab.wait_until("!document.querySelector('.tasting')")
+
+    tab.wait_for(".closing")
+    tab.ask("document.querySelector('.gallery button').click()")
+    tab.wait_for(".tasting")
+    pictures = survives_a_reset(tab)
+    assert len(pictures) == 2 + 10 + 2
+
+    # This reset comes while the bread is still opening.
+    tab.choose("Back")
+    tab.ask("document.querySelector('.gallery button').click()")
+    reset_graphics(tab)
+    expect_pictures(tab, pictures)
+
+
+def during_a_drag(tab):
+    """The hand keeps what it holds."""
+    tab.choose("Practice")
+    tab.keys("d")
+    stage = tab.ask("document.querySelector('.stage').getBoundingClientRect().toJSON()")
+
+    def mouse(kind, x, y):
+        unit = stage["width"] / 1280
+        x, y = stage["x"] + x * unit, stage["y"] + y * unit
+        tab.send("Input.dispatchMouseEvent", type=kind, x=x, y=y, button="left", clickCount=1)
+
+    mouse("mousePressed", 410, 356)
+    mouse("mouseMoved", 725, 650)
+    tab.settle()
+    survives_a_reset(tab)
+    mouse("mouseReleased", 725, 650)
+    tab.wait_until("document.querySelector('#place-3').textContent.endsWith('2.20 mm')")
+
+
+for check in [in_practice, on_every_other_card, during_a_drag]:
     with open_tab(*GPU_IN_SOFTWARE) as tab:
         tab.visit(800, 500)
         check(tab)
