@@ -216,6 +216,8 @@ The brief and the tickets leave these open.
 - A card can be zoomed by a pinch. If the stall then opens zoomed in, it says so, and fingers only
   move the view until it is pinched back to its normal size. The clock runs meanwhile, and a mouse and
   the keys still work. At its normal size, the stall ignores a second finger.
+- When the browser resets its graphics, each picture is drawn again as soon as it has them back, and a
+  served bread is drawn already open. The clock doesn't stop, and the hand keeps what it holds.
 - The stall waits while a bread is shown torn open. Its layers are drawn much taller than life, and
   their ripples are decoration, but their number, ends and thicknesses come from the bread.
 - A bread is judged by the sample of bites, since every point would be 17 times the work for each

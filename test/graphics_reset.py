@@ -17,8 +17,9 @@ GPU_IN_SOFTWARE = [
 ]
 
 # Customers sway and steam rises, so the stall's own canvas is known by which places have a piece.
-# Any other canvas on the page is known by all of its pixels.
-PICTURES = """Promise.all([...document.querySelectorAll('canvas')].map(async canvas => {
+# Any other canvas on the page is known by all of its pixels, as a number among the pictures seen so
+# far. Chromium smooths a line's edge up to 2 levels in 255 differently after a reset.
+PICTURES = """[...document.querySelectorAll('canvas')].map(canvas => {
     const pen = new OffscreenCanvas(canvas.width, canvas.height).getContext('2d', {willReadFrequently: true});
     pen.drawImage(canvas, 0, 0);
     if (canvas.ariaLabel == 'The stall') {
@@ -30,8 +31,11 @@ PICTURES = """Promise.all([...document.querySelectorAll('canvas')].map(async can
 
     const pixels = pen.getImageData(0, 0, canvas.width, canvas.height).data;
     if (!pixels.some(it => it)) return 'blank';
-    return new Uint32Array(await crypto.subtle.digest('SHA-1', pixels))[0].toString(16);
-}))"""
+    const isSame = other => other.length == pixels.length
+        && other.every((level, i) => Math.abs(level - pixels[i]) <= 2);
+    window.seen ??= [];
+    return seen.findIndex(isSame) + 1 || seen.push(pixels);
+})"""
 
 
 def steady_pictures(tab):

@@ -5,8 +5,24 @@ import ./vector { Vector }
 
 pub type Pen = CanvasRenderingContext2D
 
-pub fn pen_of(canvas: HTMLCanvasElement) -> Pen {
+fn pen_of(canvas: HTMLCanvasElement) -> Pen {
   canvas.get_context("2d") else panic("a canvas has a 2D context")
+}
+
+// This is the only way to draw on the page. A browser that resets its graphics wipes every canvas,
+// spare ones too, so then `paint` starts again from nothing. It is told whether this is a repeat.
+pub fn keep_painted(canvas: HTMLCanvasElement, paint: fn(Pen, Bool)) {
+  var is_repeat = false
+  loop {
+    await race(
+      () => {
+        await paint(pen_of(canvas), is_repeat)
+        await until false
+      },
+      () => _ = await canvas.next_contextrestored(),
+    )
+    is_repeat = true
+  }
 }
 
 // A canvas that isn't on the page, to prepare a picture in.

@@ -3,7 +3,7 @@ import browser
 import ./game
 import ./keys
 import ./kitchen { Place, place_count }
-import ./paint { pen_of }
+import ./paint { Pen, keep_painted }
 import ./queue { Seat, name_of, patience, seat_count }
 import ./scene { Scene }
 import ./scenery { draw_scenery }
@@ -27,14 +27,13 @@ fn fit_to_screen(canvas: HTMLCanvasElement) {
   canvas.height = (game.layout.height * scale).round()
 }
 
-fn paint_scenery(canvas: HTMLCanvasElement) {
-  fit_to_screen(canvas)
-  draw_scenery(pen_of(canvas), game.layout, game.stall.kitchen.conditions)
+fn paint_scenery(pen: Pen) {
+  fit_to_screen(pen.canvas)
+  draw_scenery(pen, game.layout, game.stall.kitchen.conditions)
 }
 
-fn animate(canvas: HTMLCanvasElement) {
-  fit_to_screen(canvas)
-  pen = pen_of(canvas)
+fn animate(pen: Pen) {
+  fit_to_screen(pen.canvas)
   var sprites = Sprites(), seconds = 0.0
   loop {
     Scene {
@@ -61,13 +60,13 @@ pub view Stage() {
     <canvas
       key={(game.window_size, game.stall.kitchen.conditions)}
       aria-hidden="true"
-      on.mount={paint_scenery(element)}
+      on.mount={await keep_painted(element, (pen, _) => paint_scenery(pen))}
     ></canvas>
     <canvas
       key={game.window_size}
       role="img"
       aria-label="The stall"
-      on.mount={await animate(element)}
+      on.mount={await keep_painted(element, (pen, _) => await animate(pen))}
       on.pointerdown={game.press(event)}
       on.pointermove={game.drag(event)}
       on.pointerup={game.release(event)}

@@ -2,7 +2,7 @@
 import browser
 import widgets/dialog
 import ./layer_map { draw_map }
-import ./paint { pen_of }
+import ./paint { Pen, keep_painted }
 import ./plate { Plate }
 import ./queue { name_of }
 import ./review { findings, remark, stars_text }
@@ -10,10 +10,9 @@ import ./stall { Serving }
 import ./status { layers_in }
 import ./verdict { ringgit }
 
-fn tear(canvas: HTMLCanvasElement, serving: Serving) {
-  pen = pen_of(canvas)
-  served = Plate(serving.bread, canvas.width)
-  if not Window.matches_media("(prefers-reduced-motion: reduce)") {
+fn tear(pen: Pen, serving: Serving, is_open: Bool) {
+  served = Plate(serving.bread, pen.canvas.width)
+  if not is_open and not Window.matches_media("(prefers-reduced-motion: reduce)") {
     served.draw(pen, 0.0)
     start = await Window.next_frame()
     loop {
@@ -32,7 +31,9 @@ pub view Thumbnail(serving: Serving) {
     width="360"
     height="220"
     aria-hidden="true"
-    on.mount={Plate(serving.bread, element.width).draw(pen_of(element), 1.0)}
+    on.mount={
+      await keep_painted(element, (pen, _) => Plate(serving.bread, element.width).draw(pen, 1.0))
+    }
   ></canvas>
 }
 
@@ -51,7 +52,9 @@ pub view Tasting(serving: Serving, way_back: Str, on.close, children: view()) {
         height="660"
         role="img"
         aria-label="The torn face, with {layers_in(serving.bread.parcel)}"
-        on.mount={await tear(element, serving)}
+        on.mount={
+          await keep_painted(element, (pen, is_repeat) => await tear(pen, serving, is_repeat))
+        }
       ></canvas>
       <figcaption>
         "The numbers count the layers along the tear: "
@@ -76,7 +79,9 @@ pub view Tasting(serving: Serving, way_back: Str, on.close, children: view()) {
           height="200"
           role="img"
           aria-label="The layers, seen from above"
-          on.mount={draw_map(pen_of(element), serving.bread.parcel, serving.customer.dish)}
+          on.mount={
+            await keep_painted(element, (pen, _) => draw_map(pen, serving.bread.parcel, dish))
+          }
         ></canvas>
       </header>
       <blockquote>"“{remark(serving)}”"</blockquote>
