@@ -9,6 +9,7 @@ one has been tried only in Chromium.
 
     stet run --watch    # serves it at http://127.0.0.1:8080, and needs Node 22.15 or later
     stet test           # runs the tests, of which the page's need Chromium
+    stet test --scripts # also pinches the built site and resets its graphics, and needs Python 3
     stet prove          # proves the claims
     stet release        # writes the site to site/dist
 
@@ -170,7 +171,7 @@ labels, advice, remarks and bills that you read, the layout, and what the browse
   rises only as Friday is passed, and then to the larger of itself and the five mornings' sum.
   Starting over keeps it.
 - Proved: the rush's best becomes the larger of itself and a rush's takings, and no other morning
-  touches it.
+  touches it. Opening the week loses no passed morning, unless all five are passed, and neither best.
 - Proved: a morning's ending can be undone exactly when the records are still as it left them. That
   puts the week, its best total and the rush's best back as they were, and a refusal changes nothing.
   Ending any morning, opening the week and starting it over each raise a count in the records, which
@@ -187,6 +188,10 @@ seconds' warning, and how both mornings look, are only tested.
 It is also proved that everyone who has come is waiting, has had their order or has given up, that
 nobody is in two seats or changes seat or order while they wait, and that the S key's choice is a
 customer who would give the most stars.
+
+Taps that slide, second presses, a zoomed stall and a reset of the graphics are only tested. The
+scripts in test/ do the last two to the built site in Chromium, with an emulated touch screen and a
+GPU that is drawn in software. They check that each picture comes back, but not how soon.
 
 It is proved that the game asks for no sound while the sound is off, and tested that a tap asks for
 one while it is on. No test or claim can see the browser itself start a sound, or hear it.
@@ -245,7 +250,7 @@ The brief and the tickets leave these open.
 
 ## The code
 
-It is all in site/src.
+The page is all in site/src.
 
 | Part | Files |
 |-|-|

@@ -32,6 +32,9 @@ pub fn Records.end_morning(edit self, stall: Stall) -> Ending {
 // Returns the week as it was found. A finished week makes way for the next as it is shown.
 pub fn Records.open_week(edit self) -> Week {
   claim @revision > old @revision
+  claim identical(result, old @week) and @best_takings == old @best_takings
+  claim @week.best_total == result.best_total
+  claim @week.passed == if result.passed.size == 5 { List<Int>() } else { result.passed }
 
   found = copy @week
   @revision += 1
@@ -40,7 +43,7 @@ pub fn Records.open_week(edit self) -> Week {
 }
 
 pub fn Records.start_over(edit self) {
-  claim @revision > old @revision
+  claim @revision > old @revision and @best_takings == old @best_takings
 
   @revision += 1
   @week.start_over()
