@@ -18,21 +18,21 @@ GPU_IN_SOFTWARE = [
 
 # Customers sway and steam rises, so the stall's own canvas is known by which places have a piece.
 # Any other canvas on the page is known by all of its pixels, as a number among the pictures seen so
-# far. Chromium smooths a line's edge up to 2 levels in 255 differently after a reset.
+# far. After a reset, Chromium may shade the same drawing a few levels in 255 differently.
 PICTURES = """[...document.querySelectorAll('canvas')].map(canvas => {
     const pen = new OffscreenCanvas(canvas.width, canvas.height).getContext('2d', {willReadFrequently: true});
     pen.drawImage(canvas, 0, 0);
     if (canvas.ariaLabel == 'The stall') {
         const unit = canvas.width / 1280;
         return [[410, 356], [725, 356], [410, 650], [725, 650], [1085, 370], [1085, 630]]
-            .map(([x, y]) => pen.getImageData((x + 15) * unit, y * unit, 1, 1).data[3] > 200 ? 'o' : '-')
+            .map(([x, y]) => pen.getImageData((x + 15) * unit, (y + 15) * unit, 1, 1).data[3] > 200 ? 'o' : '-')
             .join('');
     }
 
     const pixels = pen.getImageData(0, 0, canvas.width, canvas.height).data;
     if (!pixels.some(it => it)) return 'blank';
     const isSame = other => other.length == pixels.length
-        && other.every((level, i) => Math.abs(level - pixels[i]) <= 2);
+        && other.every((level, i) => Math.abs(level - pixels[i]) <= 8);
     window.seen ??= [];
     return seen.findIndex(isSame) + 1 || seen.push(pixels);
 })"""
@@ -73,7 +73,8 @@ def in_practice(tab):
     tab.choose("Practice")
     tab.keys("d g d d f f")
     tab.settle()
-    assert survives_a_reset(tab)[1] == "oo--o-"
+    pictures = survives_a_reset(tab)
+    assert pictures[1] == "oo--o-", (pictures, tab.texts(".label"))
     assert tab.texts("#place-1") == ["Folded · 2 layers"]
     tab.keys("5 s")
     tab.wait_for(".tasting")

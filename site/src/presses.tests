@@ -143,8 +143,8 @@ test "two taps on Start the week over don't answer its question, but one a secon
   cook.tap_at(spot)
   wait(400ms)
 
-  // A test's wait takes no real time, so Chromium counts two taps as a double tap, which the
-  // question ignores by itself. It doesn't count a tap and a click so.
+  // A test's wait takes no real time, so Chromium counts two taps as a double tap, which Stet drops
+  // by itself. It doesn't count a tap and a click so.
   if each(true, false) { cook.tap_at(spot) } else { cook.click_at(spot) }
   expect cook.tab.stored(:local, "week") == four_passed
   wait(1s)
