@@ -248,6 +248,20 @@ The brief and the tickets leave these open.
 - Tabs share one week. If another tab has passed the same morning meanwhile, or started the week
   over so that it is no longer next, this tab's morning isn't counted, and its card says so.
 
+## Known limits
+
+- **Small screens.** Some cards are cut off until you scroll them. With a touch screen, the buttons
+  cover the end of a poor roti berlapis's bill at 390 by 800, and a line or more of any long bill at
+  390 by 664 and at 740 by 360. At 844 by 340, the welcome card's fourth step is cut off once there
+  is a week's progress to show.
+- **A fold that is dragged past the tray's rim becomes a carry.** The piece goes wherever you let go,
+  with no new fold, and on the griddle it is fried for good.
+- **Type is tiny in a nearly square window.** The labels are 8 pixels at 683 by 657, and 5 at 412 by 450.
+- **The keys need a Latin layout.** With a Russian one the letters do nothing, and with a French one
+  the digits need Shift.
+- **Forced colors** hide the patience bars, and the colors of the labels, of an order's shade and of
+  the torn face's key.
+
 ## The code
 
 The page is all in site/src.
