@@ -102,7 +102,7 @@ test "raw dough and an empty seat are refused with a reason, and nothing is lost
   cook.drag(cook.on(0), cook.on(4))
   cook.drag(cook.on(4), cook.seat(2))
   expect cook.tab.texts(role(:status)) == ["Nobody is waiting there."]
-  expect cook.label(4) == "Top raw · under raw" and cook.tab.texts(css("#takings")) == ["RM 0.00"]
+  expect cook.label(4) == "Top raw · under raw" and cook.text("#takings") == "RM 0.00"
 }
 
 // The color of the ruler under the torn face, and that of the map of layers, near their middles.
@@ -128,7 +128,7 @@ test "a well made bread is torn open to show its four layers, and is paid for in
   expect cook.inner_layers_shown(330.0) == 2
   expect cook.count_colors() == [as_ordered, as_ordered]
   cook.tab.click("Back to the stall")
-  expect cook.tab.texts(css("#takings")) == ["RM 1.50"] and cook.label(4) == ""
+  expect cook.text("#takings") == "RM 1.50" and cook.label(4) == ""
 }
 
 test "a poor bread is told what was wrong with it, and the stall waits meanwhile" {
@@ -149,23 +149,18 @@ test "a poor bread is told what was wrong with it, and the stall waits meanwhile
   expect cook.tab.has_text(css("#pay"), "pays RM 0.30")
   wait(6s)
   expect cook.inner_layers_shown(330.0) == 0 and cook.count_colors() == [too_few, too_few]
-  cook.tab.press("escape")
-  expect cook.label(5) == "Top raw · under raw"
-    and cook.tab.texts(css(".tickets strong")) == ["Roti canai"]
+  cook.keys("escape")
+  expect cook.label(5) == "Top raw · under raw" and cook.text(".tickets strong") == "Roti canai"
 }
 
 test "a doughy bread gets one star, and its bill says why if that doesn't add up" {
   cook = start("Practice")
   (folds, remark, effects) =
     each((2, "So doughy!", "5 ★, −4 ★, ✓, ✓"), (0, "Where are my layers?", "1 ★, −4 ★, ✓, ✓, 1 ★"))
-  cook.tab.press("d")
-  for _ in 0..2 * folds { cook.tab.press("f") }
-  for key in ["g", "t"] {
-    cook.tab.press(key)
-    wait(5s)
-  }
-
-  cook.tab.press("s")
+  cook.keys("d")
+  for _ in 0..2 * folds { cook.keys("f") }
+  cook.fry_by_keys(5s)
+  cook.keys("s")
   expect cook.tab.is_visible(role(:img, "1 of 5 stars"))
     and cook.tab.has_text(css("#pay"), "pays RM 0.30")
   expect cook.tab.has_text(css(".bill blockquote"), remark)
@@ -186,7 +181,7 @@ test "the menu stops the clock, and a new morning starts afresh" {
   expect cook.label(4) == "Top raw · under pale"
   cook.tab.click("Menu")
   cook.tab.click("New practice")
-  expect cook.label(4) == "" and cook.tab.texts(css("#progress")) == ["Practice"]
+  expect cook.label(4) == "" and cook.text("#progress") == "Practice"
 }
 
 test "a morning ends with its breads and its takings, and the best is remembered" {
@@ -196,22 +191,22 @@ test "a morning ends with its breads and its takings, and the best is remembered
   cook.fry(cook.on(0), 5s)
   cook.drag(cook.on(4), cook.seat(0))
   cook.tab.click("Back to the stall")
-  expect cook.tab.texts(css("#progress")) == ["Served 1 of 10"]
+  expect cook.text("#progress") == "Served 1 of 10"
   cook.tab.resize(500, 400)
   cook.tab.set_frame_rate(4)
   wait(7m)
-  expect cook.tab.texts(css("#summary")) == ["You served 1 of 10 customers, and took RM 0.30."]
-  expect cook.tab.texts(css("#progress")) == ["Served 1 of 10 · 9 gave up"]
-  expect cook.tab.texts(css("#best")) == ["That is your best morning yet."]
+  expect cook.text("#summary") == "You served 1 of 10 customers, and took RM 0.30."
+  expect cook.text("#progress") == "Served 1 of 10 · 9 gave up"
+  expect cook.text("#best") == "That is your best morning yet."
   cook.tab.click(css(".gallery button"))
   expect cook.tab.has_text(css("#pay"), "pays RM 0.30")
   cook.tab.click("Back")
   cook.tab.click("Another morning")
-  expect cook.tab.texts(css("#takings")) == ["RM 0.00"]
+  expect cook.text("#takings") == "RM 0.00"
   wait(7m)
-  expect cook.tab.texts(css("#best")) == ["Your best morning took RM 0.30."]
+  expect cook.text("#best") == "Your best morning took RM 0.30."
   cook.tab.reload()
-  expect cook.tab.texts(css("#best")) == ["Your best morning took RM 0.30."]
+  expect cook.text("#best") == "Your best morning took RM 0.30."
 }
 
 test "the best takings are kept if the page is left at the last customer's bread" {
@@ -219,7 +214,7 @@ test "the best takings are kept if the page is left at the last customer's bread
   cook = served_in_a_rush(10)
   expect cook.tab.texts(css("#progress, #takings")) == ["Served 10 of 10", "RM 0.30"]
   cook.tab.reload()
-  expect cook.tab.texts(css("#best")) == ["Your best morning took RM 0.30."]
+  expect cook.text("#best") == "Your best morning took RM 0.30."
 }
 
 test "however a morning ends, it never shows as over with a better record unsaved" {
@@ -237,7 +232,7 @@ test "however a morning ends, it never shows as over with a better record unsave
     },
     () => if is_last_served {
       wait(600ms)
-      for key in ["d", "g", "s", "escape"] { cook.tab.press(key) }
+      cook.keys("d g s escape")
       wait(1s)
     } else {
       wait(122s)
@@ -284,7 +279,7 @@ test "a drag on the bare tray pulls nothing, and says where to start" {
   for from in [120.0, 86.0] {
     cook.drag(cook.on(0, x: from), cook.on(0, x: from + 12.0), hold: 1s)
     expect cook.label(0) == "Ready to pull · 2.20 mm"
-    expect cook.tab.texts(css(".refused")) == ["To pull, start at the dough's edge."]
+    expect cook.text(".refused") == "To pull, start at the dough's edge."
     wait(4s)
   }
 

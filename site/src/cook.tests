@@ -44,8 +44,26 @@ pub fn start_morning(day: Day) -> Cook {
   cook
 }
 
+// Presses each of these keys in turn, as in "d g shift+tab".
 pub fn Cook.keys(self, keys: Str) {
   for key in keys.words() { @tab.press(key) }
+}
+
+// Pulls each of the four sides of the selected sheet once.
+pub fn Cook.pull_by_keys(self) {
+  for arrow in ["left", "up", "right", "down"] {
+    @tab.key_down(arrow)
+    wait(600ms)
+    @tab.key_up(arrow)
+  }
+}
+
+// Puts the selected piece on the griddle, and fries each side for this long.
+pub fn Cook.fry_by_keys(self, each_side: Duration) {
+  for key in ["g", "t"] {
+    @keys(key)
+    wait(each_side)
+  }
 }
 
 // Stretches and folds a sheet for each dish, by the keys, on the first trays. It takes about 30 s.
@@ -54,11 +72,7 @@ pub fn Cook.prepare(self, dishes: [Dish]) {
     if round > 0 { wait(2.4s * (4 - dishes.size)) }
     for tray in 1..=dishes.size {
       @keys(if round == 0 { "{tray} d" } else { "{tray} o" })
-      for arrow in ["left", "up", "right", "down"] {
-        @tab.key_down(arrow)
-        wait(600ms)
-        @tab.key_up(arrow)
-      }
+      @pull_by_keys()
     }
   }
 
@@ -91,11 +105,8 @@ pub fn Cook.sell(self, dishes: [Dish]) {
 
 // Fries a round that was never stretched or folded, in 10 s, and serves it to whoever it suits.
 pub fn Cook.serve_flat_bread(self) {
-  for keys in ["d g", "t"] {
-    @keys(keys)
-    wait(5s)
-  }
-
+  @keys("d")
+  @fry_by_keys(5s)
   @keys("s")
 }
 
@@ -108,6 +119,9 @@ pub fn Cook.on(self, place: Int, x: F64 = 0.0, y: F64 = 0.0) -> Vector {
 pub fn Cook.on_screen(self, position: Vector) -> Vector {
   position * (@tab.bounding_box(stage()).width / @layout.width)
 }
+
+// How many of the stage's units a pixel is.
+pub fn Cook.pixel(self) -> F64 { @layout.width / @tab.bounding_box(stage()).width }
 
 pub fn Cook.point(self, position: Vector) {
   at = @on_screen(position)
@@ -133,6 +147,23 @@ pub fn Cook.drag(self, from: Vector, to: Vector, hold: Duration = 0s) {
   @tab.pointer_up()
 }
 
+// Puts a finger down, and leaves it there.
+pub fn Cook.touch(self, position: Vector, finger: Int = 1) {
+  at = @on_screen(position)
+  @tab.finger_down(stage(), at.x, at.y, finger: finger)
+}
+
+pub fn Cook.slide(self, position: Vector, finger: Int = 1) {
+  at = @on_screen(position)
+  @tab.finger_move(stage(), at.x, at.y, finger: finger)
+}
+
+pub fn Cook.swipe(self, from: Vector, to: Vector) {
+  @touch(from)
+  @slide(to)
+  @tab.finger_up()
+}
+
 // Pulls five sides of a sheet whose radius is about this, after 0, 1 or 2 earlier rounds.
 pub fn Cook.go_round(self, place: Int, round: Int) {
   radius = [46.0, 62.0, 84.0][round]
@@ -142,7 +173,7 @@ pub fn Cook.go_round(self, place: Int, round: Int) {
   }
 }
 
-pub fn Cook.label(self, place: Int) -> Text { @tab.texts(css("#place-{place}")).join("") }
+pub fn Cook.label(self, place: Int) -> Text { @text("#place-{place}") }
 
 pub fn Cook.stretch(self, place: Int) {
   for round in 0..3 {
@@ -178,7 +209,7 @@ pub fn served_in_a_rush(customers: Int) -> Cook {
   for _ in 1..customers {
     cook.tab.click("Back to the stall")
     wait(600ms)
-    for key in ["d", "g", "s"] { cook.tab.press(key) }
+    cook.keys("d g s")
   }
 
   cook

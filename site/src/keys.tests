@@ -4,47 +4,33 @@ import ./crease { Heading }
 
 with test_tabs
 
-fn Cook.press_all(self, keys: [Str]) {
-  for key in keys { @tab.press(key) }
-}
-
-fn Cook.pull_by_keys(self) {
-  for arrow in ["left", "up", "right", "down"] {
-    @tab.key_down(arrow)
-    wait(600ms)
-    @tab.key_up(arrow)
-  }
-}
-
 test "a five-star bread can be made from the keyboard alone" {
   set_time_limit(3m)
   cook = start("Practice")
-  cook.press_all(["2", "d"])
+  cook.keys("2 d")
   for _ in 0..3 {
     cook.pull_by_keys()
     wait(8s)
   }
 
   expect cook.label(1).starts_with("Needs oil")
-  cook.press_all(["o", "f"])
+  cook.keys("o f")
   expect cook.label(1) == "Makes 2 layers"
-  cook.press_all(["f", "f", "f", "g"])
-  wait(6s)
-  cook.tab.press("t")
-  wait(6s)
-  cook.tab.press("s")
+  cook.keys("f f f")
+  cook.fry_by_keys(6s)
+  cook.keys("s")
   expect cook.tab.is_visible(role(:img, "5 of 5 stars"))
 }
 
 test "an aimed fold can be slid and turned, and is dropped by Escape or another choice" {
   cook = start("Practice")
-  cook.press_all(["d", "f", "down", "down", "down", "down"])
+  cook.keys("d f down down down down")
   expect cook.label(0) == "Makes 1–2 layers"
-  cook.tab.press("right")
+  cook.keys("right")
   expect cook.label(0) == "Makes 2 layers"
-  cook.tab.press("escape")
+  cook.keys("escape")
   expect cook.label(0) == "Ready to pull · 2.20 mm"
-  cook.press_all(["f", "2", "f"])
+  cook.keys("f 2 f")
   expect cook.tab.texts(role(:status)) == ["There is no dough there."]
   expect cook.label(0) == "Ready to pull · 2.20 mm"
 }
@@ -53,17 +39,17 @@ test "a key that scraps the piece in the hand ends the drag" {
   cook = start("Practice")
   cook.tap(cook.on(0))
   cook.grab(cook.on(0), cook.on(4))
-  cook.press_all(["x", "d"])
+  cook.keys("x d")
   cook.tab.pointer_up()
   expect cook.label(0).starts_with("Ready to pull") and cook.label(4) == ""
 }
 
 test "an arrow that is let go behind the menu doesn't go on pulling" {
   cook = start("Practice")
-  cook.tab.press("d")
+  cook.keys("d")
   cook.tab.key_down("left")
   wait(400ms)
-  cook.tab.press("m")
+  cook.keys("m")
   cook.tab.key_up("left")
   cook.tab.click("Carry on")
   cook.tab.key_down("right")
@@ -75,16 +61,16 @@ test "an arrow that is let go behind the menu doesn't go on pulling" {
 
 test "G puts a piece on the griddle, and takes it off again to wait" {
   cook = start("Practice")
-  cook.press_all(["d", "g"])
+  cook.keys("d g")
   wait(5s)
-  cook.tab.press("g")
+  cook.keys("g")
   wait(6s)
   expect [cook.label(0), cook.label(4)] == ["Top raw · under pale", ""]
 }
 
 test "going from one arrow to the next without a gap pulls the next side" {
   cook = start("Practice")
-  cook.tab.press("d")
+  cook.keys("d")
   cook.tab.key_down("right")
   wait(600ms)
   cook.tab.key_down("left")
@@ -95,9 +81,9 @@ test "going from one arrow to the next without a gap pulls the next side" {
 
 test "a fold stays aimed when the arrows of the last pull are let go" {
   cook = start("Practice")
-  cook.tab.press("d")
+  cook.keys("d")
   for arrow in ["right", "up"] { cook.tab.key_down(arrow) }
-  cook.tab.press("f")
+  cook.keys("f")
   for arrow in ["right", "up"] { cook.tab.key_up(arrow) }
   expect cook.label(0) == "Makes 2 layers"
 }
@@ -118,7 +104,7 @@ test "the side that is pulled is the one that the held arrows point to, however 
     for second in arrows.filter(arrow => arrow != first) {
       both = [first, second]
       for held in [both[..], both[..1], both[1..]] {
-        cook.press_all(["x", "d"])
+        cook.keys("x d")
         for (key, _, _) in both { cook.tab.key_down(key) }
         for (key, _, _) in both.filter(arrow => not held.has(arrow)) { cook.tab.key_up(key) }
         wait(600ms)
@@ -132,15 +118,13 @@ test "the side that is pulled is the one that the held arrows point to, however 
 
 test "the keys can sell a bread to someone who would pay more than the one that S chooses" {
   cook = start("Morning rush")
-  cook.press_all(["d", "g"])
-  wait(7s)
-  cook.tab.press("t")
-  wait(7s)
+  cook.keys("d")
+  cook.fry_by_keys(7s)
 
   // Both customers would give one star, and the first would pay RM 0.30.
   expect cook.tab.texts(css(".tickets .place-number")) == ["7", "8"]
-  cook.tab.press("8")
-  expect cook.tab.texts(css("#takings")) == ["RM 0.40"]
+  cook.keys("8")
+  expect cook.text("#takings") == "RM 0.40"
 }
 
 test "whoever a bread can be dragged to, a key serves with the same result" {
@@ -148,13 +132,13 @@ test "whoever a bread can be dragged to, a key serves with the same result" {
   (seat, key) = each((0, "7"), (1, "8"), (2, "9"), (3, "0"))
   outcomes = [true, false].map(is_by_key => {
     cook = start("Practice")
-    cook.press_all(["d", "g", "s", "escape"])
+    cook.keys("d g s escape")
     wait(600ms)
 
     // There are now three customers, and the last seat is empty.
-    cook.press_all(["d", "g"])
+    cook.keys("d g")
     names = cook.tab.texts(css(".tickets small"))
-    if is_by_key { cook.tab.press(key) } else { cook.drag(cook.on(4), cook.seat(seat)) }
+    if is_by_key { cook.keys(key) } else { cook.drag(cook.on(4), cook.seat(seat)) }
     left = cook.tab.texts(css(".tickets small"))
     outcome = (names.map(name => left.has(name)), cook.label(4), cook.tab.texts(css(".refused")))
     cook.tab.close()

@@ -6,14 +6,14 @@ with test_tabs
 test "on a small phone, a served bread is in view when its card opens" {
   cook = start("Practice")
   cook.tab.resize(375, 553)
-  for key in ["d", "g", "s"] { cook.tab.press(key) }
+  cook.keys("d g s")
   expect cook.tab.bounding_box(css(".tasting figure canvas")).y >= 0.0
 }
 
 test "the menu lists the keys in a narrow window" {
   cook = start("Practice")
   cook.tab.resize(700, 800)
-  cook.tab.press("m")
+  cook.keys("m")
   expect cook.tab.is_visible("Play from the keyboard")
 }
 
@@ -40,7 +40,7 @@ test "in any window, each card opens at its top, with its main button in view an
   cook.tab.resize(width, height)
   for keys in ["escape m", "escape d g s", "escape", "escape"] {
     for key in keys.words() {
-      cook.tab.press(key)
+      cook.keys(key)
       wait(400ms)
     }
 
@@ -54,7 +54,7 @@ test "in any window, each card opens at its top, with its main button in view an
 test "the buttons of a tall card don't cover what has the focus" {
   cook = if each(false, true) { start_morning(:monday) } else { start("Practice") }
   cook.tab.resize(320, 553)
-  for key in ["m", "shift+tab"] { cook.tab.press(key) }
+  cook.keys("m shift+tab")
   expect cook.tab.is_focused(css("summary"))
   expect not cook.tab.bounding_box(css("summary"))
     .overlaps(cook.tab.bounding_box(css(".menu footer")))

@@ -83,10 +83,10 @@ test "no dough vanishes when nearly all of a sheet is folded outward" {
   cook = start("Practice")
   cook.tap(cook.on(0))
   cook.stretch(0)
-  cook.tab.press("f")
-  for _ in 0..20 { cook.tab.press("up") }
+  cook.keys("f")
+  for _ in 0..20 { cook.keys("up") }
   expect cook.label(0) == "Off the tray"
-  cook.tab.press("f")
+  cook.keys("f")
   wait(200ms)
   expect cook.tab.has_text(role(:status), "off the tray")
 

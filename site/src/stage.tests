@@ -10,16 +10,6 @@ fn start_on_phone(buttons: [Str] = ["Morning rush"]) -> Cook {
   cook
 }
 
-fn Cook.touch(self, position: Vector, finger: Int = 1) {
-  at = @on_screen(position)
-  @tab.finger_down(stage(), at.x, at.y, finger: finger)
-}
-
-fn Cook.slide(self, position: Vector, finger: Int = 1) {
-  at = @on_screen(position)
-  @tab.finger_move(stage(), at.x, at.y, finger: finger)
-}
-
 test "on a phone everything fits, and a finger can take a bread to a customer" {
   cook = start_on_phone()
   menu = cook.tab.bounding_box("Menu")
@@ -28,9 +18,7 @@ test "on a phone everything fits, and a finger can take a bread to a customer" {
   cook.tab.finger_up()
   for (from, to) in [(cook.on(3), cook.on(5)), (cook.on(5), cook.seat(0))] {
     wait(400ms)
-    cook.touch(from)
-    cook.slide(to)
-    cook.tab.finger_up()
+    cook.swipe(from, to)
   }
 
   expect cook.tab.has_text(css(".bill blockquote"), "still raw")
@@ -91,7 +79,7 @@ test "turning the screen drops what is in the hand, and keeps the dough" {
 fn busy_sideways() -> Cook {
   cook = start("Practice")
   cook.tab.resize(800, 390)
-  for key in "d g s escape d g d g".words() { cook.tab.press(key) }
+  cook.keys("d g s escape d g d g")
   for tray in 0..4 { cook.tap(cook.on(tray)) }
   wait(600ms)
   cook
@@ -151,11 +139,11 @@ test "the longest labels and a full queue can be read on any common phone, held 
 
   // Golden breads have the longest labels, and these wait side by side.
   for keys in ["d g d g", "5 t 6 t", "5 g 6 g d g d g", "5 t 6 t"] {
-    for key in keys.words() { cook.tab.press(key) }
+    cook.keys(keys)
     wait(10s)
   }
 
-  for key in "d d f f".words() { cook.tab.press(key) }
+  cook.keys("d d f f")
   expect [0, 1, 4, 5].all(place => cook.label(place) == "Top golden · under golden")
   expect cook.tab.count(css(".tickets li")) == 4 and cook.tab.is_visible("Unfold")
   for (width, height) in [(740, 360), (800, 390), (844, 390), (932, 430)] {
@@ -199,9 +187,7 @@ test "a finger can open the week, and take a bread to its first customer" {
   cook.tab.finger_up()
   for (from, to) in [(cook.on(3), cook.on(5)), (cook.on(5), cook.seat(0))] {
     wait(400ms)
-    cook.touch(from)
-    cook.slide(to)
-    cook.tab.finger_up()
+    cook.swipe(from, to)
   }
 
   expect cook.tab.has_text(css("#pay"), "pays RM 0.00")
@@ -231,7 +217,7 @@ test "the longest bill needs no scroll on a phone that is held sideways" {
   cook.tab.resize(800, 390)
   cook.tap(cook.on(0))
   cook.fry(cook.on(0), 5s)
-  cook.tab.press("s")
+  cook.keys("s")
   expect cook.tab.count(css(".bill dt")) == 5
   cook.expect_apart_within(".tasting figure, .bill > *", cook.tab.bounding_box(css("dialog")))
 }

@@ -28,11 +28,7 @@ test "Make another repays the customer and seats them again, and a perfect bread
   expect cook.tab.attribute(css(".tickets progress"), "value") == "109"
 
   cook.prepare([:lembut])
-  for keys in ["g", "t"] {
-    cook.keys(keys)
-    wait(5s)
-  }
-
+  cook.fry_by_keys(5s)
   cook.keys("7")
   expect cook.tab.is_visible(role(:img, "5 of 5 stars")) and cook.buttons() == "Back to the stall"
   cook.keys("escape")

@@ -9,14 +9,10 @@ fn served_with(folds: Int) -> Cook {
   cook = start("Practice")
   cook.tap(cook.on(0))
   cook.stretch(0)
-  cook.tab.press("o")
-  for _ in 0..2 * folds { cook.tab.press("f") }
-  for key in ["g", "t"] {
-    cook.tab.press(key)
-    wait(10s)
-  }
-
-  cook.tab.press("s")
+  cook.keys("o")
+  for _ in 0..2 * folds { cook.keys("f") }
+  cook.fry_by_keys(10s)
+  cook.keys("s")
   wait(1s)
   cook
 }

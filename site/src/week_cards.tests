@@ -85,11 +85,8 @@ test "a passed morning is kept at its last sale, and a reload or a New button lo
     if cook.tab.is_visible("The week") { cook.tab.click("The week") }
     cook.tab.click("Open the stall")
     expect cook.text("#progress, #takings") == "Tuesday | RM 0.00 of RM 10.00"
-    cook.keys("d g")
-    wait(5s)
-    cook.keys("t")
-    wait(5s)
-    cook.keys("s escape m")
+    cook.serve_flat_bread()
+    cook.keys("escape m")
     expect cook.text("#takings") == "RM 0.30 of RM 10.00"
     if way_out == "reload" { cook.tab.reload() } else { cook.tab.click(way_out) }
   }
