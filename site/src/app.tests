@@ -1,5 +1,6 @@
 import test_tabs { TestColor, css, role, wait }
-import ./cook { Cook, as_ordered, served_in_a_rush, start, start_morning, too_few }
+import ./cook { Cook, as_ordered, start, start_morning, too_few }
+import ./mornings { rush_with_one_to_go }
 
 with test_tabs
 
@@ -192,9 +193,7 @@ test "a morning ends with its breads and its takings, and the best is remembered
   cook.drag(cook.on(4), cook.seat(0))
   cook.tab.click("Back to the stall")
   expect cook.text("#progress") == "Served 1 of 10"
-  cook.tab.resize(500, 400)
-  cook.tab.set_frame_rate(4)
-  wait(7m)
+  cook.hurry(7m)
   expect cook.text("#summary") == "You served 1 of 10 customers, and took RM 0.30."
   expect cook.text("#progress") == "Served 1 of 10 · 9 gave up"
   expect cook.text("#best") == "That is your best morning yet."
@@ -211,7 +210,8 @@ test "a morning ends with its breads and its takings, and the best is remembered
 
 test "the best takings are kept if the page is left at the last customer's bread" {
   set_time_limit(3m)
-  cook = served_in_a_rush(10)
+  cook = rush_with_one_to_go()
+  cook.keys("d g s")
   expect cook.tab.texts(css("#progress, #takings")) == ["Served 10 of 10", "RM 0.30"]
   cook.tab.reload()
   expect cook.text("#best") == "Your best morning took RM 0.30."
@@ -220,10 +220,8 @@ test "the best takings are kept if the page is left at the last customer's bread
 test "however a morning ends, it never shows as over with a better record unsaved" {
   set_time_limit(5m)
   (is_last_served, record) = (each(true, false), each(20, 40))
-  cook = served_in_a_rush(9)
+  cook = rush_with_one_to_go()
   cook.tab.store(:local, "best-takings", "{record}")
-  cook.tab.click("Back to the stall")
-  cook.tab.resize(500, 400)
   always(
     () => {
       is_over = cook.tab.texts(css("#progress")).join("") is "Served 10 of 10"
@@ -231,7 +229,6 @@ test "however a morning ends, it never shows as over with a better record unsave
       cook.tab.stored(:local, "best-takings") == "{if is_over { max(record, 30) } else { record }}"
     },
     () => if is_last_served {
-      wait(600ms)
       cook.keys("d g s escape")
       wait(1s)
     } else {

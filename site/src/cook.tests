@@ -34,14 +34,39 @@ pub fn start(mode: Str) -> Cook {
   cook
 }
 
+// The least that passes each morning of the week.
+pub const targets: List<Int> = [600, 1000, 1300, 1900, 2700]
+
+// A week as the browser keeps it. This doesn't use the game's own encoder, so that a change to the
+// format fails a test.
+pub fn week_text(passed: [Int], best_total: Int = 0) -> Text {
+  "\{\"passed\":[{passed.map(takings => "{takings}").join(",")}],\"best_total\":{best_total}}"
+}
+
+// The page hears of this as it would of another tab's save, unless `is_heard` is false.
+pub fn Cook.save_week(self, passed: [Int], best_total: Int = 0, is_heard: Bool = true) {
+  @tab.store(:local, "week", week_text(passed, best_total: best_total), is_heard: is_heard)
+}
+
+pub fn Cook.saved_week(self) -> Text? { @tab.stored(:local, "week") }
+
 // Opens the stall on a morning of the week, after each one before it has just made its target.
 pub fn start_morning(day: Day) -> Cook {
   cook = welcomed()
-  passed = ["600", "1000", "1300", "1900"][..Int(day)].join(",")
-  cook.tab.store(:local, "week", "\{\"passed\":[{passed}]}")
+  cook.save_week(targets[..Int(day)])
   for button in ["The week", "Open the stall"] { cook.tab.click(button) }
   wait(300ms)
   cook
+}
+
+// Every frame is really drawn, so a long test is much quicker in a small window.
+pub fn Cook.shrink_window(self) { @tab.resize(500, 400) }
+
+// Lets a long time pass, in as few frames as keep the stall's clock running at its full speed.
+pub fn Cook.hurry(self, time: Duration) {
+  @shrink_window()
+  @tab.set_frame_rate(4)
+  wait(time)
 }
 
 // Presses each of these keys in turn, as in "d g shift+tab".
@@ -98,7 +123,7 @@ pub fn Cook.fry_and_serve(self, dishes: [Dish]) {
   }
 }
 
-pub fn Cook.sell(self, dishes: [Dish]) {
+pub fn Cook.make_and_serve(self, dishes: [Dish]) {
   @prepare(dishes)
   @fry_and_serve(dishes)
 }
@@ -108,6 +133,23 @@ pub fn Cook.serve_flat_bread(self) {
   @keys("d")
   @fry_by_keys(5s)
   @keys("s")
+}
+
+// The last of these is left on show.
+pub fn Cook.serve_flat_breads(self, count: Int) {
+  for served in 0..count {
+    if served > 0 { @keys("escape") }
+    @serve_flat_bread()
+  }
+}
+
+pub fn Cook.serve_raw_breads(self, count: Int) {
+  for _ in 0..count {
+    wait(600ms)
+    @keys("d g s escape")
+  }
+
+  wait(600ms)
 }
 
 pub fn Cook.text(self, selector: Str) -> Text { @tab.texts(css(selector)).join(" | ") }
@@ -198,21 +240,6 @@ pub fn Cook.fry(self, from: Vector, each_side: Duration) {
   wait(each_side)
   @tap(@on(4))
   wait(each_side)
-}
-
-// Plays a morning up to the sale to this many customers. Only the first bread is fit to pay for.
-pub fn served_in_a_rush(customers: Int) -> Cook {
-  cook = start("Morning rush")
-  cook.tap(cook.on(0))
-  cook.fry(cook.on(0), 5s)
-  cook.drag(cook.on(4), cook.seat(0))
-  for _ in 1..customers {
-    cook.tab.click("Back to the stall")
-    wait(600ms)
-    cook.keys("d g s")
-  }
-
-  cook
 }
 
 // The color of the moving picture at a point of a place. The scenery is on another canvas.

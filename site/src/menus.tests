@@ -1,5 +1,6 @@
 import test_tabs { css, wait }
-import ./cook { Cook, served_in_a_rush, start, start_morning }
+import ./cook { Cook, start, start_morning, targets }
+import ./mornings { rush_with_one_to_go }
 
 with test_tabs
 
@@ -36,9 +37,9 @@ fn Cook.expect_card_in_view(self, width: Int, height: Int) {
 test "in any window, each card opens at its top, with its main button in view and nothing left out" {
   set_time_limit(5m)
   (width, height) = each((320, 480), (375, 553), (740, 340))
-  cook = served_in_a_rush(9)
+  cook = rush_with_one_to_go()
   cook.tab.resize(width, height)
-  for keys in ["escape m", "escape d g s", "escape", "escape"] {
+  for keys in ["m", "escape d g s", "escape", "escape"] {
     for key in keys.words() {
       cook.keys(key)
       wait(400ms)
@@ -64,7 +65,7 @@ test "in any window, the week's cards open at their tops too, with their main bu
   set_time_limit(5m)
   cook = start_morning(:tuesday)
   cook.keys("d g s escape")
-  cook.tab.resize(500, 400)
+  cook.shrink_window()
   wait(5m)
 
   // These are the closing card, the opening card, the welcome and the whole week's card.
@@ -74,9 +75,7 @@ test "in any window, the week's cards open at their tops too, with their main bu
     ("Not now", "Let the Dough Rest"),
     ("The week", "The week is done"),
   ] {
-    if button == "The week" {
-      cook.tab.store(:local, "week", `{"passed":[600,1000,1300,1900,2700],"best_total":7500}`)
-    }
+    if button == "The week" { cook.save_week(targets, best_total: 7500) }
 
     if button != "" { cook.tab.press_in(button, "enter") }
     expect cook.text("dialog h2") == heading

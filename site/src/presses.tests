@@ -1,5 +1,5 @@
 import test_tabs { BoundingBox, css, wait }
-import ./cook { Cook, stage, start, welcomed_by_touch }
+import ./cook { Cook, stage, start, targets, week_text, welcomed_by_touch }
 import ./vector { Vector }
 
 with test_tabs
@@ -113,12 +113,10 @@ test "a double click on a bill's button doesn't flip the bread under it, but a l
   expect cook.label(5) == "Top pale · under raw"
 }
 
-const four_passed = `{"passed":[600,1000,1300,1900],"best_total":0}`
-
 // Also gives a spot of "Start the week over" where the question's "Start over" comes up.
 fn at_fridays_card() -> (Cook, Vector) {
   cook = welcomed_by_touch(800, 390)
-  cook.tab.store(:local, "week", four_passed)
+  cook.save_week(targets[..4])
   boxes = ["The week", "Start the week over", "Start over"].map(button => {
     wait(1s)
     box = cook.tab.bounding_box(button)
@@ -138,7 +136,7 @@ test "two taps on Start the week over don't answer its question, but one a secon
   // A test's wait takes no real time, so Chromium counts two taps as a double tap, which Stet drops
   // by itself. It doesn't count a tap and a click so.
   if each(true, false) { cook.tap_at(spot) } else { cook.click_at(spot) }
-  expect cook.tab.stored(:local, "week") == four_passed
+  expect cook.saved_week() == week_text(targets[..4])
   wait(1s)
   cook.click_at(spot)
   expect cook.text("dialog h2") == "Monday"
@@ -225,7 +223,7 @@ test "no run of quick presses at one spot erases the week, but the keys can at o
     wait(450ms)
   }
 
-  expect cook.tab.stored(:local, "week") == four_passed and cook.tab.is_focused("Keep my week")
+  expect cook.saved_week() == week_text(targets[..4]) and cook.tab.is_focused("Keep my week")
   cook.tab.press_in("Start over", "enter")
   expect cook.text("dialog h2") == "Monday"
 }

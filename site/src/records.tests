@@ -1,5 +1,5 @@
-import json
 import ./helpers { played, sold }
+import ./week { week_of }
 
 // Each ending is in a tab of its own, whose last bread stays on show.
 type Deed = end(morning: Int) | open_week | start_over
@@ -75,7 +75,7 @@ test "in any order of five deeds by any tabs, a bread that is taken back leaves 
   ]
 
   expect mornings.map(stall => stall.takings()) == [30, 70, 0, 600, 1000, 2700]
-  week = json.decode<Week>(`{"passed":[600,1000,1300,1900],"best_total":7490}`)
+  week = week_of([600, 1000, 1300, 1900], best_total: 7490)
   for start in [Records {}, Records { best_takings: 50, week }] {
     explore(start, start, [], mornings, 5)
   }
@@ -85,7 +85,7 @@ test "withdrawing Friday puts the best total back, once, unless the week has cha
   set_time_limit(2m)
   friday = sold(:friday, [2, 0, 0, 3, 2, 0, 3, 2])
   for best_total in [0, 7490, 8000] {
-    before = json.decode<Week>("\{\"passed\":[600,1000,1300,1900],\"best_total\":{best_total}}")
+    before = week_of([600, 1000, 1300, 1900], best_total: best_total)
     var records = Records { week: before }
     first = records.end_morning(friday)
     expect first.is_counted() and records.withdraw(first) and records.week == before

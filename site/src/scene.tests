@@ -1,6 +1,5 @@
 import test_tabs { TestColor, css, role, wait }
-import ./cook { Cook, start, start_morning }
-import ./vector { Vector }
+import ./cook { Cook, start, start_morning, targets }
 
 with test_tabs
 
@@ -122,7 +121,7 @@ test "on Wednesday the second place looks cold and refuses everything, and on Th
   cook.keys("d g")
   expect cook.text(".refused") == why and cook.label(0) == "Ready to pull · 2.20 mm"
 
-  cook.tab.store(:local, "week", `{"passed":[600,1000,1300]}`)
+  cook.save_week(targets[..3])
   cook.keys("m")
   for button in ["New try at this morning", "Open the stall"] { cook.tab.click(button) }
   expect cook.label(5) == "" and cook.scenery_at(cook.on(5, x: 100)).b < 50

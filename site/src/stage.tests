@@ -1,6 +1,7 @@
 import test_tabs { BoundingBox, becomes_true, css, wait }
-import ./cook { Cook, served_in_a_rush, stage, start, start_morning, welcomed, welcomed_by_touch }
+import ./cook { Cook, stage, start, start_morning, week_text, welcomed, welcomed_by_touch }
 import ./day { Day }
+import ./mornings { rush_with_one_to_go }
 
 with test_tabs
 
@@ -167,7 +168,7 @@ test "the week's orders and header are in view, in type as large as the rush's, 
 
   // Wednesday has the longest name, and by now there are families, tips and someone who gave up.
   cook = start_morning(:wednesday)
-  cook.tab.resize(500, 400)
+  cook.shrink_window()
   wait(130s)
   cook.keys("d")
   expect cook.text("#progress") == "Wednesday · 1 gave up"
@@ -226,8 +227,8 @@ test "the welcome's four steps need no scroll on a phone that is held sideways" 
   cook = welcomed()
   cook.tab.resize(800, 390)
   for (key, saved) in [
-    ("week", `{"passed":[]}`),
-    ("week", `{"passed":[610,1000],"best_total":10450}`),
+    ("week", week_text([])),
+    ("week", week_text([610, 1000], best_total: 10450)),
     ("best-takings", "2200"),
   ] {
     cook.tab.store(:local, key, saved)
@@ -262,8 +263,7 @@ test "nothing that is done at random breaks the page" {
 
 test "a bill that says why its sale stands fits a phone that is held either way" {
   set_time_limit(3m)
-  cook = served_in_a_rush(9)
-  cook.keys("escape")
+  cook = rush_with_one_to_go()
   cook.serve_flat_bread()
   cook.tab.store(:local, "revision", "9")
   for (width, height) in [(390, 800), (800, 390)] {

@@ -1,5 +1,6 @@
 import test_tabs { css, role, wait }
-import ./cook { Cook, served_in_a_rush, start, start_morning }
+import ./cook { Cook, start, start_morning }
+import ./mornings { rush_with_one_to_go }
 
 with test_tabs
 
@@ -75,23 +76,15 @@ test "a double click takes back only one bread" {
   expect cook.tab.count(role(:alert)) == 0
 }
 
-// The rush's first bread took RM 0.30, and so has its last, whose card is open.
-fn at_the_last_card(record: Int) -> Cook {
-  cook = served_in_a_rush(9)
-  cook.tab.store(:local, "best-takings", "{record}")
-  cook.keys("escape")
-  cook.tab.resize(500, 400)
-  cook.serve_flat_bread()
-  cook
-}
-
 test "the rush goes on if its last bread is taken back, and that bread is in no record" {
   set_time_limit(5m)
   (record, best, words) = each(
     (20, "30", "That is your best morning yet."),
     (50, "50", "Your best morning took RM 0.50."),
   )
-  cook = at_the_last_card(record)
+  cook = rush_with_one_to_go()
+  cook.tab.store(:local, "best-takings", "{record}")
+  cook.serve_flat_bread()
   expect cook.text("#takings") == "RM 0.60" and cook.tab.stored(:local, "best-takings") == "60"
   cook.tab.click("Make another")
   wait(1s)
@@ -111,7 +104,9 @@ test "the rush's last sale stands if another tab has ended a morning, even unhea
     ("best-takings", "900", "Your best morning took RM 9.00."),
     ("revision", "60", "That is your best morning yet."),
   )
-  cook = at_the_last_card(20)
+  cook = rush_with_one_to_go()
+  cook.tab.store(:local, "best-takings", "20")
+  cook.serve_flat_bread()
   cook.tab.store(:local, key, "900", is_heard: false)
   cook.tab.click("Make another")
   expect cook.tab.stored(:local, "best-takings") == best
@@ -123,9 +118,8 @@ test "the rush's last sale stands if another tab has ended a morning, even unhea
 
 test "the rush's last bread can be taken back in a browser that has no room to keep anything" {
   set_time_limit(3m)
-  cook = served_in_a_rush(9)
+  cook = rush_with_one_to_go()
   cook.tab.set_storage_full(true)
-  cook.keys("escape")
   cook.serve_flat_bread()
   cook.keys("tab enter")
   expect cook.text("#progress, #takings") == "Served 9 of 10 | RM 0.30"

@@ -1,48 +1,22 @@
 import test_tabs { css, wait }
-import ./cook { Cook, served_in_a_rush, start_morning, welcomed }
+import ./cook { Cook, welcomed }
+import ./mornings { friday_past_its_target, rush_with_one_to_go }
 
 with test_tabs
 
-// A small window is quick to draw.
 fn other_tab(buttons: [Str]) -> Cook {
   cook = welcomed()
-  cook.tab.resize(500, 400)
+  cook.shrink_window()
   for button in buttons { cook.tab.click(button) }
   cook
-}
-
-// The last of these is left on show.
-fn Cook.serve_flat_breads(self, count: Int) {
-  for served in 0..count {
-    if served > 0 { @keys("escape") }
-    @serve_flat_bread()
-  }
-}
-
-fn Cook.serve_raw_breads(self, count: Int) {
-  for _ in 0..count {
-    wait(600ms)
-    @keys("d g s escape")
-  }
-
-  wait(600ms)
 }
 
 // It takes RM 6.10, and ends on a flat bread's card.
 fn Cook.pass_monday(self) {
   @tab.click("Open the stall")
-  @sell([:lembut, :canai])
+  @make_and_serve([:lembut, :canai])
   @serve_flat_breads(4)
   expect @text("#takings") == "RM 6.10 of RM 6.00"
-}
-
-// It takes RM 0.60, and ends on a flat bread's card.
-fn rush_at_its_last_card() -> Cook {
-  cook = served_in_a_rush(9)
-  cook.keys("escape")
-  cook.tab.resize(500, 400)
-  cook.serve_flat_bread()
-  cook
 }
 
 fn Cook.expect_sale_stands(self) {
@@ -76,8 +50,8 @@ test "a Monday's last sale stands once another tab has opened Tuesday, which the
 
   // The fourth bread is for someone who comes after a minute.
   wait(5s)
-  second.sell([:lembut, :lembut, :canai, :canai])
-  second.sell([:canai, :garing])
+  second.make_and_serve([:lembut, :lembut, :canai, :canai])
+  second.make_and_serve([:canai, :garing])
   second.serve_raw_breads(3)
   expect second.text("dialog h2") == "Tuesday is passed"
   expect first.tab.is_visible("On to Wednesday")
@@ -85,7 +59,8 @@ test "a Monday's last sale stands once another tab has opened Tuesday, which the
 
 test "a rush's last sale stands once another tab's rush has ended, and is the best in both" {
   set_time_limit(5m)
-  first = rush_at_its_last_card()
+  first = rush_with_one_to_go()
+  first.serve_flat_bread()
   second = other_tab(["Morning rush"])
   second.serve_raw_breads(1)
   second.serve_flat_bread()
@@ -100,7 +75,8 @@ test "a rush's last sale stands once another tab's rush has ended, and is the be
 
 test "a last bread can still be taken back after another tab's welcome card and practice" {
   set_time_limit(3m)
-  first = rush_at_its_last_card()
+  first = rush_with_one_to_go()
+  first.serve_flat_bread()
   second = other_tab(["Practice"])
   second.serve_flat_bread()
   second.tab.click("Make another")
@@ -111,11 +87,7 @@ test "a last bread can still be taken back after another tab's welcome card and 
 
 test "Friday's last sale stands once another tab has shown the finished week" {
   set_time_limit(10m)
-  first = start_morning(:friday)
-  first.tab.resize(500, 400)
-  first.sell([:lembut, :lembut, :lembut, :canai])
-  first.sell([:canai, :canai, :canai, :canai])
-  first.sell([:berlapis, :berlapis, :garing, :garing])
+  first = friday_past_its_target()
   first.serve_flat_breads(5)
   expect first.text(".tasting h2") == "Roti berlapis" and first.tab.is_visible("Make another")
   second = other_tab(["The week"])

@@ -1,5 +1,7 @@
 import ./helpers { Quality, leave_alone, played, sell, sold }
 
+pub fn week_of(passed: [Int], best_total: Int = 0) -> Week { Week { passed, best_total } }
+
 test "Monday is passed by takings that reach RM 6.00, with its tips" {
   (canai, is_prompt, takings) =
     each((Quality.perfect, false, 600), (Quality.dark, false, 560), (Quality.dark, true, 610))

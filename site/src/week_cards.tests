@@ -1,14 +1,8 @@
 import test_tabs { css, open_tab, wait }
-import ./cook { Cook, start, start_morning, welcomed }
+import ./cook { start, start_morning, targets, week_text, welcomed }
+import ./mornings { friday_past_its_target, monday_with_one_to_go }
 
 with test_tabs
-
-// A small window and few frames make a long wait quick to test.
-fn Cook.hurry(self, time: Duration) {
-  @tab.resize(500, 400)
-  @tab.set_frame_rate(4)
-  wait(time)
-}
 
 test "a Monday on which nobody is served closes at 265 s, and is offered again" {
   set_time_limit(3m)
@@ -30,24 +24,12 @@ test "a Monday on which nobody is served closes at 265 s, and is offered again" 
 test "each morning's card gives its target and what is different" {
   cook = welcomed()
   for (passed, progress, card) in [
-    ("610", "1 of 5 mornings passed, for RM 6.10. Tuesday", "Tuesday | RM 10.00 | Families."),
-    (
-      "610,1000",
-      "2 of 5 mornings passed, for RM 16.10. Wednesday",
-      "Wednesday | RM 13.00 | Low gas.",
-    ),
-    (
-      "610,1000,1350",
-      "3 of 5 mornings passed, for RM 29.60. Thursday",
-      "Thursday | RM 19.00 | Heat.",
-    ),
-    (
-      "610,1000,1350,1900",
-      "4 of 5 mornings passed, for RM 48.60. Friday",
-      "Friday | RM 27.00 | A crowd.",
-    ),
+    (1, "1 of 5 mornings passed, for RM 6.10. Tuesday", "Tuesday | RM 10.00 | Families."),
+    (2, "2 of 5 mornings passed, for RM 16.10. Wednesday", "Wednesday | RM 13.00 | Low gas."),
+    (3, "3 of 5 mornings passed, for RM 29.60. Thursday", "Thursday | RM 19.00 | Heat."),
+    (4, "4 of 5 mornings passed, for RM 48.60. Friday", "Friday | RM 27.00 | A crowd."),
   ] {
-    cook.tab.store(:local, "week", "\{\"passed\":[{passed}]}")
+    cook.save_week([610, 1000, 1350, 1900][..passed])
     expect cook.text("#week") == "The week: {progress} is next."
     cook.tab.click("The week")
     expect cook.text("dialog h2, #target, #news b")
@@ -58,25 +40,11 @@ test "each morning's card gives its target and what is different" {
   }
 }
 
-// Three breads get five stars and a tip, and a roti canai gets four. The fifth is raw, and the last
-// customer is waiting for the raw bread that is on the griddle.
-fn nearly_sold_out() -> Cook {
-  cook = start_morning(:monday)
-  cook.tab.resize(500, 400)
-  cook.sell([:lembut, :canai, :lembut, :canai])
-  for keys in ["d g s escape", "d g"] {
-    wait(600ms)
-    cook.keys(keys)
-  }
-
-  cook
-}
-
 const after_monday = "The week: 1 of 5 mornings passed, for RM 8.10. Tuesday is next."
 
 test "a passed morning is kept at its last sale, and a reload or a New button loses only the next" {
   set_time_limit(5m)
-  cook = nearly_sold_out()
+  cook = monday_with_one_to_go()
   cook.keys("s")
   expect cook.tab.is_visible("Back to the stall")
   cook.tab.reload()
@@ -98,7 +66,7 @@ test "a passed morning is kept at its last sale, and a reload or a New button lo
 
 test "a passed morning's card has every bread and its sums, and opens the next morning" {
   set_time_limit(5m)
-  cook = nearly_sold_out()
+  cook = monday_with_one_to_go()
   cook.keys("s escape")
   wait(600ms)
   expect cook.text("dialog h2") == "Monday is passed"
@@ -116,14 +84,14 @@ test "a passed morning's card has every bread and its sums, and opens the next m
 test "starting the week over asks first, and keeps the best total" {
   cook = welcomed()
   expect not cook.tab.is_visible("Start the week over")
-  cook.tab.store(:local, "week", `{"passed":[610,1000],"best_total":8000}`)
+  cook.save_week([610, 1000], best_total: 8000)
   before = cook.text("#week")
   if each(false, true) { cook.tab.click("The week") }
   for is_by_key in [false, true] {
     cook.tab.click("Start the week over")
     if is_by_key { cook.keys("escape") } else { cook.tab.click("Keep my week") }
     expect cook.tab.count(css("dialog")) == 1 and cook.tab.is_visible("Start the week over")
-    expect cook.tab.stored(:local, "week") == `{"passed":[610,1000],"best_total":8000}`
+    expect cook.saved_week() == week_text([610, 1000], best_total: 8000)
   }
 
   expect before.contains("2 of 5")
@@ -137,7 +105,7 @@ test "starting the week over asks first, and keeps the best total" {
 test "a finished week's card shows once, even after a reload, and the next week starts on Monday" {
   cook = welcomed()
   cook.tab.store(:local, "best-takings", "2200")
-  cook.tab.store(:local, "week", `{"passed":[600,1000,1300,1900,2700],"best_total":7500}`)
+  cook.save_week(targets, best_total: 7500)
   cook.tab.reload()
   expect cook.text("#week")
     == "The week: 5 of 5 mornings passed, for RM 75.00. Your best week took RM 75.00."
@@ -156,12 +124,8 @@ test "a finished week's card shows once, even after a reload, and the next week 
 
 test "Friday can be passed by the keys, which ends the week and leaves the rush's best alone" {
   set_time_limit(10m)
-  cook = start_morning(:friday)
+  cook = friday_past_its_target()
   cook.tab.store(:local, "best-takings", "2200")
-  cook.tab.resize(500, 400)
-  cook.sell([:lembut, :lembut, :lembut, :canai])
-  cook.sell([:canai, :canai, :canai, :canai])
-  cook.sell([:berlapis, :berlapis, :garing, :garing])
   cook.hurry(3m)
   expect cook.text("dialog h2") == "Friday is passed" and cook.tab.count(css(".gallery li")) == 12
 
@@ -177,8 +141,8 @@ test "Friday can be passed by the keys, which ends the week and leaves the rush'
 
 test "a morning that another tab has passed meanwhile isn't counted again, even unheard" {
   set_time_limit(5m)
-  cook = nearly_sold_out()
-  cook.tab.store(:local, "week", `{"passed":[650]}`, is_heard: false)
+  cook = monday_with_one_to_go()
+  cook.save_week([650], is_heard: false)
   cook.keys("s escape")
   wait(600ms)
   expect cook.text("dialog h2") == "Monday wasn't counted" and cook.tab.is_visible("On to Tuesday")
@@ -193,7 +157,7 @@ test "a morning that another tab has passed meanwhile isn't counted again, even 
 
 test "a passed morning doesn't come back once another tab has started the week over" {
   set_time_limit(5m)
-  cook = nearly_sold_out()
+  cook = monday_with_one_to_go()
   cook.keys("s")
   other = open_tab("/")
   for button in ["Start the week over", "Start over"] { other.click(button) }
@@ -206,7 +170,7 @@ test "a passed morning doesn't come back once another tab has started the week o
 
 test "the week goes on in a browser that has no room to keep it" {
   set_time_limit(5m)
-  cook = nearly_sold_out()
+  cook = monday_with_one_to_go()
   cook.tab.set_storage_full(true)
   cook.keys("s escape")
   wait(600ms)
@@ -218,7 +182,7 @@ test "the week goes on in a browser that has no room to keep it" {
 
 test "a saved week that makes no sense starts on Monday" {
   cook = welcomed()
-  cook.tab.store(:local, "week", each("[", `{"passed":[600,1000,1300,1900,2700,600]}`))
+  cook.tab.store(:local, "week", each("[", week_text(targets + [600])))
   cook.tab.reload()
   cook.tab.click("The week")
   expect cook.text("dialog h2") == "Monday"
@@ -234,21 +198,21 @@ test "a bread that was taken back isn't on the closing card, and the one made fo
   cook.hurry(1s)
   cook.serve_flat_bread()
   cook.tab.click("Make another")
-  if is_made_again { cook.sell([:lembut]) }
+  if is_made_again { cook.make_and_serve([:lembut]) }
   cook.hurry(255s)
   expect cook.text(".receipt dd") == sums and cook.text(".gallery .stars") == stars
 }
 
 test "a morning whose last bread is taken back leaves the week, and counts as it really ends" {
   set_time_limit(5m)
-  cook = nearly_sold_out()
+  cook = monday_with_one_to_go()
   cook.keys("x")
   cook.serve_flat_bread()
-  expect cook.tab.stored(:local, "week") == `{"passed":[850],"best_total":0}`
+  expect cook.saved_week() == week_text([850])
   cook.tab.click("Make another")
   wait(1s)
   expect cook.tab.count(css("dialog")) == 0
-  expect cook.tab.stored(:local, "week") == `{"passed":[],"best_total":0}`
+  expect cook.saved_week() == week_text([])
   cook.keys("d g s escape")
   wait(600ms)
   expect cook.text("dialog h2") == "Monday is passed"
@@ -258,14 +222,20 @@ test "a morning whose last bread is taken back leaves the week, and counts as it
 
 test "the last sale stands if another tab has changed the week, even unheard" {
   set_time_limit(5m)
-  changed = each(`{"passed":[810,1000],"best_total":0}`, `{"passed":[],"best_total":0}`)
-  cook = nearly_sold_out()
+  changed = [810, 1000][..each(2, 0)]
+  cook = monday_with_one_to_go()
   cook.keys("s")
-  cook.tab.store(:local, "week", changed, is_heard: false)
+  cook.save_week(changed, is_heard: false)
   cook.tab.click("Make another")
   expect cook.text(".tasting button") == "Back to the stall" and cook.tab.is_visible(css("#stands"))
   cook.keys("escape")
   wait(600ms)
   expect cook.text("dialog h2") == "Monday is passed"
-  expect cook.tab.stored(:local, "week") == changed
+  expect cook.saved_week() == week_text(changed)
+}
+
+test "a saved week that has no best total still loads" {
+  cook = welcomed()
+  cook.tab.store(:local, "week", `{"passed":[610]}`)
+  expect cook.text("#week") == "The week: 1 of 5 mornings passed, for RM 6.10. Tuesday is next."
 }
