@@ -34,6 +34,12 @@ pub fn start(mode: Str) -> Cook {
   cook
 }
 
+pub fn start_on_phone(buttons: [Str] = ["Morning rush"]) -> Cook {
+  cook = welcomed_by_touch(360, 700)
+  for button in buttons { cook.tab.tap(button) }
+  cook
+}
+
 // The least that passes each morning of the week.
 pub const targets: List<Int> = [600, 1000, 1300, 1900, 2700]
 

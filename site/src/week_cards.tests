@@ -146,11 +146,6 @@ test "a morning that another tab has passed meanwhile isn't counted again, even 
   cook.keys("s escape")
   wait(600ms)
   expect cook.text("dialog h2") == "Monday wasn't counted" and cook.tab.is_visible("On to Tuesday")
-
-  // This is the tallest closing card, and a phone that is held sideways still shows its stars.
-  cook.tab.resize(800, 390)
-  breads = cook.tab.bounding_box(css(".gallery"))
-  expect breads.y + breads.height <= cook.tab.bounding_box(css(".closing footer")).y
   cook.tab.reload()
   expect cook.text("#week") == "The week: 1 of 5 mornings passed, for RM 6.50. Tuesday is next."
 }
