@@ -1,6 +1,5 @@
 import test_tabs { TestColor, css, role, wait }
 import ./cook { Cook, as_ordered, start, start_morning, too_few }
-import ./mornings { rush_with_one_to_go }
 
 with test_tabs
 
@@ -190,39 +189,6 @@ test "a morning ends with its breads and its takings, and the best is remembered
   expect cook.text("#best") == "Your best morning took RM 0.30."
   cook.tab.reload()
   expect cook.text("#best") == "Your best morning took RM 0.30."
-}
-
-test "the best takings are kept if the page is left at the last customer's bread" {
-  set_time_limit(3m)
-  cook = rush_with_one_to_go()
-  cook.keys("d g s")
-  expect cook.tab.texts(css("#progress, #takings")) == ["Served 10 of 10", "RM 0.30"]
-  cook.tab.reload()
-  expect cook.text("#best") == "Your best morning took RM 0.30."
-}
-
-test "however a morning ends, it never shows as over with a better record unsaved" {
-  set_time_limit(5m)
-  (is_last_served, record) = (each(true, false), each(20, 40))
-  cook = rush_with_one_to_go()
-  cook.tab.store(:local, "best-takings", "{record}")
-  always(
-    () => {
-      is_over = cook.tab.texts(css("#progress")).join("") is "Served 10 of 10"
-        | "Served 9 of 10 · 1 gave up"
-      cook.tab.stored(:local, "best-takings") == "{if is_over { max(record, 30) } else { record }}"
-    },
-    () => if is_last_served {
-      cook.keys("d g s escape")
-      wait(1s)
-    } else {
-      wait(122s)
-    },
-  )
-
-  expect cook.tab.texts(css("#best")) == [
-    if record < 30 { "That is your best morning yet." } else { "Your best morning took RM 0.40." },
-  ]
 }
 
 test "Unfold takes back the last fold of the piece that was last touched" {

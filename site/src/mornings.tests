@@ -29,6 +29,9 @@ pub fn monday_with_one_to_go() -> Cook {
   cook
 }
 
+// What the welcome card says once that Monday has ended with its raw bread.
+pub const after_monday = "The week: 1 of 5 mornings passed, for RM 8.10. Tuesday is next."
+
 // Twelve of the eighteen breads have been made with care, which is enough to pass the morning.
 pub fn friday_past_its_target() -> Cook {
   cook = start_morning(:friday)

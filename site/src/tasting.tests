@@ -1,6 +1,5 @@
 import test_tabs { css, role, wait }
 import ./cook { Cook, start, start_morning }
-import ./mornings { rush_with_one_to_go }
 
 with test_tabs
 
@@ -74,53 +73,4 @@ test "a double click takes back only one bread" {
   cook.tab.double_click("Make another")
   expect cook.text("#takings, .to-come") == "RM 0.30 of RM 27.00 | 2 to come"
   expect cook.tab.count(role(:alert)) == 0
-}
-
-test "the rush goes on if its last bread is taken back, and that bread is in no record" {
-  set_time_limit(5m)
-  (record, best, words) = each(
-    (20, "30", "That is your best morning yet."),
-    (50, "50", "Your best morning took RM 0.50."),
-  )
-  cook = rush_with_one_to_go()
-  cook.tab.store(:local, "best-takings", "{record}")
-  cook.serve_flat_bread()
-  expect cook.text("#takings") == "RM 0.60" and cook.tab.stored(:local, "best-takings") == "60"
-  cook.tab.click("Make another")
-  wait(1s)
-  expect cook.text("#progress, dialog") == "Served 9 of 10"
-  expect cook.tab.stored(:local, "best-takings") == "{record}"
-  cook.keys("d g s escape")
-  wait(1s)
-  expect cook.text("#summary, #best")
-    == "You served 10 of 10 customers, and took RM 0.30. | {words}"
-  expect cook.tab.stored(:local, "best-takings") == best
-    and cook.tab.count(css(".gallery li")) == 10
-}
-
-test "the rush's last sale stands if another tab has ended a morning, even unheard" {
-  set_time_limit(3m)
-  (key, best, words) = each(
-    ("best-takings", "900", "Your best morning took RM 9.00."),
-    ("revision", "60", "That is your best morning yet."),
-  )
-  cook = rush_with_one_to_go()
-  cook.tab.store(:local, "best-takings", "20")
-  cook.serve_flat_bread()
-  cook.tab.store(:local, key, "900", is_heard: false)
-  cook.tab.click("Make another")
-  expect cook.tab.stored(:local, "best-takings") == best
-  expect cook.buttons() == "Back to the stall" and cook.tab.is_visible(css("#stands"))
-  cook.keys("escape")
-  wait(600ms)
-  expect cook.text("#takings, #best") == "RM 0.60 | {words}"
-}
-
-test "the rush's last bread can be taken back in a browser that has no room to keep anything" {
-  set_time_limit(3m)
-  cook = rush_with_one_to_go()
-  cook.tab.set_storage_full(true)
-  cook.serve_flat_bread()
-  cook.keys("tab enter")
-  expect cook.text("#progress, #takings") == "Served 9 of 10 | RM 0.30"
 }

@@ -1,6 +1,8 @@
+// What one tab does when another has used the records. A test either opens a second tab, or writes
+// to the storage as one would, unheard if this tab was frozen meanwhile.
 import test_tabs { css, wait }
-import ./cook { Cook, welcomed }
-import ./mornings { friday_past_its_target, rush_with_one_to_go }
+import ./cook { Cook, week_text, welcomed }
+import ./mornings { friday_past_its_target, monday_with_one_to_go, rush_with_one_to_go }
 
 with test_tabs
 
@@ -97,4 +99,59 @@ test "Friday's last sale stands once another tab has shown the finished week" {
     == "Friday is passed | RM 30.50 of RM 27.00"
   first.tab.reload()
   expect first.text("#week").ends_with("Your best week took RM 78.50.")
+}
+
+test "the rush's last sale stands if another tab has ended a morning, even unheard" {
+  set_time_limit(3m)
+  (key, best, words) = each(
+    ("best-takings", "900", "Your best morning took RM 9.00."),
+    ("revision", "60", "That is your best morning yet."),
+  )
+  cook = rush_with_one_to_go()
+  cook.tab.store(:local, "best-takings", "20")
+  cook.serve_flat_bread()
+  cook.tab.store(:local, key, "900", is_heard: false)
+  cook.tab.click("Make another")
+  expect cook.tab.stored(:local, "best-takings") == best
+  expect cook.text(".tasting button") == "Back to the stall" and cook.tab.is_visible(css("#stands"))
+  cook.keys("escape")
+  wait(600ms)
+  expect cook.text("#takings, #best") == "RM 0.60 | {words}"
+}
+
+test "the last sale stands if another tab has changed the week, even unheard" {
+  set_time_limit(5m)
+  changed = [810, 1000][..each(2, 0)]
+  cook = monday_with_one_to_go()
+  cook.keys("s")
+  cook.save_week(changed, is_heard: false)
+  cook.tab.click("Make another")
+  expect cook.text(".tasting button") == "Back to the stall" and cook.tab.is_visible(css("#stands"))
+  cook.keys("escape")
+  wait(600ms)
+  expect cook.text("dialog h2") == "Monday is passed"
+  expect cook.saved_week() == week_text(changed)
+}
+
+test "a morning that another tab has passed meanwhile isn't counted again, even unheard" {
+  set_time_limit(5m)
+  cook = monday_with_one_to_go()
+  cook.save_week([650], is_heard: false)
+  cook.keys("s escape")
+  wait(600ms)
+  expect cook.text("dialog h2") == "Monday wasn't counted" and cook.tab.is_visible("On to Tuesday")
+  cook.tab.reload()
+  expect cook.text("#week") == "The week: 1 of 5 mornings passed, for RM 6.50. Tuesday is next."
+}
+
+test "a passed morning doesn't come back once another tab has started the week over" {
+  set_time_limit(5m)
+  cook = monday_with_one_to_go()
+  cook.keys("s")
+  other = other_tab(["Start the week over", "Start over"])
+  cook.keys("escape")
+  wait(600ms)
+  expect cook.tab.is_visible("Try Monday again")
+  other.tab.reload()
+  expect other.tab.has_text(css("#week"), "0 of 5 mornings passed, for RM 0.00.")
 }

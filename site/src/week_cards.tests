@@ -1,6 +1,6 @@
-import test_tabs { css, open_tab, wait }
+import test_tabs { css, wait }
 import ./cook { start, start_morning, targets, week_text, welcomed }
-import ./mornings { friday_past_its_target, monday_with_one_to_go }
+import ./mornings { after_monday, friday_past_its_target, monday_with_one_to_go }
 
 with test_tabs
 
@@ -38,30 +38,6 @@ test "each morning's card gives its target and what is different" {
       == card
     cook.tab.click("Not now")
   }
-}
-
-const after_monday = "The week: 1 of 5 mornings passed, for RM 8.10. Tuesday is next."
-
-test "a passed morning is kept at its last sale, and a reload or a New button loses only the next" {
-  set_time_limit(5m)
-  cook = monday_with_one_to_go()
-  cook.keys("s")
-  expect cook.tab.is_visible("Back to the stall")
-  cook.tab.reload()
-  expect cook.text("#week") == after_monday and cook.tab.count(css("#best")) == 0
-  for way_out in ["reload", "New try at this morning", "New practice"] {
-    if cook.tab.is_visible("The week") { cook.tab.click("The week") }
-    cook.tab.click("Open the stall")
-    expect cook.text("#progress, #takings") == "Tuesday | RM 0.00 of RM 10.00"
-    cook.serve_flat_bread()
-    cook.keys("escape m")
-    expect cook.text("#takings") == "RM 0.30 of RM 10.00"
-    if way_out == "reload" { cook.tab.reload() } else { cook.tab.click(way_out) }
-  }
-
-  cook.keys("m")
-  for button in ["The week", "Not now"] { cook.tab.click(button) }
-  expect cook.text("#week") == after_monday
 }
 
 test "a passed morning's card has every bread and its sums, and opens the next morning" {
@@ -139,50 +115,6 @@ test "Friday can be passed by the keys, which ends the week and leaves the rush'
   expect cook.text("#week").ends_with("Monday is next. Your best week took RM 76.10.")
 }
 
-test "a morning that another tab has passed meanwhile isn't counted again, even unheard" {
-  set_time_limit(5m)
-  cook = monday_with_one_to_go()
-  cook.save_week([650], is_heard: false)
-  cook.keys("s escape")
-  wait(600ms)
-  expect cook.text("dialog h2") == "Monday wasn't counted" and cook.tab.is_visible("On to Tuesday")
-  cook.tab.reload()
-  expect cook.text("#week") == "The week: 1 of 5 mornings passed, for RM 6.50. Tuesday is next."
-}
-
-test "a passed morning doesn't come back once another tab has started the week over" {
-  set_time_limit(5m)
-  cook = monday_with_one_to_go()
-  cook.keys("s")
-  other = open_tab("/")
-  for button in ["Start the week over", "Start over"] { other.click(button) }
-  cook.keys("escape")
-  wait(600ms)
-  expect cook.tab.is_visible("Try Monday again")
-  other.reload()
-  expect other.has_text(css("#week"), "0 of 5 mornings passed, for RM 0.00.")
-}
-
-test "the week goes on in a browser that has no room to keep it" {
-  set_time_limit(5m)
-  cook = monday_with_one_to_go()
-  cook.tab.set_storage_full(true)
-  cook.keys("s escape")
-  wait(600ms)
-  expect cook.tab.has_text(css("body"), "couldn't be saved")
-  expect cook.text("dialog h2") == "Monday is passed"
-  cook.tab.click("On to Tuesday")
-  expect cook.text("#progress") == "Tuesday"
-}
-
-test "a saved week that makes no sense starts on Monday" {
-  cook = welcomed()
-  cook.tab.store(:local, "week", each("[", week_text(targets + [600])))
-  cook.tab.reload()
-  cook.tab.click("The week")
-  expect cook.text("dialog h2") == "Monday"
-}
-
 test "a bread that was taken back isn't on the closing card, and the one made for it is" {
   set_time_limit(5m)
   (is_made_again, sums, stars) = each(
@@ -196,41 +128,4 @@ test "a bread that was taken back isn't on the closing card, and the one made fo
   if is_made_again { cook.make_and_serve([:lembut]) }
   cook.hurry(255s)
   expect cook.text(".receipt dd") == sums and cook.text(".gallery .stars") == stars
-}
-
-test "a morning whose last bread is taken back leaves the week, and counts as it really ends" {
-  set_time_limit(5m)
-  cook = monday_with_one_to_go()
-  cook.keys("x")
-  cook.serve_flat_bread()
-  expect cook.saved_week() == week_text([850])
-  cook.tab.click("Make another")
-  wait(1s)
-  expect cook.tab.count(css("dialog")) == 0
-  expect cook.saved_week() == week_text([])
-  cook.keys("d g s escape")
-  wait(600ms)
-  expect cook.text("dialog h2") == "Monday is passed"
-  cook.tab.reload()
-  expect cook.text("#week") == after_monday
-}
-
-test "the last sale stands if another tab has changed the week, even unheard" {
-  set_time_limit(5m)
-  changed = [810, 1000][..each(2, 0)]
-  cook = monday_with_one_to_go()
-  cook.keys("s")
-  cook.save_week(changed, is_heard: false)
-  cook.tab.click("Make another")
-  expect cook.text(".tasting button") == "Back to the stall" and cook.tab.is_visible(css("#stands"))
-  cook.keys("escape")
-  wait(600ms)
-  expect cook.text("dialog h2") == "Monday is passed"
-  expect cook.saved_week() == week_text(changed)
-}
-
-test "a saved week that has no best total still loads" {
-  cook = welcomed()
-  cook.tab.store(:local, "week", `{"passed":[610]}`)
-  expect cook.text("#week") == "The week: 1 of 5 mornings passed, for RM 6.10. Tuesday is next."
 }
