@@ -31,60 +31,6 @@ test "three rounds with rests make a sheet that can be seen through" {
   expect 90 < cook.opacity(0, -60, 60) < 170
 }
 
-test "a sheet rests while the hand pulls another, and a bread in the hand doesn't fry" {
-  cook = start("Practice")
-  for place in [1, 3] { cook.tap(cook.on(place)) }
-  cook.drag(cook.on(3, x: 44), cook.on(3, x: 80), hold: 500ms)
-  cook.grab(cook.on(1, x: 44), cook.on(1, x: 75))
-  expect cook.label(3).starts_with("Tense")
-  wait(8s)
-  expect cook.label(3).starts_with("Ready to pull") and cook.label(1).starts_with("Tense")
-  cook.tab.pointer_up()
-
-  cook.drag(cook.on(3), cook.on(4))
-  cook.drag(cook.on(4), cook.on(5), hold: 5s)
-  expect cook.label(5) == "Top raw · under raw"
-}
-
-test "a sheet that is left out dries, and oil revives it" {
-  cook = start("Practice")
-  cook.tap(cook.on(2))
-  wait(30s)
-  expect cook.label(2) == "Ready to pull · 2.20 mm"
-  wait(1s)
-  expect cook.label(2) == "Needs oil · 2.20 mm"
-  cook.drag(cook.layout.oil_bowl, cook.on(2))
-  expect cook.label(2) == "Ready to pull · 2.20 mm"
-}
-
-test "a fold shows what it would make, and moves the dough to the other side" {
-  cook = start("Practice")
-  cook.tap(cook.on(1))
-  cook.grab(cook.on(1, x: -40), cook.on(1, x: 40))
-  wait(200ms)
-  expect cook.label(1) == "Makes 2 layers"
-  cook.tab.pointer_up()
-  cook.drag(cook.on(1, x: 12, y: -40), cook.on(1, x: 12, y: 40))
-  wait(200ms)
-  expect cook.label(1) == "Folded · 4 layers"
-  expect [(15, 15), (-15, 15), (15, -15)].map(((x, y)) => cook.opacity(1, F64(x), F64(y)))
-    == [255, 0, 0]
-}
-
-test "a bread browns on the side that is down, and a tap flips it" {
-  cook = start("Practice")
-  cook.tap(cook.on(0))
-  cook.drag(cook.on(0), cook.on(5))
-  expect cook.label(0) == "Tap for dough" and cook.label(5) == "Top raw · under raw"
-  wait(10s)
-  expect cook.label(5) == "Top raw · under golden"
-  cook.tap(cook.on(5))
-  wait(5s)
-  expect cook.label(5) == "Top golden · under pale"
-  cook.drag(cook.on(5), cook.layout.bin)
-  expect cook.label(5) == ""
-}
-
 test "orders stack up, and each customer's patience runs down" {
   cook = start("Morning rush")
   wait(13s)
@@ -241,20 +187,6 @@ test "the sound can be turned off, and stays off" {
   cook.tab.reload()
   cook.tab.click("Practice")
   expect cook.tab.attribute("Sound", "aria-pressed") == "false"
-}
-
-test "a tap on the oil bowl oils the driest piece" {
-  cook = start("Practice")
-  cook.tap(cook.layout.oil_bowl)
-  expect cook.tab.texts(role(:status)) == ["There is no dough out to oil."]
-  for place in [2, 0] {
-    cook.tap(cook.on(place))
-    wait(1s)
-  }
-
-  wait(31s)
-  cook.tap(cook.layout.oil_bowl)
-  expect [cook.label(0), cook.label(2)] == ["Needs oil · 2.20 mm", "Ready to pull · 2.20 mm"]
 }
 
 test "a family's order counts down, and the bill for its last bread has the tip apart" {

@@ -1,5 +1,5 @@
 import test_tabs { css, role, wait }
-import ./cook { Cook, start, start_morning }
+import ./cook { Cook, start, start_morning, start_on_phone }
 
 with test_tabs
 
@@ -73,4 +73,12 @@ test "a double click takes back only one bread" {
   cook.tab.double_click("Make another")
   expect cook.text("#takings, .to-come") == "RM 0.30 of RM 27.00 | 2 to come"
   expect cook.tab.count(role(:alert)) == 0
+}
+
+test "a finger can take a bread back" {
+  cook = start_on_phone()
+  cook.serve_flat_bread()
+  expect cook.text("#takings") == "RM 0.30"
+  cook.tab.tap("Make another")
+  expect cook.text("#takings, .tickets strong") == "RM 0.00 | Roti lembut"
 }
