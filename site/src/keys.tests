@@ -1,3 +1,4 @@
+// What the keys do at the stall.
 import test_tabs { css, role, wait }
 import ./cook { Cook, start }
 import ./crease { Heading }

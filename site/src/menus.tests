@@ -1,3 +1,4 @@
+// The welcome card and the menu.
 import test_tabs { wait }
 import ./cook { start }
 

@@ -1,7 +1,36 @@
+// What the canvases of the stall show.
 import test_tabs { TestColor, css, role, wait }
 import ./cook { Cook, start, start_morning, targets }
 
 with test_tabs
+
+test "a pulled side gets wider and clearer, and the sheet is tense until it has rested" {
+  cook = start("Practice")
+  expect cook.label(0) == "Tap for dough"
+  cook.tap(cook.on(0))
+  wait(200ms)
+  expect cook.label(0) == "Ready to pull · 2.20 mm"
+  expect cook.opacity(0, 55, 0) == 0 and cook.opacity(0, 25, 0) > 245
+
+  cook.drag(cook.on(0, x: 44), cook.on(0, x: 80), hold: 500ms)
+  wait(1s)
+  expect cook.label(0).starts_with("Tense · 1.")
+  expect cook.opacity(0, 55, 0) > 200 and cook.opacity(0, -55, 0) == 0
+  expect cook.opacity(0, 25, 0) < cook.opacity(0, -25, 0) - 8
+  wait(7s)
+  expect cook.label(0).starts_with("Ready to pull · 1.")
+}
+
+test "three rounds with rests make a sheet that can be seen through" {
+  set_time_limit(3m)
+  cook = start("Practice")
+  cook.tap(cook.layout.dough_tub)
+  cook.stretch(0)
+
+  // Each round widens the sheet by about 75%, and 2.2 mm divided three times by 1.75 is 0.41 mm.
+  expect cook.label(0).starts_with("Thin enough · 0.4")
+  expect 90 < cook.opacity(0, -60, 60) < 170
+}
 
 // Whether the tray shows anywhere through the right side of a round.
 fn Cook.shows_hole(self) -> Bool {

@@ -1,5 +1,8 @@
+// Which sounds the game asks for.
 import test_tabs
 import ./cook { start }
+
+with test_tabs
 
 data FakeAudio {}
 
@@ -7,7 +10,7 @@ FakeAudio is Audio {
   fn start(self, _cue: Cue) {}
 }
 
-test "a tap starts a sound only while the sound is on" with test_tabs, Audio = FakeAudio {} {
+test "a tap starts a sound only while the sound is on" with Audio = FakeAudio {} {
   cook = start("Practice")
   cook.tab.click("Sound")
   cook.tap(cook.on(0))
@@ -15,4 +18,13 @@ test "a tap starts a sound only while the sound is on" with test_tabs, Audio = F
   cook.tab.click("Sound")
   cook.tap(cook.on(1))
   expect Audio.start.calls.map(call => call.args.cue) == [:arrival, :pat]
+}
+
+test "the sound can be turned off, and stays off" {
+  cook = start("Practice")
+  expect cook.tab.attribute("Sound", "aria-pressed") == "true"
+  cook.tab.click("Sound")
+  cook.tab.reload()
+  cook.tab.click("Practice")
+  expect cook.tab.attribute("Sound", "aria-pressed") == "false"
 }

@@ -1,7 +1,71 @@
-import test_tabs { css, role, wait }
-import ./cook { Cook, start, start_morning, start_on_phone }
+// A served bread's card, with its bill and "Make another".
+import test_tabs { TestColor, css, role, wait }
+import ./cook { Cook, as_ordered, start, start_morning, start_on_phone, too_few }
 
 with test_tabs
+
+// The color of the ruler under the torn face, and that of the map of layers, near their middles.
+fn Cook.count_colors(self) -> List<TestColor> {
+  [@plate_color(290.0, 408.0), @tab.color_at(css(".bill canvas"), 30, 26)]
+}
+
+test "a well made bread is torn open to show its four layers, and is paid for in full" {
+  set_time_limit(3m)
+  cook = start("Practice")
+  cook.tap(cook.on(0))
+  cook.stretch(0)
+  cook.drag(cook.layout.oil_bowl, cook.on(0))
+  cook.fold_in_quarters(0, 100)
+  cook.fry(cook.on(0, x: 45, y: 45), 6s)
+  cook.drag(cook.on(4), cook.seat(0))
+  wait(1s)
+  expect cook.tab.is_visible(role(:img, "5 of 5 stars"))
+    and cook.tab.has_text(css("#pay"), "pays RM 1.50")
+  expect cook.tab.texts(css(".effect")) == ["5 ★", "✓", "✓", "✓"]
+
+  // The other two layers are the crusts.
+  expect cook.inner_layers_shown(330.0) == 2
+  expect cook.count_colors() == [as_ordered, as_ordered]
+  cook.tab.click("Back to the stall")
+  expect cook.text("#takings") == "RM 1.50" and cook.label(4) == ""
+}
+
+test "a poor bread is told what was wrong with it, and the stall waits meanwhile" {
+  cook = start("Morning rush")
+  cook.tap(cook.on(0))
+  cook.fry(cook.on(0), 10s)
+  cook.tap(cook.on(0))
+  cook.drag(cook.on(0), cook.on(5))
+  cook.drag(cook.on(4), cook.seat(0))
+  expect cook.tab.texts(css(".bill dd:not(.effect)")) == [
+    "0% of bites had 3–5",
+    "2.20 mm a layer",
+    "golden on both sides",
+    "supple",
+    "an edible bread always gets one star",
+  ]
+  expect cook.tab.texts(css(".effect")) == ["1 ★", "−4 ★", "−1 ★", "✓", "1 ★"]
+  expect cook.tab.has_text(css("#pay"), "pays RM 0.30")
+  wait(6s)
+  expect cook.inner_layers_shown(330.0) == 0 and cook.count_colors() == [too_few, too_few]
+  cook.keys("escape")
+  expect cook.label(5) == "Top raw · under raw" and cook.text(".tickets strong") == "Roti canai"
+}
+
+test "a doughy bread gets one star, and its bill says why if that doesn't add up" {
+  cook = start("Practice")
+  (folds, remark, effects) =
+    each((2, "So doughy!", "5 ★, −4 ★, ✓, ✓"), (0, "Where are my layers?", "1 ★, −4 ★, ✓, ✓, 1 ★"))
+  cook.keys("d")
+  for _ in 0..2 * folds { cook.keys("f") }
+  cook.fry_by_keys(5s)
+  cook.keys("s")
+  expect cook.tab.is_visible(role(:img, "1 of 5 stars"))
+    and cook.tab.has_text(css("#pay"), "pays RM 0.30")
+  expect cook.tab.has_text(css(".bill blockquote"), remark)
+  expect cook.tab.has_text(css(".bill"), "an edible bread always gets one star") == (folds == 0)
+  expect cook.tab.texts(css(".effect")).join(", ") == effects
+}
 
 fn Cook.buttons(self) -> Text { @text(".tasting button") }
 

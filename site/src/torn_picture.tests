@@ -1,3 +1,4 @@
+// What the picture of a served bread shows.
 import test_tabs { css, wait }
 import ./cook { Cook, as_ordered, start, too_many }
 
