@@ -108,18 +108,11 @@ def during_a_drag(tab):
     """The hand keeps what it holds."""
     tab.choose("Practice")
     tab.keys("d")
-    stage = tab.ask("document.querySelector('.stage').getBoundingClientRect().toJSON()")
-
-    def mouse(kind, x, y):
-        unit = stage["width"] / 1280
-        x, y = stage["x"] + x * unit, stage["y"] + y * unit
-        tab.send("Input.dispatchMouseEvent", type=kind, x=x, y=y, button="left", clickCount=1)
-
-    mouse("mousePressed", 410, 356)
-    mouse("mouseMoved", 725, 650)
+    tab.mouse("mousePressed", tab.at_stall(410, 356))
+    tab.mouse("mouseMoved", tab.at_stall(725, 650))
     tab.settle()
     survives_a_reset(tab)
-    mouse("mouseReleased", 725, 650)
+    tab.mouse("mouseReleased", tab.at_stall(725, 650))
     tab.wait_until("document.querySelector('#place-3').textContent.endsWith('2.20 mm')")
 
 

@@ -50,12 +50,6 @@ def middle_of(tab, label):
     return (box["x"] + box["width"] / 2, box["y"] + box["height"] / 2)
 
 
-def at_stall(tab, x, y):
-    """The tall stage is 620 units wide."""
-    box = tab.ask("document.querySelector('.stage').getBoundingClientRect().toJSON()")
-    return (box["x"] + x * box["width"] / 620, box["y"] + y * box["width"] / 620)
-
-
 def tap(tab, point):
     touch(tab, "touchStart", on_screen(tab, point))
     touch(tab, "touchEnd")
@@ -114,7 +108,7 @@ def no_pinch_makes_a_move(tab):
     tab.choose("Practice")
     tab.keys("d")
     tab.settle()
-    edge, empty_tray, tub = at_stall(tab, 200, 352), at_stall(tab, 460, 644), at_stall(tab, 120, 1130)
+    edge, empty_tray, tub = tab.at_stall(200, 352), tab.at_stall(460, 644), tab.at_stall(120, 1130)
     for target in [edge, empty_tray, tub]:
         for lead in [(0, 0), (40, 0), (-40, 0)]:
             tab.keys("o m")
@@ -131,10 +125,28 @@ def no_pinch_makes_a_move(tab):
     assert zoom(tab) == 1
 
 
+def a_mouse_and_the_keys_work_while_zoomed(tab):
+    tab.choose("Practice")
+    tab.keys("m")
+    tab.settle()
+    tray = tab.at_stall(160, 352)
+    zoom_in_on(tab, tray)
+    tab.choose("Carry on")
+    assert tab.texts("#zoom-hint") == ["Pinch to zoom out"]
+    tap(tab, tray)
+    assert trays(tab) == ["Tap for dough"] * 4
+    tab.click([at / zoom(tab) for at in on_screen(tab, tray)])
+    assert trays(tab) == ["Ready to pull · 2.20 mm"] + ["Tap for dough"] * 3
+    tab.keys("g")
+    tab.wait_until("document.querySelector('#place-4')?.textContent == 'Top raw · under pale'")
+    assert tab.texts("#zoom-hint") == ["Pinch to zoom out"]
+
+
 for check in [
     monday_opens_from_a_zoomed_card,
     a_bread_fries_on_after_a_zoomed_bill,
     no_pinch_makes_a_move,
+    a_mouse_and_the_keys_work_while_zoomed,
 ]:
     with open_tab() as tab:
         tab.visit(390, 800, is_phone=True)

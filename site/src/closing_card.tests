@@ -1,7 +1,7 @@
 // The card that ends a rush, or a morning of the week.
 import test_tabs { css, wait }
 import ./cook { start, start_morning }
-import ./mornings { after_monday, monday_with_one_to_go }
+import ./mornings { after_monday, monday_with_one_to_go, rush_with_one_to_go }
 
 with test_tabs
 
@@ -75,4 +75,32 @@ test "a bread that was taken back isn't on the closing card, and the one made fo
   if is_made_again { cook.make_and_serve([:lembut]) }
   cook.hurry(255s)
   expect cook.text(".receipt dd") == sums and cook.text(".gallery .stars") == stars
+}
+
+test "in a rush that serves nobody, patience turns red and runs out, and the morning was quiet" {
+  set_time_limit(3m)
+  cook = start("Morning rush")
+
+  // The stall has been open for 0.3 s, so these are at 89 s, 91 s and 121 s.
+  cook.hurry(88.7s)
+  expect cook.tab.count(css("progress")) == 4 and cook.tab.count(css("progress.low")) == 0
+  wait(2s)
+  expect cook.tab.count(css("progress.low")) == 1
+  wait(30s)
+  expect cook.text(".refused") == "A customer got tired of waiting, and left."
+  wait(5m)
+  expect cook.tab.texts(css(".closing :is(h2, p)")) == [
+    "A quiet morning",
+    "You served 0 of 10 customers, and took RM 0.00.",
+    "Everyone went next door for nasi lemak. Practice has no clock, if you'd like to try that.",
+  ]
+}
+
+test "a rush that ties with the best morning is no new best" {
+  set_time_limit(3m)
+  cook = rush_with_one_to_go()
+  cook.tab.store(:local, "best-takings", "30")
+  cook.serve_raw_breads(1)
+  expect cook.text("dialog h2, #best")
+    == "Still learning the dough | Your best morning took RM 0.30."
 }

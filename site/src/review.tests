@@ -85,3 +85,15 @@ test "a sold bread's bill adds up to its stars, or else says why not" {
       == (serving.verdict.pay > 0 and total != serving.verdict.stars)
   }
 }
+
+test "a rush's heading goes by its takings" {
+  for (least, most, title) in [
+    (0, 0, "A quiet morning"),
+    (30, 790, "Still learning the dough"),
+    (800, 1490, "A decent breakfast"),
+    (1500, 1990, "The regulars will be back"),
+    (2000, 2200, "Raja roti!"),
+  ] {
+    expect title_for(least) == title and title_for(most) == title
+  }
+}

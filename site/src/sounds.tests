@@ -1,5 +1,5 @@
 // Which sounds the game asks for.
-import test_tabs
+import test_tabs { wait }
 import ./cook { start }
 
 with test_tabs
@@ -27,4 +27,41 @@ test "the sound can be turned off, and stays off" {
   cook.tab.reload()
   cook.tab.click("Practice")
   expect cook.tab.attribute("Sound", "aria-pressed") == "false"
+}
+
+test "each move asks for its own sound, and a refused one for none" with Audio = FakeAudio {} {
+  cook = start("Practice")
+  steps: List<(Duration, Text, List<Cue>)> = [
+    (0s, "d", [:pat]),
+    (0s, "u", []),
+    (0s, "o", [:pour]),
+    (0s, "g", [:sizzle]),
+    (5s, "t", [:sizzle]),
+    (5s, "g", [:pat]),
+    (0s, "t", [:pat]),
+    (0s, "s", [:coins]),
+    (0s, "escape", []),
+    (1s, "d g s", [:pat, :sizzle, :walkout]),
+    (0s, "tab enter", [:pat]),
+  ]
+
+  for (pause, keys, cues) in steps {
+    wait(pause)
+    before = Audio.start.calls.size
+    cook.keys(keys)
+    expect Audio.start.calls[before..].map(call => call.args.cue) == cues
+  }
+}
+
+test "an arrival, a tear and a customer who gives up each ask for a sound"
+    with Audio = FakeAudio {} {
+  set_time_limit(2m)
+  cook = start("Morning rush")
+  cook.tap(cook.on(0))
+  cook.drag(cook.on(0, x: 44), cook.on(0, x: 260), hold: 2s)
+  expect Set.of(Audio.start.calls.map(call => call.args.cue)) == Set.of([Cue.arrival, :pat, :rip])
+  before = Audio.start.calls.size
+  cook.hurry(119s)
+  expect Audio.start.calls[before..].map(call => call.args.cue)
+    == [:arrival, :arrival, :arrival, :arrival, :walkout]
 }

@@ -110,6 +110,20 @@ class Tab:
         self.ask(f"{button(label)}.click()")
         self.settle()
 
+    def mouse(self, kind, point, button="left"):
+        self.send("Input.dispatchMouseEvent", type=kind, x=point[0], y=point[1], button=button, clickCount=1)
+
+    def click(self, point, button="left"):
+        for kind in ["mousePressed", "mouseReleased"]:
+            self.mouse(kind, point, button)
+        self.settle()
+
+    def at_stall(self, x, y):
+        """Where a point of the stage is on the page. The stage is 620 units wide if it is tall, or else 1280."""
+        box = self.ask("document.querySelector('.stage').getBoundingClientRect().toJSON()")
+        unit = box["width"] / (620 if box["width"] < box["height"] else 1280)
+        return (box["x"] + x * unit, box["y"] + y * unit)
+
     def keys(self, keys):
         for key in keys.split():
             code = 27 if key == "Escape" else ord(key.upper())
