@@ -1,4 +1,4 @@
-import ./helpers { leave_alone }
+import ./helpers { wait }
 import ./kitchen { Refusal }
 import ./queue { Customer, Mode }
 import ./review { findings }
@@ -50,7 +50,7 @@ test "each morning has its own orders, pace and target, whoever comes" (seed: u8
 
 test "a cook who has served everyone isn't left idle in the week either" {
   var stall = Stall(:week(:monday), 1)
-  leave_alone(edit stall, 1s)
+  wait(edit stall, 1s)
   stall.kitchen.add_dough(0)
   stall.kitchen.move(0, 4)
   stall.serve(4, 0)
@@ -67,7 +67,7 @@ test "both places of the griddle fry on every morning but Wednesday" {
       expect stall.kitchen.move(1, 5) fails Refusal.no_gas
     } else {
       stall.kitchen.move(1, 5)
-      leave_alone(edit stall, 1s)
+      wait(edit stall, 1s)
       expect [4, 5].map(place => stall.kitchen.bread_at(place).back) == [50, 50]
     }
   }
@@ -78,7 +78,7 @@ test "both places of the griddle fry on every morning but Wednesday" {
 fn left_out(mode: Mode, time: Duration) -> (Bool, Text, Int) {
   var stall = Stall(mode, 1)
   stall.kitchen.add_dough(0)
-  leave_alone(edit stall, time)
+  wait(edit stall, time)
   some(:flat(sheet)) = copy stall.kitchen.places[0]?.stage else panic("the round is on its tray")
   label = status_of(stall.kitchen.places[0], 0, stall.kitchen.conditions)?.text else ""
   stall.kitchen.move(0, 4)

@@ -14,21 +14,66 @@ import ./ticks
 import ./vector { Vector }
 import ./verdict { Dish }
 
-// Holds a hand this far beyond the edge, for this many ticks.
-pub fn tug(edit sheet: Sheet, angle: F64, beyond: F64, duration: Int) {
+pub const one_tick = Duration.from_ms(ticks.milliseconds)
+
+// Whatever time can pass for.
+pub trait Waiting {
+  pass_tick(edit self, hold: Hold?)
+}
+
+pub Stall is Waiting {
+  fn pass_tick(edit self, hold: Hold?) { @tick(hold) }
+}
+
+pub Kitchen is Waiting {
+  fn pass_tick(edit self, hold: Hold?) { @tick(hold) }
+}
+
+// A sheet on its own is pulled or rests, and never dries.
+pub Sheet is Waiting {
+  fn pass_tick(edit self, hold: Hold?) {
+    if hold?.pulling_to is some(hand) { pull(edit self, hand) }
+    if hold is none { @rest() }
+  }
+}
+
+// Lets this much time pass, while the cook holds a piece or else does nothing.
+pub fn wait<T: Waiting>(edit subject: T, time: Duration, hold: Hold? = none) {
+  for _ in 0..time.ms() / ticks.milliseconds { subject.pass_tick(hold) }
+}
+
+// Holds the first tray's sheet with a hand that is here, measured from its middle.
+pub fn pull_to<T: Waiting>(edit subject: T, hand: Vector, time: Duration) {
+  wait(edit subject, time, hold: Hold { place: 0, pulling_to: hand })
+}
+
+// Holds a hand this far beyond the edge.
+pub fn tug(edit sheet: Sheet, angle: F64, beyond: F64, time: Duration) {
   radius = sheet.radius(wedge_toward(Vector.polar(angle, 1.0)))
-  for _ in 0..duration { pull(edit sheet, Vector.polar(angle, radius + beyond)) }
+  pull_to(edit sheet, Vector.polar(angle, radius + beyond), time)
 }
 
-pub fn rest(edit sheet: Sheet, seconds: Int) {
-  for _ in 0..seconds * ticks.per_second { sheet.rest() }
-}
+// A cook goes round a sheet in five pulls, each a fifth of a turn from the last.
+fn angle_of(side: Int) -> F64 { F64(side) * tau / 5.0 }
 
-// Five pulls round the edge.
+// Tugs each side in turn, and lets it spring back before the next.
 pub fn go_round(edit sheet: Sheet, start: F64 = 0.0) {
   for side in 0..5 {
-    tug(edit sheet, start + F64(side) * tau / 5.0, 55.0, 17)
-    for _ in 0..15 { sheet.rest() }
+    tug(edit sheet, start + angle_of(side), 55.0, 340ms)
+    wait(edit sheet, 300ms)
+  }
+}
+
+// Pulls these sides of the first tray's sheet, with no pause and a hand this far from its middle.
+pub fn pull_sides<T: Waiting>(edit subject: T, reach: F64, sides: [Int] = [0, 1, 2, 3, 4]) {
+  for side in sides { pull_to(edit subject, Vector.polar(angle_of(side), reach), 400ms) }
+}
+
+// Makes the first tray's round thin enough, in three rounds of pulls that take 30 s with the rests.
+pub fn stretch<T: Waiting>(edit subject: T) {
+  for reach in [90.0, 112.0, 144.0] {
+    pull_sides(edit subject, reach)
+    wait(edit subject, 8s)
   }
 }
 
@@ -37,7 +82,7 @@ pub fn thin_sheet(seed: Int = 1) -> Sheet {
   var sheet = Sheet(seed)
   for round in 0..3 {
     go_round(edit sheet, start: F64(round) * tau / 10.0)
-    rest(edit sheet, 9)
+    wait(edit sheet, 9s)
   }
 
   sheet
@@ -59,8 +104,8 @@ pub fn halved(sheet: Sheet, times: Int) -> Parcel {
 pub fn ragged_sheet() -> Sheet {
   var sheet = Sheet(3, wobble: 0.05)
   for _ in 0..4 {
-    tug(edit sheet, 2.0, 500.0, 40)
-    rest(edit sheet, 9)
+    tug(edit sheet, 2.0, 500.0, 800ms)
+    wait(edit sheet, 9s)
   }
 
   sheet
@@ -92,15 +137,10 @@ pub fn practice() -> Stall {
   stall
 }
 
-pub fn leave_alone(edit stall: Stall, time: Duration) {
-  for _ in 0..time.ms() / ticks.milliseconds { stall.tick(none) }
-}
-
 // Pulls the sheet on the first tray, with a hand that goes round this far from its middle.
 pub fn circle(edit stall: Stall, radius: F64, laps: Int) {
   for step in 0..24 * laps {
-    hand = Vector.polar(F64(step) * tau / 24.0, radius)
-    for _ in 0..2 { stall.tick(Hold { place: 0, pulling_to: hand }) }
+    pull_to(edit stall, Vector.polar(F64(step) * tau / 24.0, radius), 40ms)
   }
 }
 
@@ -108,7 +148,7 @@ pub fn circle(edit stall: Stall, radius: F64, laps: Int) {
 pub fn overstretched() -> Stall {
   var stall = practice()
   circle(edit stall, 85, 2)
-  leave_alone(edit stall, 8s)
+  wait(edit stall, 8s)
   stall.kitchen.oil(0)
   circle(edit stall, 115, 3)
   stall
@@ -121,9 +161,9 @@ pub fn finish(edit stall: Stall, folds: Int = 2) -> Serving {
   }
 
   stall.kitchen.move(0, 4)
-  leave_alone(edit stall, 5s)
+  wait(edit stall, 5s)
   stall.kitchen.flip(4)
-  leave_alone(edit stall, 5s)
+  wait(edit stall, 5s)
   stall.serve(4, 0)
   stall.servings[0]
 }
@@ -133,10 +173,10 @@ pub fn pulled_at_random(seed: Int) -> Kitchen {
   var rng = random.new(seed), kitchen = Kitchen(seed)
   kitchen.add_dough(0)
   for _ in 0..=rng.below(24) {
-    for _ in 0..rng.below(100) { kitchen.tick(none) }
+    wait(edit kitchen, one_tick * rng.below(100))
     kitchen.oil(0)
     hand = Vector.polar(rng.float() * tau, 80.0 + rng.float() * 120.0)
-    for _ in 0..=rng.below(35) { kitchen.tick(Hold { place: 0, pulling_to: hand }) }
+    pull_to(edit kitchen, hand, one_tick * (1 + rng.below(35)))
   }
 
   kitchen
@@ -153,7 +193,7 @@ fn kitchen_with(dish: Dish, quality: Quality) -> Kitchen {
   kitchen.move(0, 4)
   if quality == :raw { return kitchen }
   for seconds in [dish.shade.from, dish.shade.from + if quality == :dark { 6 } else { 0 }] {
-    for _ in 0..seconds * ticks.per_second { kitchen.tick(none) }
+    wait(edit kitchen, 1s * seconds)
     kitchen.flip(4)
   }
 
@@ -161,15 +201,7 @@ fn kitchen_with(dish: Dish, quality: Quality) -> Kitchen {
 }
 
 fn stretch_and_fold(edit kitchen: Kitchen, dish: Dish) {
-  for reach in [90.0, 112.0, 144.0] {
-    for side in 0..5 {
-      hand = Vector.polar(F64(side) * 1.257, reach)
-      for _ in 0..20 { kitchen.tick(Hold { place: 0, pulling_to: hand }) }
-    }
-
-    for _ in 0..400 { kitchen.tick(none) }
-  }
-
+  stretch(edit kitchen)
   kitchen.oil(0)
   for (heading, offset) in folds_for(dish) { kitchen.fold(0, Crease { heading, offset }) }
 }

@@ -1,7 +1,7 @@
 import random
 import ./aim { first_crease }
 import ./crease { Heading }
-import ./helpers { go_round, pulled_at_random, rest, thin_sheet }
+import ./helpers { go_round, one_tick, pull_sides, pull_to, pulled_at_random, thin_sheet, wait }
 
 const in_half = Crease { heading: :east, offset: 0 }
 
@@ -12,10 +12,6 @@ fn with_dough() -> Kitchen {
 }
 
 fn Kitchen.piece(self, place: Place) -> Piece { @places[place] else panic("the place is empty") }
-
-fn Kitchen.wait(edit self, ticks: Int, hold: Hold? = none) {
-  for _ in 0..ticks { @tick(hold) }
-}
 
 test "the trays fill up in order, and then there is no room" {
   var kitchen = Kitchen(1)
@@ -32,11 +28,11 @@ test "the trays fill up in order, and then there is no room" {
 test "one sheet rests and dries while another is pulled" {
   var kitchen = with_dough()
   kitchen.add_dough(1)
-  kitchen.wait(20, hold: Hold { place: 0, pulling_to: Vector { x: 80.0 } })
+  pull_to(edit kitchen, Vector { x: 80.0 }, one_tick * 20)
   expect kitchen.piece(0).unfried_sheet().tension() > 60
   expect kitchen.piece(1).unfried_sheet().tension() == 0
 
-  kitchen.wait(450, hold: Hold { place: 1, pulling_to: Vector { x: 80.0 } })
+  wait(edit kitchen, one_tick * 450, hold: Hold { place: 1, pulling_to: Vector { x: 80.0 } })
   expect kitchen.piece(0).unfried_sheet().tension() == 0
   expect kitchen.piece(1).unfried_sheet().tension() > 60
   expect kitchen.piece(0).unfried_sheet().dryness == 470
@@ -50,14 +46,14 @@ test "a sheet on any tray springs back while another is held, and a carried one 
     kitchen.add_dough(tense)
     kitchen.add_dough(other)
     slack = kitchen.piece(other).unfried_sheet().patches
-    kitchen.wait(22, hold: Hold { place: tense, pulling_to: Vector { x: 200.0 } })
+    wait(edit kitchen, 440ms, hold: Hold { place: tense, pulling_to: Vector { x: 200.0 } })
     pulled = kitchen.piece(tense).unfried_sheet()
     expect pulled.tension() > 120 and kitchen.piece(other).unfried_sheet().patches == slack
 
-    kitchen.wait(25, hold: Hold { place: tense })
+    wait(edit kitchen, 500ms, hold: Hold { place: tense })
     expect kitchen.piece(tense).unfried_sheet().patches == pulled.patches
 
-    kitchen.wait(25, hold: Hold { place: other })
+    wait(edit kitchen, 500ms, hold: Hold { place: other })
     rested = kitchen.piece(tense).unfried_sheet()
     expect 60 < rested.tension() <= 77 and rested.radius(0) < pulled.radius(0) - 3.0
   }
@@ -76,8 +72,8 @@ test "unfolding undoes one fold at a time, back to a sheet that can be pulled" {
 
 test "a torn, tense and dry sheet has only sprung back when it is unfolded, and fries with its holes" {
   var kitchen = with_dough()
-  kitchen.wait(100)
-  kitchen.wait(45, hold: Hold { place: 0, pulling_to: Vector { x: 260.0 } })
+  wait(edit kitchen, one_tick * 100)
+  pull_to(edit kitchen, Vector { x: 260.0 }, one_tick * 45)
   torn = kitchen.piece(0).unfried_sheet()
   expect torn.torn_count() > 0 and torn.tension() > 100 and torn.dryness == 145
 
@@ -100,10 +96,8 @@ test "a torn, tense and dry sheet has only sprung back when it is unfolded, and 
 test "a tense sheet doesn't spring back for a refused move, or for a move to another tray" {
   var kitchen = with_dough()
   for reach in [90.0, 140.0, 200.0] {
-    kitchen.wait(450)
-    for side in 0..5 {
-      kitchen.wait(20, hold: Hold { place: 0, pulling_to: Vector.polar(F64(side) * 1.257, reach) })
-    }
+    wait(edit kitchen, 9s)
+    pull_sides(edit kitchen, reach)
   }
 
   tense = kitchen.piece(0).unfried_sheet()
@@ -126,7 +120,7 @@ test "the widest sheet can be folded in half any way, and then as the keys offer
   var sheet = thin_sheet()
   for round in 0..3 {
     go_round(edit sheet, start: F64(round))
-    rest(edit sheet, 9)
+    wait(edit sheet, 9s)
   }
 
   expect sheet.radius(0) > 128.0
@@ -148,7 +142,7 @@ test "a wide sheet has to be folded to fit the griddle" {
   kitchen.fold(0, in_half)
   expect kitchen.move(0, 4) fails Refusal.too_wide
   kitchen.fold(0, Crease { heading: :south, offset: 0 })
-  kitchen.wait(7)
+  wait(edit kitchen, one_tick * 7)
   kitchen.move(0, 4)
   expect kitchen.places[0] is none and kitchen.bread_at(4).parcel.usual_layers() == (4, 4)
   expect kitchen.bread_at(4).dryness == 7
@@ -157,12 +151,12 @@ test "a wide sheet has to be folded to fit the griddle" {
 test "a bread fries only while it lies on the griddle, and can't be worked again" {
   var kitchen = with_dough()
   kitchen.move(0, 4)
-  kitchen.wait(100)
-  kitchen.wait(50, hold: Hold { place: 4 })
+  wait(edit kitchen, one_tick * 100)
+  wait(edit kitchen, one_tick * 50, hold: Hold { place: 4 })
   kitchen.flip(4)
-  kitchen.wait(30)
+  wait(edit kitchen, one_tick * 30)
   kitchen.move(4, 2)
-  kitchen.wait(500)
+  wait(edit kitchen, one_tick * 500)
   expect (kitchen.bread_at(2).back, kitchen.bread_at(2).face) == (100, 30)
   expect kitchen.fold(2, in_half) fails Refusal.already_fried
   expect kitchen.oil(2) fails Refusal.already_fried
@@ -183,9 +177,9 @@ test "after any pulls, a hurried cook gets the same refusals and bread as one wh
   seed: u8,
 ) {
   var rng = random.new(seed), hurried = pulled_at_random(seed)
-  hurried.wait(rng.below(4))
+  wait(edit hurried, one_tick * rng.below(4))
   var patient = copy hurried
-  patient.wait(500)
+  wait(edit patient, 10s)
   creases = List.filled_by(rng.below(4), _ => Crease {
     heading: Heading.all[rng.below(8)],
     offset: rng.below(140) - 80,
@@ -202,7 +196,7 @@ test "in the heat dough dries twice as fast, but rests and fries as ever" {
     kitchen.oil(0)
     kitchen.fold(1, in_half)
     kitchen.move(2, 4)
-    kitchen.wait(100)
+    wait(edit kitchen, one_tick * 100)
     kitchen
   }) else panic("there are two kitchens")
 
@@ -226,6 +220,6 @@ test "with low gas, the griddle's second place takes neither dough nor a bread" 
   kitchen.move(0, kitchen.free_griddle())
   expect kitchen.move(4, 5) fails Refusal.no_gas
   expect kitchen.move(1, kitchen.free_griddle()) fails Refusal.no_gas
-  kitchen.wait(10)
+  wait(edit kitchen, one_tick * 10)
   expect kitchen.bread_at(4).back == 10 and kitchen.places[1]?.stage is some(:flat(_))
 }

@@ -1,6 +1,7 @@
 import random
 import ./crease { Crease, Heading }
-import ./kitchen { Hold, Kitchen, tray_count }
+import ./helpers { pull_to, wait }
+import ./kitchen { Kitchen, tray_count }
 import ./parcel { Parcel }
 import ./parcel_picture { reach }
 import ./sprites { swelling }
@@ -27,9 +28,8 @@ test "wherever folds leave dough, it is within its picture, and on the stage fro
   var rng = random.new(seed), kitchen = Kitchen(seed)
   kitchen.add_dough(0)
   for _ in 0..rng.below(12) {
-    hand = Vector.polar(rng.float() * 6.3, 200.0)
-    for _ in 0..20 { kitchen.tick(Hold { place: 0, pulling_to: hand }) }
-    for _ in 0..100 { kitchen.tick(none) }
+    pull_to(edit kitchen, Vector.polar(rng.float() * 6.3, 200.0), 400ms)
+    wait(edit kitchen, 2s)
   }
 
   for _ in 0..8 {

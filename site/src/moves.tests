@@ -1,4 +1,5 @@
 import ./hand { Hand }
+import ./helpers { one_tick, wait }
 import ./layout { wide }
 import ./section { tear_open }
 import ./vector { Vector }
@@ -37,7 +38,7 @@ test "however dough is handled, it can be served and torn open" (steps: List<Ste
         (from, to) = (Vector { x: F64(x), y: F64(y) }, Vector { x: F64(to_x), y: F64(to_y) })
         work(edit stall, from, to, ticks)
       }
-      :wait(ticks) => for _ in 0..ticks { stall.tick(none) }
+      :wait(ticks) => wait(edit stall, one_tick * Int(ticks))
       :start => attempt(edit stall, :put_dough(0))
       :fry => attempt(edit stall, :fry(0))
       :serve => attempt(edit stall, :offer(4))

@@ -1,5 +1,5 @@
 import ./crease { Heading }
-import ./helpers { folded_at_random, folded_by, ragged_sheet, thin_sheet, tug }
+import ./helpers { folded_at_random, folded_by, one_tick, ragged_sheet, thin_sheet, tug }
 import ./piles { piles_of }
 import ./sheet { Sheet }
 
@@ -44,7 +44,7 @@ test "the layers are listed from the bottom up, and a flap arrives upside down" 
 
 test "a hole is a missing layer wherever it is folded to" {
   var sheet = Sheet(1)
-  while sheet.torn_count() == 0 { tug(edit sheet, 0.0, 200.0, 1) }
+  while sheet.torn_count() == 0 { tug(edit sheet, 0.0, 200.0, one_tick) }
   shape = Shape(sheet)
   hole = Point.nearest(shape.holes[0].center)
   crease = Crease { heading: :west, offset: -(hole.x / 2) }
@@ -122,7 +122,7 @@ test "the bounds take in an edge that pokes out between the points that they are
   // A margin that was one unit less missed part of the sheets from seeds 61, 96 and 115.
   for seed in 0..120 {
     var sheet = Sheet(seed, wobble: 0.05)
-    tug(edit sheet, F64(seed), 60.0, 30)
+    tug(edit sheet, F64(seed), 60.0, 600ms)
     parcel = folded_by(sheet, [])
     Bounds { left, top, right, bottom } = parcel.bounds
     for along in -132..=132 {

@@ -1,4 +1,4 @@
-import ./helpers { go_round, rest, thin_sheet, tug }
+import ./helpers { go_round, thin_sheet, tug, wait }
 import ./sheet { driest }
 
 test "a new round is 46 units in radius and 2.2 mm thick" {
@@ -8,7 +8,7 @@ test "a new round is 46 units in radius and 2.2 mm thick" {
 
 test "a pull widens the side that is pulled, and leaves the far side alone" {
   var sheet = Sheet(1)
-  tug(edit sheet, 0.0, 30.0, 20)
+  tug(edit sheet, 0.0, 30.0, 400ms)
   expect sheet.radius(0) > 58.0 and sheet.radius(24).is_near(46.0, 0.1)
   expect sheet.patches[index_of(0, 3)].microns() < 1400
   expect sheet.patches[index_of(24, 3)].microns() == 2200
@@ -16,13 +16,13 @@ test "a pull widens the side that is pulled, and leaves the far side alone" {
 
 test "a hand inside the edge pulls nothing" {
   var sheet = Sheet(1)
-  tug(edit sheet, 1.0, -5.0, 50)
+  tug(edit sheet, 1.0, -5.0, 1s)
   expect sheet.patches == Sheet(1).patches
 }
 
 test "a gentle pull can be held for ever" {
   var sheet = Sheet(1)
-  tug(edit sheet, 0.0, 35.0, 1000)
+  tug(edit sheet, 0.0, 35.0, 20s)
   expect sheet.torn_count() == 0
 }
 
@@ -58,15 +58,15 @@ test "three rounds with rests make a thin, whole sheet" {
 test "three rounds without a rest get much less far" {
   var sheet = Sheet(1)
   for _ in 0..3 { go_round(edit sheet) }
-  rest(edit sheet, 9)
+  wait(edit sheet, 9s)
   expect sheet.microns() > 700
 }
 
 test "no pulling takes an edge past the room on the counter" {
   var sheet = thin_sheet()
   for _ in 0..4 {
-    tug(edit sheet, 0.0, 500.0, 100)
-    rest(edit sheet, 9)
+    tug(edit sheet, 0.0, 500.0, 2s)
+    wait(edit sheet, 9s)
   }
 
   expect widest_radius - 1.0 < sheet.radius(0) < widest_radius + 0.5

@@ -1,4 +1,4 @@
-import ./helpers { Quality, leave_alone, sell }
+import ./helpers { Quality, sell, wait }
 import ./kitchen { Refusal }
 import ./stall { Stall }
 
@@ -12,13 +12,13 @@ fn opened(mode: Mode) -> Stall {
 test "two perfect breads earn a tip if the last comes at 60 s, and not a tick later" {
   (delay, tip) = each((0ms, 100), (20ms, 0))
   var stall = opened(:week(:tuesday))
-  leave_alone(edit stall, 30s)
+  wait(edit stall, 30s)
   sell(edit stall, 0)
   customer = copy stall.queue.seats[0] else panic("they stay")
   expect stall.takings() == 150 and customer.still_to_come() == 1
   expect customer.patience_left == 90 * ticks.per_second
 
-  leave_alone(edit stall, 30s + delay)
+  wait(edit stall, 30s + delay)
   expect stall.queue.seats[0]?.can_still_tip() == (tip > 0)
   sell(edit stall, 0)
   expect stall.queue.seats[0] is none
@@ -42,7 +42,7 @@ test "one bread short of five stars loses the tip, whether it is the first or th
 test "a family that gives up has paid for what it got, and doesn't tip" {
   var stall = opened(:week(:tuesday))
   sell(edit stall, 0)
-  leave_alone(edit stall, 119.98s)
+  wait(edit stall, 119.98s)
   expect stall.queue.gave_up == 0
   stall.tick(none)
   expect stall.queue.gave_up == 1 and stall.takings() == 150
@@ -52,7 +52,7 @@ test "the time for a tip runs from sitting down, and not from waiting for a seat
   var stall = opened(:week(:friday))
 
   // The fifth customer was due at 100 s, and sits down at 120 s.
-  leave_alone(edit stall, 180s)
+  wait(edit stall, 180s)
   for _ in 0..2 { sell(edit stall, 0) }
   expect (stall.bills(), stall.tips()) == (600, 100)
 }
@@ -65,7 +65,7 @@ test "nobody tips in practice or the rush" {
 
 test "a customer whose bread is taken back is repaid, and waits for it as they were" {
   var stall = opened(:rush)
-  leave_alone(edit stall, 11s)
+  wait(edit stall, 11s)
   who = stall.queue.seats[0]?.who
   sell(edit stall, 0, quality: :flat)
   expect (stall.servings.size, stall.takings()) == (1, 30) and stall.can_take_back()
@@ -83,10 +83,10 @@ test "a customer whose bread is taken back is repaid, and waits for it as they w
 
 test "a family's earlier bread stays paid when its last is taken back, and it won't tip" {
   var stall = opened(:week(:tuesday))
-  leave_alone(edit stall, 30s)
+  wait(edit stall, 30s)
   sell(edit stall, 0)
   expect not stall.can_take_back()
-  leave_alone(edit stall, 10s)
+  wait(edit stall, 10s)
   sell(edit stall, 0, quality: :dark)
   expect stall.takings() == 270
   stall.take_back()
@@ -94,7 +94,7 @@ test "a family's earlier bread stays paid when its last is taken back, and it wo
   expect stall.takings() == 150 and customer.still_to_come() == 1 and not customer.can_still_tip()
   expect customer.patience_left == 80 * ticks.per_second
 
-  leave_alone(edit stall, 15s)
+  wait(edit stall, 15s)
   sell(edit stall, 0)
   expect stall.queue.seats[0] is none and (stall.takings(), stall.tips()) == (300, 0)
 }
@@ -117,7 +117,7 @@ test "a family gives back only one bread, and the next customer has their own tu
 
 test "a bread that is taken back doesn't move the next arrival, the giving up or the closing" {
   var stall = opened(:week(:monday))
-  leave_alone(edit stall, 11s)
+  wait(edit stall, 11s)
   sell(edit stall, 0, quality: :flat)
   stall.take_back()
 
@@ -131,7 +131,7 @@ test "a bread that is taken back doesn't move the next arrival, the giving up or
     (20ms, 6, 6),
   ] {
     expect not stall.queue.is_over()
-    leave_alone(edit stall, time)
+    wait(edit stall, time)
     expect (stall.queue.arrived, stall.queue.gave_up) == (arrived, gave_up)
   }
 
@@ -140,7 +140,7 @@ test "a bread that is taken back doesn't move the next arrival, the giving up or
 
 test "only the last bread can be taken back, from its own seat, and only before the next tick" {
   var stall = opened(:rush)
-  leave_alone(edit stall, 40s)
+  wait(edit stall, 40s)
   sell(edit stall, 0, quality: :flat)
   sell(edit stall, 2, quality: :raw)
   stall.take_back()

@@ -1,5 +1,5 @@
 import ./bread { Bread }
-import ./helpers { finish, folded_by, go_round, halved, overstretched, rest, thin_sheet }
+import ./helpers { finish, folded_by, go_round, halved, overstretched, thin_sheet, wait }
 import ./queue { Customer }
 import ./sheet { Sheet, driest }
 import ./verdict { Dish, judge }
@@ -51,7 +51,7 @@ fn all_kinds() -> List<Serving> {
     }
 
     go_round(edit sheet)
-    rest(edit sheet, 9)
+    wait(edit sheet, 9s)
   }
 
   servings

@@ -17,7 +17,7 @@ fn area_and_dough(shape: Shape) -> (F64, F64) {
 
 test "the shape is as large as its patches, and holds the same dough however it is stretched" {
   var lopsided = Sheet(3)
-  tug(edit lopsided, 2.0, 35.0, 60)
+  tug(edit lopsided, 2.0, 35.0, 1.2s)
   for sheet in [Sheet(1), lopsided, thin_sheet()] {
     (area, dough) = area_and_dough(Shape(sheet))
     expect (area * 100.0 / F64(sheet.patches.sum(patch => patch.area))).is_near(1.0, 0.01)
@@ -29,7 +29,7 @@ test "the shape is as large as its patches, and holds the same dough however it 
 
 test "a tear is a hole on the side that was pulled" {
   var sheet = Sheet(1)
-  tug(edit sheet, 0.0, 200.0, 45)
+  tug(edit sheet, 0.0, 200.0, 900ms)
   shape = Shape(sheet)
   expect shape.holes.size == sheet.torn_count() and shape.holes.size > 0
   for hole in shape.holes {

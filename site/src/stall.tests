@@ -1,13 +1,8 @@
 import ./crease { Crease, Heading }
-import ./helpers { circle, finish, leave_alone, practice }
+import ./helpers { circle, finish, practice, stretch, wait }
 import ./queue { morning_size }
 import ./status { millimeters }
 import ./ticks
-import ./vector { Vector }
-
-fn Stall.wait(edit self, seconds: Int) {
-  for _ in 0..seconds * ticks.per_second { @tick(none) }
-}
 
 // Leaves a pale bread of four thick layers on the griddle, in place 4.
 fn Stall.cook(edit self) {
@@ -15,28 +10,28 @@ fn Stall.cook(edit self) {
   @kitchen.fold(0, Crease { heading: :east, offset: 0 })
   @kitchen.fold(0, Crease { heading: :south, offset: 0 })
   @kitchen.move(0, 4)
-  @wait(5)
+  wait(edit self, 5s)
   @kitchen.flip(4)
-  @wait(5)
+  wait(edit self, 5s)
 }
 
 test "orders stack up, and a customer gives up after two minutes" {
   var stall = Stall(:rush, 1)
-  stall.wait(1)
+  wait(edit stall, 1s)
   expect stall.queue.waiting() == 1
-  stall.wait(12)
+  wait(edit stall, 12s)
   expect stall.queue.waiting() == 2
-  stall.wait(107)
+  wait(edit stall, 107s)
   expect stall.queue.waiting() == 4 and stall.queue.gave_up == 0
-  stall.wait(1)
+  wait(edit stall, 1s)
   expect stall.queue.gave_up == 1 and stall.queue.arrived == 5
 }
 
 test "a morning in which nobody is served still ends" (seed: u8) {
   var stall = Stall(:rush, seed)
-  stall.wait(300)
+  wait(edit stall, 300s)
   expect not stall.queue.is_over()
-  stall.wait(90)
+  wait(edit stall, 90s)
   expect stall.queue.is_over() and stall.queue.gave_up == morning_size and stall.takings() == 0
 }
 
@@ -48,7 +43,7 @@ test "serving sells the bread to that customer, once" {
 
   // The first order is a roti lembut at RM 1.50, and this doughy one gets one star in five.
   expect stall.takings() == 30 and stall.queue.seats[0] is none
-  stall.wait(1)
+  wait(edit stall, 1s)
   expect stall.serve(4, 0) fails Refusal.empty
 }
 
@@ -57,7 +52,7 @@ test "the chosen bread goes to the chosen customer, as dry as it was fried" {
   stall.cook()
   stall.kitchen.move(4, 1)
   stall.kitchen.add_dough(0)
-  stall.wait(40)
+  wait(edit stall, 40s)
   stall.kitchen.move(0, 5)
   (bread, customer) = (stall.kitchen.bread_at(5), copy stall.queue.seats[1])
   stall.serve(5, 1)
@@ -71,20 +66,20 @@ test "the chosen bread goes to the chosen customer, as dry as it was fried" {
 test "raw dough can't be served" {
   var stall = Stall(:rush, 1)
   stall.kitchen.add_dough(0)
-  stall.wait(1)
+  wait(edit stall, 1s)
   expect stall.serve(0, 0) fails Refusal.not_fried
 }
 
 test "practice begins with one customer who never leaves, and never runs out of them" {
   var stall = Stall(:practice, 1)
-  stall.wait(200)
+  wait(edit stall, 200s)
   expect stall.queue.waiting() == 1 and stall.queue.gave_up == 0
   for _ in 0..morning_size + 2 {
     stall.cook()
     stall.serve(4, 0)
   }
 
-  stall.wait(1)
+  wait(edit stall, 1s)
   expect stall.queue.waiting() == 3 and not stall.queue.is_over()
 }
 
@@ -93,7 +88,7 @@ test "a regular who is kept waiting in practice doesn't come again meanwhile" {
   for _ in 0..morning_size + 2 {
     stall.cook()
     stall.serve(4, 0)
-    stall.wait(1)
+    wait(edit stall, 1s)
     waiting = stall.queue.seats.filter_map(seated => seated?.who)
     expect waiting.size == 3 and Set.of(waiting).size == 3
   }
@@ -101,35 +96,27 @@ test "a regular who is kept waiting in practice doesn't come again meanwhile" {
 
 test "a bread that suits two customers equally is offered to the one who has waited longer" {
   var stall = Stall(:rush, 1)
-  stall.wait(13)
+  wait(edit stall, 13s)
   stall.cook()
   stall.serve(4, 0)
-  stall.wait(30)
+  wait(edit stall, 30s)
   stall.cook()
   expect stall.queue.seats[0] is not none and stall.best_seat_for(4) == 1
 }
 
 test "a bread is offered to the customer who would like it best" {
   var stall = Stall(:rush, 1)
-  stall.wait(13)
+  wait(edit stall, 13s)
   stall.kitchen.add_dough(0)
-  for round in 0..3 {
-    for side in 0..5 {
-      hand = Vector.polar(F64(side) * 1.257, [90.0, 112.0, 144.0][round])
-      for _ in 0..20 { stall.tick(Hold { place: 0, pulling_to: hand }) }
-    }
-
-    stall.wait(8)
-  }
-
+  stretch(edit stall)
   for heading in [Heading.east, :south, :south_west] {
     stall.kitchen.fold(0, Crease { heading, offset: 0 })
   }
 
   stall.kitchen.move(0, 4)
-  stall.wait(10)
+  wait(edit stall, 10s)
   stall.kitchen.flip(4)
-  stall.wait(10)
+  wait(edit stall, 10s)
 
   // Eight golden layers are a roti canai, which the second customer ordered.
   expect stall.best_seat_for(4) == 1
@@ -138,7 +125,7 @@ test "a bread is offered to the customer who would like it best" {
 test "a hard pull makes a bread of 1.22 mm, however soon it is folded or fried" {
   var stall = practice()
   circle(edit stall, 95, 3)
-  leave_alone(edit stall, each(0s, 100ms, 1s))
+  wait(edit stall, each(0s, 100ms, 1s))
   served = finish(edit stall, folds: each(2, 0))
   expect millimeters(served.bread.parcel.layer_microns()) == "1.22 mm"
   expect served.verdict.stars == 1 and served.verdict.pay == 30

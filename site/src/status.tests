@@ -1,7 +1,7 @@
 import random
 import ./coach { advice }
 import ./crease { Heading }
-import ./helpers { finish, overstretched, pulled_at_random, rest }
+import ./helpers { finish, overstretched, pulled_at_random, wait }
 import ./kitchen { Hold, Kitchen }
 import ./vector { Vector }
 
@@ -22,7 +22,7 @@ test "a sheet that is thin only while it is held isn't called thin enough" {
 fn microns_after_a_rest(kitchen: Kitchen) -> Int {
   some(:flat(sheet)) = kitchen.places[0]?.stage else panic("the sheet is on its tray")
   var later = copy sheet
-  rest(edit later, 2)
+  wait(edit later, 2s)
   later.microns()
 }
 
@@ -47,7 +47,7 @@ test "a fold's label is the same straight after any pulls as it is after a rest"
   var rng = random.new(seed), kitchen = pulled_at_random(seed)
   crease = Crease { heading: Heading.all[rng.below(8)], offset: rng.below(160) - 100 }
   hurried = kitchen.places[0].map(piece => fold_status(piece, crease))
-  for _ in 0..500 { kitchen.tick(none) }
+  wait(edit kitchen, 10s)
   expect hurried == kitchen.places[0].map(piece => fold_status(piece, crease))
 }
 

@@ -1,5 +1,7 @@
 import ./crease { Crease }
-import ./helpers { folded_at_random, folded_by, halved, ragged_sheet, rest, thin_sheet, tug }
+import ./helpers {
+  folded_at_random, folded_by, halved, one_tick, ragged_sheet, thin_sheet, tug, wait,
+}
 import ./kitchen { Piece }
 import ./parcel { Parcel }
 import ./piles { piles_of }
@@ -99,11 +101,11 @@ test "a bread that is folded into narrow strips is judged on all of them" {
 test "a sheet whose label says that it is thin enough loses no star for being doughy" {
   // The sheet is whole or torn, and is eased out until its label turns.
   var sheet = Sheet(1, wobble: 0.05), side = 0.0
-  tug(edit sheet, 0.0, 500.0, each(0, 60))
+  tug(edit sheet, 0.0, 500.0, each(0s, 1.2s))
   while status_of(Piece { id: 1, stage: :flat(sheet) }, 0, :usual)?.text.starts_with("Thin")
       != true {
-    rest(edit sheet, 1)
-    tug(edit sheet, side, 40.0, 1)
+    wait(edit sheet, 1s)
+    tug(edit sheet, side, 40.0, one_tick)
     side += 2.4
   }
 

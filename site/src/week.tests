@@ -1,4 +1,4 @@
-import ./helpers { Quality, leave_alone, played, sell, sold }
+import ./helpers { Quality, played, sell, sold, wait }
 
 pub fn week_of(passed: [Int], best_total: Int = 0) -> Week { Week { passed, best_total } }
 
@@ -26,7 +26,7 @@ test "a morning counts only once it has ended, only once, and only in its turn" 
   }
 
   expect stall.takings() == 650 and not week.count(stall)
-  leave_alone(edit stall, 200s)
+  wait(edit stall, 200s)
   expect not week.count(sold(:tuesday, [2, 1, 2, 1]))
   expect week.count(stall) and not week.count(stall)
   expect week.passed == [650]
