@@ -1,4 +1,4 @@
-// Ways of handling dough that the tests of several files share.
+// Ways of waiting, handling dough and serving it that the rules' tests share.
 import math { tau }
 import random
 import ./crease { Crease, Heading }
@@ -154,8 +154,9 @@ pub fn overstretched() -> Stall {
   stall
 }
 
-// Folds the first tray's sheet in half up to twice, fries it pale, and serves it as a roti lembut.
-pub fn finish(edit stall: Stall, folds: Int = 2) -> Serving {
+// Folds the test's own sheet, on the first tray, in half up to twice. It is then fried pale on the
+// stall's clock, and served to the first customer as a roti lembut.
+pub fn fold_fry_and_serve(edit stall: Stall, folds: Int = 2) -> Serving {
   for heading in [Heading.east, :south][..folds] {
     stall.kitchen.fold(0, Crease { heading, offset: 0 })
   }
@@ -215,15 +216,16 @@ fn folds_for(dish: Dish) -> List<(Heading, Int)> {
   }
 }
 
-// Serves whoever is in this seat a bread of their dish, which took no time on the stall's clock.
-pub fn sell(edit stall: Stall, seat: Seat, quality: Quality = :perfect) {
+// Serves whoever is in this seat a bread of their dish. It is made in another kitchen, which takes
+// the place of the stall's, so no time passes for the customers.
+pub fn serve_ready_made(edit stall: Stall, seat: Seat, quality: Quality = :perfect) {
   stall.kitchen = kitchen_with(stall.queue.seats[seat]?.dish else panic("nobody is there"), quality)
   stall.serve(4, seat)
 }
 
-// Plays a morning in which each customer in turn gets these breads, as soon as they sit down or
-// else just too late for a tip. Anyone else gets nothing.
-pub fn played(mode: Mode, orders: [(List<Quality>, Bool)]) -> Stall {
+// Plays a morning to its end. Each customer in turn gets these breads ready made, as soon as they
+// sit down or else just too late for a tip. Anyone else gets nothing.
+pub fn whole_morning(mode: Mode, orders: [(List<Quality>, Bool)]) -> Stall {
   var stall = Stall(mode, 1), to_serve = List.filled(orders.size, true)
   while not stall.queue.is_over() {
     stall.tick(none)
@@ -232,7 +234,7 @@ pub fn played(mode: Mode, orders: [(List<Quality>, Bool)]) -> Stall {
       (breads, is_prompt) = orders.get(customer.number) else continue
       if to_serve[customer.number] and (is_prompt or not customer.can_still_tip()) {
         to_serve[customer.number] = false
-        for quality in breads { sell(edit stall, seat, quality: quality) }
+        for quality in breads { serve_ready_made(edit stall, seat, quality: quality) }
       }
     }
   }
@@ -240,7 +242,7 @@ pub fn played(mode: Mode, orders: [(List<Quality>, Bool)]) -> Stall {
   stall
 }
 
-// Each customer in turn gets this many five-star breads, too late for a tip.
-pub fn sold(day: Day, counts: [Int]) -> Stall {
-  played(:week(day), counts.map(count => (List.filled(count, Quality.perfect), false)))
+// A whole morning in which each customer in turn gets this many five-star breads.
+pub fn morning_without_tips(day: Day, counts: [Int]) -> Stall {
+  whole_morning(:week(day), counts.map(count => (List.filled(count, Quality.perfect), false)))
 }

@@ -1,4 +1,4 @@
-import ./helpers { Quality, sell, wait }
+import ./helpers { Quality, serve_ready_made, wait }
 import ./kitchen { Refusal }
 import ./stall { Stall }
 
@@ -13,14 +13,14 @@ test "two perfect breads earn a tip if the last comes at 60 s, and not a tick la
   (delay, tip) = each((0ms, 100), (20ms, 0))
   var stall = opened(:week(:tuesday))
   wait(edit stall, 30s)
-  sell(edit stall, 0)
+  serve_ready_made(edit stall, 0)
   customer = copy stall.queue.seats[0] else panic("they stay")
   expect stall.takings() == 150 and customer.still_to_come() == 1
   expect customer.patience_left == 90 * ticks.per_second
 
   wait(edit stall, 30s + delay)
   expect stall.queue.seats[0]?.can_still_tip() == (tip > 0)
-  sell(edit stall, 0)
+  serve_ready_made(edit stall, 0)
   expect stall.queue.seats[0] is none
   expect stall.servings.map(serving => serving.tip()) == [0, tip]
   expect (stall.bills(), stall.tips(), stall.takings()) == (300, tip, 300 + tip)
@@ -33,15 +33,15 @@ test "one bread short of five stars loses the tip, whether it is the first or th
     (Quality.raw, Quality.perfect, 150),
   )
   var stall = opened(:week(:tuesday))
-  sell(edit stall, 0, quality: first)
+  serve_ready_made(edit stall, 0, quality: first)
   expect stall.queue.seats[0]?.can_still_tip() == (first == :perfect)
-  sell(edit stall, 0, quality: last)
+  serve_ready_made(edit stall, 0, quality: last)
   expect stall.takings() == takings and stall.queue.seats[0] is none
 }
 
 test "a family that gives up has paid for what it got, and doesn't tip" {
   var stall = opened(:week(:tuesday))
-  sell(edit stall, 0)
+  serve_ready_made(edit stall, 0)
   wait(edit stall, 119.98s)
   expect stall.queue.gave_up == 0
   stall.tick(none)
@@ -53,13 +53,13 @@ test "the time for a tip runs from sitting down, and not from waiting for a seat
 
   // The fifth customer was due at 100 s, and sits down at 120 s.
   wait(edit stall, 180s)
-  for _ in 0..2 { sell(edit stall, 0) }
+  for _ in 0..2 { serve_ready_made(edit stall, 0) }
   expect (stall.bills(), stall.tips()) == (600, 100)
 }
 
 test "nobody tips in practice or the rush" {
   var stall = opened(each(Mode.practice, Mode.rush))
-  sell(edit stall, 0)
+  serve_ready_made(edit stall, 0)
   expect stall.servings[0].verdict.stars == 5 and stall.takings() == 150
 }
 
@@ -67,7 +67,7 @@ test "a customer whose bread is taken back is repaid, and waits for it as they w
   var stall = opened(:rush)
   wait(edit stall, 11s)
   who = stall.queue.seats[0]?.who
-  sell(edit stall, 0, quality: :flat)
+  serve_ready_made(edit stall, 0, quality: :flat)
   expect (stall.servings.size, stall.takings()) == (1, 30) and stall.can_take_back()
   stall.take_back()
   expect (stall.servings.size, stall.takings()) == (0, 0) and not stall.can_take_back()
@@ -77,17 +77,17 @@ test "a customer whose bread is taken back is repaid, and waits for it as they w
   expect customer.who == who and customer.dish == :lembut
   expect customer.patience_left == 109 * ticks.per_second
 
-  sell(edit stall, 0)
+  serve_ready_made(edit stall, 0)
   expect not stall.can_take_back() and stall.queue.seats[0] is none and stall.takings() == 150
 }
 
 test "a family's earlier bread stays paid when its last is taken back, and it won't tip" {
   var stall = opened(:week(:tuesday))
   wait(edit stall, 30s)
-  sell(edit stall, 0)
+  serve_ready_made(edit stall, 0)
   expect not stall.can_take_back()
   wait(edit stall, 10s)
-  sell(edit stall, 0, quality: :dark)
+  serve_ready_made(edit stall, 0, quality: :dark)
   expect stall.takings() == 270
   stall.take_back()
   customer = copy stall.queue.seats[0] else panic("they are back")
@@ -95,30 +95,30 @@ test "a family's earlier bread stays paid when its last is taken back, and it wo
   expect customer.patience_left == 80 * ticks.per_second
 
   wait(edit stall, 15s)
-  sell(edit stall, 0)
+  serve_ready_made(edit stall, 0)
   expect stall.queue.seats[0] is none and (stall.takings(), stall.tips()) == (300, 0)
 }
 
 test "a family gives back only one bread, and the next customer has their own turn" {
   var stall = opened(:week(:tuesday))
-  sell(edit stall, 0, quality: :raw)
+  serve_ready_made(edit stall, 0, quality: :raw)
   stall.take_back()
   expect stall.queue.seats[0]?.still_to_come() == 2 and stall.takings() == 0
   for _ in 0..2 {
-    sell(edit stall, 0, quality: :flat)
+    serve_ready_made(edit stall, 0, quality: :flat)
     expect not stall.can_take_back()
   }
 
   expect stall.queue.seats[0] is none and stall.takings() == 60
   stall.tick(none)
-  sell(edit stall, 0, quality: :flat)
+  serve_ready_made(edit stall, 0, quality: :flat)
   expect stall.can_take_back()
 }
 
 test "a bread that is taken back doesn't move the next arrival, the giving up or the closing" {
   var stall = opened(:week(:monday))
   wait(edit stall, 11s)
-  sell(edit stall, 0, quality: :flat)
+  serve_ready_made(edit stall, 0, quality: :flat)
   stall.take_back()
 
   // Each of these pairs is a tick before, and then at, 25 s, 120 s and 265 s.
@@ -141,12 +141,12 @@ test "a bread that is taken back doesn't move the next arrival, the giving up or
 test "only the last bread can be taken back, from its own seat, and only before the next tick" {
   var stall = opened(:rush)
   wait(edit stall, 40s)
-  sell(edit stall, 0, quality: :flat)
-  sell(edit stall, 2, quality: :raw)
+  serve_ready_made(edit stall, 0, quality: :flat)
+  serve_ready_made(edit stall, 2, quality: :raw)
   stall.take_back()
   expect stall.queue.seats.map(seated => seated?.number) == [none, 1, 2, none]
   expect stall.takings() == 30 and not stall.can_take_back()
-  sell(edit stall, 1, quality: :raw)
+  serve_ready_made(edit stall, 1, quality: :raw)
   stall.tick(none)
   expect not stall.can_take_back()
 }
@@ -154,10 +154,10 @@ test "only the last bread can be taken back, from its own seat, and only before 
 test "a regular who comes again in practice will give back another bread" {
   var stall = opened(:practice)
   for _ in 0..2 * morning_size {
-    sell(edit stall, 0, quality: :flat)
+    serve_ready_made(edit stall, 0, quality: :flat)
     expect stall.can_take_back()
     stall.take_back()
-    sell(edit stall, 0, quality: :flat)
+    serve_ready_made(edit stall, 0, quality: :flat)
     stall.tick(none)
   }
 }

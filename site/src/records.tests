@@ -1,4 +1,4 @@
-import ./helpers { played, sold }
+import ./helpers { morning_without_tips, whole_morning }
 import ./week { week_of }
 
 // Each ending is in a tab of its own, whose last bread stays on show.
@@ -66,12 +66,12 @@ fn explore(start: Records, now: Records, history: [Entry], mornings: [Stall], de
 test "in any order of five deeds by any tabs, a bread that is taken back leaves no trace" {
   set_time_limit(2m)
   mornings = [
-    played(:rush, [([:flat], true)]),
-    played(:rush, [([:flat], true), ([:flat], true)]),
-    sold(:monday, []),
-    sold(:monday, [1, 1, 0, 0, 1]),
-    sold(:tuesday, [2, 0, 2, 0, 2]),
-    sold(:friday, [2, 0, 0, 3, 2, 0, 3, 2]),
+    whole_morning(:rush, [([:flat], true)]),
+    whole_morning(:rush, [([:flat], true), ([:flat], true)]),
+    morning_without_tips(:monday, []),
+    morning_without_tips(:monday, [1, 1, 0, 0, 1]),
+    morning_without_tips(:tuesday, [2, 0, 2, 0, 2]),
+    morning_without_tips(:friday, [2, 0, 0, 3, 2, 0, 3, 2]),
   ]
 
   expect mornings.map(stall => stall.takings()) == [30, 70, 0, 600, 1000, 2700]
@@ -83,7 +83,7 @@ test "in any order of five deeds by any tabs, a bread that is taken back leaves 
 
 test "withdrawing Friday puts the best total back, once, unless the week has changed meanwhile" {
   set_time_limit(2m)
-  friday = sold(:friday, [2, 0, 0, 3, 2, 0, 3, 2])
+  friday = morning_without_tips(:friday, [2, 0, 0, 3, 2, 0, 3, 2])
   for best_total in [0, 7490, 8000] {
     before = week_of([600, 1000, 1300, 1900], best_total: best_total)
     var records = Records { week: before }

@@ -1,5 +1,7 @@
 import ./bread { Bread }
-import ./helpers { finish, folded_by, go_round, halved, overstretched, thin_sheet, wait }
+import ./helpers {
+  fold_fry_and_serve, folded_by, go_round, halved, overstretched, thin_sheet, wait,
+}
 import ./queue { Customer }
 import ./sheet { Sheet, driest }
 import ./verdict { Dish, judge }
@@ -22,7 +24,8 @@ test "a customer mentions the worst thing about the bread" {
 
 test "a bread of 0.68 mm is only a little thick" {
   var stall = overstretched()
-  expect remark(finish(edit stall)) == "So close! It's only a little thick. Stretch it a bit more."
+  expect remark(fold_fry_and_serve(edit stall))
+    == "So close! It's only a little thick. Stretch it a bit more."
 }
 
 test "a bread with 71% of its bites right was close" {

@@ -1,5 +1,5 @@
 import ./crease { Crease, Heading }
-import ./helpers { circle, finish, practice, stretch, wait }
+import ./helpers { circle, fold_fry_and_serve, practice, stretch, wait }
 import ./queue { morning_size }
 import ./status { millimeters }
 import ./ticks
@@ -126,7 +126,7 @@ test "a hard pull makes a bread of 1.22 mm, however soon it is folded or fried" 
   var stall = practice()
   circle(edit stall, 95, 3)
   wait(edit stall, each(0s, 100ms, 1s))
-  served = finish(edit stall, folds: each(2, 0))
+  served = fold_fry_and_serve(edit stall, folds: each(2, 0))
   expect millimeters(served.bread.parcel.layer_microns()) == "1.22 mm"
   expect served.verdict.stars == 1 and served.verdict.pay == 30
 }

@@ -1,7 +1,7 @@
 import random
 import ./coach { advice }
 import ./crease { Heading }
-import ./helpers { finish, overstretched, pulled_at_random, wait }
+import ./helpers { fold_fry_and_serve, overstretched, pulled_at_random, wait }
 import ./kitchen { Hold, Kitchen }
 import ./vector { Vector }
 
@@ -14,7 +14,7 @@ test "a sheet that is thin only while it is held isn't called thin enough" {
   expect label(stall.kitchen).ends_with(" · 0.68 mm")
   expect not label(stall.kitchen).starts_with("Thin enough")
   expect advice(stall.kitchen, 0).starts_with("It is tense all round")
-  served = finish(edit stall)
+  served = fold_fry_and_serve(edit stall)
   expect millimeters(served.bread.parcel.layer_microns()) == "0.68 mm"
   expect served.verdict.stars == 4 and served.verdict.pay == 120
 }
