@@ -1,6 +1,6 @@
 // One sentence of advice about the piece that the cook last touched.
 import ./bread { Bread, shade_of }
-import ./kitchen { Kitchen, Place, is_on_griddle, widest_to_fry }
+import ./kitchen { Kitchen, Place, fits_griddle, is_on_griddle }
 import ./parcel { Parcel }
 import ./sheet { Sheet, rings, wedges }
 import ./status { needs_oil, rested_strain }
@@ -42,7 +42,7 @@ fn slack_wedges(sheet: Sheet) -> Int {
 }
 
 fn for_parcel(parcel: Parcel) -> Str {
-  if max(parcel.bounds.width(), parcel.bounds.height()) > widest_to_fry {
+  if not fits_griddle(parcel) {
     return "Fold it again from another side, so that it fits the griddle."
   }
 

@@ -29,7 +29,11 @@ pub fn Conditions.is_out(self, place: Place) -> Bool {
 }
 
 // A parcel whose bounds are wider than this would hang over its neighbor on the griddle.
-pub const widest_to_fry = 202
+const widest_to_fry = 202
+
+pub fn fits_griddle(parcel: Parcel) -> Bool {
+  max(parcel.bounds.width(), parcel.bounds.height()) <= widest_to_fry
+}
 
 // A flap may hang a little over its tray. Any further from the middle, and it could be out of view.
 const farthest_fold = 160
@@ -233,12 +237,17 @@ pub fn Kitchen.fold(edit self, place: Place, crease: Crease) {
 
   edit piece = @places[place] else fail Refusal.empty
   sheet = piece.unfried_sheet()
-  parcel = piece.parcel()
+  folded = fold_on_tray(piece.parcel(), crease)
+  piece.stage = :folded(if piece.stage is :flat(_) { sheet.settled() } else { sheet }, folded)
+}
+
+// What a fold would make of a parcel. It fails with a Refusal if that fold isn't allowed.
+pub fn fold_on_tray(parcel: Parcel, crease: Crease) -> Parcel {
   if parcel.creases.size >= most_folds { fail Refusal.too_many_folds }
   if not parcel.can_fold(crease) { fail Refusal.missed_fold }
   folded = parcel.folded(crease)
   if not fits_tray(folded) { fail Refusal.off_the_tray }
-  piece.stage = :folded(if piece.stage is :flat(_) { sheet.settled() } else { sheet }, folded)
+  folded
 }
 
 // Undoes the last fold.
@@ -305,7 +314,7 @@ pub fn Kitchen.move(edit self, from: Place, to: Place) {
   if @places[to] is not none { fail Refusal.taken }
   if is_on_griddle(to) and piece.stage is not :fried(_) {
     parcel = piece.parcel()
-    if max(parcel.bounds.width(), parcel.bounds.height()) > widest_to_fry { fail Refusal.too_wide }
+    if not fits_griddle(parcel) { fail Refusal.too_wide }
     piece.stage = :fried(Bread { parcel, dryness: piece.unfried_sheet().dryness })
   }
 

@@ -1,7 +1,7 @@
 // The few words that say how each piece is doing.
 import ./bread { Bread, shade_of }
 import ./crease { Crease }
-import ./kitchen { Conditions, Piece, Place, fits_tray, is_on_griddle }
+import ./kitchen { Conditions, Piece, Place, fold_on_tray, is_on_griddle }
 import ./parcel { Parcel }
 import ./sheet { Sheet }
 import ./ticks
@@ -35,10 +35,11 @@ pub fn status_of(piece: Piece?, place: Place, conditions: Conditions) -> Status?
 
 // What letting go of a fold would make.
 pub fn fold_status(piece: Piece, crease: Crease) -> Status {
-  parcel = piece.parcel()
-  if not parcel.can_fold(crease) { return Status { text: "No fold", tone: :quiet } }
-  folded = parcel.folded(crease)
-  if not fits_tray(folded) { return Status { text: "Off the tray", tone: :quiet } }
+  folded = fold_on_tray(piece.parcel(), crease) catch refusal {
+    text = if refusal == :off_the_tray { "Off the tray" } else { "No fold" }
+    return Status { text, tone: :quiet }
+  }
+
   Status { text: "Makes {layers_in(folded)}", tone: :waiting }
 }
 

@@ -1,7 +1,7 @@
 import random
 import ./coach { advice }
 import ./crease { Heading }
-import ./helpers { fold_fry_and_serve, overstretched, pulled_at_random, wait }
+import ./helpers { fold_fry_and_serve, overstretched, pulled_at_random, stretch, wait }
 import ./kitchen { Hold, Kitchen }
 import ./vector { Vector }
 
@@ -63,4 +63,22 @@ test "the label and the advice ask for oil eight seconds before dough dries out,
     some(:flat(sheet) | :folded(sheet, _)) = kitchen.places[0]?.stage else panic("it is dough")
     expect (sheet.dryness >= too_dry) == (tick == warned_at + 400)
   }
+}
+
+fn fold_label(kitchen: Kitchen, heading: Heading, offset: Int) -> Text {
+  piece = kitchen.places[0] else panic("the dough is on its tray")
+  fold_status(piece, Crease { heading, offset }).text
+}
+
+test "a fold's label says what it would make, or why it wouldn't be made" {
+  var kitchen = Kitchen(1)
+  kitchen.add_dough(0)
+  expect [0, -50].map(offset => fold_label(kitchen, :east, offset)) == ["Makes 2 layers", "No fold"]
+  for offset in [-34, -24, -14, -4, 6] { kitchen.fold(0, Crease { heading: :east, offset }) }
+  expect fold_label(kitchen, :south, 0) == "No fold"
+
+  kitchen.clear(0)
+  kitchen.add_dough(0)
+  stretch(edit kitchen)
+  expect fold_label(kitchen, :east, 60) == "Off the tray"
 }
