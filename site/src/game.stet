@@ -57,7 +57,7 @@ live records = Records {
 // What this morning did to the records, once it has ended.
 var ending: Ending? = none
 pub live is_new_best = @ending?.is_new_best() == true and @stall.takings() == @best_takings
-pub live is_counted = @ending?.is_counted() == true
+pub live is_counted = @ending?.is_counted == true
 pub live last_sale_stands = @ending is some(ending) and not @records.can_withdraw(ending)
 
 pub var window_size = Window.size()

@@ -182,8 +182,10 @@ pub fn Parcel.can_fold(self, crease: Crease) -> Bool {
 
 pub fn Parcel.folded(self, crease: Crease) -> Parcel { Parcel(@shape, @creases + [crease]) }
 
-// The percentage of its bites that a bread has to get right for five stars.
-const five_star_share = 72
+// A bread's layers earn one star, and one more for each time that this percentage of its bites is
+// right. `judge` gives the stars, and a parcel's label has to agree with it.
+pub const share_per_star = 18
+const five_star_share = 4 * share_per_star
 
 // The fewest and the most layers, leaving out a fifth of the bites at each extreme. Up to a sixth
 // of them can be on the ragged rim of a round that was folded perfectly. The range is then widened,

@@ -6,11 +6,10 @@ import ./week { Week }
 // else, and yet what the tab was told depends on the other two.
 pub data Records { best_takings: Int = 0, week: Week = Week(), revision: Int = 0 }
 
-// The records on either side of a morning's end.
-pub type Ending { before: Records, after: Records }
+// The records on either side of a morning's end, and whether the week counted that morning.
+pub type Ending { before: Records, after: Records, pub readonly is_counted: Bool }
 
 pub fn Ending.is_new_best(self) -> Bool { @after.best_takings > @before.best_takings }
-pub fn Ending.is_counted(self) -> Bool { @after.week != @before.week }
 
 pub fn Records.end_morning(edit self, stall: Stall) -> Ending {
   claim identical(result.before, old self) and identical(result.after, self)
@@ -25,8 +24,8 @@ pub fn Records.end_morning(edit self, stall: Stall) -> Ending {
   before = copy self
   @revision += 1
   if stall.queue.mode == :rush { @best_takings = max(@best_takings, stall.takings()) }
-  _ = @week.count(stall)
-  Ending { before, after: self }
+  is_counted = @week.count(stall)
+  Ending { before, after: self, is_counted }
 }
 
 // Returns the week as it was found. A finished week makes way for the next as it is shown.

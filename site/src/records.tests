@@ -11,7 +11,7 @@ fn perform(edit records: Records, deed: Deed, mornings: [Stall]) -> Entry {
   match deed {
     :end(morning) => {
       ending = records.end_morning(mornings[morning])
-      Entry { deed, seen: "{ending.is_counted()} {ending.is_new_best()}", ending }
+      Entry { deed, seen: "{ending.is_counted} {ending.is_new_best()}", ending }
     }
     :open_week => {
       week = records.open_week()
@@ -88,7 +88,7 @@ test "withdrawing Friday puts the best total back, once, unless the week has cha
     before = week_of([600, 1000, 1300, 1900], best_total: best_total)
     var records = Records { week: before }
     first = records.end_morning(friday)
-    expect first.is_counted() and records.withdraw(first) and records.week == before
+    expect first.is_counted and records.withdraw(first) and records.week == before
     expect not records.withdraw(first) and records.week == before
 
     second = records.end_morning(friday)

@@ -92,8 +92,7 @@ pub fn findings(serving: Serving) -> List<Finding> {
     ),
   ]
 
-  lost = verdict.lost_to_thickness + verdict.lost_to_frying + verdict.lost_to_drying
-  if verdict.is_edible and verdict.layer_stars - lost < 1 {
+  if verdict.is_raised_to_one_star {
     bill.push(Finding {
       topic: "Minimum",
       detail: "an edible bread always gets one star",

@@ -1,6 +1,6 @@
 // What customers order, and how they judge what they get.
 import ./bread { Bread, Shade, shade_of }
-import ./parcel { Bite }
+import ./parcel { Bite, share_per_star }
 import ./shape { Shape }
 import ./sheet { Sheet, driest }
 
@@ -33,6 +33,8 @@ pub data Verdict {
   lost_to_frying: Stars,
   lost_to_drying: Stars,
   is_edible: Bool,
+  // An edible bread always gets one star, even if it has lost all that its layers earned.
+  is_raised_to_one_star: Bool,
   stars: Stars,
   pay: Int,
 }
@@ -59,14 +61,14 @@ pub fn judge(dish: Dish, bread: Bread) -> Verdict {
   claim (result.pay > 0) == (200 <= bread.back < 1100 and 200 <= bread.face < 1100)
 
   right_share = share_accepted(dish, bread.parcel.bites)
-  layer_stars = 1 + min(4, right_share / 18)
+  layer_stars = 1 + min(4, right_share / share_per_star)
   shades = [shade_of(bread.back), shade_of(bread.face)]
   is_edible = shades.all(shade => shade is not :raw | :burnt)
   lost_to_thickness = thickness_penalty(bread.parcel.layer_microns())
   lost_to_frying = if shades.all(shade => shade == dish.shade) { 0 } else { 1 }
   lost_to_drying = if bread.dryness >= too_dry { 1 } else { 0 }
-  lost = lost_to_thickness + lost_to_frying + lost_to_drying
-  stars = if is_edible { max(1, layer_stars - lost) } else { 0 }
+  stars_left = layer_stars - lost_to_thickness - lost_to_frying - lost_to_drying
+  stars = if is_edible { max(1, stars_left) } else { 0 }
   Verdict {
     right_share,
     layer_stars,
@@ -74,6 +76,7 @@ pub fn judge(dish: Dish, bread: Bread) -> Verdict {
     lost_to_frying,
     lost_to_drying,
     is_edible,
+    is_raised_to_one_star: is_edible and stars > stars_left,
     stars,
     pay: dish.price * stars / 5,
   }
