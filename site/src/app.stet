@@ -6,6 +6,7 @@ import ./game
 import ./keys
 import ./menus { Closing, Paused, Welcome }
 import ./queue { morning_size }
+import ./saving
 import ./second_press
 import ./sounds { Audio, WebAudio }
 import ./stage { Stage }
@@ -52,7 +53,7 @@ view Page() {
 }
 
 view MakeAnother() {
-  if game.last_sale_stands {
+  if saving.last_sale_stands {
     <p id="stands" role="status">
       "This sale stands, because another tab has ended a morning or opened the week."
     </p>

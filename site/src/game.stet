@@ -1,5 +1,4 @@
 // The page's state, and the clock that drives it.
-import storage
 import widgets/dialog
 import ./aim { first_crease, slid, turned }
 import ./crease { Crease }
@@ -8,7 +7,7 @@ import ./kitchen { Place, Refusal, is_on_griddle }
 import ./layout { tall, wide }
 import ./moves { Move }
 import ./queue { Mode }
-import ./records { Ending, Records }
+import ./saving
 import ./second_press
 import ./showpiece
 import ./sounds { Cue }
@@ -38,27 +37,6 @@ pub live coming_fold: (Place, Crease)? = match @aim {
 
 // What has just gone wrong. It shows for a few seconds.
 pub var notice: Text? = none
-
-live best = storage.slot("best-takings", 0)
-pub live best_takings = @best.value
-
-live saved_week = storage.slot("week", Week())
-pub live week_so_far = @saved_week.value
-
-// It holds nothing of the player's, so they aren't told if it can't be saved.
-live revision = storage.slot("revision", 0, shows_notice: false)
-
-live records = Records {
-  best_takings: @best_takings,
-  week: @week_so_far,
-  revision: @revision.value,
-}
-
-// What this morning did to the records, once it has ended.
-var ending: Ending? = none
-pub live is_new_best = @ending?.is_new_best() == true and @stall.takings() == @best_takings
-pub live is_counted = @ending?.is_counted == true
-pub live last_sale_stands = @ending is some(ending) and not @records.can_withdraw(ending)
 
 pub var window_size = Window.size()
 pub live layout = if @window_size.0 < @window_size.1 * 4 / 5 { tall } else { wide }
@@ -106,7 +84,7 @@ fn tick() {
   }
 
   if edit @hand is some(hand) { hand.feel(@stall.kitchen) }
-  keep_record()
+  saving.save_if_over(@stall)
   if @stall.queue.is_over() { enter(:closed) }
 }
 
@@ -121,35 +99,15 @@ fn enter(next: Phase) {
   @phase = next
 }
 
-// A tab that was frozen may have missed what the others saved, so this reads the records afresh.
-fn change_records<R: Owned>(change: fn(edit Records) -> R) -> R {
-  @revision.read_again()
-  @best.read_again()
-  @saved_week.read_again()
-  var changed = copy @records
-  outcome = change(edit changed)
-  if changed.revision != @revision.value { @revision.set(changed.revision) }
-  if changed.best_takings != @best_takings { @best.set(changed.best_takings) }
-  if changed.week != @week_so_far { @saved_week.set(changed.week) }
-  outcome
-}
-
-// A morning can end with a sale or with a tick, and its record is saved at once.
-fn keep_record() {
-  if not @stall.queue.is_over() or @ending is not none { return }
-  @ending = change_records(it => it.end_morning(@stall))
-}
-
 pub fn open_stall(mode: Mode) {
   @stall = Stall(mode, Random.below(1_000_000))
   @selected = 0
-  @ending = none
+  saving.begin_morning()
   enter(if mode is :week(_) { :opening } else { :cooking })
 }
 
-// A finished week stays saved until its card shows, so that a reload can't skip that.
 pub fn open_week() {
-  week = change_records(it => it.open_week())
+  week = saving.open_week()
   if week.today() is some(day) { open_stall(:week(day)) } else { enter(:week_done(week)) }
 }
 
@@ -164,7 +122,7 @@ pub action ask_to_start_over() {
     is_destructive: true,
   )
   if not is_sure { return }
-  change_records(it => it.start_over())
+  saving.start_week_over()
   open_week()
 }
 
@@ -180,15 +138,14 @@ pub fn play(move: Move) {
     return
   }
 
-  keep_record()
+  saving.save_if_over(@stall)
   @notice = none
   sounds.play(cue_for(move))
   if move is :serve(_, _) | :offer(_) { enter(:tasting) }
 }
 
 pub fn make_another() {
-  if copy @ending is some(ending) and not change_records(it => it.withdraw(ending)) { return }
-  @ending = none
+  if not saving.undo_sale() { return }
   @stall.take_back()
   sounds.play(:pat)
   resume()

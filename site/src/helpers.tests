@@ -17,9 +17,7 @@ import ./verdict { Dish }
 pub const one_tick = Duration.from_ms(ticks.milliseconds)
 
 // Whatever time can pass for.
-pub trait Waiting {
-  pass_tick(edit self, hold: Hold?)
-}
+pub trait Waiting { pass_tick(edit self, hold: Hold?) }
 
 pub Stall is Waiting {
   fn pass_tick(edit self, hold: Hold?) { @tick(hold) }
@@ -66,7 +64,9 @@ pub fn go_round(edit sheet: Sheet, start: F64 = 0.0) {
 
 // Pulls these sides of the first tray's sheet, with no pause and a hand this far from its middle.
 pub fn pull_sides<T: Waiting>(edit subject: T, reach: F64, sides: [Int] = [0, 1, 2, 3, 4]) {
-  for side in sides { pull_to(edit subject, Vector.polar(angle_of(side), reach), 400ms) }
+  for side in sides {
+    pull_to(edit subject, Vector.polar(angle_of(side), reach), 400ms)
+  }
 }
 
 // Makes the first tray's round thin enough, in three rounds of pulls that take 30 s with the rests.

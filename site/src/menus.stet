@@ -6,6 +6,7 @@ import ./game
 import ./keys
 import ./queue { morning_size }
 import ./review { title_for }
+import ./saving
 import ./verdict { ringgit }
 import ./week_cards { StartOver, WeekProgress }
 
@@ -20,8 +21,8 @@ pub view Welcome() {
       "Roti canai is stretched until you can see through it. But it won't be hurried, so keep several on the go."
     </p>
     <Recipe/>
-    if game.best_takings > 0 {
-      <p id="best">"Your best morning took {ringgit(game.best_takings)}."</p>
+    if saving.best_takings > 0 {
+      <p id="best">"Your best morning took {ringgit(saving.best_takings)}."</p>
     }
     <footer>
       <WeekProgress/>
@@ -72,10 +73,10 @@ pub view Closing() {
     <p class="lead" id="summary">
       "You served {@servings.size} of {morning_size} customers, and took {ringgit(game.stall.takings())}."
     </p>
-    if game.is_new_best {
+    if saving.is_new_best {
       <p id="best">"That is your best morning yet."</p>
-    } else if game.best_takings > 0 {
-      <p id="best">"Your best morning took {ringgit(game.best_takings)}."</p>
+    } else if saving.best_takings > 0 {
+      <p id="best">"Your best morning took {ringgit(saving.best_takings)}."</p>
     }
     if @servings.is_empty() {
       <p>

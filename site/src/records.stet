@@ -48,6 +48,11 @@ pub fn Records.start_over(edit self) {
   @week.start_over()
 }
 
+// Whether this ending set the rush's best, and no other tab has beaten it since.
+pub fn Records.has_best_from(self, ending: Ending) -> Bool {
+  ending.is_new_best() and @best_takings == ending.after.best_takings
+}
+
 pub fn Records.can_withdraw(self, ending: Ending) -> Bool { self == ending.after }
 
 // A morning hasn't ended after all if its last bread is taken back. This returns false if another

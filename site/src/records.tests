@@ -97,3 +97,12 @@ test "withdrawing Friday puts the best total back, once, unless the week has cha
     expect records.week.passed.is_empty() and records.week.best_total == max(best_total, 7500)
   }
 }
+
+test "a rush has the best takings until another tab's beats it, but not if that only ties" {
+  var records = Records {}
+  first = records.end_morning(whole_morning(:rush, [([:flat], true)]))
+  tie = records.end_morning(whole_morning(:rush, [([:flat], true)]))
+  expect records.has_best_from(first) and not records.has_best_from(tie)
+  better = records.end_morning(whole_morning(:rush, [([:perfect], true)]))
+  expect records.has_best_from(better) and not records.has_best_from(first)
+}

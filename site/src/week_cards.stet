@@ -3,6 +3,7 @@ import widgets/dialog
 import ./closing_card { ClosingCard }
 import ./day { Day }
 import ./game
+import ./saving
 import ./verdict { ringgit }
 import ./week { Week }
 
@@ -15,7 +16,7 @@ table news_of(day: Day) -> (Str, Str) {
 }
 
 pub view WeekProgress() {
-  live so_far = game.week_so_far
+  live so_far = saving.week_so_far
 
   <p id="week">
     "The week: {@so_far.passed.size} of {Day.all.size} mornings passed, for "
@@ -29,7 +30,7 @@ pub view WeekProgress() {
 }
 
 pub view StartOver() {
-  if not game.week_so_far.passed.is_empty() {
+  if not saving.week_so_far.passed.is_empty() {
     <button class="ghost" on.click={game.ask_to_start_over()}>"Start the week over"</button>
   }
 }
@@ -53,7 +54,7 @@ pub view MorningClosing(day: Day) {
   live takings = game.stall.takings()
 
   <ClosingCard>
-    if game.is_counted {
+    if saving.is_counted {
       <h2>"{day.title} is passed"</h2>
     } else if @takings < day.target {
       <h2>"{day.title} fell short"</h2>
@@ -68,7 +69,7 @@ pub view MorningClosing(day: Day) {
     </dl>
     view buttons() {
       <button class="primary" autofocus on.click={game.open_week()}>
-        match game.week_so_far.today() {
+        match saving.week_so_far.today() {
           some(next) if next == day => "Try {day.title} again"
           some(next) => "On to {next.title}"
           none => "See the week"
