@@ -3,6 +3,7 @@ import icons { Icon }
 import widgets/dialog
 import ./coach { advice }
 import ./game
+import ./grip
 import ./keys
 import ./menus { Closing, Paused, Welcome }
 import ./queue { morning_size }
@@ -97,18 +98,18 @@ view Header() {
 }
 
 view Footer() {
-  live is_folded = game.stall.kitchen.places[game.selected]?.stage is some(:folded(_, _))
+  live is_folded = game.stall.kitchen.places[grip.selected]?.stage is some(:folded(_, _))
   live words = match game.notice {
     some(notice) => notice
-    none if game.aim is not none => "← → turn the crease, ↑ ↓ slide it, and F makes the fold."
-    none => advice(game.stall.kitchen, game.selected)
+    none if grip.aim is not none => "← → turn the crease, ↑ ↓ slide it, and F makes the fold."
+    none => advice(game.stall.kitchen, grip.selected)
   }
 
   <footer>
     if game.phase == :cooking {
       <p role="status" class.refused={game.notice is not none}>{@words}</p>
       if @is_folded {
-        <button class="small" on.click={game.play(:unfold(game.selected))}>
+        <button class="small" on.click={game.play(:unfold(grip.selected))}>
           <Icon name={icons.undo_2}/>"Unfold"
         </button>
       }

@@ -1,9 +1,13 @@
 // The whole game can be played from the keyboard, on whichever place is selected.
 import widgets/shortcuts { Command }
+import ./aim { first_crease, slid, turned }
 import ./game
-import ./kitchen { Place, is_on_griddle, place_count }
+import ./grip
+import ./hand { Hand }
+import ./kitchen { Place, Refusal, is_on_griddle, place_count }
 import ./queue { Seat, seat_count }
 import ./vector { Vector }
+import ./viewport
 
 pub type Order =
   | select(Place)
@@ -58,12 +62,11 @@ pub var are_in_use = false
 var listener = shortcuts.Listener()
 var held = Set<Arrow>()
 
-// A key or a button that is let go in another window is never reported.
-task let_go_on_leaving {
+// A key that is let go in another window is never reported.
+task forget_arrows_on_leaving {
   loop {
     await Window.wait_for(["blur"])
     @held = Set<Arrow>()
-    game.let_go()
   }
 }
 
@@ -95,14 +98,14 @@ pub fn release(event: KeyEvent) {
   @held.swap_remove(arrow)
 
   // Dough that has slipped isn't taken up again until an arrow is pressed.
-  if game.hand?.gesture != :idle or @held.is_empty() { follow_arrows() }
+  if grip.hand?.gesture != :idle or @held.is_empty() { follow_arrows() }
 }
 
 fn arrow_of(event: KeyEvent) -> Arrow? { Arrow.all.first_where(arrow => arrow.key == event.key) }
 
 fn press_arrow(arrow: Arrow, is_repeat: Bool) {
-  if game.aim is not none {
-    game.adjust_aim(arrow.x, -arrow.y)
+  if grip.aim is not none {
+    adjust_aim(arrow.x, -arrow.y)
   } else if not is_repeat {
     @held.add(arrow)
     follow_arrows()
@@ -112,24 +115,41 @@ fn press_arrow(arrow: Arrow, is_repeat: Bool) {
 fn follow_arrows() {
   var toward = Vector {}
   for arrow in @held { toward += Vector { x: F64(arrow.x), y: F64(arrow.y) } }
-  if toward == Vector {} { game.let_go() } else { game.pull_toward(toward.angle()) }
+  if toward == Vector {} {
+    grip.let_go()
+  } else {
+    grip.take_hold(Hand.pull(viewport.layout, game.stall.kitchen, grip.selected, toward.angle()))
+  }
+}
+
+fn begin_aim() {
+  grip.let_go()
+  match game.stall.kitchen.places[grip.selected] {
+    none => game.show_notice(Refusal.empty.message)
+    some(piece) if piece.stage is :fried(_) => game.show_notice(Refusal.already_fried.message)
+    some(piece) => grip.aim_at(first_crease(piece.parcel()))
+  }
+}
+
+fn adjust_aim(eighths: Int, steps: Int) {
+  crease = grip.aim else return
+  parcel = game.stall.kitchen.places[grip.selected]?.parcel() else return
+  grip.aim_at(
+    if eighths != 0 { turned(parcel, crease, eighths) } else { slid(parcel, crease, steps) }
+  )
 }
 
 fn run(order: Order) {
-  place = game.selected
+  place = grip.selected
   match order {
-    :select(other) => game.select(other)
+    :select(other) => grip.select(other)
     :dough => {
       is_free = not is_on_griddle(place) and game.stall.kitchen.places[place] is none
       game.play(if is_free { :put_dough(place) } else { :take_dough })
     }
     :oil => game.play(:oil(place))
-    :fold => if game.aim is some(crease) {
-      game.play(:fold(place, crease))
-    } else {
-      game.begin_aim()
-    }
-    :cancel => game.let_go()
+    :fold => if grip.aim is some(crease) { game.play(:fold(place, crease)) } else { begin_aim() }
+    :cancel => grip.let_go()
     :unfold => game.play(:unfold(place))
     :fry => game.play(if is_on_griddle(place) { :set_aside(place) } else { :fry(place) })
     :flip => game.play(:flip(place))

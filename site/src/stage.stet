@@ -1,9 +1,11 @@
 // The stall itself: two canvases, and the labels that stand on them.
 import browser
 import ./game
+import ./grip
 import ./keys
 import ./kitchen { Place, place_count }
 import ./paint { Pen, keep_painted }
+import ./pointer
 import ./queue { Seat, name_of, patience, seat_count }
 import ./scene { Scene }
 import ./scenery { draw_scenery }
@@ -11,25 +13,25 @@ import ./sprites { Sprites }
 import ./status { fold_status, status_of }
 import ./ticks
 import ./vector { Vector }
-import ./zoom
+import ./viewport
 
 const below_bowl = Vector { y: 68.0 }
 
 // The canvases have about one pixel for each of the screen's.
 fn sharpness(window_size: (Int, Int), pixel_ratio: F64) -> F64 {
-  fit = min(F64(window_size.0) / game.layout.width, F64(window_size.1) / game.layout.height)
+  fit = min(F64(window_size.0) / viewport.layout.width, F64(window_size.1) / viewport.layout.height)
   (fit * pixel_ratio).clamp(0.5, 2.0)
 }
 
 fn fit_to_screen(canvas: HTMLCanvasElement) {
-  scale = sharpness(game.window_size, window.device_pixel_ratio)
-  canvas.width = (game.layout.width * scale).round()
-  canvas.height = (game.layout.height * scale).round()
+  scale = sharpness(viewport.window_size, window.device_pixel_ratio)
+  canvas.width = (viewport.layout.width * scale).round()
+  canvas.height = (viewport.layout.height * scale).round()
 }
 
 fn paint_scenery(pen: Pen) {
   fit_to_screen(pen.canvas)
-  draw_scenery(pen, game.layout, game.stall.kitchen.conditions)
+  draw_scenery(pen, viewport.layout, game.stall.kitchen.conditions)
 }
 
 fn animate(pen: Pen) {
@@ -37,10 +39,10 @@ fn animate(pen: Pen) {
   var sprites = Sprites(), seconds = 0.0
   loop {
     Scene {
-      layout: game.layout,
+      layout: viewport.layout,
       stall: game.stall,
-      hand: game.hand,
-      coming_fold: game.coming_fold,
+      hand: grip.hand,
+      coming_fold: grip.coming_fold,
       seconds,
     }.draw(pen, edit sprites)
 
@@ -53,41 +55,41 @@ fn animate(pen: Pen) {
 pub view Stage() {
   <div
     class="stage"
-    class.tall={game.layout.is_tall}
-    class.zoomed={zoom.is_zoomed_in}
-    style.--aspect={game.layout.width / game.layout.height}
+    class.tall={viewport.layout.is_tall}
+    class.zoomed={viewport.is_zoomed_in}
+    style.--aspect={viewport.layout.width / viewport.layout.height}
   >
     <canvas
-      key={(game.window_size, game.stall.kitchen.conditions)}
+      key={(viewport.window_size, game.stall.kitchen.conditions)}
       aria-hidden="true"
       on.mount={await keep_painted(element, (pen, _) => paint_scenery(pen))}
     ></canvas>
     <canvas
-      key={game.window_size}
+      key={viewport.window_size}
       role="img"
       aria-label="The stall"
       on.mount={await keep_painted(element, (pen, _) => await animate(pen))}
-      on.pointerdown={game.press(event)}
-      on.pointermove={game.drag(event)}
-      on.pointerup={game.release(event)}
-      on.pointercancel={game.cancel(event)}
+      on.pointerdown={pointer.press(event)}
+      on.pointermove={pointer.drag(event)}
+      on.pointerup={pointer.release(event)}
+      on.pointercancel={pointer.cancel(event)}
     ></canvas>
     <ul class="tickets" aria-label="Orders">
       for seat in 0..seat_count { <Ticket seat={seat}/> }
     </ul>
-    <Pinned at={game.layout.dough_tub + below_bowl}><p class="label">"Dough"</p></Pinned>
-    <Pinned at={game.layout.oil_bowl + below_bowl}><p class="label">"Oil"</p></Pinned>
-    <Pinned at={game.layout.bin + below_bowl}><p class="label">"Scraps"</p></Pinned>
+    <Pinned at={viewport.layout.dough_tub + below_bowl}><p class="label">"Dough"</p></Pinned>
+    <Pinned at={viewport.layout.oil_bowl + below_bowl}><p class="label">"Oil"</p></Pinned>
+    <Pinned at={viewport.layout.bin + below_bowl}><p class="label">"Scraps"</p></Pinned>
     for place in 0..place_count {
       <StatusLabel place={place}/>
       if keys.are_in_use {
-        <Pinned at={game.layout.places[place] + Vector { x: -112.0, y: -92.0 }}>
-          <p class="place-number" aria-current={place == game.selected}>"{place + 1}"</p>
+        <Pinned at={viewport.layout.places[place] + Vector { x: -112.0, y: -92.0 }}>
+          <p class="place-number" aria-current={place == grip.selected}>"{place + 1}"</p>
         </Pinned>
       }
     }
-    if zoom.is_zoomed_in and game.phase == :cooking {
-      <Pinned at={Vector { x: game.layout.width, y: game.layout.height } * 0.5}>
+    if viewport.is_zoomed_in and game.phase == :cooking {
+      <Pinned at={Vector { x: viewport.layout.width, y: viewport.layout.height } * 0.5}>
         <p class="label tone-waiting" id="zoom-hint">"Pinch to zoom out"</p>
       </Pinned>
     }
@@ -95,8 +97,8 @@ pub view Stage() {
 }
 
 view Ticket(seat: Seat) {
-  live is_offered = game.hand?.gesture is some(:carrying(_))
-    and game.hand?.release(game.layout, game.stall.kitchen) is some(:serve(_, to))
+  live is_offered = grip.hand?.gesture is some(:carrying(_))
+    and grip.hand?.release(viewport.layout, game.stall.kitchen) is some(:serve(_, to))
     and to == seat
 
   if game.stall.queue.seats[seat] is some(customer) {
@@ -127,7 +129,7 @@ view Ticket(seat: Seat) {
 }
 
 view StatusLabel(place: Place) {
-  live status = match (game.stall.kitchen.places[place], game.coming_fold) {
+  live status = match (game.stall.kitchen.places[place], grip.coming_fold) {
     (some(piece), some((folding, crease))) if folding == place => some(fold_status(piece, crease))
     (piece, _) => status_of(piece, place, game.stall.kitchen.conditions)
   }
@@ -135,7 +137,7 @@ view StatusLabel(place: Place) {
   if @status is some(status) {
     has_gauge = kitchen.is_on_griddle(place)
     drop = if has_gauge { 112.0 } else { 134.0 }
-    <Pinned at={game.layout.places[place] + Vector { y: drop }}>
+    <Pinned at={viewport.layout.places[place] + Vector { y: drop }}>
       <p class="label tone-{status.tone.name}" class.under-gauge={has_gauge} id="place-{place}">
         {status.text}
       </p>
@@ -146,8 +148,8 @@ view StatusLabel(place: Place) {
 view Pinned(at: Vector, children: view()) {
   <div
     class="pinned"
-    style.left="{at.x / game.layout.width * 100.0}%"
-    style.top="{at.y / game.layout.height * 100.0}%"
+    style.left="{at.x / viewport.layout.width * 100.0}%"
+    style.top="{at.y / viewport.layout.height * 100.0}%"
   >
     children()
   </div>
