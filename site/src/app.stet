@@ -2,6 +2,7 @@
 import icons { Icon }
 import widgets/dialog
 import ./coach { advice }
+import ./feedback
 import ./game
 import ./grip
 import ./keys
@@ -99,7 +100,7 @@ view Header() {
 
 view Footer() {
   live is_folded = game.stall.kitchen.places[grip.selected]?.stage is some(:folded(_, _))
-  live words = match game.notice {
+  live words = match feedback.notice {
     some(notice) => notice
     none if grip.aim is not none => "← → turn the crease, ↑ ↓ slide it, and F makes the fold."
     none => advice(game.stall.kitchen, grip.selected)
@@ -107,7 +108,7 @@ view Footer() {
 
   <footer>
     if game.phase == :cooking {
-      <p role="status" class.refused={game.notice is not none}>{@words}</p>
+      <p role="status" class.refused={feedback.notice is not none}>{@words}</p>
       if @is_folded {
         <button class="small" on.click={game.play(:unfold(grip.selected))}>
           <Icon name={icons.undo_2}/>"Unfold"

@@ -1,12 +1,11 @@
-// The page's state, and the clock that drives it.
+// The game in this tab: its stall, which card is up, and the clock that drives it.
 import widgets/dialog
+import ./feedback { Tally }
 import ./grip
-import ./kitchen { is_on_griddle }
 import ./moves { Move }
 import ./queue { Mode }
 import ./saving
 import ./showpiece
-import ./sounds { Cue }
 import ./stall { Stall }
 import ./ticks
 import ./viewport
@@ -16,9 +15,6 @@ pub type Phase = welcome | opening | cooking | paused | tasting | closed | week_
 
 pub var phase = Phase.welcome
 pub var stall = showpiece.stall()
-
-// What has just gone wrong. It shows for a few seconds.
-pub var notice: Text? = none
 
 task keep_time {
   run while @phase == :cooking
@@ -38,36 +34,17 @@ task keep_time {
 }
 
 fn tick() {
-  (arrived, gave_up, torn) = (@stall.queue.arrived, @stall.queue.gave_up, torn_count())
+  before = Tally(@stall, grip.selected)
   @stall.tick(grip.hand?.hold(viewport.layout))
-  if @stall.queue.arrived > arrived { sounds.play(:arrival) }
-  if @stall.queue.gave_up > gave_up {
-    sounds.play(:walkout)
-    show_notice("A customer got tired of waiting, and left.")
-  }
-
-  if torn_count() > torn {
-    sounds.play(:rip)
-    show_notice("It tore! A hole is a missing layer. Pull less far, and let tense dough rest.")
-  }
-
+  feedback.after_tick(before, Tally(@stall, grip.selected))
   grip.feel(@stall.kitchen)
   saving.save_if_over(@stall)
   if @stall.queue.is_over() { enter(:closed) }
 }
 
-// Only the sheet in the hand can tear.
-fn torn_count() -> Int {
-  if @stall.kitchen.places[grip.selected]?.stage is some(:flat(sheet)) {
-    sheet.torn_count()
-  } else {
-    0
-  }
-}
-
 fn enter(next: Phase) {
   grip.let_go()
-  @notice = none
+  feedback.clear_notice()
   @phase = next
 }
 
@@ -106,42 +83,19 @@ pub fn resume() { enter(:cooking) }
 pub fn play(move: Move) {
   grip.let_go()
   place = moves.play(edit @stall, move) catch refusal {
-    show_notice(refusal.message)
+    feedback.show_notice(refusal.message)
     return
   }
 
   grip.select(place)
   saving.save_if_over(@stall)
-  @notice = none
-  sounds.play(cue_for(move))
+  feedback.after_move(@stall, move, place)
   if move is :serve(_, _) | :offer(_) { enter(:tasting) }
 }
 
 pub fn make_another() {
   if not saving.undo_sale() { return }
   @stall.take_back()
-  sounds.play(:pat)
+  feedback.after_taking_back()
   resume()
-}
-
-// This is asked once the move has been made.
-fn cue_for(move: Move) -> Cue {
-  match move {
-    :serve(_, _) | :offer(_) => if @stall.servings.last()?.verdict.pay == 0 {
-      :walkout
-    } else {
-      :coins
-    }
-    :oil(_) | :oil_driest => :pour
-    :carry(_, _) | :fry(_) | :flip(_) if is_on_griddle(grip.selected) => :sizzle
-    else => :pat
-  }
-}
-
-pub action show_notice(message: Text) {
-  restart if running
-
-  @notice = message
-  await sleep(4s)
-  @notice = none
 }

@@ -1,6 +1,7 @@
 // The whole game can be played from the keyboard, on whichever place is selected.
 import widgets/shortcuts { Command }
 import ./aim { first_crease, slid, turned }
+import ./feedback
 import ./game
 import ./grip
 import ./hand { Hand }
@@ -125,8 +126,8 @@ fn follow_arrows() {
 fn begin_aim() {
   grip.let_go()
   match game.stall.kitchen.places[grip.selected] {
-    none => game.show_notice(Refusal.empty.message)
-    some(piece) if piece.stage is :fried(_) => game.show_notice(Refusal.already_fried.message)
+    none => feedback.show_notice(Refusal.empty.message)
+    some(piece) if piece.stage is :fried(_) => feedback.show_notice(Refusal.already_fried.message)
     some(piece) => grip.aim_at(first_crease(piece.parcel()))
   }
 }

@@ -1,4 +1,5 @@
 // Follows a mouse or a finger over the stall. hand.stet works out what its gestures mean.
+import ./feedback
 import ./game
 import ./grip
 import ./hand { Hand }
@@ -30,7 +31,7 @@ pub fn drag(event: PointerEvent) {
   had_missed = grip.hand?.gesture == :missing_the_dough
   grip.move_hand(game.stall.kitchen, position_of(event), units_per_pixel(event))
   if grip.hand?.gesture == :missing_the_dough and not had_missed {
-    game.show_notice("To pull, start at the dough's edge.")
+    feedback.show_notice("To pull, start at the dough's edge.")
   }
 }
 
