@@ -1,6 +1,5 @@
 // Let the Dough Rest: a game about running a roti canai stall.
 import icons { Icon }
-import widgets/dialog
 import ./coach { advice }
 import ./feedback
 import ./game
@@ -9,7 +8,7 @@ import ./keys
 import ./menus { Closing, Paused, Welcome }
 import ./queue { morning_size }
 import ./saving
-import ./second_press
+import ./second_press { GuardedMain, GuardedQuestion }
 import ./sounds { Audio, WebAudio }
 import ./stage { Stage }
 import ./tasting { Tasting }
@@ -22,14 +21,7 @@ with Audio = WebAudio {}
 claim never uses Audio except [sounds.play]
 
 view Page() {
-  <main
-    class="dark"
-    on.mount={second_press.listen()}
-    on.pointerdown={second_press.land(event)}
-    on.pointerup={second_press.lift(event)}
-    on.keydown={keys.press(event)}
-    on.keyup={keys.release(event)}
-  >
+  <GuardedMain class="dark" on.keydown={keys.press(event)} on.keyup={keys.release(event)}>
     <Header/>
     <div class="room"><Stage/></div>
     <Footer/>
@@ -50,8 +42,8 @@ view Page() {
       }
       :week_done(week) => <WeekDone week={week}/>
     }
-    <div class="question light"><dialog.ConfirmDialog/></div>
-  </main>
+    <GuardedQuestion/>
+  </GuardedMain>
 }
 
 view MakeAnother() {

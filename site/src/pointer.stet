@@ -14,7 +14,7 @@ fn position_of(event: PointerEvent) -> Vector {
 }
 
 pub fn press(event: PointerEvent) {
-  if game.phase != :cooking or event.button != 0 or second_press.is_second(event) { return }
+  if game.phase != :cooking or event.button != 0 or second_press.is_too_soon(event) { return }
 
   // Any finger on a zoomed stall may be the start of a pinch, so it is left to the browser.
   if event.touch and viewport.is_zoomed_in { return }
