@@ -1,19 +1,20 @@
 // Let the Dough Rest: a game about running a roti canai stall.
 import icons { Icon }
+import ./closing_card { ClosingCard }
 import ./coach { advice }
 import ./feedback
 import ./game
 import ./grip
 import ./keys
-import ./menus { Closing, Paused, Welcome }
-import ./queue { morning_size }
+import ./menus { Paused, Welcome }
+import ./queue { rush_size }
 import ./saving
 import ./second_press { GuardedMain, GuardedQuestion }
 import ./sounds { Audio, WebAudio }
 import ./stage { Stage }
 import ./tasting { Tasting }
 import ./verdict { ringgit }
-import ./week_cards { MorningClosing, MorningOpening, WeekDone }
+import ./week_cards { DayOpening, WeekDone }
 
 with Audio = WebAudio {}
 
@@ -27,7 +28,7 @@ view Page() {
     <Footer/>
     match game.phase {
       :welcome => <Welcome/>
-      :opening => if game.stall.queue.mode is :week(day) { <MorningOpening day={day}/> }
+      :opening => if game.stall.queue.mode is :week(day) { <DayOpening day={day}/> }
       :cooking => {}
       :paused => <Paused/>
       :tasting => if game.stall.servings.last() is some(serving) {
@@ -35,11 +36,7 @@ view Page() {
           if game.stall.can_take_back() { <MakeAnother/> }
         </Tasting>
       }
-      :closed => if game.stall.queue.mode is :week(day) {
-        <MorningClosing day={day}/>
-      } else {
-        <Closing/>
-      }
+      :closed => <ClosingCard/>
       :week_done(week) => <WeekDone week={week}/>
     }
     <GuardedQuestion/>
@@ -66,7 +63,7 @@ view Header() {
       <p id="progress">
         match game.stall.queue.mode {
           :practice => "Practice"
-          :rush => "Served {@served} of {morning_size}"
+          :rush => "Served {@served} of {rush_size}"
           :week(day) => "{day.title}"
         }
         if @gave_up > 0 { <span class="lost">" · {@gave_up} gave up"</span> }

@@ -1,11 +1,8 @@
-// The cards that come before, during and after a morning.
+// The welcome card, and the menu that pauses a morning.
 import widgets/dialog
 import widgets/shortcuts
-import ./closing_card { ClosingCard }
 import ./game
 import ./keys
-import ./queue { morning_size }
-import ./review { title_for }
 import ./saving
 import ./verdict { ringgit }
 import ./week_cards { StartOver, WeekProgress }
@@ -63,29 +60,4 @@ pub view Paused() {
       </button>
     </footer>
   </dialog.Dialog>
-}
-
-pub view Closing() {
-  live servings = game.stall.servings
-
-  <ClosingCard>
-    <h2>{title_for(game.stall.takings())}</h2>
-    <p class="lead" id="summary">
-      "You served {@servings.size} of {morning_size} customers, and took {ringgit(game.stall.takings())}."
-    </p>
-    if saving.is_new_best {
-      <p id="best">"That is your best morning yet."</p>
-    } else if saving.best_takings > 0 {
-      <p id="best">"Your best morning took {ringgit(saving.best_takings)}."</p>
-    }
-    if @servings.is_empty() {
-      <p>
-        "Everyone went next door for nasi lemak. Practice has no clock, if you'd like to try that."
-      </p>
-    }
-    view buttons() {
-      <button class="primary" autofocus on.click={game.open_stall(:rush)}>"Another morning"</button>
-      <button on.click={game.open_stall(:practice)}>"Practice"</button>
-    }
-  </ClosingCard>
 }

@@ -61,10 +61,11 @@ pub fn Customer.tip_for(self, stars: Stars) -> Int {
 }
 
 // The seconds before each customer of the rush. They come faster than one sheet at a time can feed.
-const gaps = [0, 12, 26, 26, 24, 22, 22, 20, 18, 16]
-pub const morning_size = 10
+const rush_gaps = [0, 12, 26, 26, 24, 22, 22, 20, 18, 16]
+pub const rush_size = 10
 
-// The orders begin with the easiest, and the rest are shuffled.
+// The rush's orders begin with the easiest, and the rest are shuffled. Practice goes round and
+// round the same ten.
 const first_dishes: List<Dish> = [:lembut, :canai]
 
 const later_dishes: List<Dish> = [
@@ -135,7 +136,7 @@ pub fn Queue.new(mode: Mode, seed: Int) -> Queue {
     var dishes = copy later_dishes
     rng.shuffle(edit dishes)
     dishes = first_dishes + dishes
-    List.filled_by(morning_size, i => Customer { who: regulars[i], dish: dishes[i] })
+    List.filled_by(rush_size, i => Customer { who: regulars[i], dish: dishes[i] })
   }
 
   Queue { mode, seats: List.filled(seat_count, none), lineup }
@@ -222,6 +223,6 @@ fn Queue.is_someone_due(self) -> Bool {
   }
 
   if @arrived >= @lineup.size { return false }
-  gap = if @mode is :week(day) { day.gap } else { gaps[@arrived] }
+  gap = if @mode is :week(day) { day.gap } else { rush_gaps[@arrived] }
   @waiting() == 0 or @since_arrival >= gap * ticks.per_second
 }

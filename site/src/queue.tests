@@ -153,7 +153,7 @@ test "only the last bread can be taken back, from its own seat, and only before 
 
 test "a regular who comes again in practice will give back another bread" {
   var stall = opened(:practice)
-  for _ in 0..2 * morning_size {
+  for _ in 0..2 * rush_size {
     serve_ready_made(edit stall, 0, quality: :flat)
     expect stall.can_take_back()
     stall.take_back()

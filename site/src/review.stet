@@ -6,7 +6,7 @@ import ./verdict { Stars }
 
 pub fn stars_text(stars: Stars) -> Text { "★".repeat(stars) + "☆".repeat(5 - stars) }
 
-// A perfect morning takes RM 22.00.
+// The heading of a rush's closing card. A perfect rush takes RM 22.00.
 pub table title_for(takings: Int) -> Str {
   0           => "A quiet morning"
   1..=799     => "Still learning the dough"

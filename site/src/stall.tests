@@ -1,6 +1,6 @@
 import ./crease { Crease, Heading }
 import ./helpers { circle, fold_fry_and_serve, practice, stretch, wait }
-import ./queue { morning_size }
+import ./queue { rush_size }
 import ./status { millimeters }
 import ./ticks
 
@@ -32,7 +32,7 @@ test "a morning in which nobody is served still ends" (seed: u8) {
   wait(edit stall, 300s)
   expect not stall.queue.is_over()
   wait(edit stall, 90s)
-  expect stall.queue.is_over() and stall.queue.gave_up == morning_size and stall.takings() == 0
+  expect stall.queue.is_over() and stall.queue.gave_up == rush_size and stall.takings() == 0
 }
 
 test "serving sells the bread to that customer, once" {
@@ -74,7 +74,7 @@ test "practice begins with one customer who never leaves, and never runs out of 
   var stall = Stall(:practice, 1)
   wait(edit stall, 200s)
   expect stall.queue.waiting() == 1 and stall.queue.gave_up == 0
-  for _ in 0..morning_size + 2 {
+  for _ in 0..rush_size + 2 {
     stall.cook()
     stall.serve(4, 0)
   }
@@ -85,7 +85,7 @@ test "practice begins with one customer who never leaves, and never runs out of 
 
 test "a regular who is kept waiting in practice doesn't come again meanwhile" {
   var stall = Stall(:practice, 1)
-  for _ in 0..morning_size + 2 {
+  for _ in 0..rush_size + 2 {
     stall.cook()
     stall.serve(4, 0)
     wait(edit stall, 1s)

@@ -1,6 +1,6 @@
-// The cards that come before and after each morning of the week.
+// The card that opens each morning of the week, the one that sums the week up, and what the welcome
+// card says of it.
 import widgets/dialog
-import ./closing_card { ClosingCard }
 import ./day { Day }
 import ./game
 import ./saving
@@ -35,7 +35,7 @@ pub view StartOver() {
   }
 }
 
-pub view MorningOpening(day: Day) {
+pub view DayOpening(day: Day) {
   (topic, news) = news_of(day)
 
   <dialog.AlertDialog class="menu light" aria-label={day.title} on.close={game.show_welcome()}>
@@ -48,36 +48,6 @@ pub view MorningOpening(day: Day) {
       <StartOver/>
     </footer>
   </dialog.AlertDialog>
-}
-
-pub view MorningClosing(day: Day) {
-  live takings = game.stall.takings()
-
-  <ClosingCard>
-    if saving.is_counted {
-      <h2>"{day.title} is passed"</h2>
-    } else if @takings < day.target {
-      <h2>"{day.title} fell short"</h2>
-    } else {
-      <h2>"{day.title} wasn't counted"</h2>
-      <p>"The week has changed in another tab since this morning began."</p>
-    }
-    <dl class="receipt">
-      <div><dt>"Bills"</dt><dd>{ringgit(game.stall.bills())}</dd></div>
-      <div><dt>"Tips"</dt><dd>{ringgit(game.stall.tips())}</dd></div>
-      <div><dt>"Takings"</dt><dd>"{ringgit(@takings)} of {ringgit(day.target)}"</dd></div>
-    </dl>
-    view buttons() {
-      <button class="primary" autofocus on.click={game.open_week()}>
-        match saving.week_so_far.today() {
-          some(next) if next == day => "Try {day.title} again"
-          some(next) => "On to {next.title}"
-          none => "See the week"
-        }
-      </button>
-      <button on.click={game.show_welcome()}>"Not now"</button>
-    }
-  </ClosingCard>
 }
 
 pub view WeekDone(week: Week) {
