@@ -88,7 +88,7 @@ view Header() {
 }
 
 view Footer() {
-  live is_folded = game.stall.kitchen.places[grip.selected]?.stage is some(:folded(_, _))
+  live is_folded = game.stall.kitchen.places[grip.selected]?.state is some(:folded(_, _))
   live words = match feedback.notice {
     some(notice) => notice
     none if grip.aim is not none => "← → turn the crease, ↑ ↓ slide it, and F makes the fold."

@@ -9,7 +9,7 @@ import ./verdict { thin_enough }
 const oil_advice = "It is drying out. Tap the oil bowl, or drag oil onto it."
 
 pub fn advice(kitchen: Kitchen, place: Place) -> Str {
-  match kitchen.places[place]?.stage {
+  match kitchen.places[place]?.state {
     none => if kitchen.places.all(piece => piece is none) {
       "Tap a tray to pat out a round of dough."
     } else {

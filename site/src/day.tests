@@ -79,7 +79,7 @@ fn left_out(mode: Mode, time: Duration) -> (Bool, Text, Int) {
   var stall = Stall(mode, 1)
   stall.kitchen.add_dough(0)
   wait(edit stall, time)
-  some(:flat(sheet)) = copy stall.kitchen.places[0]?.stage else panic("the round is on its tray")
+  some(:flat(sheet)) = copy stall.kitchen.places[0]?.state else panic("the round is on its tray")
   label = status_of(stall.kitchen.places[0], 0, stall.kitchen.conditions)?.text else ""
   stall.kitchen.move(0, 4)
   stall.serve(4, 0)

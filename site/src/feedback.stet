@@ -22,7 +22,7 @@ pub type Tally { arrived: Int, gave_up: Int, torn: Int }
 
 // Only the sheet in the hand can tear, and that is in the selected place.
 pub fn Tally.new(stall: Stall, selected: Place) -> Tally {
-  torn = if stall.kitchen.places[selected]?.stage is some(:flat(sheet)) {
+  torn = if stall.kitchen.places[selected]?.state is some(:flat(sheet)) {
     sheet.torn_count()
   } else {
     0

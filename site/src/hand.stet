@@ -39,7 +39,7 @@ pub fn Hand.press(layout: Layout, position: Vector) -> Hand? {
 
 // A firm pull from the keyboard, which rested dough can bear and tense dough can't.
 pub fn Hand.pull(layout: Layout, kitchen: Kitchen, place: Place, angle: F64) -> Hand? {
-  some(:flat(sheet)) = kitchen.places[place]?.stage else return none
+  some(:flat(sheet)) = kitchen.places[place]?.state else return none
   radius = sheet.radius(wedge_toward(Vector.polar(angle, 1.0)))
   position = layout.places[place] + Vector.polar(angle, 1.42 * radius + 18.0)
   Hand { gesture: :pulling(place, torn_before: sheet.torn_count()), start: position, position }
@@ -72,7 +72,7 @@ fn Hand.drag_of_piece(self, layout: Layout, kitchen: Kitchen, place: Place) -> G
   piece = kitchen.places[place] else return :idle
   grip = @start - layout.places[place]
   step = @position - @start
-  match piece.stage {
+  match piece.state {
     :flat(sheet) => {
       if grip.length() < 0.5 * sheet.radius(wedge_toward(grip)) { return :carrying(place) }
       is_inward = step.along(grip) < -0.5 * step.length() * grip.length()
@@ -93,7 +93,7 @@ fn Hand.drag_of_piece(self, layout: Layout, kitchen: Kitchen, place: Place) -> G
 // Call this after each tick, so that one slip of the hand makes a hole and not a ruin.
 pub fn Hand.feel(edit self, kitchen: Kitchen) {
   :pulling(place, torn_before) = @gesture else return
-  if kitchen.places[place]?.stage is some(:flat(sheet))
+  if kitchen.places[place]?.state is some(:flat(sheet))
       and sheet.torn_count() >= torn_before + slipping_tears {
     @gesture = :idle
   }
@@ -140,7 +140,7 @@ fn tap(kitchen: Kitchen, target: Target) -> Move? {
   match target {
     :dough_tub => :take_dough
     :oil_bowl => :oil_driest
-    :place(place) => match kitchen.places[place]?.stage {
+    :place(place) => match kitchen.places[place]?.state {
       none if not is_on_griddle(place) => :put_dough(place)
       some(:fried(_)) => :flip(place)
       else => none

@@ -39,7 +39,7 @@ test "on any sheet, an outward drag pulls just when it starts within 30 units of
   seed: u8,
 ) {
   kitchen = pulled_at_random(seed)
-  some(:flat(sheet)) = kitchen.places[0]?.stage else panic("the sheet is on its tray")
+  some(:flat(sheet)) = kitchen.places[0]?.state else panic("the sheet is on its tray")
   shape = Shape(sheet)
   for side in -15..=15 {
     angle = F64(side) / 5.0
@@ -115,5 +115,5 @@ test "dough slips from the hand soon after it tears" {
   }
 
   expect hand.gesture == :idle
-  expect kitchen.places[0]?.stage is some(:flat(sheet)) and 4 <= sheet.torn_count() <= 12
+  expect kitchen.places[0]?.state is some(:flat(sheet)) and 4 <= sheet.torn_count() <= 12
 }

@@ -127,7 +127,7 @@ fn begin_aim() {
   grip.let_go()
   match game.stall.kitchen.places[grip.selected] {
     none => feedback.show_notice(Refusal.empty.message)
-    some(piece) if piece.stage is :fried(_) => feedback.show_notice(Refusal.already_fried.message)
+    some(piece) if piece.state is :fried(_) => feedback.show_notice(Refusal.already_fried.message)
     some(piece) => grip.aim_at(first_crease(piece.parcel()))
   }
 }

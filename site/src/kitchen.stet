@@ -44,20 +44,20 @@ pub fn fits_tray(parcel: Parcel) -> Bool {
     and max(bounds.right, bounds.bottom) <= farthest_fold
 }
 
-// A folded piece keeps its sheet, which goes on drying and can be unfolded.
-pub type Stage = flat(Sheet) | folded(Sheet, Parcel) | fried(Bread)
-pub data Piece { id: Int, stage: Stage }
+// How far a piece has got. A folded one keeps its sheet, which goes on drying and can be unfolded.
+pub type State = flat(Sheet) | folded(Sheet, Parcel) | fried(Bread)
+pub data Piece { id: Int, state: State }
 
 // What a piece is made of, for the claims. A bread has only the shape that its sheet had.
 pub spec fn Piece.sheet(self) -> Sheet? {
-  match @stage {
+  match @state {
     :flat(sheet) | :folded(sheet, _) => sheet
     :fried(_) => none
   }
 }
 
 pub spec fn Piece.creases(self) -> [Crease] {
-  match @stage {
+  match @state {
     :flat(_) => []
     :folded(_, parcel) => parcel.creases
     :fried(bread) => bread.parcel.creases
@@ -67,7 +67,7 @@ pub spec fn Piece.creases(self) -> [Crease] {
 // A piece may be folded, unfolded, oiled, put on the griddle or flipped, and still be the same
 // dough. A flat sheet springs back as it is folded or fried.
 pub spec fn Piece.is_same_dough(self, before: Piece) -> Bool {
-  @id == before.id and match (before.stage, @stage) {
+  @id == before.id and match (before.state, @state) {
     (:fried(was), :fried(bread)) => identical(bread, Bread { ..was, is_flipped: bread.is_flipped })
     (:fried(_), _) => false
     (:flat(was), :fried(bread)) => identical(bread.parcel.shape, Shape(was.settled()))
@@ -83,9 +83,9 @@ pub spec fn Piece.is_same_dough(self, before: Piece) -> Bool {
 // A flat sheet counts as a parcel with no folds, in the shape that it will spring back to.
 pub fn Piece.parcel(self) -> Parcel {
   claim result.creases == @creases()
-  claim if @stage is :flat(sheet) { identical(result.shape, Shape(sheet.settled())) }
+  claim if @state is :flat(sheet) { identical(result.shape, Shape(sheet.settled())) }
 
-  match @stage {
+  match @state {
     :flat(sheet) => Parcel(Shape(sheet.settled()), [])
     :folded(_, parcel) => parcel
     :fried(bread) => bread.parcel
@@ -122,7 +122,7 @@ pub type Kitchen {
   claim if @conditions == :low_gas { @places[5] is none }
   // A parcel has the outline, the thickness and the holes of the sheet that it was folded from.
   claim every piece in @places {
-    if piece?.stage is some(:folded(sheet, parcel)) {
+    if piece?.state is some(:folded(sheet, parcel)) {
       identical(parcel.shape, Shape(sheet)) and not parcel.creases.is_empty()
     }
   }
@@ -174,7 +174,7 @@ pub fn Kitchen.free_griddle(self) -> Place {
 pub fn Kitchen.driest(self) -> Place {
   var found: Place? = none, worst = -1
   for place, piece in @places {
-    some(:flat(sheet) | :folded(sheet, _)) = piece?.stage else continue
+    some(:flat(sheet) | :folded(sheet, _)) = piece?.state else continue
     if sheet.dryness > worst {
       found = place
       worst = sheet.dryness
@@ -189,13 +189,13 @@ pub fn Kitchen.add_dough(edit self, place: Place) {
   claim succeeds == ((old @places)[place] is none)
   claim if fails { identical(self, old self) } else { @differs_only_at(old self, [place]) }
   claim if succeeds {
-    @places[place]?.stage is some(:flat(sheet))
+    @places[place]?.state is some(:flat(sheet))
       and sheet.dryness == 0
       and every patch in sheet.patches { not patch.is_torn and patch.relaxed_area == patch.area }
   }
 
   if @places[place] is not none { fail Refusal.taken }
-  @places[place] = Piece { id: @next_id, stage: :flat(Sheet(@next_id, wobble: 0.05)) }
+  @places[place] = Piece { id: @next_id, state: :flat(Sheet(@next_id, wobble: 0.05)) }
   @next_id += 1
 }
 
@@ -212,7 +212,7 @@ pub fn Kitchen.oil(edit self, place: Place) {
   }
 
   edit piece = @places[place] else fail Refusal.empty
-  match edit piece.stage {
+  match edit piece.state {
     :flat(sheet) | :folded(sheet, _) => sheet.oil()
     :fried(_) => fail Refusal.already_fried
   }
@@ -229,7 +229,7 @@ pub fn Kitchen.fold(edit self, place: Place, crease: Crease) {
   // What is folded is the sheet that lay there, on top of the folds that it had. If it had none, it
   // springs back first.
   claim if succeeds and (old @places)[place] is some(before) {
-    spec sheet = if before.stage is :flat(flat) { some(flat.settled()) } else { before.sheet() }
+    spec sheet = if before.state is :flat(flat) { some(flat.settled()) } else { before.sheet() }
     @places[place] is some(after)
       and identical(after.sheet(), sheet)
       and after.creases() == before.creases() + [crease]
@@ -238,7 +238,7 @@ pub fn Kitchen.fold(edit self, place: Place, crease: Crease) {
   edit piece = @places[place] else fail Refusal.empty
   sheet = piece.unfried_sheet()
   folded = fold_on_tray(piece.parcel(), crease)
-  piece.stage = :folded(if piece.stage is :flat(_) { sheet.settled() } else { sheet }, folded)
+  piece.state = :folded(if piece.state is :flat(_) { sheet.settled() } else { sheet }, folded)
 }
 
 // What a fold would make of a parcel. It fails with a Refusal if that fold isn't allowed.
@@ -252,7 +252,7 @@ pub fn fold_on_tray(parcel: Parcel, crease: Crease) -> Parcel {
 
 // Undoes the last fold.
 pub fn Kitchen.unfold(edit self, place: Place) {
-  claim succeeds == ((old @places)[place]?.stage is some(:folded(_, _)))
+  claim succeeds == ((old @places)[place]?.state is some(:folded(_, _)))
   claim if fails { identical(self, old self) } else { @differs_only_at(old self, [place]) }
 
   // The same sheet comes back, with its holes, its strain and its dryness.
@@ -264,9 +264,9 @@ pub fn Kitchen.unfold(edit self, place: Place) {
 
   edit piece = @places[place] else fail Refusal.empty
   sheet = piece.unfried_sheet()
-  :folded(_, parcel) = piece.stage else fail Refusal.not_folded
+  :folded(_, parcel) = piece.state else fail Refusal.not_folded
   creases = parcel.creases[..parcel.creases.size - 1]
-  piece.stage = if creases.is_empty() {
+  piece.state = if creases.is_empty() {
     :flat(sheet)
   } else {
     :folded(sheet, Parcel(parcel.shape, copy creases))
@@ -274,7 +274,7 @@ pub fn Kitchen.unfold(edit self, place: Place) {
 }
 
 fn Piece.unfried_sheet(self) -> Sheet {
-  match @stage {
+  match @state {
     :flat(sheet) | :folded(sheet, _) => sheet
     :fried(_) => fail Refusal.already_fried
   }
@@ -288,7 +288,7 @@ pub fn Kitchen.move(edit self, from: Place, to: Place) {
     spec bounds = before.parcel().bounds
     spec fits = bounds.width() <= widest_to_fry and bounds.height() <= widest_to_fry
     spec is_out = @conditions == :low_gas and to == 5
-    succeeds == (not is_out and (fits or not is_on_griddle(to) or before.stage is :fried(_)))
+    succeeds == (not is_out and (fits or not is_on_griddle(to) or before.state is :fried(_)))
   }
 
   claim if fails or from == to { identical(self, old self) }
@@ -302,7 +302,7 @@ pub fn Kitchen.move(edit self, from: Place, to: Place) {
     @places[from] is none
       and if is_on_griddle(to) and before.sheet() is some(sheet) {
         spec bread = Bread { parcel: before.parcel(), dryness: sheet.dryness }
-        identical(@places[to]?.stage, some(:fried(bread)))
+        identical(@places[to]?.state, some(:fried(bread)))
       } else {
         identical(@places[to], some(before))
       }
@@ -312,10 +312,10 @@ pub fn Kitchen.move(edit self, from: Place, to: Place) {
   if from == to { return }
   if @conditions.is_out(to) { fail Refusal.no_gas }
   if @places[to] is not none { fail Refusal.taken }
-  if is_on_griddle(to) and piece.stage is not :fried(_) {
+  if is_on_griddle(to) and piece.state is not :fried(_) {
     parcel = piece.parcel()
     if not fits_griddle(parcel) { fail Refusal.too_wide }
-    piece.stage = :fried(Bread { parcel, dryness: piece.unfried_sheet().dryness })
+    piece.state = :fried(Bread { parcel, dryness: piece.unfried_sheet().dryness })
   }
 
   @places[to] = piece
@@ -323,15 +323,15 @@ pub fn Kitchen.move(edit self, from: Place, to: Place) {
 }
 
 pub fn Kitchen.flip(edit self, place: Place) {
-  claim succeeds == ((old @places)[place]?.stage is some(:fried(_)))
+  claim succeeds == ((old @places)[place]?.state is some(:fried(_)))
   claim if fails { identical(self, old self) } else { @differs_only_at(old self, [place]) }
-  claim if (old @places)[place]?.stage is some(:fried(bread)) {
+  claim if (old @places)[place]?.state is some(:fried(bread)) {
     spec flipped = Bread { ..bread, is_flipped: not bread.is_flipped }
-    identical(@places[place]?.stage, some(:fried(flipped)))
+    identical(@places[place]?.state, some(:fried(flipped)))
   }
 
   edit piece = @places[place] else fail Refusal.empty
-  if edit piece.stage is :fried(bread) {
+  if edit piece.state is :fried(bread) {
     bread.is_flipped = not bread.is_flipped
   } else {
     fail Refusal.not_fried
@@ -340,7 +340,7 @@ pub fn Kitchen.flip(edit self, place: Place) {
 
 pub fn Kitchen.bread_at(self, place: Place) -> Bread {
   piece = @places[place] else fail Refusal.empty
-  :fried(bread) = piece.stage else fail Refusal.not_fried
+  :fried(bread) = piece.state else fail Refusal.not_fried
   bread
 }
 
@@ -362,7 +362,7 @@ pub spec fn Piece.has_ticked_from(
 ) -> Bool {
   is_held = hold?.place == place
   drying = if conditions == :heat { 2 } else { 1 }
-  @id == before.id and match (before.stage, @stage) {
+  @id == before.id and match (before.state, @state) {
     (:flat(was), :flat(sheet)) => sheet.dryness == min(was.dryness + drying, driest)
       and ((is_held and hold?.pulling_to is not none) or sheet.will_end_like(was))
       and every index, patch in sheet.patches {
@@ -417,7 +417,7 @@ pub fn Kitchen.tick(edit self, hold: Hold?) {
 
     edit piece = @places[place] else continue
     is_held = hold?.place == place
-    match edit piece.stage {
+    match edit piece.state {
       :flat(sheet) => {
         sheet.dry(@conditions.drying_rate)
         if is_held and hold?.pulling_to is some(hand) { pull(edit sheet, hand) }

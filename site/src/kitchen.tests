@@ -66,7 +66,7 @@ test "unfolding undoes one fold at a time, back to a sheet that can be pulled" {
   kitchen.unfold(0)
   expect kitchen.piece(0).parcel().creases == [in_half]
   kitchen.unfold(0)
-  expect kitchen.piece(0).stage is :flat(_)
+  expect kitchen.piece(0).state is :flat(_)
   expect kitchen.unfold(0) fails Refusal.not_folded
 }
 
@@ -83,7 +83,7 @@ test "a torn, tense and dry sheet has only sprung back when it is unfolded, and 
   kitchen.unfold(2)
   kitchen.unfold(2)
   settled = torn.settled()
-  expect kitchen.piece(2).stage == :flat(settled)
+  expect kitchen.piece(2).state == :flat(settled)
 
   // Folding is no way to skip the rest that it still needs.
   expect settled.torn_count() == torn.torn_count() and 73 <= settled.tension() <= 75
@@ -106,7 +106,7 @@ test "a tense sheet doesn't spring back for a refused move, or for a move to ano
   expect kitchen.fold(0, Crease { heading: :east, offset: 60 }) fails Refusal.off_the_tray
   expect kitchen.move(0, 4) fails Refusal.too_wide
   kitchen.move(0, 1)
-  expect kitchen.piece(1).stage == :flat(tense)
+  expect kitchen.piece(1).state == :flat(tense)
 }
 
 test "a sheet takes five folds, and each has to catch some dough" {
@@ -126,7 +126,7 @@ test "the widest sheet can be folded in half any way, and then as the keys offer
   expect sheet.radius(0) > 128.0
   for heading in Heading.all {
     var kitchen = Kitchen(1)
-    kitchen.places[0] = Piece { id: 0, stage: :flat(sheet) }
+    kitchen.places[0] = Piece { id: 0, state: :flat(sheet) }
     expect kitchen.fold(0, Crease { heading, offset: 60 }) fails Refusal.off_the_tray
     expect kitchen.fold(0, Crease { heading, offset: 0 }) succeeds
     for _ in 0..4 {
@@ -137,7 +137,7 @@ test "the widest sheet can be folded in half any way, and then as the keys offer
 
 test "a wide sheet has to be folded to fit the griddle" {
   var kitchen = Kitchen(1)
-  kitchen.places[0] = Piece { id: 0, stage: :flat(thin_sheet()) }
+  kitchen.places[0] = Piece { id: 0, state: :flat(thin_sheet()) }
   expect kitchen.move(0, 4) fails Refusal.too_wide
   kitchen.fold(0, in_half)
   expect kitchen.move(0, 4) fails Refusal.too_wide
@@ -221,5 +221,5 @@ test "with low gas, the griddle's second place takes neither dough nor a bread" 
   expect kitchen.move(4, 5) fails Refusal.no_gas
   expect kitchen.move(1, kitchen.free_griddle()) fails Refusal.no_gas
   wait(edit kitchen, one_tick * 10)
-  expect kitchen.bread_at(4).back == 10 and kitchen.places[1]?.stage is some(:flat(_))
+  expect kitchen.bread_at(4).back == 10 and kitchen.places[1]?.state is some(:flat(_))
 }

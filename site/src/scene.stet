@@ -62,7 +62,7 @@ fn Scene.draw_piece(self, pen: Pen, sprite: Pen, place: Place, piece: Piece) {
   center = @layout.places[place]
   pen.save()
   pen.translate(center.x, center.y)
-  match piece.stage {
+  match piece.state {
     :fried(bread) => draw_bread(pen, sprite, bread, is_on_griddle(place), @seconds)
     else => match @coming_fold {
       some((folding, crease)) if folding == place => stamp_folded(pen, sprite, crease)
@@ -70,7 +70,7 @@ fn Scene.draw_piece(self, pen: Pen, sprite: Pen, place: Place, piece: Piece) {
     }
   }
 
-  if piece.stage is :flat(sheet) { draw_rest_left(pen, sheet) }
+  if piece.state is :flat(sheet) { draw_rest_left(pen, sheet) }
   pen.restore()
 }
 
@@ -152,7 +152,7 @@ fn Scene.mark_destination(self, pen: Pen, hand: Hand) {
 
 // Two fingertips pinch the edge, which drags behind the hand when it is tense.
 fn Scene.draw_grip(self, pen: Pen, place: Place, position: Vector) {
-  some(:flat(sheet)) = @stall.kitchen.places[place]?.stage else return
+  some(:flat(sheet)) = @stall.kitchen.places[place]?.state else return
   toward = position - @layout.places[place]
   radius = sheet.radius(wedge_toward(toward))
   for side in [-7.0, 7.0] {
@@ -163,7 +163,7 @@ fn Scene.draw_grip(self, pen: Pen, place: Place, position: Vector) {
 }
 
 fn draw_carried(pen: Pen, sprite: Pen, piece: Piece, position: Vector) {
-  center = if piece.stage is :flat(_) { Vector {} } else { piece.parcel().bounds.center() }
+  center = if piece.state is :flat(_) { Vector {} } else { piece.parcel().bounds.center() }
   pen.save()
   pen.translate(position.x - center.x, position.y - center.y)
   pen.shadow_color = "rgb(0 0 0 / 0.4)"

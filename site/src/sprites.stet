@@ -32,7 +32,7 @@ pub fn Sprites.of(edit self, place: Place, piece: Piece) -> Pen {
   if @sprites[place].look == look { return pen }
   @sprites[place].look = look
   clear(pen)
-  match piece.stage {
+  match piece.state {
     :flat(sheet) => draw_sheet(pen, @shading, sheet, piece.id)
     :folded(sheet, parcel) => @draw_parcel(pen, parcel, sheet.dryness, piece.id)
     :fried(bread) => @draw_bread(pen, bread)
@@ -43,7 +43,7 @@ pub fn Sprites.of(edit self, place: Place, piece: Piece) -> Pen {
 
 // These numbers change whenever the piece's picture would change enough to notice.
 fn look_of(piece: Piece) -> List<Int> {
-  match piece.stage {
+  match piece.state {
     :flat(sheet) => {
       area = sheet.patches.sum(patch => patch.area)
       [piece.id, 0, area, sheet.tension() / 3, sheet.dryness / 60]

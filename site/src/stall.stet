@@ -7,7 +7,8 @@ import ./verdict { Verdict, judge }
 // The customer is as they were just before this bread came.
 pub data Serving { customer: Customer, bread: Bread, verdict: Verdict }
 
-pub fn Serving.still_to_come(self) -> Int { @customer.still_to_come() - 1 }
+// How many breads the customer still wants once they have had this one.
+pub fn Serving.to_come_afterward(self) -> Int { @customer.still_to_come() - 1 }
 
 pub fn Serving.tip(self) -> Int {
   spec waited = 120 * 50 - @customer.patience_left
@@ -51,7 +52,9 @@ pub type Stall {
 }
   // Everyone who has come is waiting, has had their last bread, or has given up.
   claim @queue.arrived
-    == @queue.waiting() + @servings.count(serving => serving.still_to_come() == 0) + @queue.gave_up
+    == @queue.waiting()
+      + @servings.count(serving => serving.to_come_afterward() == 0)
+      + @queue.gave_up
   // Each verdict is that of the bread that was served, against the order of whoever got it.
   claim every serving in @servings {
     serving.verdict == judge(serving.customer.dish, serving.bread)
@@ -134,7 +137,7 @@ pub fn Stall.tick(edit self, hold: Hold?) {
 // seat. It leaves the kitchen, so it is sold only once. The customer leaves if it was their last,
 // and otherwise stays with the patience that they had. No other piece or customer is touched.
 pub spec fn Stall.has_sold(self, before: Stall, place: Place, seat: Seat) -> Bool {
-  some(:fried(bread)) = before.kitchen.places[place]?.stage else return false
+  some(:fried(bread)) = before.kitchen.places[place]?.state else return false
   customer = before.queue.seats[seat] else return false
   serving = @servings.last() else return false
   identical(serving.bread, bread)
@@ -148,7 +151,7 @@ pub spec fn Stall.has_sold(self, before: Stall, place: Place, seat: Seat) -> Boo
 
 pub fn Stall.serve(edit self, place: Place, seat: Seat) {
   claim succeeds
-    == ((old @kitchen).places[place]?.stage is some(:fried(_))
+    == ((old @kitchen).places[place]?.state is some(:fried(_))
       and (old @queue).seats[seat] is not none)
   claim if fails { identical(self, old self) } else { @has_sold(old self, place, seat) }
   claim if succeeds and @servings.last() is some(sale) {
@@ -206,10 +209,10 @@ pub proof fn taking_back_costs_only_the_bread(before: Stall, place: Place, seat:
 // less patience left.
 pub fn Stall.best_seat_for(self, place: Place) -> Seat {
   claim succeeds
-    == (@kitchen.places[place]?.stage is some(:fried(_))
+    == (@kitchen.places[place]?.state is some(:fried(_))
       and any seated in @queue.seats { seated is not none })
   claim if succeeds {
-    @kitchen.places[place]?.stage is some(:fried(bread))
+    @kitchen.places[place]?.state is some(:fried(bread))
       and @queue.seats[result] is some(chosen)
       and every seated in @queue.seats {
         if seated is some(other) {

@@ -146,5 +146,5 @@ test "a family stays for its last bread, with no more patience, and a raw one co
   stall.cook()
   stall.serve(4, 0)
   expect stall.queue.seats[0] is none and stall.takings() == 60
-  expect stall.servings.map(serving => serving.still_to_come()) == [2, 1, 0]
+  expect stall.servings.map(serving => serving.to_come_afterward()) == [2, 1, 0]
 }

@@ -24,7 +24,7 @@ pub fn millimeters(microns: Int) -> Text { "{(F64(microns.ceil_div(10)) / 100.0)
 expect [500, 501, 2200].map(millimeters) == ["0.50 mm", "0.51 mm", "2.20 mm"]
 
 pub fn status_of(piece: Piece?, place: Place, conditions: Conditions) -> Status? {
-  match piece?.stage {
+  match piece?.state {
     none if conditions.is_out(place) => Status { text: "No gas", tone: :quiet }
     none => if is_on_griddle(place) { none } else { Status { text: "Tap for dough", tone: :quiet } }
     some(:flat(sheet)) => sheet_status(sheet, conditions)

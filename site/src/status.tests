@@ -20,7 +20,7 @@ test "a sheet that is thin only while it is held isn't called thin enough" {
 }
 
 fn microns_after_a_rest(kitchen: Kitchen) -> Int {
-  some(:flat(sheet)) = kitchen.places[0]?.stage else panic("the sheet is on its tray")
+  some(:flat(sheet)) = kitchen.places[0]?.state else panic("the sheet is on its tray")
   var later = copy sheet
   wait(edit later, 2s)
   later.microns()
@@ -60,7 +60,7 @@ test "the label and the advice ask for oil eight seconds before dough dries out,
     kitchen.tick(none)
     expect label(kitchen).starts_with("Needs oil") == (tick >= warned_at)
     expect advice(kitchen, 0).starts_with("It is drying out") == (tick >= warned_at)
-    some(:flat(sheet) | :folded(sheet, _)) = kitchen.places[0]?.stage else panic("it is dough")
+    some(:flat(sheet) | :folded(sheet, _)) = kitchen.places[0]?.state else panic("it is dough")
     expect (sheet.dryness >= too_dry) == (tick == warned_at + 400)
   }
 }

@@ -102,7 +102,7 @@ test "a sheet whose label says that it is thin enough loses no star for being do
   // The sheet is whole or torn, and is eased out until its label turns.
   var sheet = Sheet(1, wobble: 0.05), side = 0.0
   tug(edit sheet, 0.0, 500.0, each(0s, 1.2s))
-  while status_of(Piece { id: 1, stage: :flat(sheet) }, 0, :usual)?.text.starts_with("Thin")
+  while status_of(Piece { id: 1, state: :flat(sheet) }, 0, :usual)?.text.starts_with("Thin")
       != true {
     wait(edit sheet, 1s)
     tug(edit sheet, side, 40.0, one_tick)
