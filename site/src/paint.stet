@@ -9,20 +9,21 @@ fn pen_of(canvas: HTMLCanvasElement) -> Pen {
   canvas.get_context("2d") else panic("a canvas has a 2D context")
 }
 
-// This is the only way to draw on the page. A browser that resets its graphics wipes every canvas,
-// spare ones too, so then `paint` starts again from nothing. It is told whether this is a repeat.
-pub fn keep_painted(canvas: HTMLCanvasElement, paint: fn(Pen, Bool)) {
-  var is_repeat = false
-  loop {
-    await race(
-      () => {
-        await paint(pen_of(canvas), is_repeat)
-        await until false
-      },
-      () => _ = await canvas.next_contextrestored(),
-    )
-    is_repeat = true
-  }
+// These two are the only ways to draw on the page. A browser that resets its graphics wipes every
+// canvas, spare ones too, so then `paint` starts again from nothing.
+pub fn keep_painted(canvas: HTMLCanvasElement, paint: fn(Pen)) {
+  loop { await paint_until_reset(canvas, paint) }
+}
+
+// This returns once the canvas has been wiped and given back, so the caller has to paint it again.
+pub fn paint_until_reset(canvas: HTMLCanvasElement, paint: fn(Pen)) {
+  await race(
+    () => {
+      await paint(pen_of(canvas))
+      await until false
+    },
+    () => _ = await canvas.next_contextrestored(),
+  )
 }
 
 // A canvas that isn't on the page, to prepare a picture in.

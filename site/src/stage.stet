@@ -62,13 +62,13 @@ pub view Stage() {
     <canvas
       key={(viewport.window_size, game.stall.kitchen.conditions)}
       aria-hidden="true"
-      on.mount={await keep_painted(element, (pen, _) => paint_scenery(pen))}
+      on.mount={await keep_painted(element, pen => paint_scenery(pen))}
     ></canvas>
     <canvas
       key={viewport.window_size}
       role="img"
       aria-label="The stall"
-      on.mount={await keep_painted(element, (pen, _) => await animate(pen))}
+      on.mount={await keep_painted(element, pen => await animate(pen))}
       on.pointerdown={pointer.press(event)}
       on.pointermove={pointer.drag(event)}
       on.pointerup={pointer.release(event)}

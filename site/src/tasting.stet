@@ -2,17 +2,23 @@
 import browser
 import widgets/dialog
 import ./layer_map { draw_map }
-import ./paint { Pen, keep_painted }
+import ./paint { Pen, keep_painted, paint_until_reset }
 import ./plate { Plate }
 import ./queue { name_of }
 import ./review { findings, remark, stars_text }
 import ./stall { Serving }
 import ./status { layers_in }
-import ./verdict { ringgit }
+import ./verdict { Dish, ringgit }
 
-fn tear(pen: Pen, serving: Serving, is_open: Bool) {
-  served = Plate(serving.bread, pen.canvas.width)
-  if not is_open and not Window.matches_media("(prefers-reduced-motion: reduce)") {
+// A bread is torn only once. If the browser resets its graphics, it is drawn again already open.
+fn keep_torn_open(canvas: HTMLCanvasElement, serving: Serving) {
+  (bread, dish) = (serving.bread, serving.customer.dish)
+  await paint_until_reset(canvas, pen => await tear(pen, Plate(bread, canvas.width), dish))
+  await keep_painted(canvas, pen => draw_open(pen, Plate(bread, canvas.width), dish))
+}
+
+fn tear(pen: Pen, served: Plate, dish: Dish) {
+  if not Window.matches_media("(prefers-reduced-motion: reduce)") {
     served.draw(pen, 0.0)
     start = await Window.next_frame()
     loop {
@@ -22,8 +28,12 @@ fn tear(pen: Pen, serving: Serving, is_open: Bool) {
     }
   }
 
+  draw_open(pen, served, dish)
+}
+
+fn draw_open(pen: Pen, served: Plate, dish: Dish) {
   served.draw(pen, 1.0)
-  served.draw_counts(pen, serving.customer.dish)
+  served.draw_counts(pen, dish)
 }
 
 pub view Thumbnail(serving: Serving) {
@@ -32,7 +42,7 @@ pub view Thumbnail(serving: Serving) {
     height="220"
     aria-hidden="true"
     on.mount={
-      await keep_painted(element, (pen, _) => Plate(serving.bread, element.width).draw(pen, 1.0))
+      await keep_painted(element, pen => Plate(serving.bread, element.width).draw(pen, 1.0))
     }
   ></canvas>
 }
@@ -52,9 +62,7 @@ pub view Tasting(serving: Serving, way_back: Str, on.close, children: view()) {
         height="660"
         role="img"
         aria-label="The torn face, with {layers_in(serving.bread.parcel)}"
-        on.mount={
-          await keep_painted(element, (pen, is_repeat) => await tear(pen, serving, is_repeat))
-        }
+        on.mount={await keep_torn_open(element, serving)}
       ></canvas>
       <figcaption>
         "The numbers count the layers along the tear: "
@@ -79,9 +87,7 @@ pub view Tasting(serving: Serving, way_back: Str, on.close, children: view()) {
           height="200"
           role="img"
           aria-label="The layers, seen from above"
-          on.mount={
-            await keep_painted(element, (pen, _) => draw_map(pen, serving.bread.parcel, dish))
-          }
+          on.mount={await keep_painted(element, pen => draw_map(pen, serving.bread.parcel, dish))}
         ></canvas>
       </header>
       <blockquote>"“{remark(serving)}”"</blockquote>
