@@ -14,6 +14,7 @@ pub fn Ending.is_new_best(self) -> Bool { @after.best_takings > @before.best_tak
 pub fn Records.end_morning(edit self, stall: Stall) -> Ending {
   claim identical(result.before, old self) and identical(result.after, self)
   claim @revision > old @revision
+  claim result.is_counted == (@week != old @week)
   claim @best_takings
     == if stall.queue.mode == :rush {
       max(old @best_takings, stall.takings())
@@ -43,6 +44,7 @@ pub fn Records.open_week(edit self) -> Week {
 
 pub fn Records.start_over(edit self) {
   claim @revision > old @revision and @best_takings == old @best_takings
+  claim @week.passed.is_empty() and @week.best_total == old @week.best_total
 
   @revision += 1
   @week.start_over()
