@@ -81,10 +81,10 @@ pub fn Cook.keys(self, keys: Str) {
 }
 
 // Pulls each of the four sides of the selected sheet once.
-pub fn Cook.pull_by_keys(self) {
+pub fn Cook.pull_by_keys(self, hold: Duration = 600ms) {
   for arrow in ["left", "up", "right", "down"] {
     @tab.key_down(arrow)
-    wait(600ms)
+    wait(hold)
     @tab.key_up(arrow)
   }
 }

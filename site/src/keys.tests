@@ -5,6 +5,31 @@ import ./crease { Heading }
 
 with test_tabs
 
+test "the README's first bread goes as its table says" {
+  set_time_limit(3m)
+  cook = start("Practice")
+  cook.keys("d")
+  expect cook.label(0) == "Ready to pull · 2.20 mm"
+  for label in ["Ready to pull", "Ready to pull", "Thin enough"] {
+    cook.pull_by_keys(hold: 1s)
+    wait(8s)
+    expect cook.label(0).cut_text(" · ").0 == label
+    cook.keys("o")
+  }
+
+  cook.keys("f f f f")
+  expect cook.label(0) == "Folded · 4 layers"
+  for (key, label) in [("g", "Top raw · under pale"), ("t", "Top pale · under pale")] {
+    cook.keys(key)
+    wait(6s)
+    expect cook.label(4) == label
+  }
+
+  cook.keys("s")
+  expect cook.tab.is_visible(role(:img, "5 of 5 stars"))
+    and cook.text("#pay").ends_with(" pays RM 1.50")
+}
+
 test "a five-star bread can be made from the keyboard alone" {
   set_time_limit(3m)
   cook = start("Practice")
